@@ -1,0 +1,19 @@
+// The names of people, languages and specialties. Each has only one spelling, so that a conflict
+// with "Bob" isn't missed because he posted as "bob".
+import unicode
+
+pub type Name = distinct Text
+
+// Returns none for a blank name, or one that has a comma or can't be printed safely.
+pub fn Name.read(typed: Str) -> Name? {
+  var spaced = ""
+  for character in typed.chars {
+    if character == ',' or character.is_unsafe_to_print() { return none }
+    spaced.push_char(if character.is_space() { ' ' } else { character })
+  }
+
+  if spaced.is_blank() { return none }
+  Name(unicode.name_key(spaced.words().list().join(" ")))
+}
+
+pub fn join(names: [Name]) -> Text { names.map(name => "{name}").join(", ") }

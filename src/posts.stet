@@ -1,0 +1,70 @@
+// What a waiting person posts, and who may serve whom.
+import ./names { Name }
+
+pub type Minutes = Int where it >= 1
+pub type Role = caller(minutes: Minutes) | interpreter
+
+// A caller needs all of the languages and specialties here, and an interpreter offers them.
+pub data Profile {
+  name: Name,
+  role: Role,
+  languages: List<Name>,
+  specialties: List<Name> = [],
+  exclusions: List<Name> = [],
+}
+
+pub data Post {
+  profile: Profile,
+  // The position in the queue. A lower number has waited longer, whatever the clock does.
+  place: Int,
+}
+
+pub fn Post.name(self) -> read Name { @profile.name }
+pub fn Post.is_caller(self) -> Bool { @profile.role is :caller(_) }
+
+const longest_alone_minutes = 60
+
+// Returns how many interpreters this person needs.
+pub fn Post.team_size(self) -> Int {
+  match @profile.role {
+    :caller(minutes) => if minutes > longest_alone_minutes { 2 } else { 1 }
+    :interpreter => 0
+  }
+}
+
+// A conflict counts whichever of the two declared it.
+pub fn in_conflict(one: Post, other: Post) -> Bool {
+  one.profile.exclusions.has(other.name()) or other.profile.exclusions.has(one.name())
+}
+
+pub type Obstacle = language(Name) | specialty(Name) | conflict
+
+// Returns the first reason why this interpreter can't serve this caller.
+pub fn obstacle(caller: Post, interpreter: Post) -> Obstacle? {
+  claim (result is none) == suits(caller, interpreter)
+
+  needed = caller.profile
+  offered = interpreter.profile
+  if needed.languages.first_where(name => not offered.languages.has(name)) is some(missing) {
+    return :language(missing)
+  }
+
+  if needed.specialties.first_where(name => not offered.specialties.has(name)) is some(missing) {
+    return :specialty(missing)
+  }
+
+  if in_conflict(caller, interpreter) { :conflict } else { none }
+}
+
+// The rules are stated again below for the claims, and call none of the code above.
+
+pub spec fn no_conflict(one: Post, other: Post) -> Bool {
+  (every name in one.profile.exclusions { name != other.profile.name })
+    and (every name in other.profile.exclusions { name != one.profile.name })
+}
+
+pub spec fn suits(caller: Post, interpreter: Post) -> Bool {
+  (every name in caller.profile.languages { interpreter.profile.languages.has(name) })
+    and (every name in caller.profile.specialties { interpreter.profile.specialties.has(name) })
+    and no_conflict(caller, interpreter)
+}

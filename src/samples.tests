@@ -1,0 +1,32 @@
+// Short ways for tests to write people.
+import ./names { Name }
+import ./posts { Minutes, Profile }
+
+pub fn name(text: Str) -> Name { Name.read(text) else panic("a sample name is valid") }
+
+pub fn names_in(words: Str) -> List<Name> { words.words().map(word => name(word)) }
+
+pub fn interpreter(
+  who: Str,
+  languages: Str = "asl",
+  specialties: Str = "",
+  exclusions: Str = "",
+) -> Profile {
+  Profile {
+    name: name(who),
+    role: :interpreter,
+    languages: names_in(languages),
+    specialties: names_in(specialties),
+    exclusions: names_in(exclusions),
+  }
+}
+
+pub fn caller(
+  who: Str,
+  languages: Str = "asl",
+  specialties: Str = "",
+  exclusions: Str = "",
+  minutes: Minutes = 30,
+) -> Profile {
+  Profile { ..interpreter(who, languages, specialties, exclusions), role: :caller(minutes) }
+}
