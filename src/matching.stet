@@ -1,0 +1,79 @@
+// Chooses who is offered to whom, among the people who are free.
+import ./posts { Post, in_conflict, no_conflict, obstacle, suits }
+
+pub data Parties { caller: Post, interpreters: List<Post> }
+
+// Returns the longest-waiting caller who can be fully served, with the interpreters to do it.
+pub fn next_parties(free: [Post]) -> Parties? {
+  claim (result is none) == (every post in free { not can_be_served(post, free) })
+  claim if result is some(parties) {
+    is_sound(parties)
+      and free.has(parties.caller)
+      and every member in parties.interpreters { free.has(member) }
+  }
+
+  // Nobody who has waited longer could have been served.
+  claim if result is some(parties) {
+    every post in free {
+      if can_be_served(post, free) { parties.caller.place <= post.place }
+    }
+  }
+
+  caller = try free.filter(post => find_team(post, free) is not none).min_by(post => post.place)
+  Parties { caller, interpreters: try find_team(caller, free) }
+}
+
+// Returns the interpreters who have been free longest, of those who can serve this caller together.
+pub fn find_team(caller: Post, free: [Post]) -> List<Post>? {
+  claim (result is not none) == can_be_served(caller, free)
+  claim if result is some(team) {
+    is_full_team(caller, team) and every member in team { free.has(member) }
+  }
+
+  if not caller.is_caller() { return none }
+  suitable = free.filter(post => not post.is_caller() and obstacle(caller, post) is none)
+  if caller.team_size() == 1 { return [try suitable.min_by(post => post.place)] }
+
+  first = try suitable
+    .filter(one => suitable.any(other => can_pair(one, other)))
+    .min_by(post => post.place)
+  second = try suitable.filter(other => can_pair(first, other)).min_by(post => post.place)
+  [first, second]
+}
+
+fn can_pair(one: Post, other: Post) -> Bool {
+  one.name() != other.name() and not in_conflict(one, other)
+}
+
+// The rules are stated again below for the claims, and call none of the code above.
+
+pub spec fn may_serve(caller: Post, post: Post) -> Bool {
+  post.profile.role is :interpreter and suits(caller, post)
+}
+
+pub spec fn may_work_together(one: Post, other: Post) -> Bool {
+  one.profile.name != other.profile.name and no_conflict(one, other)
+}
+
+pub spec fn is_full_team(caller: Post, team: [Post]) -> Bool {
+  :caller(minutes) = caller.profile.role else return false
+  (every member in team { may_serve(caller, member) })
+    and if minutes <= 60 {
+      team.size == 1
+    } else {
+      team.size == 2 and may_work_together(team[0], team[1])
+    }
+}
+
+pub spec fn is_sound(parties: Parties) -> Bool {
+  is_full_team(parties.caller, parties.interpreters)
+}
+
+pub spec fn can_be_served(caller: Post, free: [Post]) -> Bool {
+  :caller(minutes) = caller.profile.role else return false
+  any one in free {
+    may_serve(caller, one)
+      and (minutes <= 60
+        or any other in free { may_serve(caller, other) and may_work_together(one, other) })
+  }
+}

@@ -1,0 +1,39 @@
+import ./names
+import ./posts { Profile }
+import ./samples { caller, interpreter }
+
+// The people arrived in this order. They're passed in reverse, so that only their places count.
+fn chosen(people: [Profile]) -> Text {
+  var free = List<Post>()
+  for place, profile in reverse people { free.push(Post { profile, place }) }
+  parties = next_parties(free) else return "nobody"
+  "{parties.caller.name()}: {names.join(parties.interpreters.map(post => post.name()))}"
+}
+
+expect chosen([]) == "nobody"
+expect chosen([caller("ann"), caller("cat")]) == "nobody"
+expect chosen([interpreter("bob"), interpreter("dan")]) == "nobody"
+
+test "the longest-waiting caller gets the interpreter who has been free longest" {
+  expect chosen([caller("cat"), interpreter("dan"), caller("ann"), interpreter("bob")])
+    == "cat: dan"
+}
+
+test "a caller who can't be fully served doesn't hold up the next" {
+  first = each(caller("ann", "bsl"), caller("ann", minutes: 90), caller("ann", exclusions: "bob"))
+  expect chosen([first, caller("cat"), interpreter("bob")]) == "cat: bob"
+}
+
+test "a long appointment gets two interpreters who can work together" {
+  ann = caller("ann", minutes: 90)
+  bob = interpreter("bob", exclusions: "dan")
+  expect chosen([ann, bob, interpreter("dan")]) == "nobody"
+  expect chosen([ann, bob, interpreter("dan"), interpreter("eve")]) == "ann: bob, eve"
+  expect chosen([ann, bob, interpreter("dan"), interpreter("eve", exclusions: "bob")])
+    == "ann: dan, eve"
+}
+
+test "two interpreters can't split a caller's languages between them" {
+  ann = caller("ann", "asl spanish", minutes: 90)
+  expect chosen([ann, interpreter("bob", "asl"), interpreter("dan", "spanish")]) == "nobody"
+}
