@@ -1,7 +1,14 @@
 // Chooses who is offered to whom, among the people who are free.
+import ./names { Name }
 import ./posts { Post, in_conflict, no_conflict, obstacle, suits }
 
 pub data Parties { caller: Post, interpreters: List<Post> }
+
+pub fn Parties.posts(self) -> List<Post> { [@caller] + @interpreters }
+
+pub fn Parties.has(self, name: Name) -> Bool {
+  @caller.name() == name or @interpreters.any(member => member.name() == name)
+}
 
 // Returns the longest-waiting caller who can be fully served, with the interpreters to do it.
 pub fn next_parties(free: [Post]) -> Parties? {
