@@ -2,7 +2,7 @@
 // knows nothing about files or processes, so its rules can be proved.
 import ./matching { Parties, can_be_served, is_sound }
 import ./names { Name }
-import ./posts { Post, Profile }
+import ./posts { Post, Profile, WaiterId }
 
 // An offer, until the last party confirms it. From then on it's a session, with the same id.
 pub data Match { id: Int, parties: Parties, confirmed: Set<Name> = Set(), started: Moment? = none }
@@ -62,12 +62,19 @@ pub fn Board.free(self) -> List<Post> {
 }
 
 // Puts someone at the back of the queue.
-pub fn Board.join(edit self, profile: Profile) {
+pub fn Board.join(edit self, profile: Profile, waiter: WaiterId) {
+  claim every other, post in old @waiting { @waiting.get(other) == post }
+  claim if succeeds {
+    @waiting.get(profile.name) is some(own)
+      and own.profile == profile
+      and every _, post in old @waiting { post.place < own.place }
+  }
+
   name = profile.name
   if @waiting.has(name) { fail Refusal.already_waiting(name) }
   if @match_of(name) is some(session) { fail Refusal.in_session(name, session.id) }
   @last_place += 1
-  @waiting[name] = Post { profile, place: @last_place }
+  @waiting[name] = Post { profile, waiter, place: @last_place }
 }
 
 // Makes offers until nobody who is free can be served.
@@ -110,6 +117,35 @@ pub fn Board.confirm(edit self, name: Name, id: Int, now: Moment) {
   @matches[id] = offer
 }
 
+// Takes someone out of the queue, and calls off any offer that they have.
+pub fn Board.withdraw(edit self, name: Name) {
+  claim not @waiting.has(name)
+  claim every other, post in old @waiting { other == name or @waiting.get(other) == post }
+  claim every id, found in old @matches {
+    @matches.has(id) == (found.started is not none or not includes(found.parties, name))
+  }
+
+  @waiting.swap_remove(name)
+  @matches.retain((_, found) => found.is_session() or not found.parties.has(name))
+}
+
+// Withdraws the posts of processes that have ended. Sessions stay, since they outlive them.
+pub fn Board.drop_dead(edit self, alive: Set<WaiterId>) {
+  claim every _, post in @waiting { alive.has(post.waiter) }
+  claim every name, post in old @waiting {
+    if alive.has(post.waiter) { @waiting.get(name) == post }
+  }
+
+  claim every id, found in old @matches {
+    @matches.has(id) == (found.started is not none or all_alive(found.parties, alive))
+  }
+
+  @waiting.retain((_, post) => alive.has(post.waiter))
+  @matches.retain((_, found) => {
+    found.is_session() or found.parties.posts().all(post => alive.has(post.waiter))
+  })
+}
+
 // The rules are stated again below for the claims, and call none of the code above.
 
 spec fn includes(parties: Parties, name: Name) -> Bool {
@@ -125,6 +161,11 @@ spec fn are_apart(one: Parties, other: Parties) -> Bool {
 spec fn all_confirmed(found: Match) -> Bool {
   found.confirmed.has(found.parties.caller.profile.name)
     and every member in found.parties.interpreters { found.confirmed.has(member.profile.name) }
+}
+
+spec fn all_alive(parties: Parties, alive: Set<WaiterId>) -> Bool {
+  alive.has(parties.caller.waiter)
+    and every member in parties.interpreters { alive.has(member.waiter) }
 }
 
 spec fn is_unmatched(matches: Map<Int, Match>, name: Name) -> Bool {

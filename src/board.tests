@@ -1,16 +1,17 @@
 import ./names
-import ./samples { caller, interpreter, name }
+import ./samples { caller, interpreter, name, waiter }
 
 const noon = Moment.from_seconds(43_200)
 
-// The people arrive in this order, and offers are made after each, as they are in a turn.
+// Offers are made after each arrival, as they are in a turn.
+fn Board.arrive(edit self, profile: Profile) {
+  @join(profile, waiter("{profile.name}"))
+  @make_offers()
+}
+
 fn board_with(people: [Profile]) -> Board {
   var board = Board.new()
-  for profile in people {
-    board.join(profile)
-    board.make_offers()
-  }
-
+  for profile in people { board.arrive(profile) }
   board
 }
 
@@ -43,7 +44,37 @@ test "someone who has an offer isn't given another, and can't confirm anyone els
 test "a name can't be posted twice, in either role" {
   var board = board_with([caller("ann"), interpreter("bob")])
   again = each(caller("Bob"), interpreter("bob"))
-  expect board.join(again) fails :already_waiting(_)
+  expect board.arrive(again) fails :already_waiting(_)
   for who in ["ann", "bob"] { board.confirm(name(who), 1, noon) }
-  expect board.join(again) fails :in_session(_, 1)
+  expect board.arrive(again) fails :in_session(_, 1)
+}
+
+test "a caller whose interpreter cancels or dies is still ahead of later callers" {
+  var board = board_with([caller("ann"), interpreter("bob"), caller("cat")])
+  board.confirm(name("bob"), 1, noon)
+  if each(true, false) {
+    board.withdraw(name("bob"))
+  } else {
+    board.drop_dead(Set.of([waiter("ann"), waiter("cat")]))
+  }
+
+  expect board.confirm(name("ann"), 1, noon) fails :no_offer(_, 1)
+  board.arrive(interpreter("dan"))
+  expect board.summary() == "offer 2: ann, dan"
+}
+
+test "a confirmation doesn't carry over to the next offer" {
+  var board = board_with([caller("ann"), interpreter("bob"), interpreter("dan")])
+  board.confirm(name("ann"), 1, noon)
+  board.withdraw(name("bob"))
+  board.make_offers()
+  board.confirm(name("dan"), 2, noon)
+  expect board.summary() == "offer 2: ann, dan"
+}
+
+test "a session outlives the processes that made it" {
+  var board = board_with([caller("ann"), interpreter("bob")])
+  for who in ["ann", "bob"] { board.confirm(name(who), 1, noon) }
+  board.drop_dead(Set())
+  expect board.summary() == "session 1: ann, bob"
 }

@@ -1,11 +1,11 @@
 import ./names
 import ./posts { Profile }
-import ./samples { caller, interpreter }
+import ./samples { caller, interpreter, post_of }
 
 // The people arrived in this order. They're passed in reverse, so that only their places count.
 fn chosen(people: [Profile]) -> Text {
   var free = List<Post>()
-  for place, profile in reverse people { free.push(Post { profile, place }) }
+  for place, profile in reverse people { free.push(post_of(profile, place)) }
   parties = next_parties(free) else return "nobody"
   "{parties.caller.name()}: {names.join(parties.interpreters.map(post => post.name()))}"
 }

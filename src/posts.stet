@@ -13,8 +13,12 @@ pub data Profile {
   exclusions: List<Name> = [],
 }
 
+// Identifies one waiting process. Unlike a name or a pid, it's never used again.
+pub type WaiterId = distinct Text
+
 pub data Post {
   profile: Profile,
+  waiter: WaiterId,
   // The position in the queue. A lower number has waited longer, whatever the clock does.
   place: Int,
 }

@@ -1,7 +1,7 @@
-import ./samples { caller, interpreter, name }
+import ./samples { caller, interpreter, name, post_of }
 
 fn between(needed: Profile, offered: Profile) -> Obstacle? {
-  obstacle(Post { profile: needed, place: 1 }, Post { profile: offered, place: 2 })
+  obstacle(post_of(needed), post_of(offered))
 }
 
 test "an interpreter has to cover every language and specialty" {
@@ -18,6 +18,6 @@ test "either side can declare a conflict" {
 }
 
 test "more than an hour needs two interpreters" {
-  expect Post { profile: caller("ann", minutes: 60), place: 1 }.team_size() == 1
-  expect Post { profile: caller("ann", minutes: 61), place: 1 }.team_size() == 2
+  expect post_of(caller("ann", minutes: 60)).team_size() == 1
+  expect post_of(caller("ann", minutes: 61)).team_size() == 2
 }

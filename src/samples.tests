@@ -1,6 +1,6 @@
 // Short ways for tests to write people.
 import ./names { Name }
-import ./posts { Minutes, Profile }
+import ./posts { Minutes, Post, Profile, WaiterId }
 
 pub fn name(text: Str) -> Name { Name.read(text) else panic("a sample name is valid") }
 
@@ -29,4 +29,11 @@ pub fn caller(
   minutes: Minutes = 30,
 ) -> Profile {
   Profile { ..interpreter(who, languages, specialties, exclusions), role: :caller(minutes) }
+}
+
+// Each sample person's process is named after them.
+pub fn waiter(who: Str) -> WaiterId { WaiterId(copy who) }
+
+pub fn post_of(profile: Profile, place: Int = 0) -> Post {
+  Post { profile, waiter: waiter("{profile.name}"), place }
 }
