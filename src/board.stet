@@ -1,5 +1,6 @@
 // Everything that the processes share: who is waiting, and the offers and sessions among them. It
 // knows nothing about files or processes, so its rules can be proved.
+import json { Json }
 import ./matching { Parties, can_be_served, is_sound }
 import ./names { Name }
 import ./posts { Post, Profile, WaiterId }
@@ -31,6 +32,9 @@ pub type Board {
   // Every party to a session has confirmed it.
   claim every _, found in @matches { found.started is none or all_confirmed(found) }
 
+pub Board is Json { is_saved = true }
+
+pub type Standing = queued | offered(id: Int) | matched(id: Int)
 pub type Refusal = already_waiting(Name) | in_session(Name, Int) | no_offer(Name, Int)
 
 pub fn Board.new() -> Board { Board {} }
@@ -59,6 +63,19 @@ pub fn Board.free(self) -> List<Post> {
   }
 
   @waiting.values().filter(post => @match_of(post.name()) is none)
+}
+
+// Returns where each process stands. One that isn't listed has nothing left to wait for.
+pub fn Board.standings(self) -> Map<WaiterId, Standing> {
+  var standings = Map<WaiterId, Standing>()
+  for _, post in @waiting { standings[post.waiter] = :queued }
+  for id, found in @matches {
+    for post in found.parties.posts() {
+      standings[post.waiter] = if found.is_session() { :matched(id) } else { :offered(id) }
+    }
+  }
+
+  standings
 }
 
 // Puts someone at the back of the queue.

@@ -1,0 +1,48 @@
+// The shared folder. Processes take turns at its board.json, under a lock on the folder itself.
+// Each turn replaces the whole file, so one that is cut short by a crash changes nothing.
+import io
+import json
+import ./board { Board }
+import ./posts { WaiterId }
+import ./presence { Presence }
+
+pub type Folder { pub top: Path }
+
+pub data Damaged { reason: Text }
+
+fn Folder.board_file(self) -> Path { "{@top}/board.json" }
+
+pub fn Folder.enter(self) -> Presence {
+  _lock = io.lock("{@top}/")
+  Presence.open(@top)
+}
+
+// Makes one change, and the offers that it allows. Returns the board as it then stands.
+pub fn Folder.take_turn<E>(self, change: fn(edit Board) fails E) -> Board {
+  _lock = io.lock("{@top}/")
+  alive = presence.sweep(@top)
+  before = @load()
+  var after = copy before
+  after.drop_dead(alive)
+  change(edit after)
+  after.make_offers()
+
+  // The bells come first, so that a crash can't save a change and leave its waiters asleep. They
+  // need the lock to look, so they can't look too early.
+  for id in to_wake(before, after, alive) { presence.ring(@top, id) }
+  if after != before { io.save(@board_file(), json.encode(after)) }
+  after
+}
+
+fn to_wake(before: Board, after: Board, alive: Set<WaiterId>) -> List<WaiterId> {
+  was = before.standings()
+  now = after.standings()
+
+  // A process may be on neither board, if someone has removed the file.
+  alive.keys().filter(id => not now.has(id) or now.get(id) != was.get(id))
+}
+
+fn Folder.load(self) -> Board {
+  saved = io.read(@board_file()) catch io.Error { reason: :missing, .. } { return Board.new() }
+  json.decode_saved<Board>(saved) catch e { fail Damaged { reason: "{e}" } }
+}

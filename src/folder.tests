@@ -1,0 +1,46 @@
+import system { FakeDisk }
+import ./posts { Profile }
+import ./samples { caller, interpreter, name }
+
+with Fs, Disk, FileInfo, FileControl = FakeDisk.new()
+
+fn new_folder() -> Folder {
+  io.make_folders("desk")
+  Folder { top: "desk" }
+}
+
+fn Folder.arrive(self, profile: Profile) -> Presence {
+  own = @enter()
+  _ = @take_turn((edit board) => board.join(profile, own.id))
+  own.clear_bell()
+  own
+}
+
+test "an offer wakes only its parties" {
+  desk = new_folder()
+  ann = desk.arrive(caller("ann"))
+  cat = desk.arrive(caller("cat"))
+  bob = desk.arrive(interpreter("bob"))
+  expect ann.was_rung() and not cat.was_rung()
+  expect desk.load().standings().get(bob.id) == :offered(1)
+}
+
+test "the next turn clears away a dead waiter, and nothing else" {
+  desk = new_folder()
+  _ = desk.arrive(caller("ann"))
+  io.save("desk/waiters/notes.txt", "mine")
+  bob = desk.arrive(interpreter("bob"))
+  expect desk.load().waiting.keys() == [name("bob")]
+  expect io.list_names("desk/waiters") == ["{bob.id}", "notes.txt"]
+}
+
+test "a board that is unreadable or breaks a rule is refused, and isn't overwritten" {
+  desk = new_folder()
+  _ann = desk.arrive(caller("ann"))
+  _bob = desk.arrive(interpreter("bob"))
+  good = io.read_text("desk/board.json")
+  bad = each("", good.first_bytes(50), good.replace(`"exclusions":[]`, `"exclusions":["bob"]`))
+  io.save("desk/board.json", bad)
+  expect desk.arrive(caller("cat")) fails Damaged { .. }
+  expect io.read_text("desk/board.json") == bad
+}

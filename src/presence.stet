@@ -1,0 +1,56 @@
+// How waiting processes see and wake each other. Each has a folder of its own in waiters/, which it
+// keeps locked. The kernel drops that lock however the process ends, so a folder that can be locked
+// belongs to a dead one. To wake a process, another one puts a file, the bell, in its folder.
+import codec
+import io
+import ./posts { WaiterId }
+
+const id_bytes = 16
+
+pub type Presence { top: Path, pub readonly id: WaiterId, lock: io.Lock }
+
+fn folder_of(top: Path, id: WaiterId) -> Path { "{top}/waiters/{id}" }
+fn bell_of(top: Path, id: WaiterId) -> Path { "{folder_of(top, id)}/bell" }
+
+// The caller has to hold the shared folder's lock, or a sweep could come between the making of this
+// folder and its locking.
+pub fn Presence.open(top: Path) -> Presence {
+  id = WaiterId(codec.hex(Random.bytes(id_bytes)))
+  io.make_folders(folder_of(top, id), durable: false)
+  Presence { top, id, lock: io.lock("{folder_of(top, id)}/") }
+}
+
+pub fn Presence.was_rung(self) -> Bool { io.exists(bell_of(@top, @id)) }
+pub fn Presence.clear_bell(self) { io.remove(bell_of(@top, @id), durable: false) }
+
+pub fn ring(top: Path, id: WaiterId) { _ = io.open_to_write(bell_of(top, id), durable: false) }
+
+// The probe is a shared lock, so that two probes can't take each other for the owner.
+pub fn is_alive(top: Path, id: WaiterId) -> Bool {
+  _ = io.lock("{folder_of(top, id)}/", 0s, shared: true) catch e {
+    if e.reason is :busy { return true }
+    if e.reason is :missing { return false }
+    fail e
+  }
+
+  false
+}
+
+// Removes the folders of dead processes, and returns the live ones. The caller has to hold the
+// shared folder's lock.
+pub fn sweep(top: Path) -> Set<WaiterId> {
+  var alive = Set<WaiterId>()
+  names = io.list_names("{top}/waiters") catch io.Error { reason: :missing, .. } { [] }
+  for name in names {
+    // Anything that this program didn't make is left alone.
+    if codec.from_hex(name)?.size != id_bytes { continue }
+    id = WaiterId(name)
+    if is_alive(top, id) {
+      alive.add(id)
+    } else {
+      io.remove_tree(folder_of(top, id), durable: false)
+    }
+  }
+
+  alive
+}
