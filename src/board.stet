@@ -24,6 +24,7 @@ pub type Board {
   claim every name, post in @waiting { post.profile.name == name and post.place <= @last_place }
   claim every id, found in @matches { found.id == id and id <= @last_id }
   // Nobody is in two sessions or offers.
+  // allow(slow-guard): there's at most one match for each interpreter who is at work.
   claim every id, one in @matches {
     every other_id, other in @matches { id == other_id or are_apart(one.parties, other.parties) }
   }

@@ -1,8 +1,9 @@
-import system { FakeDisk }
+import system { Disks, FakeDisk }
+import unix { FakeWatch }
 import ./posts { Profile }
 import ./samples { caller, interpreter, name }
 
-with Fs, Disk, FileInfo, FileControl = FakeDisk.new()
+with Fs, Disk, Disks, FileInfo, FileControl = FakeDisk.new(), Watch = FakeWatch.new()
 
 fn new_folder() -> Folder {
   io.make_folders("desk")

@@ -16,4 +16,12 @@ pub fn Name.read(typed: Str) -> Name? {
   Name(unicode.name_key(spaced.words().list().join(" ")))
 }
 
+// Reads a list such as "asl,spanish". If commas were part of a name, an exclusion that was written
+// in this way would exclude nobody.
+pub fn read_list(typed: Str) -> List<Name>? {
+  var names = List<Name>()
+  for part in typed.split(',') { names.push(try Name.read(part)) }
+  names
+}
+
 pub fn join(names: [Name]) -> Text { names.map(name => "{name}").join(", ") }

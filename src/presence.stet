@@ -2,12 +2,23 @@
 // keeps locked. The kernel drops that lock however the process ends, so a folder that can be locked
 // belongs to a dead one. To wake a process, another one puts a file, the bell, in its folder.
 import codec
+import file_watch
 import io
+import tasks
 import ./posts { WaiterId }
 
 const id_bytes = 16
 
-pub type Presence { top: Path, pub readonly id: WaiterId, lock: io.Lock }
+// How often to look for what the kernel doesn't announce.
+const poll_interval = 200ms
+
+pub type Presence {
+  top: Path,
+  pub readonly id: WaiterId,
+  lock: io.Lock,
+  // There's no watch if the user has run out of them, often at 128. The bell is then polled.
+  watch: file_watch.TreeWatch?,
+}
 
 fn folder_of(top: Path, id: WaiterId) -> Path { "{top}/waiters/{id}" }
 fn bell_of(top: Path, id: WaiterId) -> Path { "{folder_of(top, id)}/bell" }
@@ -16,8 +27,31 @@ fn bell_of(top: Path, id: WaiterId) -> Path { "{folder_of(top, id)}/bell" }
 // folder and its locking.
 pub fn Presence.open(top: Path) -> Presence {
   id = WaiterId(codec.hex(Random.bytes(id_bytes)))
-  io.make_folders(folder_of(top, id), durable: false)
-  Presence { top, id, lock: io.lock("{folder_of(top, id)}/") }
+  own = folder_of(top, id)
+  io.make_folders(own, durable: false)
+  Presence { top, id, lock: io.lock("{own}/"), watch: try_watch(own) }
+}
+
+fn try_watch(own: Path) -> file_watch.TreeWatch? {
+  file_watch.watch_tree(own, []) catch _ { return none }
+}
+
+// Waits until the bell rings, one of the partners dies, this process's folder is removed or the
+// task is canceled.
+pub fn Presence.wait(edit self, partners: [WaiterId]) {
+  while not tasks.is_canceled() {
+    if @was_rung() or not io.exists(folder_of(@top, @id)) { return }
+    if partners.any(partner => not is_alive(@top, partner)) { return }
+    @pause(if partners.is_empty() { forever } else { poll_interval })
+  }
+}
+
+fn Presence.pause(edit self, longest: Duration) {
+  if edit @watch is some(watch) {
+    _ = tasks.limit_waits(longest, () => watch.next())
+  } else {
+    _ = tasks.sleep(min(longest, poll_interval))
+  }
 }
 
 pub fn Presence.was_rung(self) -> Bool { io.exists(bell_of(@top, @id)) }
@@ -27,7 +61,7 @@ pub fn ring(top: Path, id: WaiterId) { _ = io.open_to_write(bell_of(top, id), du
 
 // The probe is a shared lock, so that two probes can't take each other for the owner.
 pub fn is_alive(top: Path, id: WaiterId) -> Bool {
-  _ = io.lock("{folder_of(top, id)}/", 0s, shared: true) catch e {
+  _probe = io.lock("{folder_of(top, id)}/", 0s, shared: true) catch e {
     if e.reason is :busy { return true }
     if e.reason is :missing { return false }
     fail e

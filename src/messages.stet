@@ -1,0 +1,37 @@
+// The lines of JSON that a waiter prints. They leave out exclusions, which are private.
+import json { Json }
+import ./board { Match }
+import ./names { Name }
+
+type Message = session(Terms)
+
+Message is Json { tag = :member("type") }
+
+data Terms {
+  id: Int,
+  started: Moment?,
+  caller: Name,
+  interpreters: List<Name>,
+  languages: List<Name>,
+  specialties: List<Name>,
+  minutes: Int,
+}
+
+fn terms_of(found: Match) -> Terms {
+  caller = found.parties.caller.profile
+  :caller(minutes) = caller.role else panic("a match on the board has a caller")
+  Terms {
+    id: found.id,
+    started: found.started,
+    caller: caller.name,
+    interpreters: found.parties.interpreters.map(post => post.name()),
+    languages: caller.languages,
+    specialties: caller.specialties,
+    minutes,
+  }
+}
+
+fn line(message: Message) -> Text { json.encode(message) + "\n" }
+
+// The record depends on nothing but the saved session, so every party gets the same bytes.
+pub fn session(found: Match) -> Text { line(:session(terms_of(found))) }

@@ -1,0 +1,36 @@
+// One caller's or interpreter's process, from its post to its session.
+import ./board { Board, Match }
+import ./folder { Folder }
+import ./posts { Profile, WaiterId }
+import ./presence { Presence }
+
+type Waiter { desk: Folder, profile: Profile, own: Presence }
+
+// Returns the session, or none if the post was withdrawn first.
+pub fn wait_for_session(desk: Folder, profile: Profile) -> Match? {
+  var waiter = Waiter { desk, profile, own: desk.enter() }
+  waiter.run()
+}
+
+fn Waiter.run(edit self) -> Match? {
+  var seen = @desk.take_turn((edit board) => board.join(@profile, @own.id))
+  loop {
+    match try seen.standings().get(@own.id) {
+      :matched(id) => return seen.matches[id]
+      :offered(id) => @own.wait(waiters_in(seen.matches[id]))
+      :queued => @own.wait([])
+    }
+
+    // Clearing the bell after the turn could lose a ring.
+    @own.clear_bell()
+    seen = @desk.take_turn((edit board) => @respond(edit board))
+  }
+}
+
+fn waiters_in(offer: Match) -> List<WaiterId> { offer.parties.posts().map(post => post.waiter) }
+
+fn Waiter.respond(self, edit board: Board) {
+  if board.standings().get(@own.id) is some(:offered(id)) {
+    board.confirm(@profile.name, id, Clock.now())
+  }
+}
