@@ -14,15 +14,27 @@ pub fn Match.unconfirmed(self) -> List<Post> {
   @parties.posts().filter(post => not @confirmed.has(post.name()))
 }
 
+// The place of someone whose partner canceled their session. It's theirs when they post again.
+pub data KeptPlace { place: Int, is_caller: Bool }
+
 pub type Board {
   // A post stays here during an offer, so an offer that falls through can't cost anyone a place.
   pub readonly waiting: Map<Name, Post> = Map(),
   pub readonly matches: Map<Int, Match> = Map(),
+  pub readonly kept_places: Map<Name, KeptPlace> = Map(),
+  // Sessions that are over, but whose record a party's process may not have collected yet.
+  finished: Map<Int, Match> = Map(),
   last_place: Int = 0,
   last_id: Int = 0,
 }
   claim every name, post in @waiting { post.profile.name == name and post.place <= @last_place }
-  claim every id, found in @matches { found.id == id and id <= @last_id }
+  claim every _, kept in @kept_places { kept.place <= @last_place }
+  claim every id, found in @matches {
+    found.id == id
+      and id <= @last_id
+      and found.parties.caller.place <= @last_place
+      and every member in found.parties.interpreters { member.place <= @last_place }
+  }
   // Nobody is in two sessions or offers.
   // allow(slow-guard): there's at most one match for each interpreter who is at work.
   claim every id, one in @matches {
@@ -30,13 +42,25 @@ pub type Board {
   }
   // Every match has a full team, with the right languages and specialties and no conflict.
   claim every _, found in @matches { is_sound(found.parties) }
+  // Nobody interprets for themselves.
+  claim every _, found in @matches {
+    every member in found.parties.interpreters {
+      member.profile.name != found.parties.caller.profile.name
+    }
+  }
   // Every party to a session has confirmed it.
   claim every _, found in @matches { found.started is none or all_confirmed(found) }
 
 pub Board is Json { is_saved = true }
 
 pub type Standing = queued | offered(id: Int) | matched(id: Int)
-pub type Refusal = already_waiting(Name) | in_session(Name, Int) | no_offer(Name, Int)
+
+pub type Refusal =
+  | already_waiting(Name)
+  | in_session(Name, Int)
+  | no_offer(Name, Int)
+  | no_session(Int)
+  | unknown(Name)
 
 pub fn Board.new() -> Board { Board {} }
 
@@ -51,6 +75,20 @@ pub fn Board.match_of(self, name: Name) -> read Match? {
   }
 
   none
+}
+
+pub fn Board.session_of(self, name: Name) -> Match? {
+  claim every _, found in @matches {
+    if found.started is not none and includes(found.parties, name) { identical(result, found) }
+  }
+
+  own = try @match_of(name)
+  if own.is_session() { own } else { none }
+}
+
+// Returns the offer or session that a Standing names.
+pub fn Board.find(self, id: Int) -> read Match {
+  @matches.get(id) else @finished.get(id) else panic("a standing names a match on its own board")
 }
 
 // Returns the people who could be given an offer now.
@@ -70,7 +108,8 @@ pub fn Board.free(self) -> List<Post> {
 pub fn Board.standings(self) -> Map<WaiterId, Standing> {
   var standings = Map<WaiterId, Standing>()
   for _, post in @waiting { standings[post.waiter] = :queued }
-  for id, found in @matches {
+  for found in @matches.values() + @finished.values() {
+    id = found.id
     for post in found.parties.posts() {
       standings[post.waiter] = if found.is_session() { :matched(id) } else { :offered(id) }
     }
@@ -79,20 +118,30 @@ pub fn Board.standings(self) -> Map<WaiterId, Standing> {
   standings
 }
 
-// Puts someone at the back of the queue.
+// Puts someone at the back of the queue, unless a place was kept for them in this role.
 pub fn Board.join(edit self, profile: Profile, waiter: WaiterId) {
   claim every other, post in old @waiting { @waiting.get(other) == post }
   claim if succeeds {
     @waiting.get(profile.name) is some(own)
       and own.profile == profile
-      and every _, post in old @waiting { post.place < own.place }
+      and if (old @kept_places).get(profile.name) is some(kept)
+          and kept.is_caller == (profile.role is :caller(_)) {
+            own.place == kept.place
+          } else {
+            every _, post in old @waiting { post.place < own.place }
+          }
   }
 
   name = profile.name
   if @waiting.has(name) { fail Refusal.already_waiting(name) }
   if @match_of(name) is some(session) { fail Refusal.in_session(name, session.id) }
   @last_place += 1
-  @waiting[name] = Post { profile, waiter, place: @last_place }
+  var post = Post { profile, waiter, place: @last_place }
+  if @kept_places.swap_remove(name) is some(kept) and kept.is_caller == post.is_caller() {
+    post.place = kept.place
+  }
+
+  @waiting[name] = post
 }
 
 // Makes offers until nobody who is free can be served.
@@ -147,6 +196,48 @@ pub fn Board.withdraw(edit self, name: Name) {
   @matches.retain((_, found) => found.is_session() or not found.parties.has(name))
 }
 
+// Frees a session's parties to post again.
+pub fn Board.end_session(edit self, id: Int) {
+  claim succeeds == ((old @matches).get(id)?.started is not none)
+  claim every other, found in old @matches { other == id or identical(@matches.get(other), found) }
+
+  session = @matches.get(id) else fail Refusal.no_session(id)
+  if not session.is_session() { fail Refusal.no_session(id) }
+  @finished[id] = session
+  @matches.swap_remove(id)
+}
+
+// Cancels whatever someone has: a post, a session or a kept place. The processes of their partners
+// in a session have had their records, so those places are kept until they post again.
+pub fn Board.cancel(edit self, name: Name) {
+  claim every other, post in old @waiting { other == name or @waiting.get(other) == post }
+  claim if (old self).session_of(name) is some(session) {
+    not @matches.has(session.id) and every post in session.parties.posts() {
+      post.profile.name == name or @kept_places.get(post.profile.name) == place_of(post)
+    }
+  }
+
+  if @session_of(name) is some(session) {
+    @end_session(session.id)
+    parties = session.parties.posts()
+    for at, partner in parties {
+      invariant every post in parties[..at] {
+        post.profile.name == name or @kept_places.get(post.profile.name) == place_of(post)
+      }
+
+      if partner.name() == name { continue }
+      @kept_places[partner.name()] = KeptPlace {
+        place: partner.place,
+        is_caller: partner.is_caller(),
+      }
+    }
+  } else if @waiting.has(name) {
+    @withdraw(name)
+  } else if @kept_places.swap_remove(name) is none {
+    fail Refusal.unknown(name)
+  }
+}
+
 // Withdraws the posts of processes that have ended. Sessions stay, since they outlive them.
 pub fn Board.drop_dead(edit self, alive: Set<WaiterId>) {
   claim every _, post in @waiting { alive.has(post.waiter) }
@@ -162,6 +253,8 @@ pub fn Board.drop_dead(edit self, alive: Set<WaiterId>) {
   @matches.retain((_, found) => {
     found.is_session() or found.parties.posts().all(post => alive.has(post.waiter))
   })
+
+  @finished.retain((_, found) => found.parties.posts().any(post => alive.has(post.waiter)))
 }
 
 // The rules are stated again below for the claims, and call none of the code above.
@@ -202,4 +295,8 @@ spec fn is_fair(offer: Match, free: [Post]) -> Bool {
     and every post in free {
       if can_be_served(post, free) { offer.parties.caller.place <= post.place }
     }
+}
+
+spec fn place_of(post: Post) -> KeptPlace {
+  KeptPlace { place: post.place, is_caller: post.profile.role is :caller(_) }
 }

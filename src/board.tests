@@ -78,3 +78,23 @@ test "a session outlives the processes that made it" {
   board.drop_dead(Set())
   expect board.summary() == "session 1: ann, bob"
 }
+
+test "an offer can't be ended as a session" {
+  var board = board_with([caller("ann"), interpreter("bob")])
+  expect board.end_session(1) fails :no_session(1)
+}
+
+test "a kept place is lost by canceling it, or by posting in the other role" {
+  var board = board_with([caller("ann"), interpreter("bob")])
+  for who in ["ann", "bob"] { board.confirm(name(who), 1, noon) }
+  board.cancel(name("bob"))
+  expect board.kept_places.keys() == [name("ann")]
+  if each(true, false) {
+    board.cancel(name("ann"))
+    board.arrive(caller("ann"))
+  } else {
+    board.arrive(interpreter("ann"))
+  }
+
+  expect board.waiting[name("ann")].place == 3 and board.kept_places.is_empty()
+}

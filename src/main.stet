@@ -4,7 +4,7 @@
 import cli
 import io
 import system
-import ./board { Refusal }
+import ./board { Board, Refusal }
 import ./folder { Damaged, Folder }
 import ./messages
 import ./names { Name }
@@ -15,8 +15,10 @@ import ./waiter
 data Meet { folder: cli.File, command: Command }
 
 type Command =
-  | caller(name: TypedName, Request)      // wait for interpreters, and print the session record
+  | caller(name: TypedName, Request)  // wait for interpreters, and print the session record
   | interpreter(name: TypedName, Skills)  // wait for a caller, and print the session record
+  | cancel(name: TypedName)  // cancel someone's wait or session. Their partners keep their places
+  | end(session: Int)  // end a session, so that its parties can post again
 
 data Request {
   language: Languages,          // a language that each interpreter must have
@@ -81,11 +83,18 @@ fn wait(desk: Folder, profile: Profile) -> u8 {
   0
 }
 
+fn change<E>(desk: Folder, step: fn(edit Board) fails E) -> u8 {
+  _ = desk.take_turn(step)
+  0
+}
+
 fn run(desk: Folder, command: Command) -> u8 {
   match command {
     :caller(name, Request { language, specialty, exclude, minutes }) =>
       wait(desk, profile_of(name, :caller(minutes), Skills { language, specialty, exclude }))
     :interpreter(name, skills) => wait(desk, profile_of(name, :interpreter, skills))
+    :cancel(name) => change(desk, (edit board) => board.cancel(name_of(name)))
+    :end(id) => change(desk, (edit board) => board.end_session(id))
   }
 }
 
@@ -94,6 +103,8 @@ fn explain(refusal: Refusal) -> Text {
     :already_waiting(name) => "{name} is already waiting"
     :in_session(name, id) => "{name} is still in session {id}"
     :no_offer(name, id) => "offer {id} isn't open to {name}"
+    :no_session(id) => "session {id} isn't in progress"
+    :unknown(name) => "{name} isn't waiting or in a session"
   }
 }
 

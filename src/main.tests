@@ -102,3 +102,50 @@ test "a wrong command line, a missing folder and a damaged board are reported" w
     expect damaged.exit_code == 1 and damaged.stderr.starts_with("meet: board.json is damaged: ")
   })
 }
+
+test "a canceled waiter exits, and the partner is still first" with scenarios {
+  with_desk(() => {
+    bob = arrive("interpreter bob -l asl")
+    bob.signal(:stop)
+    ann = arrive("caller ann -l asl")
+    cat = arrive("caller cat -l asl")
+    expect meet("cancel Bob") == CommandResult {}
+    expect meet("cancel bob") == refusal("bob isn't waiting or in a session")
+
+    // The old process mustn't take the new post of the same name for its own.
+    expect_session([ann, arrive("interpreter bob -l asl")], "ann", "bob")
+    bob.signal(:cont)
+    expect bob.wait_for_exit(1s) == 3 and bob.stdout() == ""
+    expect cat.exit_code() is none
+  })
+}
+
+test "when a session is canceled, the partner comes back to the same place" with scenarios {
+  with_desk(() => {
+    ann = arrive("caller ann -l asl")
+    cat = arrive("caller cat -l asl")
+    expect_session([ann, arrive("interpreter bob -l asl")], "ann", "bob")
+    expect meet("cancel bob") == CommandResult {}
+    expect_session([arrive("caller ann -l asl"), arrive("interpreter dan -l asl")], "ann", "dan")
+
+    // After a session that ends in the usual way, she goes to the back.
+    expect meet("end 2") == CommandResult {}
+    expect meet("end 2") == refusal("session 2 isn't in progress")
+    _ = arrive("caller ann -l asl")
+    expect_session([cat, arrive("interpreter dan -l asl")], "cat", "dan")
+  })
+}
+
+test "a slow party still receives the record of a session that is over" with scenarios {
+  with_desk(() => {
+    bob = arrive("interpreter bob -l asl")
+    bob.signal(:stop)
+    ann = arrive("caller ann -l asl")
+    ann.signal(:stop)
+    bob.signal(:cont)
+    expect bob.wait_for_exit(1s) == 0
+    expect meet(each("end 1", "cancel bob")) == CommandResult {}
+    ann.signal(:cont)
+    expect_session([ann, bob], "ann", "bob")
+  })
+}

@@ -16,8 +16,8 @@ fn Waiter.run(edit self) -> Match? {
   var seen = @desk.take_turn((edit board) => board.join(@profile, @own.id))
   loop {
     match try seen.standings().get(@own.id) {
-      :matched(id) => return seen.matches[id]
-      :offered(id) => @own.wait(waiters_in(seen.matches[id]))
+      :matched(id) => return seen.find(id)
+      :offered(id) => @own.wait(waiters_in(seen.find(id)))
       :queued => @own.wait([])
     }
 
