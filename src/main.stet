@@ -3,6 +3,7 @@
 // Reads the command line, runs the command and turns its outcome into an exit code.
 import cli
 import io
+import sockets
 import system
 import ./board { Board, Refusal }
 import ./folder { Damaged, Folder }
@@ -75,12 +76,19 @@ fn profile_of(name: TypedName, role: Role, skills: Skills) -> Profile {
   }
 }
 
-fn wait(desk: Folder, profile: Profile) -> u8 {
-  session =
-    waiter.wait_for_session(desk, profile) else return report(canceled, "the wait was canceled")
+// If a waiter can't get a turn this soon after a signal, it dies, which withdraws its post too.
+const grace = 5s
 
-  io.write_stdout(messages.session(session))
-  0
+fn wait(desk: Folder, profile: Profile) -> u8 {
+  (is_matched, received) = sockets.until_signal([:int, :term, :hup], grace, () => {
+    session = waiter.wait_for_session(desk, profile) else return false
+    as_cleanup(() => io.write_stdout(messages.session(session)))
+    true
+  })
+
+  if is_matched { return 0 }
+  if received is some(signal) { Signals.exit_with_signal(signal) }
+  report(canceled, "the wait was canceled")
 }
 
 fn change<E>(desk: Folder, step: fn(edit Board) fails E) -> u8 {

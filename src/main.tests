@@ -1,5 +1,10 @@
 // These tests run several copies of the real main on one simulated machine.
+import sim
+import unix { SignalKind }
 import server/scenarios { CommandResult, HostProcess, run_command, start_command, write_file }
+
+// A handshake makes fewer file operations than this.
+const last_operation = 250
 
 fn with_desk(scene: fn()) {
   scenarios.run(main, autostart: false, files: [("desk/.keep", "")], scene)
@@ -147,5 +152,56 @@ test "a slow party still receives the record of a session that is over" with sce
     expect meet(each("end 1", "cancel bob")) == CommandResult {}
     ann.signal(:cont)
     expect_session([ann, bob], "ann", "bob")
+  })
+}
+
+test "a signal withdraws the post, and the partner goes to the next in line" with scenarios {
+  with_desk(() => {
+    bob = arrive("interpreter bob -l asl")
+    bob.signal(:stop)
+    ann = arrive("caller ann -l asl")
+    cat = arrive("caller cat -l asl")
+    (signal, exit_code) = each((SignalKind.term, 143), (SignalKind.int, 130), (SignalKind.hup, 129))
+    ann.signal(signal)
+    expect ann.wait_for_exit(1s) == exit_code and ann.stdout() == ""
+    bob.signal(:cont)
+    expect_session([cat, bob], "cat", "bob")
+  })
+}
+
+test "a signal that comes after the last confirmation doesn't lose the record" with scenarios {
+  with_desk(() => {
+    bob = arrive("interpreter bob -l asl")
+    bob.signal(:stop)
+    ann = arrive("caller ann -l asl")
+    ann.signal(:stop)
+    bob.signal(:cont)
+    expect bob.wait_for_exit(1s) == 0
+    ann.signal(:term)
+    ann.signal(:cont)
+    expect_session([ann, bob], "ann", "bob")
+  })
+}
+
+test "wherever a signal lands in the handshake, both have the session or neither does"
+    with scenarios {
+  with_desk(() => {
+    bob = arrive("interpreter bob -l asl")
+    ann = start_command("desk caller ann -l asl")
+    operation = each(1..=last_operation)
+    (_, signaled) = sim.pause_at_file_operation(
+      operation,
+      1m,
+      () => ann.wait_for_exit(1m),
+      _ => ann.signal(:term),
+    )
+
+    if operation == last_operation { expect signaled is none }  // So no operation was left out.
+    if ann.wait_for_exit(1m) == 0 {
+      expect_session([ann, bob], "ann", "bob")
+    } else {
+      expect ann.exit_code() == 143 and ann.stdout() == ""
+      expect_session([arrive("caller cat -l asl"), bob], "cat", "bob")
+    }
   })
 }

@@ -1,4 +1,5 @@
 // One caller's or interpreter's process, from its post to its session.
+import tasks
 import ./board { Board, Match }
 import ./folder { Folder }
 import ./posts { Profile, WaiterId }
@@ -6,10 +7,14 @@ import ./presence { Presence }
 
 type Waiter { desk: Folder, profile: Profile, own: Presence }
 
-// Returns the session, or none if the post was withdrawn first.
+// Returns the session, or none if the post was withdrawn or the task was canceled first.
 pub fn wait_for_session(desk: Folder, profile: Profile) -> Match? {
   var waiter = Waiter { desk, profile, own: desk.enter() }
-  waiter.run()
+  waiter.run() catch e {
+    // A cancel that comes during a turn makes it fail, whether or not it was saved.
+    if not tasks.is_canceled() { fail e }
+    as_cleanup(() => waiter.leave())
+  }
 }
 
 fn Waiter.run(edit self) -> Match? {
@@ -21,10 +26,24 @@ fn Waiter.run(edit self) -> Match? {
       :queued => @own.wait([])
     }
 
+    if tasks.is_canceled() { return as_cleanup(() => @leave()) }
+
     // Clearing the bell after the turn could lose a ring.
     @own.clear_bell()
     seen = @desk.take_turn((edit board) => @respond(edit board))
   }
+}
+
+// Withdraws the post. If the last confirmation got there first, the partners have been promised the
+// session, so it's returned after all.
+fn Waiter.leave(self) -> Match? {
+  seen = @desk.take_turn((edit board) => {
+    if board.standings().get(@own.id) is some(standing) and standing is not :matched(_) {
+      board.withdraw(@profile.name)
+    }
+  })
+
+  if seen.standings().get(@own.id) is some(:matched(id)) { seen.find(id) } else { none }
 }
 
 fn waiters_in(offer: Match) -> List<WaiterId> { offer.parties.posts().map(post => post.waiter) }
