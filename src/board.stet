@@ -184,6 +184,23 @@ pub fn Board.confirm(edit self, name: Name, id: Int, now: Moment) {
   @matches[id] = offer
 }
 
+// Calls off an offer. Everyone stays in the queue, but whoever declined isn't offered the other
+// side again.
+pub fn Board.decline(edit self, name: Name, id: Int) {
+  claim keeps_places(old @waiting, @waiting)
+  claim if succeeds { not @matches.has(id) }
+
+  offer = @matches.get(id) else fail Refusal.no_offer(name, id)
+  if offer.is_session() or not offer.parties.has(name) { fail Refusal.no_offer(name, id) }
+  if edit @waiting.get(name) is some(post) {
+    for other in offer.parties.posts() {
+      if other.is_caller() != post.is_caller() { post.declined.push(other.name()) }
+    }
+  }
+
+  @matches.swap_remove(id)
+}
+
 // Takes someone out of the queue, and calls off any offer that they have.
 pub fn Board.withdraw(edit self, name: Name) {
   claim not @waiting.has(name)
@@ -277,6 +294,12 @@ spec fn all_confirmed(found: Match) -> Bool {
 spec fn all_alive(parties: Parties, alive: Set<WaiterId>) -> Bool {
   alive.has(parties.caller.waiter)
     and every member in parties.interpreters { alive.has(member.waiter) }
+}
+
+spec fn keeps_places(before: Map<Name, Post>, after: Map<Name, Post>) -> Bool {
+  every name, post in before {
+    after.get(name) is some(now) and now.place == post.place and now.profile == post.profile
+  }
 }
 
 spec fn is_unmatched(matches: Map<Int, Match>, name: Name) -> Bool {

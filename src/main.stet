@@ -16,35 +16,39 @@ import ./waiter
 data Meet { folder: cli.File, command: Command }
 
 type Command =
-  | caller(name: TypedName, Request)  // wait for interpreters, and print the session record
-  | interpreter(name: TypedName, Skills)  // wait for a caller, and print the session record
-  | cancel(name: TypedName)  // cancel someone's wait or session. Their partners keep their places
-  | end(session: Int)  // end a session, so that its parties can post again
+  | caller(name: TypedName, Request)       // wait for interpreters, and print the session record
+  | interpreter(name: TypedName, Posting)  // wait for a caller, and print the session record
+  | confirm(name: TypedName, offer: Int)   // say yes to an offer
+  | decline(name: TypedName, offer: Int)   // say no to an offer, and go on waiting
+  | cancel(name: TypedName)                // cancel a wait or a session. Partners keep their places
+  | end(session: Int)                      // end a session, so that its parties can post again
 
 data Request {
   language: Languages,          // a language that each interpreter must have
   specialty: List<TypedNames>,  // a specialty that each interpreter must have
   exclude: List<TypedNames>,    // an interpreter with a conflict of interest
   minutes: Minutes = 30,        // the appointment's length. Over 60 needs two interpreters
+  ask: Bool,                    // print each offer, and wait for `confirm` or `decline`
 }
 
-data Skills {
+data Posting {
   language: Languages,          // a language that you work in
   specialty: List<TypedNames>,  // a specialty that you have
   exclude: List<TypedNames>,    // a caller or a colleague with a conflict of interest
+  ask: Bool,                    // print each offer, and wait for `confirm` or `decline`
 }
 
 Meet is cli.Cli { folder as "FOLDER", command as "COMMAND" }
 
 Request is cli.Cli {
-  language as "-l --language NAMES",
-  specialty as "-s --specialty NAMES",
+  language as "-l --language NAMES"
+  specialty as "-s --specialty NAMES"
   exclude as "-x --exclude NAMES"
 }
 
-Skills is cli.Cli {
-  language as "-l --language NAMES",
-  specialty as "-s --specialty NAMES",
+Posting is cli.Cli {
+  language as "-l --language NAMES"
+  specialty as "-s --specialty NAMES"
   exclude as "-x --exclude NAMES"
 }
 
@@ -66,22 +70,27 @@ fn names_in(lists: [TypedNames]) -> List<Name> {
     .keys()
 }
 
-fn profile_of(name: TypedName, role: Role, skills: Skills) -> Profile {
+fn Request.posting(self) -> Posting {
+  Posting { language: @language, specialty: @specialty, exclude: @exclude, ask: @ask }
+}
+
+fn profile_of(name: TypedName, role: Role, posting: Posting) -> Profile {
   Profile {
     name: name_of(name),
     role,
-    languages: names_in(skills.language),
-    specialties: names_in(skills.specialty),
-    exclusions: names_in(skills.exclude),
+    languages: names_in(posting.language),
+    specialties: names_in(posting.specialty),
+    exclusions: names_in(posting.exclude),
   }
 }
 
 // If a waiter can't get a turn this soon after a signal, it dies, which withdraws its post too.
 const grace = 5s
 
-fn wait(desk: Folder, profile: Profile) -> u8 {
+fn wait(desk: Folder, name: TypedName, role: Role, posting: Posting) -> u8 {
+  profile = profile_of(name, role, posting)
   (is_matched, received) = sockets.until_signal([:int, :term, :hup], grace, () => {
-    session = waiter.wait_for_session(desk, profile) else return false
+    session = waiter.wait_for_session(desk, profile, posting.ask) else return false
     as_cleanup(() => io.write_stdout(messages.session(session)))
     true
   })
@@ -98,9 +107,11 @@ fn change<E>(desk: Folder, step: fn(edit Board) fails E) -> u8 {
 
 fn run(desk: Folder, command: Command) -> u8 {
   match command {
-    :caller(name, Request { language, specialty, exclude, minutes }) =>
-      wait(desk, profile_of(name, :caller(minutes), Skills { language, specialty, exclude }))
-    :interpreter(name, skills) => wait(desk, profile_of(name, :interpreter, skills))
+    :caller(name, request) => wait(desk, name, :caller(request.minutes), request.posting())
+    :interpreter(name, posting) => wait(desk, name, :interpreter, posting)
+    :confirm(name, id) =>
+      change(desk, (edit board) => board.confirm(name_of(name), id, Clock.now()))
+    :decline(name, id) => change(desk, (edit board) => board.decline(name_of(name), id))
     :cancel(name) => change(desk, (edit board) => board.cancel(name_of(name)))
     :end(id) => change(desk, (edit board) => board.end_session(id))
   }

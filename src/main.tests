@@ -205,3 +205,53 @@ test "wherever a signal lands in the handshake, both have the session or neither
     }
   })
 }
+
+test "with --ask, the session waits for each person's answer" with scenarios {
+  with_desk(() => {
+    ann = arrive("caller ann -l asl --minutes 90 --ask -x eve")
+    bob = arrive("interpreter bob -l asl")
+    dan = arrive("interpreter dan -l asl --ask")
+    expect ann.stdout() == dan.stdout()
+    expect ann.stdout()
+      == `{"type":"offer","id":1,"caller":"ann","interpreters":["bob","dan"],`
+        + `"languages":["asl"],"specialties":[],"minutes":90}`
+        + "\n"
+
+    expect meet("confirm ann 1") == CommandResult {}
+    expect bob.wait_for_exit(5s) is none
+    expect meet("confirm dan 1") == CommandResult {}
+    expect_session([ann, bob, dan], "ann", "bob dan")
+    expect meet("decline dan 1") == refusal("offer 1 isn't open to dan")
+  })
+}
+
+test "a declined offer isn't made again, and both sides keep their places" with scenarios {
+  with_desk(() => {
+    ann = arrive("caller ann -l asl --ask")
+    cat = arrive("caller cat -l asl -x bob")
+    bob = arrive("interpreter bob -l asl --ask")
+    expect meet("decline {each("ann", "bob")} 1") == CommandResult {}
+    scenarios.wait(1s)
+    for party in [ann, bob] {
+      expect last_line(party.stdout()) == `{"type":"offer_closed","id":1}`
+    }
+
+    // A late yes to the old offer doesn't confirm the new one.
+    dan = arrive("interpreter dan -l asl")
+    expect meet("confirm ann 1") == refusal("offer 1 isn't open to ann")
+    expect meet("confirm ann 2") == CommandResult {}
+    expect_session([ann, dan], "ann", "dan")
+    expect cat.exit_code() is none
+  })
+}
+
+test "the confirmation of someone who has since died doesn't count" with scenarios {
+  with_desk(() => {
+    ann = arrive("caller ann -l asl --ask")
+    bob = arrive("interpreter bob -l asl")
+    ann.signal(:stop)  // So it's the confirmation's own turn that has to notice.
+    bob.signal(:kill)
+    expect bob.wait_for_exit(1s) is not none
+    expect meet("confirm ann 1") == refusal("offer 1 isn't open to ann")
+  })
+}

@@ -3,7 +3,7 @@ import json { Json }
 import ./board { Match }
 import ./names { Name }
 
-type Message = session(Terms)
+type Message = session(Terms) | offer(Terms) | offer_closed(OfferId)
 
 Message is Json { tag = :member("type") }
 
@@ -16,6 +16,8 @@ data Terms {
   specialties: List<Name>,
   minutes: Int,
 }
+
+data OfferId { id: Int }
 
 fn terms_of(found: Match) -> Terms {
   caller = found.parties.caller.profile
@@ -35,3 +37,6 @@ fn line(message: Message) -> Text { json.encode(message) + "\n" }
 
 // The record depends on nothing but the saved session, so every party gets the same bytes.
 pub fn session(found: Match) -> Text { line(:session(terms_of(found))) }
+
+pub fn offer(found: Match) -> Text { line(:offer(terms_of(found))) }
+pub fn offer_closed(id: Int) -> Text { line(:offer_closed(OfferId { id })) }

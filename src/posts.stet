@@ -21,6 +21,8 @@ pub data Post {
   waiter: WaiterId,
   // The position in the queue. A lower number has waited longer, whatever the clock does.
   place: Int,
+  // The people who aren't offered to this person again during this wait.
+  declined: List<Name> = [],
 }
 
 pub fn Post.name(self) -> read Name { @profile.name }
@@ -41,7 +43,7 @@ pub fn in_conflict(one: Post, other: Post) -> Bool {
   one.profile.exclusions.has(other.name()) or other.profile.exclusions.has(one.name())
 }
 
-pub type Obstacle = language(Name) | specialty(Name) | conflict
+pub type Obstacle = language(Name) | specialty(Name) | conflict | declined
 
 // Returns the first reason why this interpreter can't serve this caller.
 pub fn obstacle(caller: Post, interpreter: Post) -> Obstacle? {
@@ -57,7 +59,12 @@ pub fn obstacle(caller: Post, interpreter: Post) -> Obstacle? {
     return :specialty(missing)
   }
 
-  if in_conflict(caller, interpreter) { :conflict } else { none }
+  if in_conflict(caller, interpreter) { return :conflict }
+  if caller.declined.has(interpreter.name()) or interpreter.declined.has(caller.name()) {
+    return :declined
+  }
+
+  none
 }
 
 // The rules are stated again below for the claims, and call none of the code above.
@@ -71,4 +78,6 @@ pub spec fn suits(caller: Post, interpreter: Post) -> Bool {
   (every name in caller.profile.languages { interpreter.profile.languages.has(name) })
     and (every name in caller.profile.specialties { interpreter.profile.specialties.has(name) })
     and no_conflict(caller, interpreter)
+    and not caller.declined.has(interpreter.profile.name)
+    and not interpreter.declined.has(caller.profile.name)
 }
