@@ -14,6 +14,13 @@ pub fn Match.unconfirmed(self) -> List<Post> {
   @parties.posts().filter(post => not @confirmed.has(post.name()))
 }
 
+// An offer stays open for as long as its slowest party has asked for.
+pub fn Match.time_to_answer(self) -> Duration {
+  var longest = 0s
+  for post in @parties.posts() { longest = max(longest, post.profile.answer_within) }
+  longest
+}
+
 // The place of someone whose partner canceled their session. It's theirs when they post again.
 pub data KeptPlace { place: Int, is_caller: Bool }
 
@@ -53,13 +60,14 @@ pub type Board {
 
 pub Board is Json { is_saved = true }
 
-pub type Standing = queued | offered(id: Int) | matched(id: Int)
+pub type Standing = queued | away(missed_id: Int) | offered(id: Int) | matched(id: Int)
 
 pub type Refusal =
   | already_waiting(Name)
   | in_session(Name, Int)
   | no_offer(Name, Int)
   | no_session(Int)
+  | not_waiting(Name)
   | unknown(Name)
 
 pub fn Board.new() -> Board { Board {} }
@@ -94,20 +102,25 @@ pub fn Board.find(self, id: Int) -> read Match {
 // Returns the people who could be given an offer now.
 pub fn Board.free(self) -> List<Post> {
   claim every post in result {
-    @waiting.get(post.profile.name) == post and is_unmatched(@matches, post.profile.name)
+    @waiting.get(post.profile.name) == post
+      and post.missed_offer is none
+      and is_unmatched(@matches, post.profile.name)
   }
 
   claim every name, post in @waiting {
-    if is_unmatched(@matches, name) { result.has(post) }
+    if post.missed_offer is none and is_unmatched(@matches, name) { result.has(post) }
   }
 
-  @waiting.values().filter(post => @match_of(post.name()) is none)
+  @waiting.values().filter(post => post.missed_offer is none and @match_of(post.name()) is none)
 }
 
 // Returns where each process stands. One that isn't listed has nothing left to wait for.
 pub fn Board.standings(self) -> Map<WaiterId, Standing> {
   var standings = Map<WaiterId, Standing>()
-  for _, post in @waiting { standings[post.waiter] = :queued }
+  for _, post in @waiting {
+    standings[post.waiter] = if post.missed_offer is some(id) { :away(id) } else { :queued }
+  }
+
   for found in @matches.values() + @finished.values() {
     id = found.id
     for post in found.parties.posts() {
@@ -199,6 +212,27 @@ pub fn Board.decline(edit self, name: Name, id: Int) {
   }
 
   @matches.swap_remove(id)
+}
+
+// Calls off an offer whose time is up, if it's still open. Everyone keeps their place.
+pub fn Board.lapse(edit self, id: Int) {
+  claim keeps_places(old @waiting, @waiting)
+
+  offer = @matches.get(id) else return
+  if offer.is_session() { return }
+  for silent in offer.unconfirmed() {
+    if edit @waiting.get(silent.name()) is some(post) { post.missed_offer = id }
+  }
+
+  @matches.swap_remove(id)
+}
+
+// Lets someone who missed an offer have offers again.
+pub fn Board.resume(edit self, name: Name) {
+  claim keeps_places(old @waiting, @waiting)
+
+  edit post = @waiting.get(name) else fail Refusal.not_waiting(name)
+  post.missed_offer = none
 }
 
 // Takes someone out of the queue, and calls off any offer that they have.

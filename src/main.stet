@@ -20,22 +20,25 @@ type Command =
   | interpreter(name: TypedName, Posting)  // wait for a caller, and print the session record
   | confirm(name: TypedName, offer: Int)   // say yes to an offer
   | decline(name: TypedName, offer: Int)   // say no to an offer, and go on waiting
+  | resume(name: TypedName)                // take offers again, after leaving one unanswered
   | cancel(name: TypedName)                // cancel a wait or a session. Partners keep their places
   | end(session: Int)                      // end a session, so that its parties can post again
 
 data Request {
-  language: Languages,          // a language that each interpreter must have
-  specialty: List<TypedNames>,  // a specialty that each interpreter must have
-  exclude: List<TypedNames>,    // an interpreter with a conflict of interest
-  minutes: Minutes = 30,        // the appointment's length. Over 60 needs two interpreters
-  ask: Bool,                    // print each offer, and wait for `confirm` or `decline`
+  language: Languages,              // a language that each interpreter must have
+  specialty: List<TypedNames>,      // a specialty that each interpreter must have
+  exclude: List<TypedNames>,        // an interpreter with a conflict of interest
+  minutes: Minutes = 30,            // the appointment's length. Over 60 needs two interpreters
+  ask: Bool,                        // print each offer, and wait for `confirm` or `decline`
+  answer_within: AnswerTime = 30s,  // how long you may need to answer an offer
 }
 
 data Posting {
-  language: Languages,          // a language that you work in
-  specialty: List<TypedNames>,  // a specialty that you have
-  exclude: List<TypedNames>,    // a caller or a colleague with a conflict of interest
-  ask: Bool,                    // print each offer, and wait for `confirm` or `decline`
+  language: Languages,              // a language that you work in
+  specialty: List<TypedNames>,      // a specialty that you have
+  exclude: List<TypedNames>,        // a caller or a colleague with a conflict of interest
+  ask: Bool,                        // print each offer, and wait for `confirm` or `decline`
+  answer_within: AnswerTime = 30s,  // how long you may need to answer an offer
 }
 
 Meet is cli.Cli { folder as "FOLDER", command as "COMMAND" }
@@ -44,12 +47,14 @@ Request is cli.Cli {
   language as "-l --language NAMES"
   specialty as "-s --specialty NAMES"
   exclude as "-x --exclude NAMES"
+  answer_within as "--answer-within DURATION"
 }
 
 Posting is cli.Cli {
   language as "-l --language NAMES"
   specialty as "-s --specialty NAMES"
   exclude as "-x --exclude NAMES"
+  answer_within as "--answer-within DURATION"
 }
 
 type TypedName = Text where Name.read(it) is not none, "must be one printable name, with no comma"
@@ -57,6 +62,7 @@ type TypedName = Text where Name.read(it) is not none, "must be one printable na
 type TypedNames = Text
   where names.read_list(it) is not none, "must be printable names, with commas between them"
 
+type AnswerTime = Duration where it >= 1s
 type Languages = List<TypedNames> where it.size > 0, "is required"
 
 const failed: u8 = 1
@@ -71,7 +77,13 @@ fn names_in(lists: [TypedNames]) -> List<Name> {
 }
 
 fn Request.posting(self) -> Posting {
-  Posting { language: @language, specialty: @specialty, exclude: @exclude, ask: @ask }
+  Posting {
+    language: @language,
+    specialty: @specialty,
+    exclude: @exclude,
+    ask: @ask,
+    answer_within: @answer_within,
+  }
 }
 
 fn profile_of(name: TypedName, role: Role, posting: Posting) -> Profile {
@@ -81,6 +93,7 @@ fn profile_of(name: TypedName, role: Role, posting: Posting) -> Profile {
     languages: names_in(posting.language),
     specialties: names_in(posting.specialty),
     exclusions: names_in(posting.exclude),
+    answer_within: posting.answer_within,
   }
 }
 
@@ -112,6 +125,7 @@ fn run(desk: Folder, command: Command) -> u8 {
     :confirm(name, id) =>
       change(desk, (edit board) => board.confirm(name_of(name), id, Clock.now()))
     :decline(name, id) => change(desk, (edit board) => board.decline(name_of(name), id))
+    :resume(name) => change(desk, (edit board) => board.resume(name_of(name)))
     :cancel(name) => change(desk, (edit board) => board.cancel(name_of(name)))
     :end(id) => change(desk, (edit board) => board.end_session(id))
   }
@@ -123,6 +137,7 @@ fn explain(refusal: Refusal) -> Text {
     :in_session(name, id) => "{name} is still in session {id}"
     :no_offer(name, id) => "offer {id} isn't open to {name}"
     :no_session(id) => "session {id} isn't in progress"
+    :not_waiting(name) => "{name} isn't waiting"
     :unknown(name) => "{name} isn't waiting or in a session"
   }
 }

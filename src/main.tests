@@ -255,3 +255,56 @@ test "the confirmation of someone who has since died doesn't count" with scenari
     expect meet("confirm ann 1") == refusal("offer 1 isn't open to ann")
   })
 }
+
+test "a frozen interpreter holds up a caller for one offer, and keeps a place" with scenarios {
+  with_desk(() => {
+    bob = arrive("interpreter bob -l asl")
+    dan = arrive("interpreter dan -l asl")
+    eve = arrive("interpreter eve -l asl")
+    bob.signal(:stop)
+    ann = arrive("caller ann -l asl")
+    scenarios.move_clock(each(-1h, 1h))
+    expect ann.wait_for_exit(28s) is none
+    expect ann.wait_for_exit(2s) == 0
+    expect_session([ann, dan], "ann", "dan")
+
+    bob.signal(:cont)
+    scenarios.wait(1s)
+    expect_session([arrive("caller cat -l asl"), bob], "cat", "bob")
+    expect eve.exit_code() is none
+  })
+}
+
+test "a person who doesn't answer in time is passed over until they resume" with scenarios {
+  with_desk(() => {
+    ann = arrive("caller ann -l asl --ask --answer-within 2m")
+    bob = arrive("interpreter bob -l asl --answer-within 5s")
+    cat = arrive("caller cat -l asl")
+    expect cat.wait_for_exit(115s) is none
+    expect cat.wait_for_exit(5s) == 0
+    expect_session([cat, bob], "cat", "bob")
+    expect last_line(ann.stdout()) == `{"type":"offer_missed","id":1}`
+    expect meet("confirm ann 1") == refusal("offer 1 isn't open to ann")
+
+    _ = arrive("caller fay -l asl")
+    expect meet("resume ann") == CommandResult {}
+    expect meet("resume cat") == refusal("cat isn't waiting")
+    dan = arrive("interpreter dan -l asl")
+    expect meet("confirm ann 3") == CommandResult {}
+    expect_session([ann, dan], "ann", "dan")
+  })
+}
+
+test "a waiter whose folder or board is removed doesn't wait forever" with scenarios {
+  with_desk(() => {
+    ann = arrive("caller ann -l asl")
+    if each(true, false) {
+      scenarios.remove_file("desk/board.json")
+      _ = arrive("caller cat -l asl")
+    } else {
+      scenarios.main_host().run_function(() => io.rename("desk/waiters", "desk/moved"))
+    }
+
+    expect ann.wait_for_exit(11s) == 3
+  })
+}

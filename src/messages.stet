@@ -3,7 +3,7 @@ import json { Json }
 import ./board { Match }
 import ./names { Name }
 
-type Message = session(Terms) | offer(Terms) | offer_closed(OfferId)
+type Message = session(Terms) | offer(Terms) | offer_closed(OfferId) | offer_missed(OfferId)
 
 Message is Json { tag = :member("type") }
 
@@ -40,3 +40,4 @@ pub fn session(found: Match) -> Text { line(:session(terms_of(found))) }
 
 pub fn offer(found: Match) -> Text { line(:offer(terms_of(found))) }
 pub fn offer_closed(id: Int) -> Text { line(:offer_closed(OfferId { id })) }
+pub fn offer_missed(id: Int) -> Text { line(:offer_missed(OfferId { id })) }

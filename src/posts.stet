@@ -1,4 +1,5 @@
 // What a waiting person posts, and who may serve whom.
+import time
 import ./names { Name }
 
 pub type Minutes = Int where it >= 1
@@ -11,6 +12,7 @@ pub data Profile {
   languages: List<Name>,
   specialties: List<Name> = [],
   exclusions: List<Name> = [],
+  answer_within: time.Seconds,
 }
 
 // Identifies one waiting process. Unlike a name or a pid, it's never used again.
@@ -23,6 +25,9 @@ pub data Post {
   place: Int,
   // The people who aren't offered to this person again during this wait.
   declined: List<Name> = [],
+  // The offer that this person left unanswered. They're passed over until they resume, or they
+  // would hold up one partner after another.
+  missed_offer: Int? = none,
 }
 
 pub fn Post.name(self) -> read Name { @profile.name }

@@ -9,8 +9,10 @@ import ./posts { WaiterId }
 
 const id_bytes = 16
 
-// How often to look for what the kernel doesn't announce.
+// How often to look for what the kernel doesn't announce: a partner's death during an offer, and
+// otherwise only that the shared folder has been moved.
 const poll_interval = 200ms
+const idle_interval = 10s
 
 pub type Presence {
   top: Path,
@@ -36,13 +38,14 @@ fn try_watch(own: Path) -> file_watch.TreeWatch? {
   file_watch.watch_tree(own, []) catch _ { return none }
 }
 
-// Waits until the bell rings, one of the partners dies, this process's folder is removed or the
-// task is canceled.
-pub fn Presence.wait(edit self, partners: [WaiterId]) {
+// Waits until the bell rings, one of the partners dies, the deadline passes, this process's folder
+// is removed or the task is canceled.
+pub fn Presence.wait(edit self, partners: [WaiterId], deadline: MonotonicTime?) {
   while not tasks.is_canceled() {
+    if deadline is some(end) and Clock.monotonic() >= end { return }
     if @was_rung() or not io.exists(folder_of(@top, @id)) { return }
     if partners.any(partner => not is_alive(@top, partner)) { return }
-    @pause(if partners.is_empty() { forever } else { poll_interval })
+    @pause(if partners.is_empty() and deadline is none { idle_interval } else { poll_interval })
   }
 }
 

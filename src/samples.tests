@@ -18,6 +18,7 @@ pub fn interpreter(
     languages: names_in(languages),
     specialties: names_in(specialties),
     exclusions: names_in(exclusions),
+    answer_within: 30s,
   }
 }
 

@@ -14,6 +14,8 @@ type Waiter {
   asks: Bool,
   own: Presence,
   standing: Standing = :queued,
+  // When the open offer lapses. Each party times it by itself, so setting the date can't affect it.
+  deadline: MonotonicTime? = none,
 }
 
 // Returns the session, or none if the post was withdrawn or the task was canceled first.
@@ -32,8 +34,8 @@ fn Waiter.run(edit self) -> Match? {
     @move_to(try seen.standings().get(@own.id), seen)
     match @standing {
       :matched(id) => return seen.find(id)
-      :offered(id) => @own.wait(waiters_in(seen.find(id)))
-      :queued => @own.wait([])
+      :offered(id) => @own.wait(waiters_in(seen.find(id)), @deadline)
+      :queued | :away(_) => @own.wait([], none)
     }
 
     if tasks.is_canceled() { return as_cleanup(() => @leave()) }
@@ -46,15 +48,23 @@ fn Waiter.run(edit self) -> Match? {
 
 fn Waiter.move_to(edit self, standing: Standing, seen: Board) {
   if standing == @standing { return }
-  if @asks {
-    if @standing is :offered(id) and standing != :matched(id) {
-      io.write_stdout(messages.offer_closed(id))
-    }
-
-    if standing is :offered(id) { io.write_stdout(messages.offer(seen.find(id))) }
-  }
-
+  if @asks { io.write_stdout(news(@standing, standing, seen)) }
   @standing = standing
+  @deadline = if standing is :offered(id) {
+    Clock.monotonic() + seen.find(id).time_to_answer()
+  } else {
+    none
+  }
+}
+
+// Returns the lines that tell a person how their offers have changed.
+fn news(was: Standing, now: Standing, seen: Board) -> Text {
+  closed = if was is :offered(id) and now != :matched(id) { messages.offer_closed(id) } else { "" }
+  match now {
+    :offered(id) => closed + messages.offer(seen.find(id))
+    :away(id) => closed + messages.offer_missed(id)
+    :queued | :matched(_) => closed
+  }
 }
 
 // Withdraws the post. If the last confirmation got there first, the partners have been promised the
@@ -72,7 +82,16 @@ fn Waiter.leave(self) -> Match? {
 fn waiters_in(offer: Match) -> List<WaiterId> { offer.parties.posts().map(post => post.waiter) }
 
 fn Waiter.respond(self, edit board: Board) {
-  if not @asks and board.standings().get(@own.id) is some(:offered(id)) {
-    board.confirm(@profile.name, id, Clock.now())
+  standing = board.standings().get(@own.id) else return
+  match standing {
+    :offered(id) => {
+      if not @asks { board.confirm(@profile.name, id, Clock.now()) }
+      if standing == @standing and @deadline is some(end) and Clock.monotonic() >= end {
+        board.lapse(id)
+      }
+    }
+    // A process that answers for itself was only frozen, and evidently isn't any more.
+    :away(_) => if not @asks { board.resume(@profile.name) }
+    :queued | :matched(_) => {}
   }
 }
