@@ -22,7 +22,7 @@ pub fn Match.time_to_answer(self) -> Duration {
 }
 
 // The place of someone whose partner canceled their session. It's theirs when they post again.
-pub data KeptPlace { place: Int, is_caller: Bool }
+pub data KeptPlace { place: Int, since: Moment, is_caller: Bool }
 
 pub type Board {
   // A post stays here during an offer, so an offer that falls through can't cost anyone a place.
@@ -132,7 +132,7 @@ pub fn Board.standings(self) -> Map<WaiterId, Standing> {
 }
 
 // Puts someone at the back of the queue, unless a place was kept for them in this role.
-pub fn Board.join(edit self, profile: Profile, waiter: WaiterId) {
+pub fn Board.join(edit self, profile: Profile, waiter: WaiterId, now: Moment) {
   claim every other, post in old @waiting { @waiting.get(other) == post }
   claim if succeeds {
     @waiting.get(profile.name) is some(own)
@@ -149,9 +149,10 @@ pub fn Board.join(edit self, profile: Profile, waiter: WaiterId) {
   if @waiting.has(name) { fail Refusal.already_waiting(name) }
   if @match_of(name) is some(session) { fail Refusal.in_session(name, session.id) }
   @last_place += 1
-  var post = Post { profile, waiter, place: @last_place }
+  var post = Post { profile, waiter, place: @last_place, since: now }
   if @kept_places.swap_remove(name) is some(kept) and kept.is_caller == post.is_caller() {
     post.place = kept.place
+    post.since = kept.since
   }
 
   @waiting[name] = post
@@ -279,6 +280,7 @@ pub fn Board.cancel(edit self, name: Name) {
       if partner.name() == name { continue }
       @kept_places[partner.name()] = KeptPlace {
         place: partner.place,
+        since: partner.since,
         is_caller: partner.is_caller(),
       }
     }
@@ -355,5 +357,5 @@ spec fn is_fair(offer: Match, free: [Post]) -> Bool {
 }
 
 spec fn place_of(post: Post) -> KeptPlace {
-  KeptPlace { place: post.place, is_caller: post.profile.role is :caller(_) }
+  KeptPlace { place: post.place, since: post.since, is_caller: post.profile.role is :caller(_) }
 }

@@ -1,11 +1,9 @@
 import ./names
-import ./samples { caller, interpreter, name, waiter }
-
-const noon = Moment.from_seconds(43_200)
+import ./samples { caller, interpreter, name, noon, waiter }
 
 // Offers are made after each arrival, as they are in a turn.
 fn Board.arrive(edit self, profile: Profile) {
-  @join(profile, waiter("{profile.name}"))
+  @join(profile, waiter("{profile.name}"), noon)
   @make_offers()
 }
 

@@ -34,6 +34,23 @@ pub fn Folder.take_turn<E>(self, change: fn(edit Board) fails E) -> Board {
   after
 }
 
+// Returns the board without the dead. It changes nothing and needs no turn, so it works even while
+// a frozen process holds the lock.
+pub fn Folder.look(self) -> Board {
+  var seen = @load()
+  seen.drop_dead(presence.all_alive(@top))
+  seen
+}
+
+// Returns true if no turn could be had for this long. Fails if the folder is missing.
+pub fn Folder.is_held_for(self, time: Duration) -> Bool {
+  _probe = io.lock("{@top}/", time, shared: true) catch io.Error { reason: :busy, .. } {
+    return true
+  }
+
+  false
+}
+
 fn to_wake(before: Board, after: Board, alive: Set<WaiterId>) -> List<WaiterId> {
   was = before.standings()
   now = after.standings()

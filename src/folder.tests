@@ -1,7 +1,7 @@
 import system { Disks, FakeDisk }
 import unix { FakeWatch }
 import ./posts { Profile }
-import ./samples { caller, interpreter, name }
+import ./samples { caller, interpreter, name, noon }
 
 with Fs, Disk, Disks, FileInfo, FileControl = FakeDisk.new(), Watch = FakeWatch.new()
 
@@ -12,7 +12,7 @@ fn new_folder() -> Folder {
 
 fn Folder.arrive(self, profile: Profile) -> Presence {
   own = @enter()
-  _ = @take_turn((edit board) => board.join(profile, own.id))
+  _ = @take_turn((edit board) => board.join(profile, own.id, noon))
   own.clear_bell()
   own
 }

@@ -10,19 +10,21 @@ import ./folder { Damaged, Folder }
 import ./messages
 import ./names { Name }
 import ./posts { Minutes, Profile, Role }
+import ./status
 import ./waiter
 
 // Pairs waiting callers with waiting sign language interpreters, through a folder that they share.
 data Meet { folder: cli.File, command: Command }
 
 type Command =
-  | caller(name: TypedName, Request)       // wait for interpreters, and print the session record
+  | caller(name: TypedName, Request)  // wait for interpreters, and print the session record
   | interpreter(name: TypedName, Posting)  // wait for a caller, and print the session record
-  | confirm(name: TypedName, offer: Int)   // say yes to an offer
-  | decline(name: TypedName, offer: Int)   // say no to an offer, and go on waiting
-  | resume(name: TypedName)                // take offers again, after leaving one unanswered
-  | cancel(name: TypedName)                // cancel a wait or a session. Partners keep their places
-  | end(session: Int)                      // end a session, so that its parties can post again
+  | confirm(name: TypedName, offer: Int)  // say yes to an offer
+  | decline(name: TypedName, offer: Int)  // say no to an offer, and go on waiting
+  | resume(name: TypedName)  // take offers again, after leaving one unanswered
+  | cancel(name: TypedName)  // cancel a wait or a session. Partners keep their places
+  | end(session: Int)  // end a session, so that its parties can post again
+  | status  // show who is waiting and why, and the sessions in progress
 
 data Request {
   language: Languages,              // a language that each interpreter must have
@@ -118,6 +120,12 @@ fn change<E>(desk: Folder, step: fn(edit Board) fails E) -> u8 {
   0
 }
 
+fn show_status(desk: Folder) -> u8 {
+  if desk.is_held_for(2s) { io.write_stdout(status.lock_warning) }
+  io.write_stdout(status.describe(desk.look(), Clock.now()))
+  0
+}
+
 fn run(desk: Folder, command: Command) -> u8 {
   match command {
     :caller(name, request) => wait(desk, name, :caller(request.minutes), request.posting())
@@ -127,6 +135,7 @@ fn run(desk: Folder, command: Command) -> u8 {
     :decline(name, id) => change(desk, (edit board) => board.decline(name_of(name), id))
     :resume(name) => change(desk, (edit board) => board.resume(name_of(name)))
     :cancel(name) => change(desk, (edit board) => board.cancel(name_of(name)))
+    :status => show_status(desk)
     :end(id) => change(desk, (edit board) => board.end_session(id))
   }
 }

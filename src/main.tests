@@ -308,3 +308,22 @@ test "a waiter whose folder or board is removed doesn't wait forever" with scena
     expect ann.wait_for_exit(11s) == 3
   })
 }
+
+test "the supervisor sees who is waiting, and nobody who is dead" with scenarios {
+  with_desk(() => {
+    ann = arrive("caller ann -l bsl")
+    _ = arrive("interpreter bob -l asl")
+    expect meet("status").stdout.contains("  language bsl isn't covered: bob\n")
+    ann.signal(:kill)
+    scenarios.wait(1s)
+    expect not meet("status").stdout.contains("ann")
+    expect run_command("typo status").exit_code == 1
+  })
+}
+
+test "the supervisor is told when a process sits on the folder's lock" with scenarios {
+  with_desk(() => {
+    _lock = scenarios.main_host().run_function(() => io.lock("desk/"))
+    expect meet("status") == CommandResult { stdout: status.lock_warning + "nobody is waiting\n" }
+  })
+}

@@ -23,6 +23,7 @@ pub data Post {
   waiter: WaiterId,
   // The position in the queue. A lower number has waited longer, whatever the clock does.
   place: Int,
+  since: Moment,
   // The people who aren't offered to this person again during this wait.
   declined: List<Name> = [],
   // The offer that this person left unanswered. They're passed over until they resume, or they

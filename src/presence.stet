@@ -73,20 +73,20 @@ pub fn is_alive(top: Path, id: WaiterId) -> Bool {
   false
 }
 
+// Leaves out anything in waiters/ that this program didn't make.
+fn list(top: Path) -> List<WaiterId> {
+  names = io.list_names("{top}/waiters") catch io.Error { reason: :missing, .. } { [] }
+  names.filter(name => codec.from_hex(name)?.size == id_bytes).map(name => WaiterId(name))
+}
+
+pub fn all_alive(top: Path) -> Set<WaiterId> { Set.of(list(top).filter(id => is_alive(top, id))) }
+
 // Removes the folders of dead processes, and returns the live ones. The caller has to hold the
 // shared folder's lock.
 pub fn sweep(top: Path) -> Set<WaiterId> {
-  var alive = Set<WaiterId>()
-  names = io.list_names("{top}/waiters") catch io.Error { reason: :missing, .. } { [] }
-  for name in names {
-    // Anything that this program didn't make is left alone.
-    if codec.from_hex(name)?.size != id_bytes { continue }
-    id = WaiterId(name)
-    if is_alive(top, id) {
-      alive.add(id)
-    } else {
-      io.remove_tree(folder_of(top, id), durable: false)
-    }
+  alive = all_alive(top)
+  for id in list(top) {
+    if not alive.has(id) { io.remove_tree(folder_of(top, id), durable: false) }
   }
 
   alive

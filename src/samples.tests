@@ -2,6 +2,8 @@
 import ./names { Name }
 import ./posts { Minutes, Post, Profile, WaiterId }
 
+pub const noon = Moment.from_seconds(43_200)
+
 pub fn name(text: Str) -> Name { Name.read(text) else panic("a sample name is valid") }
 
 pub fn names_in(words: Str) -> List<Name> { words.words().map(word => name(word)) }
@@ -36,5 +38,5 @@ pub fn caller(
 pub fn waiter(who: Str) -> WaiterId { WaiterId(copy who) }
 
 pub fn post_of(profile: Profile, place: Int = 0) -> Post {
-  Post { profile, waiter: waiter("{profile.name}"), place }
+  Post { profile, waiter: waiter("{profile.name}"), place, since: noon }
 }

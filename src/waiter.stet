@@ -29,7 +29,7 @@ pub fn wait_for_session(desk: Folder, profile: Profile, asks: Bool) -> Match? {
 }
 
 fn Waiter.run(edit self) -> Match? {
-  var seen = @desk.take_turn((edit board) => board.join(@profile, @own.id))
+  var seen = @desk.take_turn((edit board) => board.join(@profile, @own.id, Clock.now()))
   loop {
     @move_to(try seen.standings().get(@own.id), seen)
     match @standing {

@@ -1,0 +1,124 @@
+// The supervisor's report: everyone who is waiting, in order, and what stands in their way.
+import ./board { Board, Match, Standing }
+import ./matching
+import ./names { Name }
+import ./posts { Obstacle, Post, WaiterId }
+
+pub const lock_warning =
+  "warning: another process is holding the folder's lock, and no match is made until it lets go\n"
+
+type Report {
+  board: Board,
+  standings: Map<WaiterId, Standing>,
+  free: List<Post>,
+  // Those who are waiting and those in sessions, in order of their places.
+  everyone: List<Post>,
+}
+
+pub fn describe(current: Board, now: Moment) -> Text {
+  sessions =
+    current.matches.values().filter(found => found.is_session()).sorted_by(found => found.id)
+  waiting = current.waiting.values().sorted_by(post => (not post.is_caller(), post.place))
+  report = Report {
+    board: current,
+    standings: current.standings(),
+    free: current.free(),
+    everyone: (waiting + sessions.flat_map(found => found.parties.posts())).sorted_by(
+      post => post.place
+    ),
+  }
+
+  var text = if waiting.is_empty() { "nobody is waiting\n" } else { "" }
+  for post in waiting {
+    text.add("{heading(post, now)}\n")
+    for line in report.reasons(post) { text.add("  {line}\n") }
+  }
+
+  for session in sessions { text.add("session {session.id}: {parties_of(session)}\n") }
+  for name, _ in current.kept_places { text.add("place kept for {name}, whose partner canceled\n") }
+  text
+}
+
+fn heading(post: Post, now: Moment) -> Text {
+  profile = post.profile
+  var details = names.join(profile.languages)
+  if not profile.specialties.is_empty() { details.add("; {names.join(profile.specialties)}") }
+  if profile.role is :caller(minutes) { details.add("; {minutes} min") }
+
+  // The date may have been set back since the post.
+  seconds = max((now - post.since).seconds(), 0)
+  role = if post.is_caller() { "caller" } else { "interpreter" }
+  "{role} {profile.name} ({details}) has waited {seconds / 60}m {seconds % 60}s"
+}
+
+fn names_of(people: [Post]) -> Text { names.join(people.map(post => post.name())) }
+
+fn parties_of(found: Match) -> Text {
+  "{found.parties.caller.name()} with {names_of(found.parties.interpreters)}"
+}
+
+fn Report.reasons(self, post: Post) -> List<Text> {
+  match @standings[post.waiter] {
+    :offered(id) => {
+      offer = @board.find(id)
+      ["offer {id}, {parties_of(offer)}, isn't confirmed by {names_of(offer.unconfirmed())}"]
+    }
+    :away(id) => ["didn't answer offer {id}, and gets no other until resumed"]
+    :queued => [@summary(post)] + @other_side(post)
+    :matched(_) => panic("a session's parties have left the queue")
+  }
+}
+
+fn Report.summary(self, post: Post) -> Text {
+  if not post.is_caller() { return "needs a caller who can be fully served" }
+
+  // Offers are made in every turn, so this is seen only between a death and the next one.
+  if matching.find_team(post, @free) is not none { return "can be served at the next turn" }
+  if post.team_size() == 1 {
+    "needs an interpreter"
+  } else {
+    "needs two interpreters with no conflict between them"
+  }
+}
+
+// Returns a line for each reason, with the people on the other side to whom it applies.
+fn Report.other_side(self, post: Post) -> List<Text> {
+  var groups = Map<Text, List<Name>>()
+  for other in @everyone {
+    if other.is_caller() == post.is_caller() { continue }
+
+    // An interpreter in a session will be back, but a caller in one is no longer anyone's concern.
+    if other.is_caller() and @standings[other.waiter] is :matched(_) { continue }
+    groups.get_or_insert(@reason(post, other), []).push(other.name())
+  }
+
+  if groups.is_empty() {
+    return [if post.is_caller() { "no interpreter has posted" } else { "no caller is waiting" }]
+  }
+
+  groups.map((reason, people) => "{reason}: {names.join(people)}")
+}
+
+fn Report.reason(self, post: Post, other: Post) -> Text {
+  found = if post.is_caller() { posts.obstacle(post, other) } else { posts.obstacle(other, post) }
+  if found is some(obstacle) { return in_words(obstacle) }
+  match @standings[other.waiter] {
+    :matched(_) => "in a session"
+    :offered(_) => "has another offer"
+    :away(_) => "didn't answer an offer"
+    :queued => if other.team_size() == 2 {
+      "needs a second interpreter"
+    } else {
+      "free and suitable"
+    }
+  }
+}
+
+fn in_words(obstacle: Obstacle) -> Text {
+  match obstacle {
+    :language(name) => "language {name} isn't covered"
+    :specialty(name) => "specialty {name} isn't covered"
+    :conflict => "conflict of interest"
+    :declined => "declined"
+  }
+}

@@ -1,0 +1,78 @@
+import ./posts { Profile }
+import ./samples { caller, interpreter, name, noon, waiter }
+
+fn arrive(edit current: Board, people: [Profile]) {
+  for profile in people {
+    current.join(profile, waiter("{profile.name}"), noon)
+    current.make_offers()
+  }
+}
+
+test "a caller's report accounts for every interpreter" {
+  var current = Board.new()
+  skilled = ["busy", "away", "asked"].map(who => interpreter(who, "asl", "legal"))
+  arrive(edit current, skilled + [caller("cat"), caller("fay")])
+  for who in ["cat", "busy"] { current.confirm(name(who), 1, noon) }
+  current.confirm(name("fay"), 2, noon)
+  current.lapse(2)
+  current.make_offers()
+  arrive(edit current, [
+    interpreter("bob", "bsl"),
+    interpreter("dan"),
+    interpreter("eve", "asl", "legal", exclusions: "ann"),
+    interpreter("gus", "asl", "legal"),
+    caller("ann", "asl", "legal", minutes: 90),
+  ])
+
+  expect describe(current, noon + 125s) == """
+    caller fay (asl; 30 min) has waited 2m 5s
+      offer 3, fay with asked, isn't confirmed by fay, asked
+    caller ann (asl; legal; 90 min) has waited 2m 5s
+      needs two interpreters with no conflict between them
+      in a session: busy
+      didn't answer an offer: away
+      has another offer: asked
+      language asl isn't covered: bob
+      specialty legal isn't covered: dan
+      conflict of interest: eve
+      free and suitable: gus
+    interpreter away (asl; legal) has waited 2m 5s
+      didn't answer offer 2, and gets no other until resumed
+    interpreter asked (asl; legal) has waited 2m 5s
+      offer 3, fay with asked, isn't confirmed by fay, asked
+    interpreter bob (bsl) has waited 2m 5s
+      needs a caller who can be fully served
+      language asl isn't covered: fay, ann
+    interpreter dan (asl) has waited 2m 5s
+      needs a caller who can be fully served
+      has another offer: fay
+      specialty legal isn't covered: ann
+    interpreter eve (asl; legal) has waited 2m 5s
+      needs a caller who can be fully served
+      has another offer: fay
+      conflict of interest: ann
+    interpreter gus (asl; legal) has waited 2m 5s
+      needs a caller who can be fully served
+      has another offer: fay
+      needs a second interpreter: ann
+    session 1: cat with busy
+
+    """
+}
+
+test "a kept place is shown, and brings its waiting time back with it" {
+  var current = Board.new()
+  arrive(edit current, [caller("ann"), interpreter("bob")])
+  for who in ["ann", "bob"] { current.confirm(name(who), 1, noon) }
+  current.cancel(name("bob"))
+  expect describe(current, noon)
+    == "nobody is waiting\nplace kept for ann, whose partner canceled\n"
+
+  current.join(caller("ann"), waiter("ann again"), noon + 1m)
+  expect describe(current, noon + 1m) == """
+    caller ann (asl; 30 min) has waited 1m 0s
+      needs an interpreter
+      no interpreter has posted
+
+    """
+}
