@@ -68,6 +68,7 @@ pub type Refusal =
   | no_offer(Name, Int)
   | no_session(Int)
   | not_waiting(Name)
+  | not_in_session(Name)
   | unknown(Name)
 
 pub fn Board.new() -> Board { Board {} }

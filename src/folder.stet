@@ -34,6 +34,10 @@ pub fn Folder.take_turn<E>(self, change: fn(edit Board) fails E) -> Board {
   after
 }
 
+// Whoever saved the board last may have been killed between its rename and its sync. So what a turn
+// has seen isn't sure to outlast a power cut until this returns.
+pub fn Folder.make_durable(self) { io.sync(@top) }
+
 // Returns the board without the dead. It changes nothing and needs no turn, so it works even while
 // a frozen process holds the lock.
 pub fn Folder.look(self) -> Board {

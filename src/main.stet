@@ -5,7 +5,7 @@ import cli
 import io
 import sockets
 import system
-import ./board { Board, Refusal }
+import ./board { Board, Match, Refusal }
 import ./folder { Damaged, Folder }
 import ./messages
 import ./names { Name }
@@ -24,6 +24,7 @@ type Command =
   | resume(name: TypedName)  // take offers again, after leaving one unanswered
   | cancel(name: TypedName)  // cancel a wait or a session. Partners keep their places
   | end(session: Int)  // end a session, so that its parties can post again
+  | record(name: TypedName)  // print the record of the session that someone is in
   | status  // show who is waiting and why, and the sessions in progress
 
 data Request {
@@ -99,6 +100,11 @@ fn profile_of(name: TypedName, role: Role, posting: Posting) -> Profile {
   }
 }
 
+fn print_record(desk: Folder, session: Match) {
+  desk.make_durable()
+  io.write_stdout(messages.session(session))
+}
+
 // If a waiter can't get a turn this soon after a signal, it dies, which withdraws its post too.
 const grace = 5s
 
@@ -106,7 +112,7 @@ fn wait(desk: Folder, name: TypedName, role: Role, posting: Posting) -> u8 {
   profile = profile_of(name, role, posting)
   (is_matched, received) = sockets.until_signal([:int, :term, :hup], grace, () => {
     session = waiter.wait_for_session(desk, profile, posting.ask) else return false
-    as_cleanup(() => io.write_stdout(messages.session(session)))
+    as_cleanup(() => print_record(desk, session))
     true
   })
 
@@ -117,6 +123,13 @@ fn wait(desk: Folder, name: TypedName, role: Role, posting: Posting) -> u8 {
 
 fn change<E>(desk: Folder, step: fn(edit Board) fails E) -> u8 {
   _ = desk.take_turn(step)
+  0
+}
+
+// For a party whose process died after it had confirmed.
+fn show_record(desk: Folder, name: Name) -> u8 {
+  session = desk.take_turn(_ => {}).session_of(name) else fail Refusal.not_in_session(name)
+  print_record(desk, session)
   0
 }
 
@@ -135,6 +148,7 @@ fn run(desk: Folder, command: Command) -> u8 {
     :decline(name, id) => change(desk, (edit board) => board.decline(name_of(name), id))
     :resume(name) => change(desk, (edit board) => board.resume(name_of(name)))
     :cancel(name) => change(desk, (edit board) => board.cancel(name_of(name)))
+    :record(name) => show_record(desk, name_of(name))
     :status => show_status(desk)
     :end(id) => change(desk, (edit board) => board.end_session(id))
   }
@@ -147,6 +161,7 @@ fn explain(refusal: Refusal) -> Text {
     :no_offer(name, id) => "offer {id} isn't open to {name}"
     :no_session(id) => "session {id} isn't in progress"
     :not_waiting(name) => "{name} isn't waiting"
+    :not_in_session(name) => "{name} isn't in a session"
     :unknown(name) => "{name} isn't waiting or in a session"
   }
 }

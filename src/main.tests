@@ -1,4 +1,5 @@
 // These tests run several copies of the real main on one simulated machine.
+import json
 import sim
 import unix { SignalKind }
 import server/scenarios { CommandResult, HostProcess, run_command, start_command, write_file }
@@ -325,5 +326,87 @@ test "the supervisor is told when a process sits on the folder's lock" with scen
   with_desk(() => {
     _lock = scenarios.main_host().run_function(() => io.lock("desk/"))
     expect meet("status") == CommandResult { stdout: status.lock_warning + "nobody is waiting\n" }
+  })
+}
+
+test "a party that died after confirming can ask for the record" with scenarios {
+  with_desk(() => {
+    ann = arrive("caller ann -l asl --ask")
+    bob = arrive("interpreter bob -l asl")
+    expect meet("record bob") == refusal("bob isn't in a session")
+    bob.signal(:stop)
+    expect meet("confirm ann 1") == CommandResult {}
+    bob.signal(:kill)
+    expect ann.wait_for_exit(1s) == 0
+    expect meet("record bob") == CommandResult { stdout: last_line(ann.stdout()) + "\n" }
+  })
+}
+
+test "a record outlasts a power cut, wherever the process that saved it was killed" with scenarios {
+  with_desk(() => {
+    ann = arrive("caller ann -l asl --ask")
+    bob = arrive("interpreter bob -l asl")
+    confirm = start_command("desk confirm ann 1")
+    operation = each(1..=last_operation)
+    (_, killed) = sim.pause_at_file_operation(
+      operation,
+      1m,
+      () => confirm.wait_for_exit(1m),
+      _ => confirm.signal(:kill),
+    )
+
+    if operation == last_operation { expect killed is none }  // So no operation was left out.
+    scenarios.wait(1s)
+    expect ann.exit_code() == bob.exit_code()
+    scenarios.power_loss()
+    expect meet("record bob").stdout == bob.stdout()
+  })
+}
+
+// Starts them all at once, and gives them time to finish.
+fn rush(commands: [Str]) -> List<HostProcess> {
+  processes = commands.map(command => start_command("desk {command} -l asl"))
+  scenarios.wait(5s)
+  processes
+}
+
+test "in a rush, whatever fails, each record that's printed is every party's only one"
+    with scenarios {
+  set_time_limit(120s)
+  with_desk(() => {
+    processes = simulate(() => {
+      rush(["caller ann --minutes 90", "interpreter bob", "interpreter dan", "caller cat"])
+    })
+
+    scenarios.power_loss()
+    for process in processes {
+      printed = process.stdout()
+      if process.exit_code() == 0 { expect not printed.is_empty() }
+      if printed.is_empty() { continue }
+      record = json.parse(printed)
+      var parties = record.at("interpreters").decode<List<Text>>()
+      expect parties.size == if record.at("minutes").int() == 90 { 2 } else { 1 }
+      parties.push(record.at("caller").text())
+      for party in parties {
+        expect meet("record {party}") == CommandResult { stdout: printed }
+      }
+    }
+
+    // Nothing that was left behind gets in the way of the next people.
+    expect_session(rush(["caller fay", "interpreter gus"]), "fay", "gus")
+  })
+}
+
+test "in any order, a rush of callers and interpreters is paired off" with scenarios {
+  set_time_limit(120s)
+  with_desk(() => {
+    processes = simulate(only: [], () => {
+      started = rush(["caller ann", "caller cat", "interpreter bob", "interpreter dan"])
+      for process in started { expect process.wait_for_exit(10m) == 0 }
+      started
+    })
+
+    records = processes.map(process => process.stdout())
+    expect records[0] != records[1] and records[..2].sorted() == records[2..].sorted()
   })
 }
