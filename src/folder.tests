@@ -1,4 +1,5 @@
 import system { Disks, FakeDisk }
+import tasks
 import unix { FakeWatch }
 import ./posts { Profile }
 import ./samples { caller, interpreter, name, noon }
@@ -44,4 +45,20 @@ test "a board that is unreadable or breaks a rule is refused, and isn't overwrit
   io.save("desk/board.json", bad)
   expect desk.arrive(caller("cat")) fails Damaged { .. }
   expect io.read_text("desk/board.json") == bad
+}
+
+test "a waiter that can't get a watch still hears its bell" {
+  desk = new_folder()
+  Watch.open.answer_next(:failed(:too_many))
+  var ann = desk.arrive(caller("ann"))
+  began = Clock.monotonic()
+  _ = tasks.all(
+    () => ann.wait([], none),
+    () => {
+      _ = tasks.sleep(1s)
+      desk.arrive(interpreter("bob"))
+    },
+  )
+
+  expect 1s <= Clock.monotonic() - began < 1.5s
 }
