@@ -3,7 +3,7 @@
 import io
 import json
 import ./board { Board }
-import ./posts { WaiterId }
+import ./posts { Profile, WaiterId }
 import ./presence { Presence }
 
 pub type Folder { pub top: Path }
@@ -12,14 +12,25 @@ pub data Damaged { reason: Text }
 
 fn Folder.board_file(self) -> Path { "{@top}/board.json" }
 
-pub fn Folder.enter(self) -> Presence {
+// Posts a profile, which stands for as long as the Presence is kept. Returns the board too.
+pub fn Folder.enter(self, profile: Profile) -> (Presence, Board) {
   _lock = io.lock("{@top}/")
-  Presence.open(@top)
+  own = Presence.open(@top)
+  seen = @change_locked((edit board) => board.join(profile, own.id, Clock.now()))
+
+  // The post has rung its own bell, which only calls for another turn if there's an offer to
+  // answer.
+  if seen.match_of(profile.name) is none { own.clear_bell() }
+  (own, seen)
 }
 
 // Makes one change, and the offers that it allows. Returns the board as it then stands.
 pub fn Folder.take_turn<E>(self, change: fn(edit Board) fails E) -> Board {
   _lock = io.lock("{@top}/")
+  @change_locked(change)
+}
+
+fn Folder.change_locked<E>(self, change: fn(edit Board) fails E) -> Board {
   alive = presence.sweep(@top)
   before = @load()
   var after = copy before

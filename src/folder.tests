@@ -12,9 +12,7 @@ fn new_folder() -> Folder {
 }
 
 fn Folder.arrive(self, profile: Profile) -> Presence {
-  own = @enter()
-  _ = @take_turn((edit board) => board.join(profile, own.id, noon))
-  own.clear_bell()
+  (own, _) = @enter(profile)
   own
 }
 

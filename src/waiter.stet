@@ -20,16 +20,20 @@ type Waiter {
 
 // Returns the session, or none if the post was withdrawn or the task was canceled first.
 pub fn wait_for_session(desk: Folder, profile: Profile, asks: Bool) -> Match? {
-  var waiter = Waiter { desk, profile, asks, own: desk.enter() }
-  waiter.run() catch e {
+  (own, seen) = desk.enter(profile) catch e {
+    if tasks.is_canceled() { return none }
+    fail e
+  }
+
+  var waiter = Waiter { desk, profile, asks, own }
+  waiter.run(seen) catch e {
     // A cancel that comes during a turn makes it fail, whether or not it was saved.
     if not tasks.is_canceled() { fail e }
     as_cleanup(() => waiter.leave())
   }
 }
 
-fn Waiter.run(edit self) -> Match? {
-  var seen = @desk.take_turn((edit board) => board.join(@profile, @own.id, Clock.now()))
+fn Waiter.run(edit self, take seen: Board) -> Match? {
   loop {
     @move_to(try seen.standings().get(@own.id), seen)
     match @standing {
