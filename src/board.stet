@@ -57,6 +57,10 @@ pub type Board {
   }
   // Every party to a session has confirmed it.
   claim every _, found in @matches { found.started is none or all_confirmed(found) }
+  // A session stays exactly as it is until someone ends or cancels it.
+  claim every method except [end_session, cancel] {
+    every id, found in old @matches { found.started is none or identical(@matches.get(id), found) }
+  }
 
 pub Board is Json { is_saved = true }
 
@@ -134,6 +138,7 @@ pub fn Board.standings(self) -> Map<WaiterId, Standing> {
 
 // Puts someone at the back of the queue, unless a place was kept for them in this role.
 pub fn Board.join(edit self, profile: Profile, waiter: WaiterId, now: Moment) {
+  claim succeeds == old (not @waiting.has(profile.name) and is_unmatched(@matches, profile.name))
   claim every other, post in old @waiting { @waiting.get(other) == post }
   claim if succeeds {
     @waiting.get(profile.name) is some(own)
@@ -186,6 +191,15 @@ fn Board.make_offer(edit self) -> Bool {
 
 // The last confirmation starts the session. Repeating one changes nothing.
 pub fn Board.confirm(edit self, name: Name, id: Int, now: Moment) {
+  // Nobody's confirmation counts for anyone else, or for another offer.
+  claim every other_id, found in @matches {
+    (old @matches).get(other_id) is some(was)
+      and found.parties == was.parties
+      and every who in found.confirmed {
+        was.confirmed.has(who) or (who == name and other_id == id)
+      }
+  }
+
   var offer = copy @matches.get(id) else fail Refusal.no_offer(name, id)
   if not offer.parties.has(name) { fail Refusal.no_offer(name, id) }
   if offer.is_session() { return }
