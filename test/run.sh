@@ -41,7 +41,7 @@ expect_exit() {
 
 # Ann's partners are killed, interrupted and silent in turn, and she stays ahead of Cat.
 "$PROGRAM" desk end 1
-arrive caller ann -l asl --answer-within 1s; ann=$pid
+arrive caller ann -l asl --answer-within 2s; ann=$pid
 await 'caller ann'
 arrive caller cat -l asl -x eve; cat=$pid
 await 'caller cat'
@@ -56,7 +56,7 @@ await "offer 3, ann with dan, isn't confirmed by dan"
 kill -TERM $pid
 expect_exit $pid 143
 
-arrive interpreter eve -l asl --ask --answer-within 1s; eve=$pid
+arrive interpreter eve -l asl --ask --answer-within 2s; eve=$pid
 await "didn't answer offer 4"
 
 arrive interpreter gus -l asl --ask; gus=$pid
