@@ -61,6 +61,10 @@ pub type Board {
   claim every method except [end_session, cancel] {
     every id, found in old @matches { found.started is none or identical(@matches.get(id), found) }
   }
+  // There's no way to make an offer but the fair one.
+  claim every method except [make_offer, make_offers] {
+    every id, _ in @matches { (old @matches).has(id) }
+  }
 
 pub Board is Json { is_saved = true }
 
@@ -127,10 +131,8 @@ pub fn Board.standings(self) -> Map<WaiterId, Standing> {
   }
 
   for found in @matches.values() + @finished.values() {
-    id = found.id
-    for post in found.parties.posts() {
-      standings[post.waiter] = if found.is_session() { :matched(id) } else { :offered(id) }
-    }
+    standing: Standing = if found.is_session() { :matched(found.id) } else { :offered(found.id) }
+    for post in found.parties.posts() { standings[post.waiter] = standing }
   }
 
   standings
@@ -174,6 +176,7 @@ pub fn Board.make_offers(edit self) {
 
 fn Board.make_offer(edit self) -> Bool {
   claim identical(@waiting, old @waiting)
+  claim every id, _ in @matches { id == @last_id or (old @matches).has(id) }
   claim if not result { identical(self, old self) and nobody_can_be_served(@free()) }
   claim if result {
     @matches.get(@last_id) is some(offer) and is_fair(offer, (old self).free())
@@ -274,10 +277,14 @@ pub fn Board.end_session(edit self, id: Int) {
   @matches.swap_remove(id)
 }
 
-// Cancels whatever someone has: a post, a session or a kept place. The processes of their partners
-// in a session have had their records, so those places are kept until they post again.
+// Cancels whatever someone has: a post, a session or a kept place. Partners in a session have left
+// the queue, so their places are kept until they post again.
 pub fn Board.cancel(edit self, name: Name) {
   claim every other, post in old @waiting { other == name or @waiting.get(other) == post }
+  claim every id, found in old @matches {
+    includes(found.parties, name) or identical(@matches.get(id), found)
+  }
+
   claim if (old self).session_of(name) is some(session) {
     not @matches.has(session.id) and every post in session.parties.posts() {
       post.profile.name == name or @kept_places.get(post.profile.name) == place_of(post)
