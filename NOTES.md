@@ -13,3 +13,17 @@
 4. A free interpreter is offered the longest-waiting caller who can be fully served.
 5. Someone whose partner cancels, dies or doesn't answer keeps their original place.
 6. Every party receives the same session record, and a crash doesn't lose a session that anyone was told about.
+
+## Other rules
+- Names of people, languages and specialties ignore case and extra spaces, and are printed in lower case. They can't have commas or control characters. A name is one person, whichever role it's posted in.
+- An exclusion names one person, and works in both directions. It can't name an organization.
+- A place is given when a post gets its turn at the folder, so posts that arrive together may be in either order. The clock plays no part.
+- Among suitable interpreters, those who have been free longest are chosen.
+- An open offer isn't taken back when someone with an earlier place becomes free.
+- A caller who declines isn't offered any of those interpreters again during that wait, and an interpreter who declines isn't offered that caller. Someone who has confirmed may still decline while the offer is open.
+- A process without `--ask` that missed an offer while it was frozen resumes by itself.
+- Someone who cancels, or whose process dies, loses their place. So does everyone who was waiting at a reboot. Sessions and kept places survive one.
+- A signal that comes after the last confirmation doesn't cancel the session. The process prints the record and exits with 0, if it can get a turn within 5 seconds.
+- A kept place is for the same role only. Posting in the other role, or `cancel`, gives it up.
+- The shared folder is never created, so that a mistyped path doesn't start a second queue.
+- No history is kept. A session is forgotten once it's over and its parties' processes have exited.
