@@ -11,6 +11,15 @@ pub data Match { id: Int, parties: Parties, confirmed: Set<Name> = Set(), starte
 pub fn Match.is_session(self) -> Bool { @started is not none }
 
 pub fn Match.unconfirmed(self) -> List<Post> {
+  claim every post in result {
+    includes(@parties, post.profile.name) and not @confirmed.has(post.profile.name)
+  }
+
+  claim @confirmed.has(@parties.caller.profile.name) or result.has(@parties.caller)
+  claim every member in @parties.interpreters {
+    @confirmed.has(member.profile.name) or result.has(member)
+  }
+
   @parties.posts().filter(post => not @confirmed.has(post.name()))
 }
 
@@ -57,6 +66,26 @@ pub type Board {
   }
   // Every party to a session has confirmed it.
   claim every _, found in @matches { found.started is none or all_confirmed(found) }
+  // The parties to an offer are still in the queue, and the parties to a session have left it.
+  claim every _, found in @matches {
+    if found.started is none {
+      all_queued(found.parties, @waiting)
+    } else {
+      none_queued(found.parties, @waiting)
+    }
+  }
+  // Nobody has two places, so using or giving up one of them can't leave another behind.
+  claim every name, _ in @waiting { not @kept_places.has(name) }
+  claim every _, found in @matches { none_kept(found.parties, @kept_places) }
+  // A record that's collected late is that of a real session, and its id is no other match's.
+  claim every id, found in @finished {
+    found.id == id
+      and id <= @last_id
+      and not @matches.has(id)
+      and found.started is not none
+      and all_confirmed(found)
+      and is_sound(found.parties)
+  }
   // A session stays exactly as it is until someone ends or cancels it.
   claim every method except [end_session, cancel] {
     every id, found in old @matches { found.started is none or identical(@matches.get(id), found) }
@@ -211,6 +240,17 @@ pub fn Board.confirm(edit self, name: Name, id: Int, now: Moment) {
   if offer.unconfirmed().is_empty() {
     offer.started = now
     @waiting.retain((waiter, _) => not offer.parties.has(waiter))
+    prove every other, post in old @waiting {
+      includes(offer.parties, other) or identical(@waiting.get(other), post)
+    }
+
+    prove every other_id, other in @matches {
+      other_id == id or are_apart(other.parties, offer.parties)
+    }
+
+    prove every other_id, other in @matches {
+      other_id == id or other.started is not none or all_queued(other.parties, @waiting)
+    }
   }
 
   @matches[id] = offer
@@ -239,8 +279,18 @@ pub fn Board.lapse(edit self, id: Int) {
 
   offer = @matches.get(id) else return
   if offer.is_session() { return }
-  for silent in offer.unconfirmed() {
+  unconfirmed = offer.unconfirmed()
+  prove every post in unconfirmed { includes(offer.parties, post.profile.name) }
+  for silent in unconfirmed {
+    invariant every name, post in old @waiting {
+      includes(offer.parties, name) or identical(@waiting.get(name), post)
+    }
+
     if edit @waiting.get(silent.name()) is some(post) { post.missed_offer = id }
+  }
+
+  prove every other_id, other in @matches {
+    other_id == id or are_apart(other.parties, offer.parties)
   }
 
   @matches.swap_remove(id)
@@ -329,6 +379,19 @@ pub fn Board.drop_dead(edit self, alive: Set<WaiterId>) {
     found.is_session() or found.parties.posts().all(post => alive.has(post.waiter))
   })
 
+  prove every _, found in @matches { found.started is not none or all_alive(found.parties, alive) }
+  prove every _, found in @matches {
+    found.started is not none or all_queued(found.parties, old @waiting)
+  }
+
+  prove every name, post in old @waiting {
+    not alive.has(post.waiter) or identical(@waiting.get(name), post)
+  }
+
+  prove every _, found in @matches {
+    found.started is not none or all_queued(found.parties, @waiting)
+  }
+
   @finished.retain((_, found) => found.parties.posts().any(post => alive.has(post.waiter)))
 }
 
@@ -347,6 +410,28 @@ spec fn are_apart(one: Parties, other: Parties) -> Bool {
 spec fn all_confirmed(found: Match) -> Bool {
   found.confirmed.has(found.parties.caller.profile.name)
     and every member in found.parties.interpreters { found.confirmed.has(member.profile.name) }
+}
+
+spec fn is_queued(post: Post, waiting: Map<Name, Post>) -> Bool {
+  waiting.get(post.profile.name) is some(own)
+    and own.waiter == post.waiter
+    and own.place == post.place
+    and own.missed_offer is none
+}
+
+spec fn all_queued(parties: Parties, waiting: Map<Name, Post>) -> Bool {
+  is_queued(parties.caller, waiting)
+    and every member in parties.interpreters { is_queued(member, waiting) }
+}
+
+spec fn none_queued(parties: Parties, waiting: Map<Name, Post>) -> Bool {
+  not waiting.has(parties.caller.profile.name)
+    and every member in parties.interpreters { not waiting.has(member.profile.name) }
+}
+
+spec fn none_kept(parties: Parties, kept_places: Map<Name, KeptPlace>) -> Bool {
+  not kept_places.has(parties.caller.profile.name)
+    and every member in parties.interpreters { not kept_places.has(member.profile.name) }
 }
 
 spec fn all_alive(parties: Parties, alive: Set<WaiterId>) -> Bool {

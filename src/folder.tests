@@ -45,6 +45,31 @@ test "a board that is unreadable or breaks a rule is refused, and isn't overwrit
   expect io.read_text("desk/board.json") == bad
 }
 
+// The first version of the program saved this, with something in each part of it.
+const first_board: [u8] = embed "golden/board.json"
+
+test "a board that the first version saved is still read" {
+  desk = new_folder()
+  io.save("desk/board.json", first_board)
+  seen = desk.load()
+  expect seen.standings().values().count(standing => standing == :offered(3)) == 2
+  expect seen.session_of(name("cat"))?.id == 2 and seen.find(1).is_session()
+  expect seen.kept_places.keys() == [name("ann")]
+}
+
+test "a board whose parts disagree is refused" {
+  desk = new_folder()
+  (good, bad) = each(
+    (`"kept_places":{"ann"`, `"kept_places":{"fay"`),  // She's waiting.
+    (`"kept_places":{"ann"`, `"kept_places":{"cat"`),  // She's in a session.
+    (`"confirmed":["ann","bob"]`, `"confirmed":["ann"]`),
+    (`"confirmed":["fay"]`, `"confirmed":["fay","eve"],"started":"2027-01-07T21:00:00Z"`),
+  )
+
+  io.save("desk/board.json", first_board.replace(good, bad))
+  expect desk.load() fails Damaged { .. }
+}
+
 test "a waiter that can't get a watch still hears its bell" {
   desk = new_folder()
   Watch.open.answer_next(:failed(:too_many))
