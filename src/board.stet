@@ -90,6 +90,10 @@ pub type Board {
   claim every method except [end_session, cancel] {
     every id, found in old @matches { found.started is none or identical(@matches.get(id), found) }
   }
+  // A refusal changes nothing.
+  claim every method {
+    if fails { identical(self, old self) }
+  }
   // There's no way to make an offer but the fair one.
   claim every method except [make_offer, make_offers] {
     every id, _ in @matches { (old @matches).has(id) }
@@ -223,6 +227,32 @@ fn Board.make_offer(edit self) -> Bool {
 
 // The last confirmation starts the session. Repeating one changes nothing.
 pub fn Board.confirm(edit self, name: Name, id: Int, now: Moment) {
+  // A party's confirmation is always accepted and counted, and the last one starts the session.
+  claim succeeds == ((old @matches).get(id) is some(was) and includes(was.parties, name))
+  claim if succeeds {
+    @matches.get(id) is some(found)
+      and found.confirmed.has(name)
+      and (found.started is not none) == all_confirmed(found)
+  }
+
+  claim if succeeds and (old @matches).get(id) is some(was) {
+    @matches.get(id) is some(found)
+      and (every who in was.confirmed { found.confirmed.has(who) })
+      and (found.started == was.started or found.started == now)
+  }
+
+  claim every other_id, was in old @matches {
+    other_id == id or identical(@matches.get(other_id), was)
+  }
+
+  // Nobody leaves the queue but the parties to this session.
+  claim every other, post in old @waiting {
+    @waiting.get(other) == post
+      or (@matches.get(id) is some(found)
+        and found.started is not none
+        and includes(found.parties, other))
+  }
+
   // Nobody's confirmation counts for anyone else, or for another offer.
   claim every other_id, found in @matches {
     (old @matches).get(other_id) is some(was)
