@@ -90,6 +90,18 @@ pub type Board {
   claim every method except [end_session, cancel] {
     every id, found in old @matches { found.started is none or identical(@matches.get(id), found) }
   }
+  // Nobody loses their place but by starting a session, leaving or dying. Those methods say who.
+  claim every method except [confirm, withdraw, cancel, drop_dead] {
+    keeps_places(old @waiting, @waiting)
+  }
+  // Nobody gets a place but by joining.
+  claim every method except [join] {
+    every name, _ in @waiting { (old @waiting).has(name) }
+  }
+  // Nobody is passed over, or freed from that, but by these three. They say who.
+  claim every method except [decline, lapse, resume] {
+    every name, post in old @waiting { not @waiting.has(name) or @waiting.get(name) == post }
+  }
   // A refusal changes nothing.
   claim every method {
     if fails { identical(self, old self) }
@@ -289,14 +301,40 @@ pub fn Board.confirm(edit self, name: Name, id: Int, now: Moment) {
 // Calls off an offer. Everyone stays in the queue, but whoever declined isn't offered the other
 // side again.
 pub fn Board.decline(edit self, name: Name, id: Int) {
-  claim keeps_places(old @waiting, @waiting)
+  claim succeeds
+    == ((old @matches).get(id) is some(was) and was.started is none and includes(was.parties, name))
   claim if succeeds { not @matches.has(id) }
+  claim every other, found in old @matches { other == id or identical(@matches.get(other), found) }
+  claim every other, post in old @waiting { other == name or @waiting.get(other) == post }
+
+  // Whoever declined is still free, and has only added the other side to their list.
+  claim if succeeds
+      and (old @matches).get(id) is some(was)
+      and (old @waiting).get(name) is some(before) {
+    @waiting.get(name) is some(after) and after.missed_offer is none and every who: Name {
+      after.declined.has(who) == (before.declined.has(who) or is_across(was.parties, before, who))
+    }
+  }
 
   offer = @matches.get(id) else fail Refusal.no_offer(name, id)
   if offer.is_session() or not offer.parties.has(name) { fail Refusal.no_offer(name, id) }
   if edit @waiting.get(name) is some(post) {
-    for other in offer.parties.posts() {
+    spec before = post
+    parties = offer.parties.posts()
+    for at, other in parties {
+      invariant every who: Name {
+        post.declined.has(who)
+          == (before.declined.has(who) or any done in parties[..at] {
+            done.profile.name == who and done.is_caller() != before.is_caller()
+          })
+      }
+
       if other.is_caller() != post.is_caller() { post.declined.push(other.name()) }
+    }
+
+    prove parties[0] == offer.parties.caller
+    prove every member in offer.parties.interpreters {
+      parties.has(member) and not member.is_caller()
     }
   }
 
@@ -305,15 +343,29 @@ pub fn Board.decline(edit self, name: Name, id: Int) {
 
 // Calls off an offer whose time is up, if it's still open. Everyone keeps their place.
 pub fn Board.lapse(edit self, id: Int) {
-  claim keeps_places(old @waiting, @waiting)
+  claim @matches.has(id) == ((old @matches).get(id)?.started is not none)
+  claim every other, found in old @matches { other == id or identical(@matches.get(other), found) }
+
+  // Those who hadn't confirmed are passed over, and nobody else is.
+  claim every name, post in old @waiting {
+    if (old @matches).get(id) is some(was) and is_silent(was, name) {
+      @waiting.get(name) == Post { ..post, missed_offer: id }
+    } else {
+      @waiting.get(name) == post
+    }
+  }
 
   offer = @matches.get(id) else return
   if offer.is_session() { return }
   unconfirmed = offer.unconfirmed()
   prove every post in unconfirmed { includes(offer.parties, post.profile.name) }
-  for silent in unconfirmed {
+  for at, silent in unconfirmed {
     invariant every name, post in old @waiting {
-      includes(offer.parties, name) or identical(@waiting.get(name), post)
+      if any done in unconfirmed[..at] { done.profile.name == name } {
+        @waiting.get(name) == Post { ..post, missed_offer: id }
+      } else {
+        @waiting.get(name) == post
+      }
     }
 
     if edit @waiting.get(silent.name()) is some(post) { post.missed_offer = id }
@@ -328,7 +380,10 @@ pub fn Board.lapse(edit self, id: Int) {
 
 // Lets someone who missed an offer have offers again.
 pub fn Board.resume(edit self, name: Name) {
-  claim keeps_places(old @waiting, @waiting)
+  claim succeeds == (old @waiting).has(name)
+  claim every other, post in old @waiting {
+    @waiting.get(other) == if other == name { Post { ..post, missed_offer: none } } else { post }
+  }
 
   edit post = @waiting.get(name) else fail Refusal.not_waiting(name)
   post.missed_offer = none
@@ -442,6 +497,19 @@ spec fn all_confirmed(found: Match) -> Bool {
     and every member in found.parties.interpreters { found.confirmed.has(member.profile.name) }
 }
 
+spec fn is_silent(found: Match, name: Name) -> Bool {
+  includes(found.parties, name) and not found.confirmed.has(name)
+}
+
+// The caller and the interpreters are the two sides of an offer.
+spec fn is_across(parties: Parties, from: Post, name: Name) -> Bool {
+  if from.profile.role is :caller(_) {
+    any member in parties.interpreters { member.profile.name == name }
+  } else {
+    parties.caller.profile.name == name
+  }
+}
+
 spec fn is_queued(post: Post, waiting: Map<Name, Post>) -> Bool {
   waiting.get(post.profile.name) is some(own)
     and own.waiter == post.waiter
@@ -471,7 +539,11 @@ spec fn all_alive(parties: Parties, alive: Set<WaiterId>) -> Bool {
 
 spec fn keeps_places(before: Map<Name, Post>, after: Map<Name, Post>) -> Bool {
   every name, post in before {
-    after.get(name) is some(now) and now.place == post.place and now.profile == post.profile
+    after.get(name) is some(now)
+      and now.place == post.place
+      and now.since == post.since
+      and now.profile == post.profile
+      and now.waiter == post.waiter
   }
 }
 
