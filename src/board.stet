@@ -102,6 +102,8 @@ pub type Board {
   claim every method except [decline, lapse, resume] {
     every name, post in old @waiting { not @waiting.has(name) or @waiting.get(name) == post }
   }
+  // A kept place stays until its owner posts or cancels.
+  claim every method except [join, cancel] { identical(@kept_places, old @kept_places) }
   // A refusal changes nothing.
   claim every method {
     if fails { identical(self, old self) }
@@ -140,6 +142,10 @@ pub fn Board.match_of(self, name: Name) -> read Match? {
 }
 
 pub fn Board.session_of(self, name: Name) -> Match? {
+  claim if result is some(own) {
+    own.started is not none and includes(own.parties, name) and identical(@matches.get(own.id), own)
+  }
+
   claim every _, found in @matches {
     if found.started is not none and includes(found.parties, name) { identical(result, found) }
   }
@@ -187,14 +193,22 @@ pub fn Board.standings(self) -> Map<WaiterId, Standing> {
 pub fn Board.join(edit self, profile: Profile, waiter: WaiterId, now: Moment) {
   claim succeeds == old (not @waiting.has(profile.name) and is_unmatched(@matches, profile.name))
   claim every other, post in old @waiting { @waiting.get(other) == post }
+  claim every other, _ in @waiting { other == profile.name or (old @waiting).has(other) }
+  claim every other: Name {
+    other == profile.name or @kept_places.get(other) == (old @kept_places).get(other)
+  }
+
   claim if succeeds {
     @waiting.get(profile.name) is some(own)
       and own.profile == profile
+      and own.waiter == waiter
+      and own.declined.is_empty()
+      and own.missed_offer is none
       and if (old @kept_places).get(profile.name) is some(kept)
           and kept.is_caller == (profile.role is :caller(_)) {
-            own.place == kept.place
+            own.place == kept.place and own.since == kept.since
           } else {
-            every _, post in old @waiting { post.place < own.place }
+            own.since == now and is_behind_everyone(own, old self)
           }
   }
 
@@ -415,6 +429,18 @@ pub fn Board.end_session(edit self, id: Int) {
 // Cancels whatever someone has: a post, a session or a kept place. Partners in a session have left
 // the queue, so their places are kept until they post again.
 pub fn Board.cancel(edit self, name: Name) {
+  // Whoever has anything can cancel it, and is left with nothing.
+  claim succeeds
+    == old (@waiting.has(name) or @kept_places.has(name) or not is_unmatched(@matches, name))
+  claim not @waiting.has(name) and not @kept_places.has(name) and is_unmatched(@matches, name)
+
+  // Nobody else loses anything, and only a partner in a session has a place set aside.
+  claim every other, kept in old @kept_places { other == name or @kept_places.get(other) == kept }
+  claim every other, _ in @kept_places {
+    (old @kept_places).has(other)
+      or ((old self).session_of(name) is some(session) and includes(session.parties, other))
+  }
+
   claim every other, post in old @waiting { other == name or @waiting.get(other) == post }
   claim every id, found in old @matches {
     includes(found.parties, name) or identical(@matches.get(id), found)
@@ -432,6 +458,11 @@ pub fn Board.cancel(edit self, name: Name) {
     for at, partner in parties {
       invariant every post in parties[..at] {
         post.profile.name == name or @kept_places.get(post.profile.name) == place_of(post)
+      }
+
+      invariant not @kept_places.has(name)
+      invariant every other: Name {
+        includes(session.parties, other) or @kept_places.get(other) == (old @kept_places).get(other)
       }
 
       if partner.name() == name { continue }
@@ -562,6 +593,16 @@ spec fn is_fair(offer: Match, free: [Post]) -> Bool {
     and (every member in offer.parties.interpreters { free.has(member) })
     and every post in free {
       if can_be_served(post, free) { offer.parties.caller.place <= post.place }
+    }
+}
+
+// That includes those who may come back to an earlier place.
+spec fn is_behind_everyone(own: Post, board: Board) -> Bool {
+  (every _, post in board.waiting { post.place < own.place })
+    and (every _, kept in board.kept_places { kept.place < own.place })
+    and every _, found in board.matches {
+      found.parties.caller.place < own.place
+        and every member in found.parties.interpreters { member.place < own.place }
     }
 }
 
