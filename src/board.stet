@@ -1,5 +1,7 @@
 // Everything that the processes share: who is waiting, and the offers and sessions among them. It
 // knows nothing about files or processes, so its rules can be proved.
+part fairness
+
 import json { Json }
 import ./matching { Parties, can_be_served, is_sound }
 import ./names { Name }
@@ -108,7 +110,20 @@ pub type Board {
   claim every method {
     if fails { identical(self, old self) }
   }
-  // There's no way to make an offer but the fair one.
+  // An offer stays open until one of these calls it off. They say when they do.
+  claim every method except [decline, lapse, withdraw, cancel, drop_dead, end_session] {
+    every id, _ in old @matches { @matches.has(id) }
+  }
+  // Nothing but a confirmation changes an offer.
+  claim every method except [confirm] {
+    every id, found in old @matches { not @matches.has(id) or identical(@matches.get(id), found) }
+  }
+  // An id is never used again, so a late answer can't count for a newer offer.
+  claim every method {
+    @last_id >= old @last_id
+      and every id, _ in @matches { (old @matches).has(id) or id > old @last_id }
+  }
+  // There's no way to make an offer but by these two, which claim that theirs are fair.
   claim every method except [make_offer, make_offers] {
     every id, _ in @matches { (old @matches).has(id) }
   }
@@ -230,12 +245,37 @@ pub fn Board.make_offers(edit self) {
   claim nobody_can_be_served(@free())
   claim identical(@waiting, old @waiting)
 
-  while @make_offer() {}
+  // Each new offer is fair among those whom the offers before it left free.
+  claim are_fair_since(old @last_id, self)
+
+  // So nobody is left waiting whom a later caller's interpreters could have served.
+  claim every id, offer in @matches { id <= old @last_id or skips_nobody(offer, @free()) }
+
+  loop {
+    invariant identical(@waiting, old @waiting)
+    invariant @last_id >= old @last_id
+    invariant every id, found in old @matches { identical(@matches.get(id), found) }
+    invariant every id, _ in @matches { (old @matches).has(id) or id > old @last_id }
+    invariant are_fair_since(old @last_id, self)
+
+    spec before = self
+    if not @make_offer() { break }
+    prove every _, post in before.waiting {
+      was_free(post, @last_id, before)
+        == (post.missed_offer is none and is_unmatched(before.matches, post.profile.name))
+    }
+
+    proof fair_among_same(@matches[@last_id], before.free(), free_before(@last_id, before))
+    proof stay_fair(old @last_id, before, self)
+  }
+
+  proof fair_offers_skip_nobody(old @last_id, self, @free())
 }
 
 fn Board.make_offer(edit self) -> Bool {
   claim identical(@waiting, old @waiting)
   claim every id, _ in @matches { id == @last_id or (old @matches).has(id) }
+  claim if result { @last_id > old @last_id }
   claim if not result { identical(self, old self) and nobody_can_be_served(@free()) }
   claim if result {
     @matches.get(@last_id) is some(offer) and is_fair(offer, (old self).free())
@@ -584,6 +624,34 @@ spec fn is_unmatched(matches: Map<Int, Match>, name: Name) -> Bool {
 
 spec fn nobody_can_be_served(free: [Post]) -> Bool {
   every post in free { not can_be_served(post, free) }
+}
+
+// Offers are numbered in the order in which they're made.
+spec fn was_free(post: Post, id: Int, board: Board) -> Bool {
+  post.missed_offer is none and every earlier, found in board.matches {
+    earlier >= id or not includes(found.parties, post.profile.name)
+  }
+}
+
+spec fn free_before(id: Int, board: Board) -> [Post] {
+  claim every post in result {
+    board.waiting.get(post.profile.name) == post and was_free(post, id, board)
+  }
+
+  claim every _, post in board.waiting { not was_free(post, id, board) or result.has(post) }
+
+  board.waiting.values().filter(post => was_free(post, id, board))
+}
+
+spec fn are_fair_since(last_id: Int, board: Board) -> Bool {
+  every id, offer in board.matches { id <= last_id or is_fair(offer, free_before(id, board)) }
+}
+
+spec fn skips_nobody(offer: Match, left: [Post]) -> Bool {
+  every post in left {
+    post.place >= offer.parties.caller.place
+      or not can_be_served(post, left + offer.parties.interpreters)
+  }
 }
 
 // The offer is new, is among people who were free, and passes over nobody who could be served.
