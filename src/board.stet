@@ -106,6 +106,16 @@ pub type Board {
   }
   // A kept place stays until its owner posts or cancels.
   claim every method except [join, cancel] { identical(@kept_places, old @kept_places) }
+  // A record that hasn't been collected stays until drop_dead finds that nobody is left to.
+  claim every method except [drop_dead] {
+    every id, found in old @finished { identical(@finished.get(id), found) }
+  }
+  // A session that's over goes there, so that a slow party gets the same record as the others.
+  claim every method {
+    every id, found in old @matches {
+      found.started is none or @matches.has(id) or identical(@finished.get(id), found)
+    }
+  }
   // A refusal changes nothing.
   claim every method {
     if fails { identical(self, old self) }
@@ -171,6 +181,8 @@ pub fn Board.session_of(self, name: Name) -> Match? {
 
 // Returns the offer or session that a Standing names.
 pub fn Board.find(self, id: Int) -> read Match {
+  claim identical(@matches.get(id) else @finished.get(id), result)
+
   @matches.get(id) else @finished.get(id) else panic("a standing names a match on its own board")
 }
 
@@ -191,17 +203,67 @@ pub fn Board.free(self) -> List<Post> {
 
 // Returns where each process stands. One that isn't listed has nothing left to wait for.
 pub fn Board.standings(self) -> Map<WaiterId, Standing> {
+  claim every waiter, standing in result { stands(self, waiter, standing) }
+
+  // Nobody is left out, and no party to a match is told that they're only in the queue.
+  claim every _, post in @waiting { result.has(post.waiter) }
+  claim every _, found in @matches { all_told(found.parties, result) }
+  claim every _, found in @finished { all_told(found.parties, result) }
+
   var standings = Map<WaiterId, Standing>()
   for _, post in @waiting {
+    invariant every waiter, standing in standings { stands(self, waiter, standing) }
+    invariant every name, done in @waiting { _rest.has(name) or standings.has(done.waiter) }
+
     standings[post.waiter] = if post.missed_offer is some(id) { :away(id) } else { :queued }
   }
 
-  for found in @matches.values() + @finished.values() {
+  all = @matches.values() + @finished.values()
+  for at, found in all {
+    invariant every waiter, standing in standings { stands(self, waiter, standing) }
+    invariant every _, post in @waiting { standings.has(post.waiter) }
+    invariant every done in all[..at] { all_told(done.parties, standings) }
+
     standing: Standing = if found.is_session() { :matched(found.id) } else { :offered(found.id) }
-    for post in found.parties.posts() { standings[post.waiter] = standing }
+    prove identical(@matches.get(found.id) else @finished.get(found.id), found)
+    prove every waiter: WaiterId {
+      if has_waiter(found.parties, waiter) { stands(self, waiter, standing) }
+    }
+
+    tell(edit standings, found.parties, standing)
+  }
+
+  prove every _, found in @matches {
+    any one in all { identical(one, found) }
+  }
+
+  prove every _, found in @finished {
+    any one in all { identical(one, found) }
   }
 
   standings
+}
+
+fn tell(edit standings: Map<WaiterId, Standing>, parties: Parties, standing: Standing) {
+  claim every waiter: WaiterId {
+    standings.get(waiter)
+      == if has_waiter(parties, waiter) { some(standing) } else { (old standings).get(waiter) }
+  }
+
+  standings[parties.caller.waiter] = standing
+  for at, member in parties.interpreters {
+    invariant every waiter: WaiterId {
+      standings.get(waiter)
+        == if waiter == parties.caller.waiter
+            or any done in parties.interpreters[..at] { done.waiter == waiter } {
+              some(standing)
+            } else {
+              (old standings).get(waiter)
+            }
+    }
+
+    standings[member.waiter] = standing
+  }
 }
 
 // Puts someone at the back of the queue, unless a place was kept for them in this role.
@@ -458,6 +520,7 @@ pub fn Board.withdraw(edit self, name: Name) {
 // Frees a session's parties to post again.
 pub fn Board.end_session(edit self, id: Int) {
   claim succeeds == ((old @matches).get(id)?.started is not none)
+  claim if succeeds { not @matches.has(id) }
   claim every other, found in old @matches { other == id or identical(@matches.get(other), found) }
 
   session = @matches.get(id) else fail Refusal.no_session(id)
@@ -530,6 +593,10 @@ pub fn Board.drop_dead(edit self, alive: Set<WaiterId>) {
     @matches.has(id) == (found.started is not none or all_alive(found.parties, alive))
   }
 
+  claim every id, found in old @finished {
+    identical(@finished.get(id), found) or not any_alive(found.parties, alive)
+  }
+
   @waiting.retain((_, post) => alive.has(post.waiter))
   @matches.retain((_, found) => {
     found.is_session() or found.parties.posts().all(post => alive.has(post.waiter))
@@ -566,6 +633,35 @@ spec fn are_apart(one: Parties, other: Parties) -> Bool {
 spec fn all_confirmed(found: Match) -> Bool {
   found.confirmed.has(found.parties.caller.profile.name)
     and every member in found.parties.interpreters { found.confirmed.has(member.profile.name) }
+}
+
+// A match that anyone may be given a record of.
+pub spec fn is_real(found: Match) -> Bool {
+  found.started is not none and all_confirmed(found) and is_sound(found.parties)
+}
+
+pub spec fn has_waiter(parties: Parties, waiter: WaiterId) -> Bool {
+  parties.caller.waiter == waiter or any member in parties.interpreters { member.waiter == waiter }
+}
+
+spec fn stands(board: Board, waiter: WaiterId, standing: Standing) -> Bool {
+  match standing {
+    :queued => any _, post in board.waiting { post.waiter == waiter and post.missed_offer is none }
+    :away(id) => any _, post in board.waiting { post.waiter == waiter and post.missed_offer == id }
+    :offered(id) => board.matches.get(id) is some(found)
+      and found.started is none
+      and has_waiter(found.parties, waiter)
+    :matched(id) => (board.matches.get(id) else board.finished.get(id)) is some(found)
+      and is_real(found)
+      and has_waiter(found.parties, waiter)
+  }
+}
+
+spec fn all_told(parties: Parties, standings: Map<WaiterId, Standing>) -> Bool {
+  standings.get(parties.caller.waiter) is some(:offered(_) | :matched(_))
+    and every member in parties.interpreters {
+      standings.get(member.waiter) is some(:offered(_) | :matched(_))
+    }
 }
 
 spec fn is_silent(found: Match, name: Name) -> Bool {
@@ -606,6 +702,11 @@ spec fn none_kept(parties: Parties, kept_places: Map<Name, KeptPlace>) -> Bool {
 spec fn all_alive(parties: Parties, alive: Set<WaiterId>) -> Bool {
   alive.has(parties.caller.waiter)
     and every member in parties.interpreters { alive.has(member.waiter) }
+}
+
+spec fn any_alive(parties: Parties, alive: Set<WaiterId>) -> Bool {
+  alive.has(parties.caller.waiter)
+    or any member in parties.interpreters { alive.has(member.waiter) }
 }
 
 spec fn keeps_places(before: Map<Name, Post>, after: Map<Name, Post>) -> Bool {
