@@ -723,7 +723,7 @@ spec fn is_unmatched(matches: Map<Int, Match>, name: Name) -> Bool {
   every _, found in matches { not includes(found.parties, name) }
 }
 
-spec fn nobody_can_be_served(free: [Post]) -> Bool {
+pub spec fn nobody_can_be_served(free: [Post]) -> Bool {
   every post in free { not can_be_served(post, free) }
 }
 

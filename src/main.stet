@@ -100,7 +100,14 @@ fn profile_of(name: TypedName, role: Role, posting: Posting) -> Profile {
   }
 }
 
+// A record is printed in only one way, and the board is saved in only one.
+claim never uses messages.session except [print_record]
+claim never uses io.save except [Folder.change_locked]
+
 fn print_record(desk: Folder, session: Match) {
+  proved require board.is_real(session)
+  claim before io.write_stdout(_) { io.sync returned _ }
+
   desk.make_durable()
   io.write_stdout(messages.session(session))
 }

@@ -36,7 +36,11 @@ fn terms_of(found: Match) -> Terms {
 fn line(message: Message) -> Text { json.encode(message) + "\n" }
 
 // The record depends on nothing but the saved session, so every party gets the same bytes.
-pub fn session(found: Match) -> Text { line(:session(terms_of(found))) }
+pub fn session(found: Match) -> Text {
+  proved require board.is_real(found)
+
+  line(:session(terms_of(found)))
+}
 
 pub fn offer(found: Match) -> Text { line(:offer(terms_of(found))) }
 pub fn offer_closed(id: Int) -> Text { line(:offer_closed(OfferId { id })) }

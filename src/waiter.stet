@@ -1,7 +1,7 @@
 // One caller's or interpreter's process, from its post to its session.
 import io
 import tasks
-import ./board { Board, Match, Standing }
+import ./board { Board, Match, Standing, has_waiter, is_real }
 import ./folder { Folder }
 import ./messages
 import ./posts { Profile, WaiterId }
@@ -20,6 +20,8 @@ type Waiter {
 
 // Returns the session, or none if the post was withdrawn or the task was canceled first.
 pub fn wait_for_session(desk: Folder, profile: Profile, asks: Bool) -> Match? {
+  claim if succeeds and result is some(session) { is_real(session) }
+
   (own, seen) = desk.enter(profile) catch e {
     if tasks.is_canceled() { return none }
     fail e
@@ -34,6 +36,10 @@ pub fn wait_for_session(desk: Folder, profile: Profile, asks: Bool) -> Match? {
 }
 
 fn Waiter.run(edit self, take seen: Board) -> Match? {
+  claim if succeeds and result is some(session) {
+    is_real(session) and has_waiter(session.parties, @own.id)
+  }
+
   loop {
     @move_to(try seen.standings().get(@own.id), seen)
     match @standing {
@@ -51,6 +57,8 @@ fn Waiter.run(edit self, take seen: Board) -> Match? {
 }
 
 fn Waiter.move_to(edit self, standing: Standing, seen: Board) {
+  claim if succeeds { @standing == standing }
+
   if standing == @standing { return }
   if @asks { io.write_stdout(news(@standing, standing, seen)) }
   @standing = standing
@@ -74,6 +82,10 @@ fn news(was: Standing, now: Standing, seen: Board) -> Text {
 // Withdraws the post. If the last confirmation got there first, the partners have been promised the
 // session, so it's returned after all.
 fn Waiter.leave(self) -> Match? {
+  claim if succeeds and result is some(session) {
+    is_real(session) and has_waiter(session.parties, @own.id)
+  }
+
   seen = @desk.take_turn((edit board) => {
     if board.standings().get(@own.id) is some(standing) and standing is not :matched(_) {
       board.withdraw(@profile.name)
@@ -86,6 +98,9 @@ fn Waiter.leave(self) -> Match? {
 fn waiters_in(offer: Match) -> List<WaiterId> { offer.parties.posts().map(post => post.waiter) }
 
 fn Waiter.respond(self, edit board: Board) {
+  // A process answers only for its own person, and never for one who asked to answer in person.
+  claim before Board.confirm(_, name, _, _) { name == @profile.name and not @asks }
+
   standing = board.standings().get(@own.id) else return
   match standing {
     :offered(id) => {
