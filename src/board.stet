@@ -3,7 +3,7 @@
 part fairness
 
 import json { Json }
-import ./matching { Parties, can_be_served, is_sound }
+import ./matching { Parties, can_be_served, has_waited_longest, is_sound }
 import ./names { Name }
 import ./posts { Post, Profile, WaiterId }
 
@@ -760,6 +760,7 @@ spec fn is_fair(offer: Match, free: [Post]) -> Bool {
   offer.confirmed.is_empty()
     and free.has(offer.parties.caller)
     and (every member in offer.parties.interpreters { free.has(member) })
+    and has_waited_longest(offer.parties.caller, offer.parties.interpreters, free)
     and every post in free {
       if can_be_served(post, free) { offer.parties.caller.place <= post.place }
     }

@@ -26,6 +26,10 @@ pub fn next_parties(free: [Post]) -> Parties? {
     }
   }
 
+  claim if result is some(parties) {
+    has_waited_longest(parties.caller, parties.interpreters, free)
+  }
+
   caller = try free.filter(post => find_team(post, free) is not none).min_by(post => post.place)
   Parties { caller, interpreters: try find_team(caller, free) }
 }
@@ -36,6 +40,8 @@ pub fn find_team(caller: Post, free: [Post]) -> List<Post>? {
   claim if result is some(team) {
     is_full_team(caller, team) and every member in team { free.has(member) }
   }
+
+  claim if result is some(team) { has_waited_longest(caller, team, free) }
 
   if not caller.is_caller() { return none }
   suitable = free.filter(post => not post.is_caller() and obstacle(caller, post) is none)
@@ -82,5 +88,24 @@ pub spec fn can_be_served(caller: Post, free: [Post]) -> Bool {
     may_serve(caller, one)
       and (minutes <= 60
         or any other in free { may_serve(caller, other) and may_work_together(one, other) })
+  }
+}
+
+// No other full team has a member who has been free longer than the first of this one, and no
+// other partner for that one has been free longer than the second.
+pub spec fn has_waited_longest(caller: Post, team: [Post], free: [Post]) -> Bool {
+  every one in free {
+    if may_serve(caller, one) {
+      match team {
+        [only] => only.place <= one.place
+        [first, second] => (not may_work_together(first, one) or second.place <= one.place)
+          and every other in free {
+            if may_serve(caller, other) and may_work_together(one, other) {
+              first.place <= one.place
+            }
+          }
+        else => false
+      }
+    }
   }
 }
