@@ -363,6 +363,131 @@ test "a record outlasts a power cut, wherever the process that saved it was kill
   })
 }
 
+// Ann and Bob have offer 1, and only Ann's confirmation is missing. Cat is next in line.
+data Handshake { ann: HostProcess, bob: HostProcess, cat: HostProcess }
+
+// The offer is short, since a file operation that's held up for 30 s fails, as on a hung disk.
+fn almost_confirmed() -> Handshake {
+  Handshake {
+    ann: arrive("caller ann -l asl --ask --answer-within 10s"),
+    cat: arrive("caller cat -l asl"),
+    bob: arrive("interpreter bob -l asl --answer-within 10s"),
+  }
+}
+
+fn has_record(process: HostProcess) -> Bool { process.stdout().contains(`"type":"session"`) }
+
+// Calls `meanwhile` before each file operation that's made `during` something, and last after it.
+fn at_each_operation<T>(during: concurrent fn(), meanwhile: concurrent fn() -> T) -> T {
+  operation = each(1..=last_operation)
+  (_, outcome) = sim.pause_at_file_operation(operation, 1m, () => during(), _ => meanwhile())
+  if operation == last_operation { expect outcome is none }  // So no operation was left out.
+  take outcome else meanwhile()
+}
+
+fn finish(process: HostProcess) { expect process.wait_for_exit(1m) is not none }
+
+// Starts either command at each point of the other. Returns their exit codes, in the order given.
+fn race(one: Str, other: Str) -> (Int?, Int?) {
+  is_swapped = each(false, true)
+  first = start_command("desk {if is_swapped { other } else { one }}")
+  second =
+    at_each_operation(() => finish(first), () => arrive(if is_swapped { one } else { other }))
+  codes = (first.wait_for_exit(1m), second.wait_for_exit(1m))
+  scenarios.wait(1s)
+  if is_swapped { (codes.1, codes.0) } else { codes }
+}
+
+test "wherever an interpreter's cancel meets the last confirmation, the caller is still first"
+    with scenarios {
+  set_time_limit(120s)
+  with_desk(() => {
+    Handshake { ann, bob, cat } = almost_confirmed()
+    (confirm_code, cancel_code) = race("confirm ann 1", "cancel bob")
+    expect cancel_code == 0 and meet("record ann") == refusal("ann isn't in a session")
+    waiting = if confirm_code == 0 {
+      expect_session([ann, bob], "ann", "bob")
+      arrive("caller ann -l asl --ask")
+    } else {
+      expect confirm_code == 4 and bob.exit_code() == 3 and bob.stdout() == ""
+      expect last_line(ann.stdout()) == `{"type":"offer_closed","id":1}`
+      ann
+    }
+
+    dan = arrive("interpreter dan -l asl")
+    expect meet("confirm ann 2") == CommandResult {}
+    expect_session([waiting, dan], "ann", "dan")
+    expect cat.exit_code() is none
+  })
+}
+
+test "wherever a caller's cancel meets the last confirmation, the interpreter goes to the next"
+    with scenarios {
+  set_time_limit(120s)
+  with_desk(() => {
+    Handshake { ann, bob, cat } = almost_confirmed()
+    (confirm_code, cancel_code) = race("confirm ann 1", "cancel ann")
+    expect cancel_code == 0 and meet("cancel ann") == refusal("ann isn't waiting or in a session")
+    if confirm_code == 0 {
+      expect_session([ann, bob], "ann", "bob")
+      expect meet("status").stdout.contains("place kept for bob,")
+      expect_session([cat, arrive("interpreter bob -l asl")], "cat", "bob")
+    } else {
+      expect confirm_code == 4 and ann.exit_code() == 3 and not has_record(ann)
+      expect_session([cat, bob], "cat", "bob")
+    }
+  })
+}
+
+test "wherever a decline meets the last confirmation, exactly one of them counts" with scenarios {
+  set_time_limit(120s)
+  with_desk(() => {
+    Handshake { ann, bob, cat } = almost_confirmed()
+    (confirm_code, decline_code) = race("confirm ann 1", "decline bob 1")
+    if confirm_code == 0 {
+      expect decline_code == 4 and cat.exit_code() is none
+      expect_session([ann, bob], "ann", "bob")
+    } else {
+      expect confirm_code == 4 and decline_code == 0
+      expect ann.exit_code() is none and last_line(ann.stdout()) == `{"type":"offer_closed","id":1}`
+      expect_session([cat, bob], "cat", "bob")
+    }
+  })
+}
+
+fn until_closed(party: HostProcess) {
+  while party.exit_code() is none and not party.stdout().contains("offer_closed") {
+    scenarios.wait(2ms)
+  }
+}
+
+test "wherever a lapse meets the last confirmation, both have the session or neither does"
+    with scenarios {
+  set_time_limit(120s)
+  with_desk(() => {
+    Handshake { ann, bob, cat } = almost_confirmed()
+    confirm = if each(true, false) {
+      // The confirmation is held up until the time is over.
+      started = start_command("desk confirm ann 1")
+      at_each_operation(() => finish(started), () => scenarios.wait(11s))
+      started
+    } else {
+      // It comes while the parties are finding that the time is over.
+      scenarios.wait(8.9s)
+      at_each_operation(() => until_closed(ann), () => arrive("confirm ann 1"))
+    }
+
+    if confirm.wait_for_exit(1m) == 0 {
+      expect_session([ann, bob], "ann", "bob")
+      expect cat.wait_for_exit(1s) is none and not ann.stdout().contains("offer_missed")
+    } else {
+      expect confirm.exit_code() == 4
+      expect_session([cat, bob], "cat", "bob")
+      expect ann.exit_code() is none and last_line(ann.stdout()) == `{"type":"offer_missed","id":1}`
+    }
+  })
+}
+
 // Starts them all at once, and gives them time to finish.
 fn rush(commands: [Str]) -> List<HostProcess> {
   processes = commands.map(command => start_command("desk {command} -l asl"))
