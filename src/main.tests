@@ -522,6 +522,67 @@ test "in a rush, whatever fails, each record that's printed is every party's onl
   })
 }
 
+// Returns the record that they were all given, leaving out any who got none.
+fn record_of(parties: [HostProcess]) -> Text? {
+  records = parties.filter(party => has_record(party)).map(party => last_line(party.stdout()))
+  expect records.all(record => record == records[0])
+  "{try records.first()}\n"
+}
+
+// Returns the record that the board has for them all, or "" if they're in no session.
+fn saved_record(people: [Str]) -> Text {
+  records = people.map(who => meet("record {who}").stdout)
+  expect records.all(record => record == records[0])
+  records[0]
+}
+
+test "in a rush of answers and cancels, whatever fails, each one that's accepted stands"
+    with scenarios {
+  set_time_limit(120s)
+  with_desk(() => {
+    // Offer 1 lacks only Ann's confirmation. Cat would get Bob if it fell through.
+    ann = arrive("caller ann -l asl --minutes 90 --ask")
+    bob = arrive("interpreter bob -l asl")
+    dan = arrive("interpreter dan -l asl --ask")
+    cat = arrive("caller cat -l asl -x dan")
+    expect meet("confirm dan 1") == CommandResult {}
+
+    objection = each("decline dan 1", "cancel dan")
+    is_objection_first = each(false, true)
+    (yes, no) = simulate(() => {
+      early = if is_objection_first { start_command("desk {objection}") } else { none }
+      started = (start_command("desk confirm ann 1"), early else start_command("desk {objection}"))
+      scenarios.wait(2s)
+      started
+    })
+
+    scenarios.power_loss()
+    for party in [ann, bob, dan, cat] { expect party.exit_code() != 0 or has_record(party) }
+    is_standing = saved_record(["ann", "dan"]) != ""
+    report = meet("status").stdout
+    was_canceled = report.contains("place kept for ann,")
+    expect report.contains("place kept for bob,") == was_canceled
+
+    if objection == "decline dan 1" { expect not was_canceled }
+    if no.exit_code() == 0 { expect not is_standing }
+    if yes.exit_code() == 0 { expect is_standing or was_canceled }
+    if yes.exit_code() == 4 { expect not is_standing and not was_canceled }
+
+    if is_standing {
+      saved = saved_record(["ann", "bob", "dan"])
+      expect (record_of([ann, bob, dan]) else saved) == saved and not has_record(cat)
+    } else if was_canceled {
+      expect record_of([ann, bob, dan])?.contains(`"id":1,`) != false and not has_record(cat)
+    } else {
+      saved = saved_record(["cat", "bob"])
+      expect (record_of([cat, bob]) else saved) == saved and record_of([ann, dan]) is none
+    }
+
+    // Nothing that was left behind gets in the way of the next people.
+    expect_session(rush(["caller fay", "interpreter gus"]), "fay", "gus")
+  })
+}
+
 test "in any order, a rush of callers and interpreters is paired off" with scenarios {
   set_time_limit(120s)
   with_desk(() => {
