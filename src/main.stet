@@ -118,7 +118,12 @@ const grace = 5s
 fn wait(desk: Folder, name: TypedName, role: Role, posting: Posting) -> u8 {
   profile = profile_of(name, role, posting)
   (is_matched, received) = sockets.until_signal([:int, :term, :hup], grace, () => {
-    session = waiter.wait_for_session(desk, profile, posting.ask) else return false
+    found = waiter.wait_for_session(desk, profile, posting.ask) catch Refusal(refusal) {
+      if refusal is :in_session(_, _) { desk.make_durable() }
+      fail refusal
+    }
+
+    session = found else return false
     as_cleanup(() => print_record(desk, session))
     true
   })
@@ -130,6 +135,7 @@ fn wait(desk: Folder, name: TypedName, role: Role, posting: Posting) -> u8 {
 
 fn change<E>(desk: Folder, step: fn(edit Board) fails E) -> u8 {
   _ = desk.take_turn(step)
+  desk.make_durable()  // A repeated command saves nothing, and the first may have been cut short.
   0
 }
 
@@ -142,7 +148,9 @@ fn show_record(desk: Folder, name: Name) -> u8 {
 
 fn show_status(desk: Folder) -> u8 {
   if desk.is_held_for(2s) { io.write_stdout(status.lock_warning) }
-  io.write_stdout(status.describe(desk.look(), Clock.now()))
+  seen = desk.look()
+  if seen.matches.any((_, found) => found.is_session()) { desk.make_durable() }
+  io.write_stdout(status.describe(seen, Clock.now()))
   0
 }
 

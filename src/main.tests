@@ -363,6 +363,24 @@ test "a record outlasts a power cut, wherever the process that saved it was kill
   })
 }
 
+test "a session that a command has reported outlasts a power cut, though no party has its record"
+    with scenarios {
+  with_desk(() => {
+    ann = arrive("caller ann -l asl --ask")
+    bob = arrive("interpreter bob -l asl")
+    for party in [ann, bob] { party.signal(:stop) }  // So neither of them syncs the folder.
+    confirm = start_command("desk confirm ann 1")
+    at_each_operation(() => finish(confirm), () => confirm.signal(:kill))
+    finish(confirm)
+
+    command = each("status", "confirm ann 1", "caller ann -l asl")
+    told = meet(command)
+    scenarios.power_loss()
+    is_reported = told == CommandResult {} or (told.stdout + told.stderr).contains("session 1")
+    expect (meet("record ann").exit_code == 0) or not is_reported
+  })
+}
+
 // Ann and Bob have offer 1, and only Ann's confirmation is missing. Cat is next in line.
 data Handshake { ann: HostProcess, bob: HostProcess, cat: HostProcess }
 
