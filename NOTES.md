@@ -15,7 +15,7 @@
 6. Every party receives the same session record, and a crash doesn't lose a session that anyone was told about.
 
 ## Other rules
-- Names of people, languages and specialties ignore case and extra spaces, and are printed in lower case. They can't have commas or control characters. A name is one person, whichever role it's posted in.
+- Names of people, languages and specialties ignore case, extra spaces and invisible characters such as a zero-width space, and are printed in lower case. They can't have control characters or commas, including Arabic, Chinese and Japanese ones. A name is one person, whichever role it's posted in.
 - An exclusion names one person, and works in both directions. It can't name an organization.
 - A place is given when a post gets its turn at the folder, so posts that arrive together may be in either order. The clock plays no part.
 - Among suitable interpreters, those who have been free longest are chosen.

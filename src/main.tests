@@ -64,7 +64,7 @@ test "a long appointment waits for two, and a short one behind it goes ahead" wi
 
 test "a conflict holds however its name was typed" with scenarios {
   with_desk(() => {
-    ann = arrive("caller ann -l asl -x Dan,BOB")
+    ann = arrive("caller ann -l asl -x {each("Dan,BOB", "bob\u{200b}")}")
     bob = arrive("interpreter Bob -l asl")
     expect ann.wait_for_exit(1h) is none and bob.exit_code() is none
   })

@@ -4,11 +4,16 @@ import unicode
 
 pub type Name = distinct Text
 
-// Returns none for a blank name, or one that has a comma or can't be printed safely.
+// The usual one, and those that Arabic, Chinese and Japanese keyboards type.
+fn is_comma(character: Char) -> Bool { character is ',' | '\u{60c}' | '\u{3001}' | '\u{ff0c}' }
+
+// Returns none for a blank name, or one that has a comma or can't be printed safely. Characters
+// that can't be seen are dropped, since a name that's pasted from a page may have them.
 pub fn Name.read(typed: Str) -> Name? {
   var spaced = ""
   for character in typed.chars {
-    if character == ',' or character.is_unsafe_to_print() { return none }
+    if is_comma(character) or character.is_unsafe_to_print() { return none }
+    if unicode.is_default_ignorable(character) { continue }
     spaced.push_char(if character.is_space() { ' ' } else { character })
   }
 
