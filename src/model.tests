@@ -1,8 +1,10 @@
 // Compares the board with a plain queue, written from the spec, over many runs of random steps.
+import json
 import random
 import ./board { Board }
 import ./posts { Profile }
 import ./samples { caller, interpreter, noon, waiter }
+import ./status
 
 fn cast() -> List<Profile> {
   [
@@ -115,6 +117,16 @@ fn apply_to(edit real: Board, step: Step, profile: Profile, turn: Int) {
   }
 }
 
+// The report has a heading for each person who's waiting, with a reason under it, and for no other.
+fn expect_explained(real: Board, waiting: [Profile]) {
+  lines = status.describe(real, noon).lines().map(line => copy line)
+  expect lines.count(line => line.contains(" has waited ")) == waiting.size
+  for profile in waiting {
+    heading = lines.find_where(line => line.contains(" {profile.name} ("))
+    expect heading is some(at) and lines.get(at + 1)?.starts_with("  ") == true
+  }
+}
+
 test "the board agrees with a plain queue" {
   people = cast()
   var rng = random.new(each(0..100)), real = Board.new(), model = Model {}, sessions = Set<Int>()
@@ -136,6 +148,11 @@ test "the board agrees with a plain queue" {
       == model.groups.map(group => (group.id, group.is_real(), group.people.map(at => people[at])))
     expect real.waiting.values().sorted_by(post => post.place).map(post => post.profile)
       == model.line.filter(at => model.present.has(at)).map(at => people[at])
+    if turn % 25 == 0 {
+      expect_explained(real, model.present.keys().map(at => people[at]))
+      expect json.decode_saved<Board>(json.encode(real)) == real
+    }
+
     sessions.extend(model.groups.filter(group => group.is_real()).map(group => group.id))
   }
 

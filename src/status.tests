@@ -76,3 +76,24 @@ test "a kept place is shown, and brings its waiting time back with it" {
 
     """
 }
+
+test "a decline is shown, and so is a caller whom a death has freed since the last turn" {
+  var current = Board.new()
+  arrive(edit current, [caller("ann"), interpreter("bob"), interpreter("dan"), interpreter("eve")])
+  current.decline(name("bob"), 1)
+  current.make_offers()
+  current.drop_dead(Set.of(["ann", "bob", "eve"].map(who => waiter(who))))
+  expect describe(current, noon) == """
+    caller ann (asl; 30 min) has waited 0m 0s
+      can be served at the next turn
+      declined: bob
+      free and suitable: eve
+    interpreter bob (asl) has waited 0m 0s
+      needs a caller who can be fully served
+      declined: ann
+    interpreter eve (asl) has waited 0m 0s
+      needs a caller who can be fully served
+      free and suitable: ann
+
+    """
+}
