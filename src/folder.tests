@@ -34,6 +34,23 @@ test "the next turn clears away a dead waiter, and nothing else" {
   expect io.list_names("desk/waiters") == ["{bob.id}", "notes.txt"]
 }
 
+test "a dead waiter doesn't seem alive while someone else is looking at it too" {
+  desk = new_folder()
+  id = copy desk.arrive(caller("ann")).id
+  _other_probe = io.lock("desk/waiters/{id}/", shared: true)
+  expect desk.look().waiting.is_empty()
+}
+
+test "a disk error in someone else's turn doesn't cost a live waiter their place" {
+  desk = new_folder()
+  ann = desk.arrive(caller("ann"))
+  simulate(only: [:error], () => {
+    _ = desk.take_turn(_ => {}) catch io.Error(_) { return }
+  })
+
+  expect desk.take_turn(_ => {}).standings().get(ann.id) == :queued
+}
+
 test "a board that is unreadable or breaks a rule is refused, and isn't overwritten" {
   desk = new_folder()
   _ann = desk.arrive(caller("ann"))

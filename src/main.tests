@@ -70,6 +70,15 @@ test "a conflict holds however its name was typed" with scenarios {
   })
 }
 
+test "an interpreter who lacks a language or a specialty is left waiting" with scenarios {
+  with_desk(() => {
+    bob = arrive("interpreter bob {each("-l asl,bsl -s legal", "-l asl -s legal,medical")}")
+    ann = arrive("caller ann -l asl -l bsl -s legal -s medical")
+    expect_session([ann, arrive("interpreter dan -l bsl,asl -s medical,legal")], "ann", "dan")
+    expect bob.exit_code() is none
+  })
+}
+
 test "a dead waiter isn't matched, and its name is free again" with scenarios {
   with_desk(() => {
     first = arrive("caller ann -l asl")
@@ -167,6 +176,20 @@ test "a signal withdraws the post, and the partner goes to the next in line" wit
     expect ann.wait_for_exit(1s) == exit_code and ann.stdout() == ""
     bob.signal(:cont)
     expect_session([cat, bob], "cat", "bob")
+  })
+}
+
+test "a signal to a process whose wait was canceled leaves that person's new post alone"
+    with scenarios {
+  with_desk(() => {
+    first = arrive("interpreter bob -l asl")
+    first.signal(:stop)
+    expect meet("cancel bob") == CommandResult {}
+    second = arrive("interpreter bob -l asl")
+    first.signal(:term)
+    first.signal(:cont)
+    expect first.wait_for_exit(1s) == 143
+    expect_session([arrive("caller ann -l asl"), second], "ann", "bob")
   })
 }
 
@@ -293,6 +316,51 @@ test "a person who doesn't answer in time is passed over until they resume" with
     dan = arrive("interpreter dan -l asl")
     expect meet("confirm ann 3") == CommandResult {}
     expect_session([ann, dan], "ann", "dan")
+  })
+}
+
+test "a person who missed an offer while their process was frozen is passed over too"
+    with scenarios {
+  with_desk(() => {
+    ann = arrive("caller ann -l asl --ask")
+    bob = arrive("interpreter bob -l asl")
+    ann.signal(:stop)
+    scenarios.wait(1m)
+    ann.signal(:cont)
+    scenarios.wait(1s)
+    expect last_line(ann.stdout()) == `{"type":"offer_missed","id":1}`
+    expect_session([arrive("caller cat -l asl"), bob], "cat", "bob")
+  })
+}
+
+test "a new offer gets its full time, though the one before it is overdue" with scenarios {
+  with_desk(() => {
+    ann = arrive("caller ann -l asl --ask")
+    _ = arrive("interpreter bob -l asl")
+    ann.signal(:stop)
+    expect meet("cancel bob") == CommandResult {}
+    scenarios.wait(1m)
+    dan = arrive("interpreter dan -l asl")
+    ann.signal(:cont)
+    scenarios.wait(28s)
+    expect meet("confirm ann 2") == CommandResult {}
+    expect_session([ann, dan], "ann", "dan")
+  })
+}
+
+test "an offer lapses on time, though its parties were woken for nothing" with scenarios {
+  with_desk(() => {
+    ann = arrive("caller ann -l asl --ask")
+    _ = arrive("interpreter bob -l asl")
+    scenarios.wait(20s)
+
+    // A turn that's killed before it saves leaves bells like these.
+    for id in scenarios.main_host().run_function(() => io.list_names("desk/waiters")) {
+      write_file("desk/waiters/{id}/bell", "")
+    }
+
+    scenarios.wait(10s)
+    expect last_line(ann.stdout()) == `{"type":"offer_missed","id":1}`
   })
 }
 
