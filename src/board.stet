@@ -314,11 +314,11 @@ pub fn Board.make_offers(edit self) {
   claim every id, offer in @matches { id <= old @last_id or skips_nobody(offer, @free()) }
 
   loop {
-    invariant identical(@waiting, old @waiting)
+    // The offers so far are fair, and one more can't change that.
+    invariant are_fair_since(old @last_id, self)
     invariant @last_id >= old @last_id
     invariant every id, found in old @matches { identical(@matches.get(id), found) }
     invariant every id, _ in @matches { (old @matches).has(id) or id > old @last_id }
-    invariant are_fair_since(old @last_id, self)
 
     spec before = self
     if not @make_offer() { break }

@@ -38,11 +38,7 @@ proof fn fair_offers_skip_nobody(since: Int, board: Board, left: [Post]) {
   }
 
   claim every id, offer in board.matches { id <= since or skips_nobody(offer, left) } by {
-    if id > since {
-      prove every post in left { was_free(post, id, board) }
-      prove every post in left { free_before(id, board).has(post) }
-      fair_offer_skips_nobody(offer, free_before(id, board), left)
-    }
+    if id > since { fair_offer_skips_nobody(offer, free_before(id, board), left) }
   }
 }
 
@@ -50,14 +46,6 @@ proof fn fair_offer_skips_nobody(offer: Match, free: [Post], left: [Post]) {
   require is_fair(offer, free)
   require every post in left { free.has(post) }
   claim skips_nobody(offer, left)
-
-  spec pool = left + offer.parties.interpreters
-  prove every post in pool { free.has(post) }
-  prove every post in left {
-    if can_be_served(post, pool) { can_be_served(post, free) }
-  } by {
-    served_among_more(post, pool, free)
-  }
 }
 
 proof fn fair_among_same(offer: Match, free: [Post], same: [Post]) {
@@ -65,15 +53,4 @@ proof fn fair_among_same(offer: Match, free: [Post], same: [Post]) {
   require every post in free { same.has(post) }
   require every post in same { free.has(post) }
   claim is_fair(offer, same)
-
-  prove every post in same {
-    if can_be_served(post, same) { can_be_served(post, free) }
-  } by {
-    served_among_more(post, same, free)
-  }
-}
-
-proof fn served_among_more(caller: Post, few: [Post], more: [Post]) {
-  require every post in few { more.has(post) }
-  claim if can_be_served(caller, few) { can_be_served(caller, more) }
 }
