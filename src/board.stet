@@ -106,7 +106,7 @@ pub type Board {
   }
   // A kept place stays until its owner posts or cancels.
   claim every method except [join, cancel] { identical(@kept_places, old @kept_places) }
-  // A record that hasn't been collected stays until drop_dead finds that nobody is left to.
+  // A record that hasn't been collected stays until drop_dead finds all of its parties dead.
   claim every method except [drop_dead] {
     every id, found in old @finished { identical(@finished.get(id), found) }
   }
