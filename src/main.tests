@@ -70,6 +70,19 @@ test "a conflict holds however its name was typed" with scenarios {
   })
 }
 
+test "someone whom an earlier version spelled differently is still in their session"
+    with scenarios {
+  with_desk(() => {
+    expect_session([arrive("caller ann -l asl"), arrive("interpreter bob -l asl")], "ann", "bob")
+    saved = scenarios.read_file("desk/board.json") else panic("a session is saved")
+    write_file("desk/board.json", saved.replace(`"bob"`, "\"bob\u{200b}\""))
+
+    _ = arrive("caller cat -l asl")
+    expect meet("interpreter bob\u{200b} -l asl") == refusal("bob is still in session 1")
+    expect meet("cancel bob") == CommandResult {}
+  })
+}
+
 test "an interpreter who lacks a language or a specialty is left waiting" with scenarios {
   with_desk(() => {
     bob = arrive("interpreter bob {each("-l asl,bsl -s legal", "-l asl -s legal,medical")}")
