@@ -74,6 +74,31 @@ test "a board that the first version saved is still read" {
   expect seen.kept_places.keys() == [name("ann")]
 }
 
+test "a saved name means what it would if it were typed today, wherever it is on the board" {
+  desk = new_folder()
+  board = first_board
+    .replace(`"exclusions":[]`, `"exclusions":["gus"]`)
+    .replace(`"declined":[]`, `"declined":["ida"]`)
+    .replace(`"specialties":[]`, `"specialties":["legal"]`)
+  io.save("desk/board.json", board)
+  expected = desk.load()
+
+  word = each("ann", "bob", "cat", "dan", "eve", "fay", "gus", "ida", "asl", "legal")
+  spelling = each("{word}\u{200b}", "\u{feff}{word}", "{word.upper_ascii()}", " {word}")
+  io.save("desk/board.json", board.replace("\"{word}\"", "\"{spelling}\""))
+  expect desk.load() == expected
+}
+
+test "a saved name that can't be typed any more doesn't stop the board from being read" {
+  desk = new_folder()
+  listed = "bob\u{ff0c}dan"
+  io.save(
+    "desk/board.json",
+    first_board.replace(`"exclusions":[]`, "\"exclusions\":[\"{listed}\"]"),
+  )
+  expect desk.load().waiting[name("fay")].profile.exclusions.map(who => "{who}") == [listed]
+}
+
 test "a board whose parts disagree is refused" {
   desk = new_folder()
   (good, bad) = each(
