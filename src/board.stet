@@ -186,6 +186,17 @@ pub fn Board.find(self, id: Int) -> read Match {
   @matches.get(id) else @finished.get(id) else panic("a standing names a match on its own board")
 }
 
+// Returns every name on the board, whether of a person, a language or a specialty.
+pub fn Board.names(self) -> Set<Name> {
+  var names = Set.of(@kept_places.keys())
+  for _, post in @waiting { names.extend(post.names()) }
+  for found in @matches.values() + @finished.values() {
+    for post in found.parties.posts() { names.extend(post.names()) }
+  }
+
+  names
+}
+
 // Returns the people who could be given an offer now.
 pub fn Board.free(self) -> List<Post> {
   claim every post in result {

@@ -3,6 +3,7 @@
 import io
 import json
 import ./board { Board }
+import ./names { Name }
 import ./posts { Profile, WaiterId }
 import ./presence { Presence }
 
@@ -79,5 +80,19 @@ fn to_wake(before: Board, after: Board, alive: Set<WaiterId>) -> List<WaiterId> 
 
 fn Folder.load(self) -> Board {
   saved = io.read(@board_file()) catch io.Error { reason: :missing, .. } { return Board.new() }
-  json.decode_saved<Board>(saved) catch e { fail Damaged { reason: "{e}" } }
+  respelled(json.decode_saved<Board>(saved) catch e { fail Damaged { reason: "{e}" } })
+}
+
+// Gives each name the spelling that it would get if it were typed today, which an earlier version
+// may not have saved. A name is left alone if it can no longer be typed, or for as long as its new
+// spelling would break one of the board's rules, as when both spellings are in sessions.
+fn respelled(take seen: Board) -> Board {
+  for saved in seen.names() {
+    current = Name.read("{saved}") else continue
+    if current == saved { continue }
+    proposed = json.encode(seen).replace(json.encode(saved), json.encode(current))
+    seen = json.decode_saved<Board>(proposed) catch _ { continue }
+  }
+
+  seen
 }

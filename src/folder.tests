@@ -99,6 +99,16 @@ test "a saved name that can't be typed any more doesn't stop the board from bein
   expect desk.load().waiting[name("fay")].profile.exclusions.map(who => "{who}") == [listed]
 }
 
+test "a board that has two spellings of one name is read, and each can be canceled in turn" {
+  desk = new_folder()
+  io.save("desk/board.json", first_board.replace(`"ann"`, "\"cat\u{200b}\""))
+  for _ in 0..2 {
+    _ = desk.take_turn((edit board) => board.cancel(name("cat")))
+  }
+
+  expect desk.load().kept_places.keys() == [name("dan")] and desk.load().matches.is_empty()
+}
+
 test "a board whose parts disagree is refused" {
   desk = new_folder()
   (good, bad) = each(

@@ -34,6 +34,11 @@ pub data Post {
 pub fn Post.name(self) -> read Name { @profile.name }
 pub fn Post.is_caller(self) -> Bool { @profile.role is :caller(_) }
 
+// Returns every name in this post, whether of a person, a language or a specialty.
+pub fn Post.names(self) -> List<Name> {
+  [@name()] + @profile.languages + @profile.specialties + @profile.exclusions + @declined
+}
+
 const longest_alone_minutes = 60
 
 // Returns how many interpreters this person needs.
