@@ -70,6 +70,22 @@ test "a conflict holds however its name was typed" with scenarios {
   })
 }
 
+test "a name from another keyboard is the same person" with scenarios {
+  with_desk(() => {
+    (typed, posted) = each(
+      ("O\u{2019}Brien", "O'Brien"),
+      ("Mary\u{2011}Jo", "Mary-Jo"),
+      ("ｂｏｂ", "bob"),
+      ("IŞIK", "Işık"),
+    )
+
+    ann = arrive("caller ann -l asl -x {typed}")
+    _ = arrive("interpreter \"{posted}\" -l asl")
+    expect ann.wait_for_exit(1h) is none
+    expect meet("interpreter {typed} -l asl").stderr.ends_with(" is already waiting\n")
+  })
+}
+
 test "someone whom an earlier version spelled differently is still in their session"
     with scenarios {
   with_desk(() => {

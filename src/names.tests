@@ -13,7 +13,8 @@ test "a character that can't be seen doesn't make a different name" {
 }
 
 test "a list with another keyboard's comma is refused, and isn't taken for one name" {
-  expect read_list(each("bob\u{60c}dan", "bob\u{3001}dan", "bob\u{ff0c}dan")) is none
+  comma = each("\u{60c}", "\u{3001}", "\u{ff0c}", "\u{ff64}", "\u{fe50}")
+  expect read_list("bob{comma}dan") is none
 }
 
 test "a name reads back as itself" (typed: Text) {
