@@ -21,3 +21,41 @@ test "a name reads back as itself" (typed: Text) {
   name = Name.read(typed) else return
   expect Name.read("{name}") == name
 }
+
+// Later planes have no case, and no variants but canonical ones.
+fn each_character(check: fn(Char)) {
+  for code in 0..0x20000 {
+    if Char.of(u32(code)) is some(character) { check(character) }
+  }
+}
+
+test "no character makes a different name by its case, its width or how it's composed" {
+  each_character(character => {
+    typed = "a{character}b"
+    name = Name.read(typed)
+    for variant in [unicode.upper(typed), unicode.lower(typed), unicode.nfkc(typed)] {
+      expect (typed, Name.read(variant)) == (typed, name)
+    }
+
+    if name is some(once) { expect Name.read("{once}") == once }
+  })
+}
+
+test "every dash is a hyphen" {
+  each_character(character => {
+    if unicode.category(character) is :dash_punctuation {
+      expect Name.read("Mary{character}Jo") == Name.read("mary-jo")
+    }
+  })
+}
+
+test "whatever is typed for an apostrophe is one" {
+  for mark in "'`\u{b4}\u{2018}\u{2019}\u{201b}\u{2032}\u{2bb}\u{2bc}\u{ff07}".chars {
+    expect Name.read("O{mark}Brien") is some(name) and name == "o'brien"
+  }
+}
+
+test "names that differ in a letter, an accent or a hyphen are still different people" {
+  people = read_list("jose,josé,josie,mary jo,mary-jo,maryjo,o'brien,obrien,タダ,タタ,боб,bob")
+  expect people is some(names) and Set.of(names).size == 12
+}
