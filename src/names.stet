@@ -4,21 +4,45 @@ import unicode
 
 pub type Name = distinct Text
 
-// The usual one, and those that Arabic, Chinese and Japanese keyboards type.
-fn is_comma(character: Char) -> Bool { character is ',' | '\u{60c}' | '\u{3001}' | '\u{ff0c}' }
+// The usual one, and those that Arabic, Chinese and Japanese keyboards type, once widths are gone.
+fn is_comma(character: Char) -> Bool { character is ',' | '\u{60c}' | '\u{3001}' }
 
-// Returns none for a blank name, or one that has a comma or can't be printed safely. Characters
-// that can't be seen are dropped, since a name that's pasted from a page may have them.
+// Returns none for a blank name, or one that has a comma or can't be printed safely.
 pub fn Name.read(typed: Str) -> Name? {
-  var spaced = ""
+  var visible = ""
   for character in typed.chars {
-    if is_comma(character) or character.is_unsafe_to_print() { return none }
-    if unicode.is_default_ignorable(character) { continue }
-    spaced.push_char(if character.is_space() { ' ' } else { character })
+    if character.is_unsafe_to_print() { return none }
+
+    // A name that's pasted from a page may have characters that can't be seen.
+    if not unicode.is_default_ignorable(character) { visible.push_char(character) }
   }
 
-  if spaced.is_blank() { return none }
-  Name(unicode.name_key(spaced.words().list().join(" ")))
+  plain = without_variants(visible)
+  if plain.is_blank() or plain.chars.any(character => is_comma(character)) { return none }
+  Name(unicode.name_key(plain.words().list().join(" ")))
+}
+
+const dot_above = '\u{307}'
+
+// What's left of ´ once it's decomposed. Many keyboards have it where others have the apostrophe.
+const lone_acute = " \u{301}"
+
+// Removes the differences that come from the keyboard, and not from the name.
+fn without_variants(typed: Str) -> Text {
+  var plain = ""
+  for character in unicode.nfkd(typed).chars {
+    // Turkish pairs I with ı and İ with i, so case can only be ignored if all four are one letter.
+    if character == dot_above and plain.ends_with("i") { continue }
+    plain.push_char(match character {
+      'I' | 'ı' => 'i'
+      '`' | '\u{2bb}' | '\u{2bc}' | '\u{2018}' | '\u{2019}' | '\u{201b}' | '\u{2032}' => '\''
+      _ if unicode.category(character) is :dash_punctuation => '-'
+      _ if character.is_space() => ' '
+      else => character
+    })
+  }
+
+  plain.replace(lone_acute, "'")
 }
 
 // Reads a list such as "asl,spanish". If commas were part of a name, an exclusion that was written

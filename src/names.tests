@@ -22,6 +22,18 @@ test "a name reads back as itself" (typed: Text) {
   expect Name.read("{name}") == name
 }
 
+test "a name reads back as itself, however its marks are piled up" {
+  parts = " iIıİé\u{b4}\u{301}\u{307}\u{323}\u{345}\u{34f}\u{149}\u{a0}".char_list()
+  for one in parts {
+    for two in parts {
+      for three in parts {
+        name = Name.read("a{one}{two}{three}\u{307}") else panic("they're all printable")
+        expect Name.read("{name}") == name
+      }
+    }
+  }
+}
+
 // Later planes have no case, and no variants but canonical ones.
 fn each_character(check: fn(Char)) {
   for code in 0..0x20000 {
