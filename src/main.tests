@@ -70,6 +70,13 @@ test "a conflict holds however its name was typed" with scenarios {
   })
 }
 
+test "an exclusion that's written as -x=NAME isn't ignored" with scenarios {
+  with_desk(() => {
+    _ = arrive("interpreter bob -l asl")
+    expect meet("caller ann -l asl -x=bob").exit_code == 2
+  })
+}
+
 test "a name from another keyboard is the same person" with scenarios {
   with_desk(() => {
     (typed, posted) = each(
