@@ -77,6 +77,20 @@ test "an exclusion that's written as -x=NAME isn't ignored" with scenarios {
   })
 }
 
+test "however an option is joined to its names, they're either refused or posted" with scenarios {
+  with_desk(() => {
+    (short, long) = each(("-l", "--language"), ("-s", "--specialty"), ("-x", "--exclude"))
+    joint = each(" ", "=", " =", "==", "\"= \"")
+    option = each("{short}", "{short}{joint}", "{long}{joint}")
+    process = arrive("{each("caller", "interpreter")} ann -l asl {option}one,two")
+    if process.exit_code() is some(code) {
+      expect code == 2 and option.contains("=") and option != "{long}="
+    } else {
+      expect scenarios.read_file("desk/board.json")?.contains(`"one","two"]`) == true
+    }
+  })
+}
+
 test "a name from another keyboard is the same person" with scenarios {
   with_desk(() => {
     (typed, posted) = each(
