@@ -16,6 +16,7 @@
 
 ## Other rules
 - Names of people, languages and specialties ignore case, extra spaces, invisible characters such as a zero-width space, full and half widths, and which dash or apostrophe was typed. Turkish ı and İ count as i. They're printed in lower case, in the plain spelling. They can't have control characters or commas, including Arabic, Chinese and Japanese ones. A name is one person, whichever role it's posted in.
+- A list of names can't begin with `=`, so `-x=bob` is refused. `-x bob` and `--exclude=bob` work.
 - A name that an earlier version saved in another spelling is respelled, in records too. It keeps the old one for as long as the new one would break a rule, as when both are in sessions, and its session can then only be ended by its id.
 - An exclusion names one person, and works in both directions. It can't name an organization.
 - A place is given when a post gets its turn at the folder, so posts that arrive together may be in either order. The clock plays no part.

@@ -62,8 +62,10 @@ Posting is cli.Cli {
 
 type TypedName = Text where Name.read(it) is not none, "must be one printable name, with no comma"
 
+// The value of -x=bob is "=bob", which would exclude nobody.
 type TypedNames = Text
-  where names.read_list(it) is not none, "must be printable names, with commas between them"
+  where names.read_list(it) is not none, "must be printable names, with commas between them",
+    not it.starts_with("="), "can't begin with =, so put a space after the option"
 
 type AnswerTime = Duration where it >= 1s
 type Languages = List<TypedNames> where it.size > 0, "is required"
