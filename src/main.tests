@@ -447,6 +447,22 @@ test "the supervisor is told when a process sits on the folder's lock" with scen
   })
 }
 
+test "the supervisor isn't told that matching has stopped when the folder is only busy"
+    with scenarios {
+  with_desk(() => {
+    expect_session([arrive("caller ann -l asl"), arrive("interpreter bob -l asl")], "ann", "bob")
+    matched = scenarios.read_file("desk/board.json") else panic("a session is saved")
+    scenarios.remove_file("desk/board.json")
+
+    // In a rush, one turn follows another so closely that the lock is never seen free.
+    _lock = scenarios.main_host().run_function(() => io.lock("desk/"))
+    supervisor = arrive("status")
+    write_file("desk/board.json", matched)
+    expect supervisor.wait_for_exit(5s) == 0
+    expect supervisor.stdout() == "nobody is waiting\nsession 1: ann with bob\n"
+  })
+}
+
 test "a party that died after confirming can ask for the record" with scenarios {
   with_desk(() => {
     ann = arrive("caller ann -l asl --ask")
