@@ -122,6 +122,23 @@ test "a board whose parts disagree is refused" {
   expect desk.load() fails Damaged { .. }
 }
 
+test "the folder is held only if it can't be had, and no turn changes the board meanwhile" {
+  desk = new_folder()
+  _ann = desk.arrive(caller("ann"))
+  lock = if each(true, false) { some(io.lock("desk/")) } else { none }
+  turn_after = each(10ms, 1s, 1990ms, 3s)
+  is_change = each(true, false)
+  (is_held, _) = tasks.all(
+    () => desk.is_held_for(2s),
+    () => {
+      _ = tasks.sleep(turn_after)
+      desk.change_locked((edit board) => if is_change { board.cancel(name("ann")) })
+    },
+  )
+
+  expect is_held == (lock is not none and not (is_change and turn_after < 2s))
+}
+
 test "a waiter that can't get a watch still hears its bell" {
   desk = new_folder()
   Watch.open.answer_next(:failed(:too_many))
