@@ -61,10 +61,12 @@ pub fn Folder.look(self) -> Board {
   seen
 }
 
-// Returns true if no turn could be had for this long. Fails if the folder is missing.
+// Returns true if no turn could be had for this long, and nobody else's changed the board. In a
+// rush, the lock may never be seen free, though nobody keeps it. Fails if the folder is missing.
 pub fn Folder.is_held_for(self, time: Duration) -> Bool {
+  before = @load()
   _probe = io.lock("{@top}/", time, shared: true) catch io.Error { reason: :busy, .. } {
-    return true
+    return @load() == before
   }
 
   false
