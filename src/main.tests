@@ -257,6 +257,22 @@ test "a signal that comes after the last confirmation doesn't lose the record" w
   })
 }
 
+test "a signal doesn't lose the record, though the folder's lock can't be had" with scenarios {
+  with_desk(() => {
+    ann = arrive("caller ann -l asl --ask")
+    bob = arrive("interpreter bob -l asl")
+    bob.signal(:stop)
+    expect meet("confirm ann 1") == CommandResult {}
+    expect ann.wait_for_exit(1s) == 0
+
+    _lock = scenarios.main_host().run_function(() => io.lock("desk/"))
+    bob.signal(:term)
+    bob.signal(:cont)
+    scenarios.wait(5s)
+    expect_session([ann, bob], "ann", "bob")
+  })
+}
+
 test "wherever a signal lands in the handshake, both have the session or neither does"
     with scenarios {
   with_desk(() => {
