@@ -273,6 +273,55 @@ test "a signal doesn't lose the record, though the folder's lock can't be had" w
   })
 }
 
+type Trouble = lock_held | disk_full
+
+test "whatever keeps a party from a turn, it has a record exactly if its session has started"
+    with scenarios {
+  with_desk(() => {
+    (role, other_role) = each(("caller", "interpreter"), ("interpreter", "caller"))
+    party = arrive("{role} ann -l asl{each("", " --ask")}")
+    partner = arrive("{other_role} bob -l asl --ask")
+    bystander = arrive("caller cat -l bsl")
+    expect meet("confirm ann 1") == CommandResult {}
+    scenarios.wait(1s)
+    party.signal(:stop)
+
+    steps = ["confirm bob 1", each("end 1", "cancel bob")]
+    steps_taken = each(0..=2)
+    for step in steps[..steps_taken] { expect meet(step) == CommandResult {} }
+    scenarios.wait(1s)
+    bystander.signal(:kill)  // So the next turn has something to save.
+
+    trouble = each(Trouble.all)
+    host = scenarios.main_host()
+    _lock = if trouble is :lock_held {
+      some(host.run_function(() => io.lock("desk/")))
+    } else {
+      none
+    }
+
+    if trouble is :disk_full {
+      host.edit_disk(disk => { disk.free_bytes = 0 })
+    }
+
+    // The signal comes either before the party tries for a turn, or after.
+    if each(true, false) {
+      party.signal(:cont)
+      scenarios.wait(1s)
+    }
+
+    party.signal(:term)
+    party.signal(:cont)
+    finish(party)
+    if steps_taken == 0 {
+      expect party.exit_code() != 0 and not has_record(party)
+    } else {
+      expect party.exit_code() == 0 and has_record(party)
+      expect last_line(party.stdout()) == last_line(partner.stdout())
+    }
+  })
+}
+
 test "wherever a signal lands in the handshake, both have the session or neither does"
     with scenarios {
   with_desk(() => {
