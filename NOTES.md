@@ -25,7 +25,7 @@
 - A caller who declines isn't offered any of those interpreters again during that wait, and an interpreter who declines isn't offered that caller. Someone who has confirmed may still decline while the offer is open.
 - A process without `--ask` that missed an offer while it was frozen resumes by itself.
 - Someone who cancels, or whose process dies, loses their place. So does everyone who was waiting at a reboot. Sessions and kept places survive one.
-- A signal that comes after the last confirmation doesn't cancel the session. The process prints the record and exits with 0, if it can get a turn within 5 seconds.
+- A signal that comes after the last confirmation doesn't cancel the session. The process prints the record and exits with 0, even if the folder's lock is held or the disk is full.
 - A kept place is for the same role only. Posting in the other role, or `cancel`, gives it up.
 - The shared folder is never created, so that a mistyped path doesn't start a second queue.
 - No history is kept. A session is forgotten once it's over and its parties' processes have exited.

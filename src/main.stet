@@ -114,12 +114,9 @@ fn print_record(desk: Folder, session: Match) {
   io.write_stdout(messages.session(session))
 }
 
-// If a waiter can't get a turn this soon after a signal, it dies, which withdraws its post too.
-const grace = 5s
-
 fn wait(desk: Folder, name: TypedName, role: Role, posting: Posting) -> u8 {
   profile = profile_of(name, role, posting)
-  (is_matched, received) = sockets.until_signal([:int, :term, :hup], grace, () => {
+  (is_matched, received) = sockets.until_signal([:int, :term, :hup], waiter.grace, () => {
     found = waiter.wait_for_session(desk, profile, posting.ask) catch Refusal(refusal) {
       if refusal is :in_session(_, _) { desk.make_durable() }
       fail refusal

@@ -7,6 +7,11 @@ import ./messages
 import ./posts { Profile, WaiterId }
 import ./presence { Presence }
 
+// How long a waiter may take to exit after a signal, and how much of that it may wait for a turn.
+// The rest is for printing a record.
+pub const grace = 5s
+const time_to_withdraw = 3s
+
 type Waiter {
   desk: Folder,
   profile: Profile,
@@ -30,8 +35,10 @@ pub fn wait_for_session(desk: Folder, profile: Profile, asks: Bool) -> Match? {
   var waiter = Waiter { desk, profile, asks, own }
   waiter.run(seen) catch e {
     // A cancel that comes during a turn makes it fail, whether or not it was saved.
-    if not tasks.is_canceled() { fail e }
-    as_cleanup(() => waiter.leave())
+    if tasks.is_canceled() { return as_cleanup(() => waiter.leave()) }
+
+    // The partners may have the record already, and reading it needs no turn.
+    waiter.session_on(desk.look()) else fail e
   }
 }
 
@@ -80,17 +87,26 @@ fn news(was: Standing, now: Standing, seen: Board) -> Text {
 }
 
 // Withdraws the post. If the last confirmation got there first, the partners have been promised the
-// session, so it's returned after all.
+// session, so it's returned after all. If no turn can be had, exiting withdraws the post too.
 fn Waiter.leave(self) -> Match? {
   claim if succeeds and result is some(session) {
     is_real(session) and has_waiter(session.parties, @own.id)
   }
 
-  seen = @desk.take_turn((edit board) => {
+  seen = tasks.limit_waits(time_to_withdraw, () => @withdraw()) catch io.Error(_) { @desk.look() }
+  @session_on(seen)
+}
+
+fn Waiter.withdraw(self) -> Board {
+  @desk.take_turn((edit board) => {
     if board.standings().get(@own.id) is some(standing) and standing is not :matched(_) {
       board.withdraw(@profile.name)
     }
   })
+}
+
+fn Waiter.session_on(self, seen: Board) -> Match? {
+  claim if result is some(session) { is_real(session) and has_waiter(session.parties, @own.id) }
 
   if seen.standings().get(@own.id) is some(:matched(id)) { seen.find(id) } else { none }
 }
