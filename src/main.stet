@@ -10,6 +10,7 @@ import ./folder { Damaged, Folder }
 import ./messages
 import ./names { Name }
 import ./posts { Minutes, Profile, Role }
+import ./presence { Presence }
 import ./status
 import ./waiter
 
@@ -105,6 +106,16 @@ fn profile_of(name: TypedName, role: Role, posting: Posting) -> Profile {
 // A record is printed in only one way, and the board is saved in only one.
 claim never uses messages.session except [print_record]
 claim never uses io.save except [Folder.change_locked]
+
+// Outside a turn, nothing changes any file but a waiter's own folder and its bell.
+claim never uses files except [
+  files.read,
+  io.lock,
+  io.sync,
+  Folder.change_locked,
+  Presence.open,
+  Presence.clear_bell,
+]
 
 fn print_record(desk: Folder, session: Match) {
   proved require board.is_real(session)
