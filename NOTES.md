@@ -2,9 +2,12 @@
 
 ## Open questions about the spec
 - **What is a long appointment?** Here it's one of more than 60 minutes. The two interpreters take turns, so each has to cover every language and specialty, and they mustn't be in conflict with each other.
-- **Can a long appointment wait forever?** Yes. The spec gives a free interpreter to a caller who can be fully served, so a lone interpreter isn't held back until a second one comes. While interpreters come free one at a time and short calls keep arriving, the long one waits.
+- **Can a long appointment wait forever?** Yes. The spec gives a free interpreter to a caller who can be fully served, so a lone interpreter isn't held back until a second one comes. Interpreters who arrive together are still matched one at a time, so four of them go to four short calls that are behind a long one. The alternative is to hold one back, which leaves them idle while callers wait.
 - **When is a session over?** When somebody says so. It never times out, because freeing an interpreter who is still on a call could put them in two sessions.
-- **How long is a place kept when a partner cancels a session that has started?** Until that person posts again or cancels, however long that takes.
+- **How long is a place kept when a partner cancels a session that has started?** Until that person posts again or cancels, however long that takes. But nothing tells them of the cancel, since their process has exited, and later callers are served until they post. The service has to start their process again.
+- **Does time spent waiting for the folder's lock count?** No. A post or an answer counts from its turn, and turns aren't given in order. While a rush or a frozen process keeps the lock busy, new callers aren't in `status`, those who came many seconds apart may be queued in any order, and a `confirm` that was sent in time may find its offer lapsed. The alternative is to order them by when they were sent, which needs a clock that they all trust.
+- **Are names enough to declare a conflict?** An exclusion that matches nobody gives no warning, since that person may post later. So `jose` doesn't exclude `josé`, `-x "dan;eve"` and `-x "dan eve"` exclude neither, and look-alike letters, such as a Cyrillic о or a Persian ی for an Arabic ي, make another person. The alternative is a roster of ids, with any other name refused.
+- **Should a waiter sit out a full disk?** It doesn't. One that can't save its turn exits with 1 and loses its place, even if the turn was only to note a partner's death. The alternative is to retry, which keeps the place but hides the trouble from the service.
 
 ## Rules that must always hold
 1. Nobody is in two sessions, or has two offers, at once.
@@ -17,15 +20,14 @@
 ## Other rules
 - Names of people, languages and specialties ignore case, extra spaces, invisible characters such as a zero-width space, full and half widths, and which dash or apostrophe was typed. Turkish ı and İ count as i. They're printed in lower case, in the plain spelling. They can't have control characters or commas, including Arabic, Chinese and Japanese ones. A name is one person, whichever role it's posted in.
 - A list of names can't begin with `=`, so `-x=bob` is refused. `-x bob` and `--exclude=bob` work.
-- A name that an earlier version saved in another spelling is respelled, in records too. It keeps the old one for as long as the new one would break a rule, as when both are in sessions, and its session can then only be ended by its id.
+- A name that an earlier version saved in another spelling is respelled, in records too. It keeps the old one for as long as the new one would break a rule, as when both are in sessions, and its session can then only be ended by its id. If an earlier version's process is still waiting under a name that's respelled, it exits with 4 when it tries to confirm, so stop the waiters before an upgrade.
 - An exclusion names one person, and works in both directions. It can't name an organization.
-- A place is given when a post gets its turn at the folder, so posts that arrive together may be in either order. The clock plays no part.
 - Among suitable interpreters, those who have been free longest are chosen.
 - An open offer isn't taken back when someone with an earlier place becomes free.
 - A caller who declines isn't offered any of those interpreters again during that wait, and an interpreter who declines isn't offered that caller. Someone who has confirmed may still decline while the offer is open.
 - A process without `--ask` that missed an offer while it was frozen resumes by itself.
 - Someone who cancels, or whose process dies, loses their place. So does everyone who was waiting at a reboot. Sessions and kept places survive one.
-- A signal that comes after the last confirmation doesn't cancel the session. The process prints the record and exits with 0, even if the folder's lock is held or the disk is full.
+- A signal that comes after the last confirmation doesn't cancel the session. The process prints the record and exits with 0, even if the folder's lock is held or the disk is full. A signal that comes earlier withdraws the post at the process's next turn, or by its exit after 3 seconds. If the session starts just as it exits, only `record` gives that party the record.
 - A kept place is for the same role only. Posting in the other role, or `cancel`, gives it up.
 - The shared folder is never created, so that a mistyped path doesn't start a second queue.
 - No history is kept. A session is forgotten once it's over and its parties' processes have exited.
