@@ -107,6 +107,27 @@ test "a name from another keyboard is the same person" with scenarios {
   })
 }
 
+test "an exclusion ignores accents, though they make two people" with scenarios {
+  with_desk(() => {
+    ann = arrive("caller ann -l asl -x jose")
+    accented = arrive("interpreter José -l asl")
+    plain = arrive("interpreter jose -l asl")
+    expect [ann, accented, plain].all(process => process.exit_code() is none)
+    expect meet("status").stdout.contains("  conflict of interest: josé, jose\n")
+    expect_session([arrive("caller cy -l asl"), accented], "cy", "josé")
+  })
+}
+
+test "an exclusion between two interpreters ignores accents too" with scenarios {
+  with_desk(() => {
+    ann = arrive("caller ann -l asl --minutes 90")
+    bob = arrive("interpreter bob -l asl -x RENÉE")
+    _ = arrive("interpreter renee -l asl")
+    expect ann.exit_code() is none
+    expect_session([ann, bob, arrive("interpreter dan -l asl")], "ann", "bob dan")
+  })
+}
+
 test "someone whom an earlier version spelled differently is still in their session"
     with scenarios {
   with_desk(() => {
