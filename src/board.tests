@@ -1,3 +1,4 @@
+import unicode
 import ./names
 import ./samples { caller, interpreter, name, noon, waiter }
 
@@ -95,4 +96,34 @@ test "a kept place is lost by canceling it, or by posting in the other role" {
   }
 
   expect board.waiting[name("ann")].place == 3 and board.kept_places.is_empty()
+}
+
+// Returns each way to accent a letter, with the plain letter: every mark, and every letter that
+// Unicode composes from them. U+0345 is left out, since ignoring case has made it a letter.
+fn accented_letters() -> List<(Text, Text)> {
+  codes = List.filled_by(0x70, at => 0x300 + at).filter(code => code != 0x345)
+  marks = codes.filter_map(code => Char.of(u32(code)))
+  var letters: List<(Text, Text)> = marks.map(mark => ("e{mark}", "e"))
+  for code in 0xc0..0x2000 {
+    letter = Char.of(u32(code)) else panic("surrogates come later")
+    parts = unicode.nfd("{letter}").char_list()
+    if unicode.is_letter(parts[0]) and parts.size > 1 and parts[1..].all(part => marks.has(part)) {
+      letters.push(("{letter}", "{parts[0]}"))
+    }
+  }
+
+  letters
+}
+
+test "whichever party excludes whichever other, no accent on either name gets them an offer" {
+  (objector, excluded) = each((0, 1), (1, 0), (0, 2), (2, 0), (1, 2), (2, 1))
+  for (accented, plain) in accented_letters() {
+    for (typed, posted) in [(accented, plain), (plain, accented), (accented, "{plain}\u{323}")] {
+      var people = [caller("ann", minutes: 90), interpreter("bob"), interpreter("dan")]
+      people[excluded].name = name("x{posted}y")
+      expect board_with(people).matches.size == 1
+      people[objector].exclusions = [name("x{typed}y")]
+      expect (typed, posted, board_with(people).summary()) == (typed, posted, "")
+    }
+  }
 }
