@@ -6,12 +6,12 @@
 - **When is a session over?** When somebody says so. It never times out, because freeing an interpreter who is still on a call could put them in two sessions.
 - **How long is a place kept when a partner cancels a session that has started?** Until that person posts again or cancels, however long that takes. But nothing tells them of the cancel, since their process has exited, and later callers are served until they post. The service has to start their process again.
 - **Does time spent waiting for the folder's lock count?** No. A post or an answer counts from its turn, and turns aren't given in order. While a rush or a frozen process keeps the lock busy, new callers aren't in `status`, those who came many seconds apart may be queued in any order, and a `confirm` that was sent in time may find its offer lapsed. The alternative is to order them by when they were sent, which needs a clock that they all trust.
-- **Are names enough to declare a conflict?** An exclusion that matches nobody gives no warning, since that person may post later. So `jose` doesn't exclude `josé`, `-x "dan;eve"` and `-x "dan eve"` exclude neither, and look-alike letters, such as a Cyrillic о or a Persian ی for an Arabic ي, make another person. The alternative is a roster of ids, with any other name refused.
+- **Should an exclusion ignore the Greek iota subscript?** It's U+0345, so it's among the accents, but ignoring case has already made it the letter ι, in saved names too. So ᾳ is excluded by ᾳ or αι, and not by α. The alternative is to save each name as it was typed as well.
 - **Should a waiter sit out a full disk?** It doesn't. One that can't save its turn exits with 1 and loses its place, even if the turn was only to note a partner's death. The alternative is to retry, which keeps the place but hides the trouble from the service.
 
 ## Rules that must always hold
 1. Nobody is in two sessions, or has two offers, at once.
-2. No match ignores a required language or specialty, or a conflict of interest that any party declared.
+2. No match ignores a required language or specialty, or a conflict of interest that any party declared. No new match ignores an exclusion, with or without its accents.
 3. A match becomes real only when every party has confirmed it, and a long appointment has two interpreters.
 4. A free interpreter is offered the longest-waiting caller who can be fully served.
 5. Someone whose partner cancels, dies or doesn't answer keeps their original place.
@@ -21,7 +21,8 @@
 - Names of people, languages and specialties ignore case, extra spaces, invisible characters such as a zero-width space, full and half widths, and which dash or apostrophe was typed. Turkish ı and İ count as i. They're printed in lower case, in the plain spelling. They can't have control characters or commas, including Arabic, Chinese and Japanese ones. A name is one person, whichever role it's posted in.
 - A list of names can't begin with `=`, so `-x=bob` is refused. `-x bob` and `--exclude=bob` work.
 - A name that an earlier version saved in another spelling is respelled, in records too. It keeps the old one for as long as the new one would break a rule, as when both are in sessions, and its session can then only be ended by its id. If an earlier version's process is still waiting under a name that's respelled, it exits with 4 when it tries to confirm, so stop the waiters before an upgrade.
-- An exclusion names one person, and works in both directions. It can't name an organization.
+- An exclusion names one person, and works in both directions. It can't name an organization. One that matches nobody gives no warning, since that person may post later.
+- A session that an earlier version started stands, even if an exclusion would rule it out today. An offer of that kind is called off, and its parties keep their places.
 - Among suitable interpreters, those who have been free longest are chosen.
 - An open offer isn't taken back when someone with an earlier place becomes free.
 - A caller who declines isn't offered any of those interpreters again during that wait, and an interpreter who declines isn't offered that caller. Someone who has confirmed may still decline while the offer is open.

@@ -3,7 +3,7 @@
 part fairness
 
 import json { Json }
-import ./matching { Parties, can_be_served, has_waited_longest, is_sound }
+import ./matching { Parties, can_be_served, has_waited_longest, heeds_exclusions, is_sound }
 import ./names { Name }
 import ./posts { Post, Profile, WaiterId }
 
@@ -58,7 +58,8 @@ pub type Board {
   claim every id, one in @matches {
     every other_id, other in @matches { id == other_id or are_apart(one.parties, other.parties) }
   }
-  // Every match has a full team, with the right languages and specialties and no conflict.
+  // Every match has a full team, with the right languages and specialties, and no party has
+  // excluded another's exact name. Accents are left to make_offers and drop_conflicts.
   claim every _, found in @matches { is_sound(found.parties) }
   // Nobody interprets for themselves.
   claim every _, found in @matches {
@@ -121,7 +122,15 @@ pub type Board {
     if fails { identical(self, old self) }
   }
   // An offer stays open until one of these calls it off. They say when they do.
-  claim every method except [decline, lapse, withdraw, cancel, drop_dead, end_session] {
+  claim every method except [
+    decline,
+    lapse,
+    withdraw,
+    cancel,
+    drop_dead,
+    drop_conflicts,
+    end_session,
+  ] {
     every id, _ in old @matches { @matches.has(id) }
   }
   // Nothing but a confirmation changes an offer.
@@ -318,6 +327,9 @@ pub fn Board.make_offers(edit self) {
   claim nobody_can_be_served(@free())
   claim identical(@waiting, old @waiting)
 
+  // No new offer ignores an exclusion, with or without its accents.
+  claim every id, offer in @matches { id <= old @last_id or heeds_exclusions(offer.parties) }
+
   // Each new offer is fair among those whom the offers before it left free.
   claim are_fair_since(old @last_id, self)
 
@@ -327,6 +339,7 @@ pub fn Board.make_offers(edit self) {
   loop {
     // The offers so far are fair, and one more can't change that.
     invariant are_fair_since(old @last_id, self)
+    invariant every id, offer in @matches { id <= old @last_id or heeds_exclusions(offer.parties) }
     invariant @last_id >= old @last_id
     invariant every id, found in old @matches { identical(@matches.get(id), found) }
     invariant every id, _ in @matches { (old @matches).has(id) or id > old @last_id }
@@ -351,7 +364,9 @@ fn Board.make_offer(edit self) -> Bool {
   claim if result { @last_id > old @last_id }
   claim if not result { identical(self, old self) and nobody_can_be_served(@free()) }
   claim if result {
-    @matches.get(@last_id) is some(offer) and is_fair(offer, (old self).free())
+    @matches.get(@last_id) is some(offer)
+      and is_fair(offer, (old self).free())
+      and heeds_exclusions(offer.parties)
   }
 
   parties = matching.next_parties(@free()) else return false
@@ -627,6 +642,15 @@ pub fn Board.drop_dead(edit self, alive: Set<WaiterId>) {
   }
 
   @finished.retain((_, found) => found.parties.posts().any(post => alive.has(post.waiter)))
+}
+
+// Calls off any offer that an earlier version made because it took an accent to make another name.
+pub fn Board.drop_conflicts(edit self) {
+  claim every id, found in old @matches {
+    @matches.has(id) == (found.started is not none or heeds_exclusions(found.parties))
+  }
+
+  @matches.retain((_, found) => found.is_session() or not found.parties.have_conflict())
 }
 
 // The rules are stated again below for the claims, and call none of the code above.

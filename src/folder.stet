@@ -39,6 +39,7 @@ fn Folder.change_locked<E>(self, change: fn(edit Board) fails E) -> Board {
   before = @load()
   var after = copy before
   after.drop_dead(alive)
+  after.drop_conflicts()
   change(edit after)
   after.make_offers()
 
@@ -58,6 +59,7 @@ pub fn Folder.make_durable(self) { io.sync(@top) }
 pub fn Folder.look(self) -> Board {
   var seen = @load()
   seen.drop_dead(presence.all_alive(@top))
+  seen.drop_conflicts()
   seen
 }
 

@@ -109,6 +109,21 @@ test "a board that has two spellings of one name is read, and each can be cancel
   expect desk.load().kept_places.keys() == [name("dan")] and desk.load().matches.is_empty()
 }
 
+test "an offer that an earlier version made against an exclusion can't become a session" {
+  desk = new_folder()
+  ann = desk.arrive(caller("ann", exclusions: "gus"))
+  _accented = desk.arrive(interpreter("josé"))
+  _ = desk.take_turn((edit board) => board.confirm(name("ann"), 1, noon))
+  io.save("desk/board.json", io.read_text("desk/board.json").replace(`"gus"`, `"jose"`))
+
+  expect desk.look().matches.is_empty()
+  expect desk.take_turn(
+    (edit board) => board.confirm(name("josé"), 1, noon)
+  ) fails board.Refusal.no_offer(_, 1)
+  _dan = desk.arrive(interpreter("dan"))
+  expect desk.load().standings().get(ann.id) == :offered(2)
+}
+
 test "a board whose parts disagree is refused" {
   desk = new_folder()
   (good, bad) = each(

@@ -141,6 +141,22 @@ test "someone whom an earlier version spelled differently is still in their sess
   })
 }
 
+// The version that didn't ignore accents saved this. Ann has excluded jose.
+const board_with_accents: [u8] = embed "golden/board_with_accents.json"
+
+test "sessions that an earlier version saved stand, though they'd be refused today" with scenarios {
+  with_desk(() => {
+    write_file("desk/board.json", board_with_accents)
+    expect meet("status").stdout
+      == "nobody is waiting\nsession 1: ann with josé\nsession 2: a;b with bob\n"
+    expect meet("record ann").stdout
+      == `{"type":"session","id":1,"started":"2027-01-08T00:27:13.556045Z","caller":"ann",`
+        + `"interpreters":["josé"],"languages":["asl"],"specialties":[],"minutes":30}`
+        + "\n"
+    for id in [1, 2] { expect meet("end {id}") == CommandResult {} }
+  })
+}
+
 test "an interpreter who lacks a language or a specialty is left waiting" with scenarios {
   with_desk(() => {
     bob = arrive("interpreter bob {each("-l asl,bsl -s legal", "-l asl -s legal,medical")}")

@@ -1,6 +1,6 @@
 // Chooses who is offered to whom, among the people who are free.
 import ./names { Name }
-import ./posts { Post, in_conflict, no_conflict, obstacle, suits }
+import ./posts { Post, in_conflict, no_conflict, no_exact_conflict, obstacle, suits }
 
 pub data Parties { caller: Post, interpreters: List<Post> }
 
@@ -10,11 +10,21 @@ pub fn Parties.has(self, name: Name) -> Bool {
   @caller.name() == name or @interpreters.any(member => member.name() == name)
 }
 
+pub fn Parties.have_conflict(self) -> Bool {
+  claim result == not heeds_exclusions(self)
+
+  @interpreters.any(one => {
+    in_conflict(@caller, one)
+      or @interpreters.any(other => one.name() != other.name() and in_conflict(one, other))
+  })
+}
+
 // Returns the longest-waiting caller who can be fully served, with the interpreters to do it.
 pub fn next_parties(free: [Post]) -> Parties? {
   claim (result is none) == (every post in free { not can_be_served(post, free) })
   claim if result is some(parties) {
     is_sound(parties)
+      and heeds_exclusions(parties)
       and free.has(parties.caller)
       and every member in parties.interpreters { free.has(member) }
   }
@@ -38,7 +48,9 @@ pub fn next_parties(free: [Post]) -> Parties? {
 pub fn find_team(caller: Post, free: [Post]) -> List<Post>? {
   claim (result is not none) == can_be_served(caller, free)
   claim if result is some(team) {
-    is_full_team(caller, team) and every member in team { free.has(member) }
+    is_full_team(caller, team)
+      and are_clear(caller, team)
+      and every member in team { free.has(member) }
   }
 
   claim if result is some(team) { has_waited_longest(caller, team, free) }
@@ -51,10 +63,15 @@ pub fn find_team(caller: Post, free: [Post]) -> List<Post>? {
     .filter(one => suitable.any(other => can_pair(one, other)))
     .min_by(post => post.place)
   second = try suitable.filter(other => can_pair(first, other)).min_by(post => post.place)
+  prove free.has(first) and may_serve(caller, first)
+  prove free.has(second) and may_serve(caller, second)
+  prove may_work_together(first, second) and no_conflict(second, first)
   [first, second]
 }
 
 fn can_pair(one: Post, other: Post) -> Bool {
+  claim result == may_work_together(one, other)
+
   one.name() != other.name() and not in_conflict(one, other)
 }
 
@@ -70,16 +87,37 @@ pub spec fn may_work_together(one: Post, other: Post) -> Bool {
 
 pub spec fn is_full_team(caller: Post, team: [Post]) -> Bool {
   :caller(minutes) = caller.profile.role else return false
-  (every member in team { may_serve(caller, member) })
+  (every member in team {
+    member.profile.role is :interpreter
+      and posts.suits_but_for_conflicts(caller, member)
+      and no_exact_conflict(caller, member)
+  })
     and if minutes <= 60 {
       team.size == 1
     } else {
-      team.size == 2 and may_work_together(team[0], team[1])
+      team.size == 2
+        and team[0].profile.name != team[1].profile.name
+        and no_exact_conflict(team[0], team[1])
     }
 }
 
+// This holds for every match. One that an earlier version made may not heed exclusions as well.
 pub spec fn is_sound(parties: Parties) -> Bool {
   is_full_team(parties.caller, parties.interpreters)
+}
+
+// No party has excluded another, with or without their accents.
+pub spec fn heeds_exclusions(parties: Parties) -> Bool {
+  opaque
+  are_clear(parties.caller, parties.interpreters)
+}
+
+pub spec fn are_clear(caller: Post, team: [Post]) -> Bool {
+  every one in team {
+    no_conflict(caller, one) and every other in team {
+      one.profile.name == other.profile.name or no_conflict(one, other)
+    }
+  }
 }
 
 pub spec fn can_be_served(caller: Post, free: [Post]) -> Bool {

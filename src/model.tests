@@ -10,11 +10,11 @@ fn cast() -> List<Profile> {
   [
     caller("ann", minutes: 90),
     caller("cat", "asl spanish"),
-    caller("fay", specialties: "legal", exclusions: "bob"),
+    caller("fay", specialties: "legal", exclusions: "böb"),
     caller("ida"),
     interpreter("bob", "asl spanish", "legal"),
     interpreter("dan", exclusions: "eve"),
-    interpreter("eve", specialties: "legal", exclusions: "ida"),
+    interpreter("ève", specialties: "legal", exclusions: "ida"),
   ]
 }
 

@@ -45,6 +45,19 @@ fn without_variants(typed: Str) -> Text {
   plain.replace(lone_acute, "'")
 }
 
+fn is_accent(character: Char) -> Bool { character is '\u{300}'..='\u{36f}' }
+
+// Returns what an exclusion compares. For any other purpose, an accent makes a different name.
+pub fn Name.without_accents(self) -> Text {
+  if Str(self).is_ascii() { return Text(self) }
+  var bare = ""
+  for character in unicode.nfd(Str(self)).chars {
+    if not is_accent(character) { bare.push_char(character) }
+  }
+
+  bare.words().list().join(" ")  // An accent may have stood by itself.
+}
+
 // Reads a list such as "asl,spanish". If commas were part of a name, an exclusion that was written
 // in this way would exclude nobody.
 pub fn read_list(typed: Str) -> List<Name>? {

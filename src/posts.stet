@@ -51,7 +51,14 @@ pub fn Post.team_size(self) -> Int {
 
 // A conflict counts whichever of the two declared it.
 pub fn in_conflict(one: Post, other: Post) -> Bool {
-  one.profile.exclusions.has(other.name()) or other.profile.exclusions.has(one.name())
+  claim result == not no_conflict(one, other)
+
+  one.excludes(other) or other.excludes(one)
+}
+
+fn Post.excludes(self, other: Post) -> Bool {
+  bare = other.name().without_accents()
+  @profile.exclusions.any(name => name.without_accents() == bare)
 }
 
 pub type Obstacle = language(Name) | specialty(Name) | conflict | declined
@@ -81,14 +88,31 @@ pub fn obstacle(caller: Post, interpreter: Post) -> Obstacle? {
 // The rules are stated again below for the claims, and call none of the code above.
 
 pub spec fn no_conflict(one: Post, other: Post) -> Bool {
+  opaque
+
+  claim if result { no_exact_conflict(one, other) }
+
+  (every name in one.profile.exclusions { are_unlike(name, other.profile.name) })
+    and (every name in other.profile.exclusions { are_unlike(name, one.profile.name) })
+}
+
+spec fn are_unlike(one: Name, other: Name) -> Bool {
+  one.without_accents() != other.without_accents()
+}
+
+// This is all that earlier versions made sure of, and their sessions stand.
+pub spec fn no_exact_conflict(one: Post, other: Post) -> Bool {
   (every name in one.profile.exclusions { name != other.profile.name })
     and (every name in other.profile.exclusions { name != one.profile.name })
 }
 
-pub spec fn suits(caller: Post, interpreter: Post) -> Bool {
+pub spec fn suits_but_for_conflicts(caller: Post, interpreter: Post) -> Bool {
   (every name in caller.profile.languages { interpreter.profile.languages.has(name) })
     and (every name in caller.profile.specialties { interpreter.profile.specialties.has(name) })
-    and no_conflict(caller, interpreter)
     and not caller.declined.has(interpreter.profile.name)
     and not interpreter.declined.has(caller.profile.name)
+}
+
+pub spec fn suits(caller: Post, interpreter: Post) -> Bool {
+  suits_but_for_conflicts(caller, interpreter) and no_conflict(caller, interpreter)
 }
