@@ -77,6 +77,20 @@ test "an exclusion that's written as -x=NAME isn't ignored" with scenarios {
   })
 }
 
+test "a list that's written with a semicolon is refused, and nothing is posted" with scenarios {
+  with_desk(() => {
+    process = arrive(
+      each(
+        "caller ann -l asl -x \"dan;eve\"",
+        "caller ann -l \"asl；bsl\"",
+        "interpreter \"dan؛eve\" -l asl",
+      )
+    )
+
+    expect process.exit_code() == 2 and meet("status").stdout == "nobody is waiting\n"
+  })
+}
+
 test "however an option is joined to its names, they're either refused or posted" with scenarios {
   with_desk(() => {
     (short, long) = each(("-l", "--language"), ("-s", "--specialty"), ("-x", "--exclude"))
