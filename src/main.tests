@@ -91,6 +91,24 @@ test "a list that's written with a semicolon is refused, and nothing is posted" 
   })
 }
 
+test "every kind of semicolon is refused wherever a name is typed" with scenarios {
+  with_desk(() => {
+    for mark in ";\u{37e}\u{61b}\u{1364}\u{204f}\u{2e35}\u{a6f6}\u{fe14}\u{fe54}\u{ff1b}".chars {
+      typed = "\"dan{mark}eve\""
+      var commands: List<Text> = ["confirm {typed} 1", "decline {typed} 1"]
+      for command in ["resume", "cancel", "record"] { commands.push("{command} {typed}") }
+      for role in ["caller", "interpreter"] {
+        commands.push("{role} {typed} -l asl")
+        for option in ["-l", "-s", "-x"] { commands.push("{role} ann -l asl {option} bob,{typed}") }
+      }
+
+      for command in commands {
+        expect (command, arrive(command).exit_code()) == (command, some(2))
+      }
+    }
+  })
+}
+
 test "however an option is joined to its names, they're either refused or posted" with scenarios {
   with_desk(() => {
     (short, long) = each(("-l", "--language"), ("-s", "--specialty"), ("-x", "--exclude"))
