@@ -18,9 +18,10 @@
 6. Every party receives the same session record, and a crash doesn't lose a session that anyone was told about.
 
 ## Other rules
-- Names of people, languages and specialties ignore case, extra spaces, invisible characters such as a zero-width space, full and half widths, and which dash or apostrophe was typed. Turkish ı and İ count as i. They're printed in lower case, in the plain spelling. They can't have control characters or commas, including Arabic, Chinese and Japanese ones. A name is one person, whichever role it's posted in.
+- Names of people, languages and specialties ignore case, extra spaces, invisible characters such as a zero-width space, full and half widths, and which dash or apostrophe was typed. Turkish ı and İ count as i. They're printed in lower case, in the plain spelling. They can't have control characters, commas or semicolons, including Arabic, Chinese and Japanese ones. A name is one person, whichever role it's posted in.
 - A list of names can't begin with `=`, so `-x=bob` is refused. `-x bob` and `--exclude=bob` work.
 - A name that an earlier version saved in another spelling is respelled, in records too. It keeps the old one for as long as the new one would break a rule, as when both are in sessions, and its session can then only be ended by its id. If an earlier version's process is still waiting under a name that's respelled, it exits with 4 when it tries to confirm, so stop the waiters before an upgrade.
+- A name that an earlier version saved with a semicolon stays, but can't be typed. Its session is ended by its id, its wait by a signal, and a place that's kept for it stays in `status` without holding anyone up.
 - An exclusion names one person, and works in both directions. It can't name an organization. One that matches nobody gives no warning, since that person may post later.
 - A session that an earlier version started stands, even if an exclusion would rule it out today. An offer of that kind is called off, and its parties keep their places.
 - Among suitable interpreters, those who have been free longest are chosen.

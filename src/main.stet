@@ -61,11 +61,13 @@ Posting is cli.Cli {
   answer_within as "--answer-within DURATION"
 }
 
-type TypedName = Text where Name.read(it) is not none, "must be one printable name, with no comma"
+type TypedName = Text
+  where Name.read(it) is not none, "must be one printable name, with no comma or semicolon"
 
 // The value of -x=bob is "=bob", which would exclude nobody.
 type TypedNames = Text
-  where names.read_list(it) is not none, "must be printable names, with commas between them",
+  where names.read_list(it) is not none,
+    "must be printable names, with commas between them and no semicolon",
     not it.starts_with("="), "can't begin with =, so put a space after the option"
 
 type AnswerTime = Duration where it >= 1s

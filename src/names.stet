@@ -7,7 +7,12 @@ pub type Name = distinct Text
 // The usual one, and those that Arabic, Chinese and Japanese keyboards type, once widths are gone.
 fn is_comma(character: Char) -> Bool { character is ',' | '\u{60c}' | '\u{3001}' }
 
-// Returns none for a blank name, or one that has a comma or can't be printed safely.
+// The usual one, the Arabic, Ethiopic and Bamum ones, and the reversed and turned ones.
+fn is_semicolon(character: Char) -> Bool {
+  character is ';' | '\u{61b}' | '\u{1364}' | '\u{a6f6}' | '\u{204f}' | '\u{2e35}'
+}
+
+// Returns none for a blank name, or one that has a comma or a semicolon or can't be printed safely.
 pub fn Name.read(typed: Str) -> Name? {
   var visible = ""
   for character in typed.chars {
@@ -18,7 +23,8 @@ pub fn Name.read(typed: Str) -> Name? {
   }
 
   plain = without_variants(visible)
-  if plain.is_blank() or plain.chars.any(character => is_comma(character)) { return none }
+  if plain.is_blank() { return none }
+  if plain.chars.any(character => is_comma(character) or is_semicolon(character)) { return none }
   Name(unicode.name_key(plain.words().list().join(" ")))
 }
 
