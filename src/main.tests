@@ -334,7 +334,7 @@ test "a signal doesn't lose the record, though the folder's lock can't be had" w
     expect meet("confirm ann 1") == CommandResult {}
     expect ann.wait_for_exit(1s) == 0
 
-    _lock = scenarios.main_host().run_function(() => io.lock("desk/"))
+    _lock = hold_lock()
     bob.signal(:term)
     bob.signal(:cont)
     scenarios.wait(5s)
@@ -576,7 +576,7 @@ test "the supervisor sees who is waiting, and nobody who is dead" with scenarios
 
 test "the supervisor is told when a process sits on the folder's lock" with scenarios {
   with_desk(() => {
-    _lock = scenarios.main_host().run_function(() => io.lock("desk/"))
+    _lock = hold_lock()
     expect meet("status") == CommandResult { stdout: status.lock_warning + "nobody is waiting\n" }
   })
 }
@@ -589,11 +589,90 @@ test "the supervisor isn't told that matching has stopped when the folder is onl
     scenarios.remove_file("desk/board.json")
 
     // In a rush, one turn follows another so closely that the lock is never seen free.
-    _lock = scenarios.main_host().run_function(() => io.lock("desk/"))
+    _lock = hold_lock()
     supervisor = arrive("status")
     write_file("desk/board.json", matched)
     expect supervisor.wait_for_exit(5s) == 0
     expect supervisor.stdout() == "nobody is waiting\nsession 1: ann with bob\n"
+  })
+}
+
+fn hold_lock() -> io.Lock { scenarios.main_host().run_function(() => io.lock("desk/")) }
+
+fn headings() -> List<Text> {
+  meet("status").stdout.lines().filter(line => line.contains(" has waited ")).map(line => copy line)
+}
+
+test "those who post while the lock is held are queued in order, and have waited since they posted"
+    with scenarios {
+  with_desk(() => {
+    lock = hold_lock()
+    scenarios.wait(500ms)
+    callers = [1, 2, 3, 4, 5].map(number => arrive("caller c{number} -l asl"))
+    bob = arrive("interpreter bob -l asl")
+    scenarios.wait(500ms)
+    _ = take lock
+
+    expect_session([callers[0], bob], "c1", "bob")
+    expect headings()
+      == [2, 3, 4, 5].map(number => "caller c{number} (asl; 30 min) has waited 0m {7 - number}s")
+  })
+}
+
+test "those who are frozen or killed while they wait for the lock are passed" with scenarios {
+  with_desk(() => {
+    lock = hold_lock()
+    fay = arrive("caller fay -l bsl")
+    gus = arrive("caller gus -l bsl")
+    parties = [arrive("caller ann -l asl"), arrive("interpreter bob -l asl")]
+    fay.signal(:stop)
+    gus.signal(:kill)
+    scenarios.wait(each(0s, 1.5s))
+    _ = take lock
+
+    expect parties[0].wait_for_exit(2s) == 0
+    expect_session(parties, "ann", "bob")
+    fay.signal(:cont)
+    expect_session([fay, arrive("interpreter dan -l bsl")], "fay", "dan")
+  })
+}
+
+test "an answer counts if it was sent in time, though the lock is held past the deadline"
+    with scenarios {
+  with_desk(() => {
+    ann = arrive("caller ann -l asl --answer-within 3s")
+    bob = start_command("desk interpreter bob -l asl --ask --answer-within 3s")
+    scenarios.wait(500ms)
+    lock = hold_lock()
+    is_in_time = each(true, false)
+    scenarios.wait(if is_in_time { 1s } else { 4s })
+    confirm = start_command("desk confirm bob 1")
+    scenarios.wait((if is_in_time { 4.5s } else { 1.5s }) + each(0..8) * 8ms)
+    _ = take lock
+
+    if is_in_time {
+      expect confirm.wait_for_exit(1s) == 0
+      expect_session([ann, bob], "ann", "bob")
+    } else {
+      expect confirm.wait_for_exit(1s) == 4 and bob.wait_for_exit(1s) is none
+      expect last_line(bob.stdout()) == `{"type":"offer_missed","id":1}`
+    }
+  })
+}
+
+test "a person is shown their offer in time to answer, though the lock is held" with scenarios {
+  with_desk(() => {
+    ann = arrive("caller ann -l asl --ask --answer-within 5s")
+    ann.signal(:stop)  // So the lock is taken before she can look.
+    bob = arrive("interpreter bob -l asl --answer-within 5s")
+    lock = hold_lock()
+    ann.signal(:cont)
+    scenarios.wait(1s)
+    expect ann.stdout().starts_with(`{"type":"offer","id":1,`)
+    _ = arrive("confirm ann 1")
+    scenarios.wait(6s)
+    _ = take lock
+    expect_session([ann, bob], "ann", "bob")
   })
 }
 
