@@ -1,5 +1,6 @@
 // These tests run several copies of the real main on one simulated machine.
 import json
+import random
 import sim
 import unix { SignalKind }
 import server/scenarios { CommandResult, HostProcess, run_command, start_command, write_file }
@@ -674,6 +675,67 @@ test "a person is shown their offer in time to answer, though the lock is held" 
     _ = take lock
     expect_session([ann, bob], "ann", "bob")
   })
+}
+
+// Returns a post or a command. Only commands answer offers, and a post gives an hour to answer.
+fn any_command(edit rng: random.Rng) -> Text {
+  people = ["ann", "bob", "cat", "dan"]
+  who = people[rng.below(people.size)]
+  id = 1 + rng.below(2)
+  match rng.below(12) {
+    0 | 1 => "caller {who} -l asl --ask --answer-within 1h"
+    2 | 3 => "interpreter {who} -l asl --ask --answer-within 1h"
+    4 | 5 | 6 => "confirm {people[rng.below(2)]} {id}"
+    7 => "decline {who} {id}"
+    8 => "resume {who}"
+    9 => "cancel {who}"
+    10 => "record {who}"
+    else => "end {id}"
+  }
+}
+
+test "whatever is sent a second apart has the same effect in a busy folder as in an idle one"
+    with scenarios {
+  set_time_limit(120s)
+  run_as_written()
+  with_desk(() => {
+    write_file("idle/.keep", "")
+    var rng = random.new(each(0..40)), pairs = List<(HostProcess, HostProcess)>()
+
+    // Offer 1 lapses in a gap between two of the commands, with a second to spare on each side.
+    gap = rng.below(8)
+    var lock: io.Lock? = none
+    for at in -2..8 {
+      if at == 0 { lock = hold_lock() }
+      if at == gap { scenarios.wait(1s) }
+      command = match at {
+        -2 => "caller ann -l asl --ask --answer-within {gap + 1}s"
+        -1 => "interpreter bob -l asl --ask --answer-within 1s"
+        else => any_command(edit rng)
+      }
+
+      pairs.push((start_command("idle {command}"), start_command("desk {command}")))
+      scenarios.wait(500ms)
+      scenarios.move_clock((rng.below(3) - 1) * 1h)
+      scenarios.wait(500ms)
+    }
+
+    lock = none
+    scenarios.wait(1s)
+
+    // If Ann and Bob get a second offer, it opens later in the busy folder, and so lapses later.
+    if pairs[..2].any(((idle, _)) => idle.stdout().contains(`"offer_missed","id":2`)) { return }
+    for (idle, busy) in pairs {
+      expect (busy.words(), busy.exit_code(), busy.stderr())
+        == (busy.words(), idle.exit_code(), idle.stderr())
+    }
+
+    expect without_waits(meet("status").stdout) == without_waits(run_command("idle status").stdout)
+  })
+}
+
+fn without_waits(report: Str) -> Text {
+  report.lines().map(line => line.cut_text(" has waited ").0).join("\n")
 }
 
 test "a party that died after confirming can ask for the record" with scenarios {
