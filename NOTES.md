@@ -5,7 +5,6 @@
 - **Can a long appointment wait forever?** Yes. The spec gives a free interpreter to a caller who can be fully served, so a lone interpreter isn't held back until a second one comes. Interpreters who arrive together are still matched one at a time, so four of them go to four short calls that are behind a long one. The alternative is to hold one back, which leaves them idle while callers wait.
 - **When is a session over?** When somebody says so. It never times out, because freeing an interpreter who is still on a call could put them in two sessions.
 - **How long is a place kept when a partner cancels a session that has started?** Until that person posts again or cancels, however long that takes. But nothing tells them of the cancel, since their process has exited, and later callers are served until they post. The service has to start their process again.
-- **Does time spent waiting for the folder's lock count?** No. A post or an answer counts from its turn, and turns aren't given in order. While a rush or a frozen process keeps the lock busy, new callers aren't in `status`, those who came many seconds apart may be queued in any order, and a `confirm` that was sent in time may find its offer lapsed. The alternative is to order them by when they were sent, which needs a clock that they all trust.
 - **Should an exclusion ignore the Greek iota subscript?** It's U+0345, so it's among the accents, but ignoring case has already made it the letter ι, in saved names too. So ᾳ is excluded by ᾳ or αι, and not by α. The alternative is to save each name as it was typed as well.
 - **Should a waiter sit out a full disk?** It doesn't. One that can't save its turn exits with 1 and loses its place, even if the turn was only to note a partner's death. The alternative is to retry, which keeps the place but hides the trouble from the service.
 
@@ -16,6 +15,7 @@
 4. A free interpreter is offered the longest-waiting caller who can be fully served.
 5. Someone whose partner cancels, dies or doesn't answer keeps their original place.
 6. Every party receives the same session record, and a crash doesn't lose a session that anyone was told about.
+7. Nobody loses their turn or their offer because the folder was busy.
 
 ## Other rules
 - Names of people, languages and specialties ignore case, extra spaces, invisible characters such as a zero-width space, full and half widths, and which dash or apostrophe was typed. Turkish ı and İ count as i. They're printed in lower case, in the plain spelling. They can't have control characters, commas or semicolons, including Arabic, Chinese and Japanese ones. A name is one person, whichever role it's posted in.
@@ -24,6 +24,9 @@
 - A name that an earlier version saved with a semicolon stays, but can't be typed. Its session is ended by its id, its wait by a signal, and a place that's kept for it stays in `status` without holding anyone up.
 - An exclusion names one person, and works in both directions. It can't name an organization. One that matches nobody gives no warning, since that person may post later.
 - A session that an earlier version started stands, even if an exclusion would rule it out today. An offer of that kind is called off, and its parties keep their places.
+- An offer's time runs from when its parties' processes first see it, which they do within a moment of its being saved, even if the lock is held. It can't lapse while all of them are frozen.
+- A process confirms by itself only once the offer has been made, so a command that was already waiting for the lock comes first. `status` takes no turn, and doesn't list a post that's still waiting for one.
+- A process that was passed while it was frozen goes to the head of the line when it's continued. What was done meanwhile stands.
 - Among suitable interpreters, those who have been free longest are chosen.
 - An open offer isn't taken back when someone with an earlier place becomes free.
 - A caller who declines isn't offered any of those interpreters again during that wait, and an interpreter who declines isn't offered that caller. Someone who has confirmed may still decline while the offer is open.

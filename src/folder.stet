@@ -1,8 +1,10 @@
-// The shared folder. Processes take turns at its board.json, under a lock on the folder itself.
-// Each turn replaces the whole file, so one that is cut short by a crash changes nothing.
+// The shared folder. Processes take turns at its board.json, under a lock on the folder itself,
+// in the order in which their changes were sent. Each turn replaces the whole file, so one that is
+// cut short by a crash changes nothing.
 import io
 import json
 import ./board { Board }
+import ./line { Uptime }
 import ./names { Name }
 import ./posts { Profile, WaiterId }
 import ./presence { Presence }
@@ -15,9 +17,11 @@ fn Folder.board_file(self) -> Path { "{@top}/board.json" }
 
 // Posts a profile, which stands for as long as the Presence is kept. Returns the board too.
 pub fn Folder.enter(self, profile: Profile) -> (Presence, Board) {
-  _lock = io.lock("{@top}/")
+  sent = line.now()
+  _lock = line.wait_for_lock(@top, sent, () => {})
   own = Presence.open(@top)
-  seen = @change_locked((edit board) => board.join(profile, own.id, Clock.now()))
+  since = Clock.now() - (line.now() - sent)
+  seen = @change_locked((edit board) => board.join(profile, own.id, since))
 
   // The post has rung its own bell, which only calls for another turn if there's an offer to
   // answer.
@@ -27,8 +31,18 @@ pub fn Folder.enter(self, profile: Profile) -> (Presence, Board) {
 
 // Makes one change, and the offers that it allows. Returns the board as it then stands.
 pub fn Folder.take_turn<E>(self, change: fn(edit Board) fails E) -> Board {
-  _lock = io.lock("{@top}/")
-  @change_locked(change)
+  @wait_for_turn(line.now(), () => {}).make(change)
+}
+
+pub type Turn { desk: Folder, lock: io.Lock }
+
+// Returns the turn that's due to a change that was sent then. Calls `meanwhile` as it waits.
+pub fn Folder.wait_for_turn<E>(self, sent: Uptime, meanwhile: fn() fails E) -> Turn {
+  Turn { desk: self, lock: line.wait_for_lock(@top, sent, meanwhile) }
+}
+
+pub fn Turn.make<E>(take self, change: fn(edit Board) fails E) -> Board {
+  @desk.change_locked(change)
 }
 
 fn Folder.change_locked<E>(self, change: fn(edit Board) fails E) -> Board {
@@ -44,7 +58,7 @@ fn Folder.change_locked<E>(self, change: fn(edit Board) fails E) -> Board {
   after.make_offers()
 
   // The bells come first, so that a crash can't save a change and leave its waiters asleep. They
-  // need the lock to look, so they can't look too early.
+  // answer by taking a turn, which can't come too early.
   for id in to_wake(before, after, alive) { presence.ring(@top, id) }
   if after != before { io.save(@board_file(), json.encode(after)) }
   after
@@ -82,7 +96,11 @@ fn to_wake(before: Board, after: Board, alive: Set<WaiterId>) -> List<WaiterId> 
   alive.keys().filter(id => not now.has(id) or now.get(id) != was.get(id))
 }
 
-fn Folder.load(self) -> Board {
+// Tells one saved board from the next, without reading it.
+pub fn Folder.version(self) -> io.Stat? { io.stat(@board_file()) }
+
+// Returns the board as the last turn saved it. It needs no turn.
+pub fn Folder.load(self) -> Board {
   saved = io.read(@board_file()) catch io.Error { reason: :missing, .. } { return Board.new() }
   respelled(json.decode_saved<Board>(saved) catch e { fail Damaged { reason: "{e}" } })
 }

@@ -7,6 +7,7 @@ import sockets
 import system
 import ./board { Board, Match, Refusal }
 import ./folder { Damaged, Folder }
+import ./line
 import ./messages
 import ./names { Name }
 import ./posts { Minutes, Profile, Role }
@@ -109,7 +110,7 @@ fn profile_of(name: TypedName, role: Role, posting: Posting) -> Profile {
 claim never uses messages.session except [print_record]
 claim never uses io.save except [Folder.change_locked]
 
-// Outside a turn, nothing changes any file but a waiter's own folder and its bell.
+// Outside a turn, nothing changes any file but a waiter's own folder, its bell and the tickets.
 claim never uses files except [
   files.read,
   io.lock,
@@ -117,7 +118,12 @@ claim never uses files except [
   Folder.change_locked,
   Presence.open,
   Presence.clear_bell,
+  line.Ticket.renew,
+  line.discard,
 ]
+
+// There's no way to a turn but through the line.
+claim before Folder.change_locked(_, _) { line.wait_for_lock returned _ }
 
 fn print_record(desk: Folder, session: Match) {
   proved require board.is_real(session)

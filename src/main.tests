@@ -6,7 +6,7 @@ import unix { SignalKind }
 import server/scenarios { CommandResult, HostProcess, run_command, start_command, write_file }
 
 // A handshake makes fewer file operations than this.
-const last_operation = 250
+const last_operation = 300
 
 fn with_desk(scene: fn()) {
   scenarios.run(main, autostart: false, files: [("desk/.keep", "")], scene)
@@ -674,6 +674,39 @@ test "a person is shown their offer in time to answer, though the lock is held" 
     scenarios.wait(6s)
     _ = take lock
     expect_session([ann, bob], "ann", "bob")
+  })
+}
+
+test "a lapse keeps its place in line, though its party was already waiting for an earlier turn"
+    with scenarios {
+  with_desk(() => {
+    ann = arrive("caller ann -l asl --answer-within 3s")
+    ann.signal(:stop)
+    bob = arrive("interpreter bob -l asl --ask --answer-within 3s")
+    bob.signal(:stop)  // So only Ann can time the offer.
+    lock = hold_lock()
+    ann.signal(:cont)
+    scenarios.wait(4.5s)
+    confirm = arrive("confirm bob 1")
+    scenarios.wait(3s + each(0..8) * 25ms)
+    _ = take lock
+    expect confirm.wait_for_exit(1s) == 4
+    expect_session([ann, arrive("interpreter dan -l asl")], "ann", "dan")
+  })
+}
+
+test "someone who has waited long for the lock says so once, and a signal takes them out of line"
+    with scenarios {
+  run_as_written()
+  with_desk(() => {
+    lock = hold_lock()
+    ann = arrive("caller ann -l asl")
+    scenarios.wait(25s)
+    expect ann.stderr().lines().size == 1 and ann.stderr().starts_with("waiting for the lock on ")
+    ann.signal(:term)
+    expect ann.wait_for_exit(1s) == 143
+    _ = take lock
+    expect start_command("desk end 1").wait_for_exit(200ms) == 4
   })
 }
 

@@ -5,6 +5,7 @@ import codec
 import file_watch
 import io
 import tasks
+import ./line { Uptime }
 import ./posts { WaiterId }
 
 const id_bytes = 16
@@ -40,9 +41,9 @@ fn try_watch(own: Path) -> file_watch.TreeWatch? {
 
 // Waits until the bell rings, one of the partners dies, the deadline passes, this process's folder
 // is removed or the task is canceled.
-pub fn Presence.wait(edit self, partners: [WaiterId], deadline: MonotonicTime?) {
+pub fn Presence.wait(edit self, partners: [WaiterId], deadline: Uptime?) {
   while not tasks.is_canceled() {
-    if deadline is some(end) and Clock.monotonic() >= end { return }
+    if deadline is some(end) and line.now() >= end { return }
     if @was_rung() or not io.exists(folder_of(@top, @id)) { return }
     if partners.any(partner => not is_alive(@top, partner)) { return }
     @pause(if partners.is_empty() and deadline is none { idle_interval } else { poll_interval })

@@ -3,6 +3,7 @@ import io
 import tasks
 import ./board { Board, Match, Standing, has_waiter, is_real }
 import ./folder { Folder }
+import ./line { Ticket, Uptime }
 import ./messages
 import ./posts { Profile, WaiterId }
 import ./presence { Presence }
@@ -20,7 +21,11 @@ type Waiter {
   own: Presence,
   standing: Standing = :queued,
   // When the open offer lapses. Each party times it by itself, so setting the date can't affect it.
-  deadline: MonotonicTime? = none,
+  deadline: Uptime? = none,
+  // Holds the lapse's place in line, if the deadline passes while an earlier turn is waiting.
+  lapse_ticket: Ticket? = none,
+  // The version of the board when the bell rang, if the news may be in the next one.
+  rung_at: io.Stat? = none,
 }
 
 // Returns the session, or none if the post was withdrawn or the task was canceled first.
@@ -56,11 +61,47 @@ fn Waiter.run(edit self, take seen: Board) -> Match? {
     }
 
     if tasks.is_canceled() { return as_cleanup(() => @leave()) }
-
-    // Clearing the bell after the turn could lose a ring.
-    @own.clear_bell()
-    seen = @desk.take_turn((edit board) => @respond(edit board))
+    seen = @take_turn(line.now())
   }
+}
+
+// A lapse counts as sent at the deadline, however late this process woke for it.
+fn Waiter.take_turn(edit self, woke: Uptime) -> Board {
+  sent = min(woke, @deadline else woke)
+  desk = copy @desk
+  turn = desk.wait_for_turn(sent, () => @keep_up())
+
+  // Nobody else can ring during this turn, so no ring is lost.
+  @own.clear_bell()
+  @rung_at = none
+  turn.make((edit board) => @respond(edit board, sent))
+}
+
+// Shows and times offers during a wait for a turn, which may outlast them.
+fn Waiter.keep_up(edit self) {
+  if @has_news() {
+    seen = @desk.load()
+    if seen.standings().get(@own.id) is some(standing) { @move_to(standing, seen) }
+  }
+
+  if @lapse_ticket is some(ticket) {
+    ticket.renew()
+  } else if @deadline is some(end) and line.now() >= end {
+    @lapse_ticket = Ticket.new(@desk.top, end)
+  }
+}
+
+// A turn rings before it saves, so each ring calls for a look now, and another after the next save.
+fn Waiter.has_news(edit self) -> Bool {
+  if @own.was_rung() {
+    @own.clear_bell()
+    @rung_at = @desk.version()
+    return true
+  }
+
+  if @rung_at is none or @rung_at == @desk.version() { return false }
+  @rung_at = none
+  true
 }
 
 fn Waiter.move_to(edit self, standing: Standing, seen: Board) {
@@ -69,8 +110,9 @@ fn Waiter.move_to(edit self, standing: Standing, seen: Board) {
   if standing == @standing { return }
   if @asks { io.write_stdout(news(@standing, standing, seen)) }
   @standing = standing
+  @lapse_ticket = none
   @deadline = if standing is :offered(id) {
-    Clock.monotonic() + seen.find(id).time_to_answer()
+    line.now() + seen.find(id).time_to_answer()
   } else {
     none
   }
@@ -113,7 +155,7 @@ fn Waiter.session_on(self, seen: Board) -> Match? {
 
 fn waiters_in(offer: Match) -> List<WaiterId> { offer.parties.posts().map(post => post.waiter) }
 
-fn Waiter.respond(self, edit board: Board) {
+fn Waiter.respond(self, edit board: Board, sent: Uptime) {
   // A process answers only for its own person, and never for one who asked to answer in person.
   claim before Board.confirm(_, name, _, _) { name == @profile.name and not @asks }
 
@@ -121,9 +163,7 @@ fn Waiter.respond(self, edit board: Board) {
   match standing {
     :offered(id) => {
       if not @asks { board.confirm(@profile.name, id, Clock.now()) }
-      if standing == @standing and @deadline is some(end) and Clock.monotonic() >= end {
-        board.lapse(id)
-      }
+      if standing == @standing and @deadline is some(end) and sent >= end { board.lapse(id) }
     }
     // A process that answers for itself was only frozen, and evidently isn't any more.
     :away(_) => if not @asks { board.resume(@profile.name) }
