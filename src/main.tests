@@ -823,6 +823,74 @@ test "a session that a command has reported outlasts a power cut, though no part
   })
 }
 
+type WriteFailure = full_disk | size_limit | failing_disk
+
+fn fail_writes(failure: WriteFailure?) {
+  scenarios.main_host().edit_disk(disk => {
+    disk.free_bytes = if failure == :full_disk { 0 } else { 1_000_000_000 }
+    disk.max_file_size = if failure == :size_limit { 0 } else { 1 << 30 }
+    disk.write_errors_one_in = if failure == :failing_disk { 1 } else { 0 }
+  })
+}
+
+// Returns Ann and Cy, once Ann's partner has died at a time when she can't save that.
+fn bereaved_in_trouble() -> (HostProcess, HostProcess) {
+  ann = arrive("caller ann -l asl --ask")
+  bob = arrive("interpreter bob -l asl --ask")
+  cy = arrive("caller cy -l asl --ask")
+  fail_writes(each(WriteFailure.all))
+  bob.signal(:kill)
+  expect ann.wait_for_exit(3s) is none and ann.stderr().lines().size == 1
+  (ann, cy)
+}
+
+test "a caller who can't write when her partner dies keeps her place" with scenarios {
+  with_desk(() => {
+    (ann, cy) = bereaved_in_trouble()
+    expect meet("interpreter dan -l asl").exit_code == 1 and meet("cancel cy").exit_code == 1
+    fail_writes(none)
+    dan = arrive("interpreter dan -l asl")
+    scenarios.wait(500ms)
+    [_, closed, offer] = ann.stdout().lines() else panic("three lines in {ann.stdout()}")
+    expect closed == `{"type":"offer_closed","id":1}`
+    expect offer.starts_with(`{"type":"offer","id":2,"caller":"ann","interpreters":["dan"],`)
+    expect cy.stdout() + cy.stderr() == ""
+
+    // The next spell of trouble is reported too.
+    fail_writes(:full_disk)
+    dan.signal(:kill)
+    expect ann.wait_for_exit(10s) is none and ann.stderr().lines().size == 2
+  })
+}
+
+test "a signal ends a waiter that can't write" with scenarios {
+  with_desk(() => {
+    (ann, cy) = bereaved_in_trouble()
+    ann.signal(:term)
+    expect ann.wait_for_exit(5s) == 143
+    fail_writes(none)
+    _ = arrive("interpreter dan -l asl")
+    expect cy.stdout().starts_with(`{"type":"offer","id":2,"caller":"cy","interpreters":["dan"],`)
+  })
+}
+
+test "a waiter that can't write still gives up if its folder is gone or its board is damaged"
+    with scenarios {
+  with_desk(() => {
+    (ann, _) = bereaved_in_trouble()
+    ann.signal(:stop)
+    fail_writes(none)
+    if each(true, false) {
+      scenarios.main_host().run_function(() => io.rename("desk", "moved"))
+    } else {
+      write_file("desk/board.json", "[")
+    }
+
+    ann.signal(:cont)
+    expect ann.wait_for_exit(2s) == 1
+  })
+}
+
 // Ann and Bob have offer 1, and only Ann's confirmation is missing. Cat is next in line.
 data Handshake { ann: HostProcess, bob: HostProcess, cat: HostProcess }
 
