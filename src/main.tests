@@ -891,6 +891,57 @@ test "a waiter that can't write still gives up if its folder is gone or its boar
   })
 }
 
+// Returns Ann and Bob, who are about to confirm their offer, and Cy, who is next in line.
+fn offered_unseen() -> (List<HostProcess>, HostProcess) {
+  ann = arrive("caller ann -l asl --answer-within 2s")
+  _ = arrive("interpreter dan -l asl --ask")
+  parties: List<HostProcess> = [ann, arrive("interpreter bob -l asl --answer-within 2s")]
+  for party in parties { party.signal(:stop) }
+  expect meet("cancel dan") == CommandResult {}
+  (parties, arrive("caller cy -l asl"))
+}
+
+fn expect_ann_first(parties: [HostProcess], cy: HostProcess) {
+  scenarios.wait(1s)
+  expect_session(parties, "ann", "bob")
+  expect cy.exit_code() is none and cy.stdout() == ""
+  for party in parties { expect party.stderr().lines().size <= 1 }
+}
+
+test "wherever writes begin to fail in a handshake, and past its deadline, the caller is still first"
+    with scenarios {
+  set_time_limit(120s)
+  run_as_written()
+  with_desk(() => {
+    (parties, cy) = offered_unseen()
+    failure = each(WriteFailure.all)
+    for party in parties { party.signal(:cont) }
+    at_each_operation(() => finish(parties[0]), () => fail_writes(failure))
+    scenarios.wait(3.3s)
+    fail_writes(none)
+    expect_ann_first(parties, cy)
+  })
+}
+
+test "whichever one change to the disk fails in a handshake, the caller is still first"
+    with scenarios {
+  set_time_limit(120s)
+  with_desk(() => {
+    (parties, cy) = offered_unseen()
+    failing = each(0..=60)
+    host = scenarios.main_host()
+    host.edit_disk(disk => { disk.failing_changes = [failing] })
+    for party in parties { party.signal(:cont) }
+    scenarios.wait(1s)
+    expect_ann_first(parties, cy)
+
+    // So no change was left out.
+    if failing == 60 {
+      expect not host.edit_disk(disk => disk.failing_changes.is_empty())
+    }
+  })
+}
+
 // Ann and Bob have offer 1, and only Ann's confirmation is missing. Cat is next in line.
 data Handshake { ann: HostProcess, bob: HostProcess, cat: HostProcess }
 
