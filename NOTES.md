@@ -6,7 +6,7 @@
 - **When is a session over?** When somebody says so. It never times out, because freeing an interpreter who is still on a call could put them in two sessions.
 - **How long is a place kept when a partner cancels a session that has started?** Until that person posts again or cancels, however long that takes. But nothing tells them of the cancel, since their process has exited, and later callers are served until they post. The service has to start their process again.
 - **Should an exclusion ignore the Greek iota subscript?** It's U+0345, so it's among the accents, but ignoring case has already made it the letter ι, in saved names too. So ᾳ is excluded by ᾳ or αι, and not by α. The alternative is to save each name as it was typed as well.
-- **Should a waiter sit out a full disk?** It doesn't. One that can't save its turn exits with 1 and loses its place, even if the turn was only to note a partner's death. The alternative is to retry, which keeps the place but hides the trouble from the service.
+- **Is a waiter's own output among the writes that it sits out?** Here it is, since exiting would cost its place, or its record. A line that can't be printed is printed again whole. If the failed write left part of it behind, which Stet doesn't report, that part stays in front of it. The alternative is to exit with 1.
 
 ## Rules that must always hold
 1. Nobody is in two sessions, or has two offers, at once.
@@ -16,6 +16,7 @@
 5. Someone whose partner cancels, dies or doesn't answer keeps their original place.
 6. Every party receives the same session record, and a crash doesn't lose a session that anyone was told about.
 7. Nobody loses their turn or their offer because the folder was busy.
+8. Nobody who is waiting loses their place because a write failed.
 
 ## Other rules
 - Names of people, languages and specialties ignore case, extra spaces, invisible characters such as a zero-width space, full and half widths, and which dash or apostrophe was typed. Turkish ı and İ count as i. They're printed in lower case, in the plain spelling. They can't have control characters, commas or semicolons, including Arabic, Chinese and Japanese ones. A name is one person, whichever role it's posted in.
@@ -31,6 +32,7 @@
 - An open offer isn't taken back when someone with an earlier place becomes free.
 - A caller who declines isn't offered any of those interpreters again during that wait, and an interpreter who declines isn't offered that caller. Someone who has confirmed may still decline while the offer is open.
 - A process without `--ask` that missed an offer while it was frozen resumes by itself.
+- A spell of trouble ends with the waiter's next turn that succeeds, even one that had nothing to write. A waiter that can't write holds up nobody who can, so its offer may lapse, which leaves it its place. A board that can't be read still ends a wait with 1.
 - Someone who cancels, or whose process dies, loses their place. So does everyone who was waiting at a reboot. Sessions and kept places survive one.
 - A signal that comes after the last confirmation doesn't cancel the session. The process prints the record and exits with 0, even if the folder's lock is held or the disk is full. A signal that comes earlier withdraws the post at the process's next turn, or by its exit after 3 seconds. If the session starts just as it exits, only `record` gives that party the record.
 - A kept place is for the same role only. Posting in the other role, or `cancel`, gives it up.

@@ -24,8 +24,11 @@ pub fn Folder.enter(self, profile: Profile) -> (Presence, Board) {
   seen = @change_locked((edit board) => board.join(profile, own.id, since))
 
   // The post has rung its own bell, which only calls for another turn if there's an offer to
-  // answer.
-  if seen.match_of(profile.name) is none { own.clear_bell() }
+  // answer. A needless turn is better than losing a post that's been saved.
+  if seen.match_of(profile.name) is none {
+    own.clear_bell() catch io.Error(_) {}
+  }
+
   (own, seen)
 }
 
@@ -101,7 +104,11 @@ pub fn Folder.version(self) -> io.Stat? { io.stat(@board_file()) }
 
 // Returns the board as the last turn saved it. It needs no turn.
 pub fn Folder.load(self) -> Board {
-  saved = io.read(@board_file()) catch io.Error { reason: :missing, .. } { return Board.new() }
+  saved = io.read(@board_file()) catch io.Error { reason: :missing, .. } {
+    if not io.exists(@top) { fail io.error("{@top}/", :missing) }
+    return Board.new()
+  }
+
   respelled(json.decode_saved<Board>(saved) catch e { fail Damaged { reason: "{e}" } })
 }
 

@@ -13,6 +13,7 @@ import tasks
 const renewal_interval = 200ms
 const ticket_life = 1500ms
 const long_wait = 10s
+const time_to_rejoin = 50ms
 
 // Each turn takes at least this long, so those who are far back needn't look often.
 const shortest_turn = 2ms
@@ -60,6 +61,13 @@ fn make_line(top: Path) {
 // A ticket that's left behind only runs out.
 fn discard(top: Path, name: Str) {
   io.remove(file_of(top, name), durable: false) catch io.Error(_) {}
+}
+
+// Takes up an old place in line, and leaves time for those who do so at the same moment.
+pub fn rejoin(top: Path, sent: Uptime) -> Ticket {
+  ticket = Ticket.new(top, sent)
+  _ = tasks.sleep(time_to_rejoin)
+  ticket
 }
 
 // Returns the folder's lock, once everything that was sent earlier has had it. Calls `meanwhile`

@@ -13,6 +13,7 @@ import ./names { Name }
 import ./posts { Minutes, Profile, Role }
 import ./presence { Presence }
 import ./status
+import ./trouble { Trouble }
 import ./waiter
 
 // Pairs waiting callers with waiting sign language interpreters, through a folder that they share.
@@ -133,6 +134,21 @@ fn print_record(desk: Folder, session: Match) {
   io.write_stdout(messages.session(session))
 }
 
+// A party is owed its record, so it sits out a failure to sync or print that too.
+fn deliver_record(desk: Folder, session: Match) {
+  proved require board.is_real(session)
+
+  var trouble = Trouble.new()
+  loop {
+    as_cleanup(() => print_record(desk, session)) catch error {
+      trouble.sit_out(error)
+      continue
+    }
+
+    return
+  }
+}
+
 fn wait(desk: Folder, name: TypedName, role: Role, posting: Posting) -> u8 {
   profile = profile_of(name, role, posting)
   (is_matched, received) = sockets.until_signal([:int, :term, :hup], waiter.grace, () => {
@@ -142,7 +158,7 @@ fn wait(desk: Folder, name: TypedName, role: Role, posting: Posting) -> u8 {
     }
 
     session = found else return false
-    as_cleanup(() => print_record(desk, session))
+    deliver_record(desk, session)
     true
   })
 

@@ -343,7 +343,7 @@ test "a signal doesn't lose the record, though the folder's lock can't be had" w
   })
 }
 
-type Trouble = lock_held | disk_full
+type Hindrance = lock_held | disk_full
 
 test "whatever keeps a party from a turn, it has a record exactly if its session has started"
     with scenarios {
@@ -362,7 +362,7 @@ test "whatever keeps a party from a turn, it has a record exactly if its session
     scenarios.wait(1s)
     bystander.signal(:kill)  // So the next turn has something to save.
 
-    trouble = each(Trouble.all)
+    trouble = each(Hindrance.all)
     host = scenarios.main_host()
     _lock = if trouble is :lock_held {
       some(host.run_function(() => io.lock("desk/")))
@@ -916,7 +916,7 @@ test "wherever writes begin to fail in a handshake, and past its deadline, the c
     (parties, cy) = offered_unseen()
     failure = each(WriteFailure.all)
     for party in parties { party.signal(:cont) }
-    at_each_operation(() => finish(parties[0]), () => fail_writes(failure))
+    at_each_operation(() => scenarios.wait(1s), () => fail_writes(failure))
     scenarios.wait(3.3s)
     fail_writes(none)
     expect_ann_first(parties, cy)

@@ -7,6 +7,7 @@ import ./line { Ticket, Uptime }
 import ./messages
 import ./posts { Profile, WaiterId }
 import ./presence { Presence }
+import ./trouble { Trouble }
 
 // How long a waiter may take to exit after a signal, and how much of that it may wait for a turn.
 // The rest is for printing a record.
@@ -26,6 +27,7 @@ type Waiter {
   lapse_ticket: Ticket? = none,
   // The version of the board when the bell rang, if the news may be in the next one.
   rung_at: io.Stat? = none,
+  trouble: Trouble = Trouble.new(),
 }
 
 // Returns the session, or none if the post was withdrawn or the task was canceled first.
@@ -41,9 +43,7 @@ pub fn wait_for_session(desk: Folder, profile: Profile, asks: Bool) -> Match? {
   waiter.run(seen) catch e {
     // A cancel that comes during a turn makes it fail, whether or not it was saved.
     if tasks.is_canceled() { return as_cleanup(() => waiter.leave()) }
-
-    // The partners may have the record already, and reading it needs no turn.
-    waiter.session_on(desk.look()) else fail e
+    fail e
   }
 }
 
@@ -52,29 +52,45 @@ fn Waiter.run(edit self, take seen: Board) -> Match? {
     is_real(session) and has_waiter(session.parties, @own.id)
   }
 
+  var woke = line.now()
   loop {
-    @move_to(try seen.standings().get(@own.id), seen)
-    match @standing {
-      :matched(id) => return seen.find(id)
-      :offered(id) => @own.wait(waiters_in(seen.find(id)), @deadline)
-      :queued | :away(_) => @own.wait([], none)
-    }
+    standing = try seen.standings().get(@own.id)
+    seen = {
+      @move_to(standing, seen)
+      if standing is :matched(id) { return seen.find(id) }
+      if not @trouble.is_ongoing {
+        partners = if standing is :offered(id) { waiters_in(seen.find(id)) } else { [] }
+        @own.wait(partners, @deadline)
+        woke = line.now()
+      }
 
-    if tasks.is_canceled() { return as_cleanup(() => @leave()) }
-    seen = @take_turn(line.now())
+      if tasks.is_canceled() { return as_cleanup(() => @leave()) }
+      @take_turn(woke)
+    } catch io.Error(error) {
+      // The partners may have the record already, and reading it needs no turn.
+      if @session_on(@desk.load()) is some(session) { return session }
+
+      @lapse_ticket = none  // It would hold up those who can write.
+      @trouble.sit_out(error)
+      @desk.load()
+    }
   }
 }
 
-// A lapse counts as sent at the deadline, however late this process woke for it.
+// A turn counts as sent when this process woke for it, however often it's tried, and a lapse as
+// sent at the deadline. So a confirmation that couldn't be saved still comes before the lapse.
 fn Waiter.take_turn(edit self, woke: Uptime) -> Board {
   sent = min(woke, @deadline else woke)
+  _ticket = if @trouble.is_ongoing { some(line.rejoin(@desk.top, sent)) } else { none }
   desk = copy @desk
   turn = desk.wait_for_turn(sent, () => @keep_up())
 
   // Nobody else can ring during this turn, so no ring is lost.
   @own.clear_bell()
   @rung_at = none
-  turn.make((edit board) => @respond(edit board, sent))
+  seen = turn.make((edit board) => @respond(edit board, sent))
+  @trouble.end()
+  seen
 }
 
 // Shows and times offers during a wait for a turn, which may outlast them.
