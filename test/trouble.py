@@ -1,0 +1,132 @@
+#!/usr/bin/env python3
+# Tries a held lock and failing writes with real processes, which have to share a clock.
+import fcntl, json, os, resource, signal, subprocess, time
+from concurrent.futures import ThreadPoolExecutor
+
+processes = []
+
+
+class Desk:
+    def __init__(self, path):
+        os.mkdir(path)
+        self.path = path
+
+    def start(self, words, **options):
+        options = {"stdout": subprocess.PIPE, "stderr": subprocess.PIPE, "text": True, **options}
+        processes.append(subprocess.Popen([os.environ["PROGRAM"], self.path, *words.split()], **options))
+        return processes[-1]
+
+    def status(self):
+        return self.start("status").communicate()[0]
+
+    def wait_for(self, text):
+        deadline = time.monotonic() + 30
+        while text not in (status := self.status()):
+            assert time.monotonic() < deadline, status
+            time.sleep(0.05)
+
+    def post(self, words, **options):
+        process = self.start(words + " -l asl", **options)
+        self.wait_for(" ".join(words.split()[:2]))
+        return process
+
+    def hold(self):
+        self.lock = os.open(self.path, os.O_RDONLY)
+        fcntl.flock(self.lock, fcntl.LOCK_EX)
+
+    def release(self):
+        fcntl.flock(self.lock, fcntl.LOCK_UN)
+
+    def send_in_turn(self, commands):
+        started = []
+        for words in commands:
+            started.append(self.start(words))
+            time.sleep(1)
+        return started
+
+
+def limit_files(process, size):
+    resource.prlimit(process.pid, resource.RLIMIT_FSIZE, (size, resource.RLIM_INFINITY))
+
+
+def printed(process):
+    return [json.loads(line) for line in process.communicate(timeout=30)[0].splitlines()]
+
+
+def posts_keep_their_order(desk):
+    desk.hold()
+    callers = [f"caller c{number} -l asl" for number in range(1, 7)]
+    c1, c2, c3, *_, bob = desk.send_in_turn([*callers, "interpreter bob -l asl"])
+    c2.send_signal(signal.SIGSTOP)
+    c3.kill()
+    desk.release()
+    assert printed(c1) == printed(bob) != []
+    waiting = [line.split() for line in desk.status().splitlines() if " has waited " in line]
+    assert [words[1] for words in waiting] == ["c4", "c5", "c6"], waiting
+    assert int(waiting[0][-1].rstrip("s")) >= 3, waiting
+
+
+def answer_after(desk, seconds):
+    desk.post("caller ann --answer-within 3s")
+    bob = desk.start("interpreter bob -l asl --ask --answer-within 3s")
+    assert json.loads(bob.stdout.readline())["type"] == "offer"
+    desk.hold()
+    time.sleep(seconds)
+    confirm = desk.start("confirm bob 1")
+    time.sleep(6 - seconds)
+    desk.release()
+    return confirm.wait(30)
+
+
+def an_answer_in_time_counts(desk):
+    assert answer_after(desk, 1) == 0
+
+
+def a_late_answer_is_refused(desk):
+    assert answer_after(desk, 4.5) == 4
+
+
+def a_size_limit_costs_no_place(desk):
+    ann = desk.post("caller ann --ask")
+    bob = desk.post("interpreter bob --ask")
+    cy = desk.post("caller cy --ask")
+    for process in ann, cy:
+        limit_files(process, 0)
+    bob.kill()
+    time.sleep(3)
+    limit_files(ann, resource.RLIM_INFINITY)
+    desk.post("interpreter dan")
+    assert desk.start("confirm ann 2").wait(30) == 0
+    output, errors = ann.communicate(timeout=30)
+    assert json.loads(output.splitlines()[-1])["interpreters"] == ["dan"], output
+    assert ann.returncode == 0 and len(errors.splitlines()) == 1, errors
+
+
+def output_waits_for_room(desk):
+    with open(f"{desk.path}.out", "w+") as file:
+        ann = desk.post("caller ann --ask", stdout=file, stderr=file)
+        limit_files(ann, 0)
+        bob = desk.post("interpreter bob")
+        time.sleep(2)
+        assert desk.start("confirm ann 1").wait(30) == 0
+        time.sleep(2)
+        limit_files(ann, resource.RLIM_INFINITY)
+        assert ann.wait(30) == 0
+        file.seek(0)
+        assert [json.loads(line) for line in file] == printed(bob)
+
+
+tests = [
+    posts_keep_their_order,
+    an_answer_in_time_counts,
+    a_late_answer_is_refused,
+    a_size_limit_costs_no_place,
+    output_waits_for_room,
+]
+try:
+    with ThreadPoolExecutor(len(tests)) as pool:
+        list(pool.map(lambda test: test(Desk(test.__name__)), tests))
+finally:
+    for process in processes:
+        process.kill()
+        process.wait()
