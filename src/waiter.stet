@@ -67,10 +67,10 @@ fn Waiter.run(edit self, take seen: Board) -> Match? {
       if tasks.is_canceled() { return as_cleanup(() => @leave()) }
       @take_turn(woke)
     } catch io.Error(error) {
+      @lapse_ticket = none  // It would hold up the others, and this process's own withdrawal.
+
       // The partners may have the record already, and reading it needs no turn.
       if @session_on(@desk.load()) is some(session) { return session }
-
-      @lapse_ticket = none  // It would hold up those who can write.
       @trouble.sit_out(error)
       @desk.load()
     }
