@@ -1,10 +1,6 @@
 # Notes
 
 ## Open questions about the spec
-- **What is a long appointment?** Here it's one of more than 60 minutes. The two interpreters take turns, so each has to cover every language and specialty, and they mustn't be in conflict with each other.
-- **Can a long appointment wait forever?** Yes. The spec gives a free interpreter to a caller who can be fully served, so a lone interpreter isn't held back until a second one comes. Interpreters who arrive together are still matched one at a time, so four of them go to four short calls that are behind a long one. The alternative is to hold one back, which leaves them idle while callers wait.
-- **When is a session over?** When somebody says so. It never times out, because freeing an interpreter who is still on a call could put them in two sessions.
-- **How long is a place kept when a partner cancels a session that has started?** Until that person posts again or cancels, however long that takes. But nothing tells them of the cancel, since their process has exited, and later callers are served until they post. The service has to start their process again.
 - **Should an exclusion ignore the Greek iota subscript?** It's U+0345, so it's among the accents, but ignoring case has already made it the letter ι, in saved names too. So ᾳ is excluded by ᾳ or αι, and not by α. The alternative is to save each name as it was typed as well.
 - **Is a waiter's own output among the writes that it sits out?** Here it is, since exiting would cost its place, or its record. A line that can't be printed is printed again whole. If the failed write left part of it behind, which Stet doesn't report, that part stays in front of it. The alternative is to exit with 1.
 
@@ -19,6 +15,10 @@
 8. Nobody who is waiting loses their place because a write failed.
 
 ## Other rules
+- A long appointment is one of more than 60 minutes. Its two interpreters take turns, so each has to cover every language and specialty, and they mustn't be in conflict with each other.
+- A long appointment can wait forever. A lone interpreter isn't held back until a second one comes, and interpreters who arrive together are matched one at a time, so four of them go to four short calls that are behind a long one.
+- A session is over only when somebody says so. It never times out.
+- When a partner cancels a session that has started, a place is kept until its owner posts again or cancels, however long that takes. Nothing tells them of the cancel, and later callers are served until the service starts their process again.
 - Names of people, languages and specialties ignore case, extra spaces, invisible characters such as a zero-width space, full and half widths, and which dash or apostrophe was typed. Turkish ı and İ count as i. They're printed in lower case, in the plain spelling. They can't have control characters, commas or semicolons, including Arabic, Chinese and Japanese ones. A name is one person, whichever role it's posted in.
 - A list of names can't begin with `=`, so `-x=bob` is refused. `-x bob` and `--exclude=bob` work.
 - A name that an earlier version saved in another spelling is respelled, in records too. It keeps the old one for as long as the new one would break a rule, as when both are in sessions, and its session can then only be ended by its id. If an earlier version's process is still waiting under a name that's respelled, it exits with 4 when it tries to confirm, so stop the waiters before an upgrade.
