@@ -32,7 +32,7 @@
 - An open offer isn't taken back when someone with an earlier place becomes free.
 - A caller who declines isn't offered any of those interpreters again during that wait, and an interpreter who declines isn't offered that caller. Someone who has confirmed may still decline while the offer is open.
 - A process without `--ask` that missed an offer while it was frozen resumes by itself.
-- A spell of trouble ends with the waiter's next turn that succeeds, even one that had nothing to write. A waiter that can't write holds up nobody who can, so its offer may lapse, which leaves it its place. A board that can't be read still ends a wait with 1.
+- A spell of trouble ends with the waiter's next turn that succeeds, even one that had nothing to write. Those who can write don't wait for one that can't, so its offer may lapse, which leaves it its place. A board that can't be read still ends a wait with 1.
 - Someone who cancels, or whose process dies, loses their place. So does everyone who was waiting at a reboot. Sessions and kept places survive one.
 - A signal that comes after the last confirmation doesn't cancel the session. The process prints the record and exits with 0, even if the folder's lock is held or the disk is full. A signal that comes earlier withdraws the post at the process's next turn, or by its exit after 3 seconds. If the session starts just as it exits, only `record` gives that party the record.
 - A kept place is for the same role only. Posting in the other role, or `cancel`, gives it up.

@@ -123,7 +123,14 @@ claim never uses files except [
   line.discard,
 ]
 
-// There's no way to a turn but through the line.
+// There's no way to a turn but through the line. The other locks are a waiter's own, and probes.
+claim never uses io.lock except [
+  line.wait_for_lock,
+  Presence.open,
+  presence.is_alive,
+  Folder.is_held_for,
+]
+
 claim before Folder.change_locked(_, _) { line.wait_for_lock returned _ }
 
 fn print_record(desk: Folder, session: Match) {
