@@ -923,6 +923,29 @@ test "wherever writes begin to fail in a handshake, and past its deadline, the c
   })
 }
 
+test "a confirmation that couldn't be saved comes before a lapse that couldn't, whoever is quicker"
+    with scenarios {
+  set_time_limit(120s)
+  run_as_written()
+  with_desk(() => {
+    (parties, cy) = offered_unseen()
+    parties[1].signal(:cont)
+    scenarios.wait(500ms)
+    fail_writes(:full_disk)
+    parties[0].signal(:cont)
+    scenarios.wait(3.2s)
+    expect parties.all(party => party.stderr().lines().size == 1)
+    fail_writes(none)
+
+    // Ann's process is held up for a moment, at any time before she has tried again.
+    scenarios.wait(each(0..200) * 5ms)
+    parties[0].signal(:stop)
+    scenarios.wait(20ms)
+    parties[0].signal(:cont)
+    expect_ann_first(parties, cy)
+  })
+}
+
 test "whichever one change to the disk fails in a handshake, the caller is still first"
     with scenarios {
   set_time_limit(120s)
