@@ -74,6 +74,12 @@ test "a board that the first version saved is still read" {
   expect seen.kept_places.keys() == [name("ann")]
 }
 
+test "someone who posted through an earlier version is taken to answer in person" {
+  desk = new_folder()
+  io.save("desk/board.json", first_board)
+  expect desk.load().find(2).parties.posts().all(post => post.profile.asks)
+}
+
 test "a saved name means what it would if it were typed today, wherever it is on the board" {
   desk = new_folder()
   board = first_board

@@ -104,6 +104,7 @@ fn profile_of(name: TypedName, role: Role, posting: Posting) -> Profile {
     specialties: names_in(posting.specialty),
     exclusions: names_in(posting.exclude),
     answer_within: posting.answer_within,
+    asks: posting.ask,
   }
 }
 
@@ -159,7 +160,7 @@ fn deliver_record(desk: Folder, session: Match) {
 fn wait(desk: Folder, name: TypedName, role: Role, posting: Posting) -> u8 {
   profile = profile_of(name, role, posting)
   (is_matched, received) = sockets.until_signal([:int, :term, :hup], waiter.grace, () => {
-    found = waiter.wait_for_session(desk, profile, posting.ask) catch Refusal(refusal) {
+    found = waiter.wait_for_session(desk, profile) catch Refusal(refusal) {
       if refusal is :in_session(_, _) { desk.make_durable() }
       fail refusal
     }

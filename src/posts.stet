@@ -13,6 +13,8 @@ pub data Profile {
   specialties: List<Name> = [],
   exclusions: List<Name> = [],
   answer_within: time.Seconds,
+  // Whether the person answers each offer. Earlier versions didn't save it, so theirs are asked.
+  asks: Bool = true,
 }
 
 // Identifies one waiting process. Unlike a name or a pid, it's never used again.

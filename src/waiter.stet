@@ -17,8 +17,6 @@ const time_to_withdraw = 3s
 type Waiter {
   desk: Folder,
   profile: Profile,
-  // Whether offers are printed for a person to answer. Otherwise the process confirms them itself.
-  asks: Bool,
   own: Presence,
   standing: Standing = :queued,
   // When the open offer lapses. Each party times it by itself, so setting the date can't affect it.
@@ -31,7 +29,7 @@ type Waiter {
 }
 
 // Returns the session, or none if the post was withdrawn or the task was canceled first.
-pub fn wait_for_session(desk: Folder, profile: Profile, asks: Bool) -> Match? {
+pub fn wait_for_session(desk: Folder, profile: Profile) -> Match? {
   claim if succeeds and result is some(session) { is_real(session) }
 
   (own, seen) = desk.enter(profile) catch e {
@@ -39,7 +37,7 @@ pub fn wait_for_session(desk: Folder, profile: Profile, asks: Bool) -> Match? {
     fail e
   }
 
-  var waiter = Waiter { desk, profile, asks, own }
+  var waiter = Waiter { desk, profile, own }
   waiter.run(seen) catch e {
     // A cancel that comes during a turn makes it fail, whether or not it was saved.
     if tasks.is_canceled() { return as_cleanup(() => waiter.leave()) }
@@ -124,7 +122,7 @@ fn Waiter.move_to(edit self, standing: Standing, seen: Board) {
   claim if succeeds { @standing == standing }
 
   if standing == @standing { return }
-  if @asks { io.write_stdout(news(@standing, standing, seen)) }
+  if @profile.asks { io.write_stdout(news(@standing, standing, seen)) }
   @standing = standing
   @lapse_ticket = none
   @deadline = if standing is :offered(id) {
@@ -173,16 +171,16 @@ fn waiters_in(offer: Match) -> List<WaiterId> { offer.parties.posts().map(post =
 
 fn Waiter.respond(self, edit board: Board, sent: Uptime) {
   // A process answers only for its own person, and never for one who asked to answer in person.
-  claim before Board.confirm(_, name, _, _) { name == @profile.name and not @asks }
+  claim before Board.confirm(_, name, _, _) { name == @profile.name and not @profile.asks }
 
   standing = board.standings().get(@own.id) else return
   match standing {
     :offered(id) => {
-      if not @asks { board.confirm(@profile.name, id, Clock.now()) }
+      if not @profile.asks { board.confirm(@profile.name, id, Clock.now()) }
       if standing == @standing and @deadline is some(end) and sent >= end { board.lapse(id) }
     }
     // A process that answers for itself was only frozen, and evidently isn't any more.
-    :away(_) => if not @asks { board.resume(@profile.name) }
+    :away(_) => if not @profile.asks { board.resume(@profile.name) }
     :queued | :matched(_) => {}
   }
 }
