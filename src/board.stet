@@ -1,11 +1,12 @@
 // Everything that the processes share: who is waiting, and the offers and sessions among them. It
 // knows nothing about files or processes, so its rules can be proved.
-part fairness
+part fairness, handover
 
 import json { Json }
 import ./matching { Parties, can_be_served, has_waited_longest, heeds_exclusions, is_sound }
 import ./names { Name }
 import ./posts { Post, Profile, WaiterId }
+import ./relief { Relief, Request, is_requested }
 
 // An offer, until the last party confirms it. From then on it's a session, with the same id.
 pub data Match { id: Int, parties: Parties, confirmed: Set<Name> = Set(), started: Moment? = none }
@@ -40,6 +41,8 @@ pub type Board {
   pub readonly waiting: Map<Name, Post> = Map(),
   pub readonly matches: Map<Int, Match> = Map(),
   pub readonly kept_places: Map<Name, KeptPlace> = Map(),
+  // By the id of the appointment's current session.
+  reliefs: Map<Int, Relief> = Map(),
   // Sessions that are over, but whose record a party's process may not have collected yet.
   finished: Map<Int, Match> = Map(),
   last_place: Int = 0,
@@ -89,6 +92,8 @@ pub type Board {
       and all_confirmed(found)
       and is_sound(found.parties)
   }
+  // No request outlives its session.
+  claim every id, _ in @reliefs { @matches.get(id)?.started is not none }
   // A session stays exactly as it is until someone ends or cancels it.
   claim every method except [end_session, cancel] {
     every id, found in old @matches { found.started is none or identical(@matches.get(id), found) }
@@ -158,6 +163,8 @@ pub type Refusal =
   | no_session(Int)
   | not_waiting(Name)
   | not_in_session(Name)
+  | not_interpreting(Name)
+  | no_request(Name)
   | unknown(Name)
 
 pub fn Board.new() -> Board { Board {} }
@@ -552,6 +559,7 @@ pub fn Board.end_session(edit self, id: Int) {
   session = @matches.get(id) else fail Refusal.no_session(id)
   if not session.is_session() { fail Refusal.no_session(id) }
   @finished[id] = session
+  @reliefs.swap_remove(id)
   @matches.swap_remove(id)
 }
 

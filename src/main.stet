@@ -27,6 +27,8 @@ type Command =
   | resume(name: TypedName)  // take offers again, after leaving one unanswered
   | cancel(name: TypedName)  // cancel a wait or a session. Partners keep their places
   | end(session: Int)  // end a session, so that its parties can post again
+  | relieve(name: TypedName)  // ask for a replacement for an interpreter in a session
+  | stay(name: TypedName)  // withdraw a request for relief
   | record(name: TypedName)  // print the record of the session that someone is in
   | status  // show who is waiting and why, and the sessions in progress
 
@@ -205,6 +207,11 @@ fn run(desk: Folder, command: Command) -> u8 {
     :decline(name, id) => change(desk, (edit board) => board.decline(name_of(name), id))
     :resume(name) => change(desk, (edit board) => board.resume(name_of(name)))
     :cancel(name) => change(desk, (edit board) => board.cancel(name_of(name)))
+    :relieve(name) => {
+      sent = Clock.now()
+      change(desk, (edit board) => board.relieve(name_of(name), sent))
+    }
+    :stay(name) => change(desk, (edit board) => board.stay(name_of(name)))
     :record(name) => show_record(desk, name_of(name))
     :status => show_status(desk)
     :end(id) => change(desk, (edit board) => board.end_session(id))
@@ -219,6 +226,8 @@ fn explain(refusal: Refusal) -> Text {
     :no_session(id) => "session {id} isn't in progress"
     :not_waiting(name) => "{name} isn't waiting"
     :not_in_session(name) => "{name} isn't in a session"
+    :not_interpreting(name) => "{name} isn't an interpreter in a session"
+    :no_request(name) => "{name} hasn't asked for relief"
     :unknown(name) => "{name} isn't waiting or in a session"
   }
 }

@@ -97,7 +97,10 @@ test "every kind of semicolon is refused wherever a name is typed" with scenario
     for mark in ";\u{37e}\u{61b}\u{1364}\u{204f}\u{2e35}\u{a6f6}\u{fe14}\u{fe54}\u{ff1b}".chars {
       typed = "\"dan{mark}eve\""
       var commands: List<Text> = ["confirm {typed} 1", "decline {typed} 1"]
-      for command in ["resume", "cancel", "record"] { commands.push("{command} {typed}") }
+      for command in ["resume", "cancel", "record", "relieve", "stay"] {
+        commands.push("{command} {typed}")
+      }
+
       for role in ["caller", "interpreter"] {
         commands.push("{role} {typed} -l asl")
         for option in ["-l", "-s", "-x"] { commands.push("{role} ann -l asl {option} bob,{typed}") }
@@ -1196,5 +1199,46 @@ test "in any order, a rush of callers and interpreters is paired off" with scena
 
     records = processes.map(process => process.stdout())
     expect records[0] != records[1] and records[..2].sorted() == records[2..].sorted()
+  })
+}
+
+fn accepted(commands: [Str]) {
+  for command in commands {
+    expect (command, meet(command)) == (command, CommandResult {})
+    scenarios.wait(1s)
+  }
+}
+
+// Makes session 1 of these people, and confirms it for those who ask.
+fn first_session(people: [Str]) {
+  parties = people.map(person => arrive("{person} -l asl"))
+  for person in people {
+    if person.contains("--ask") { accepted(["confirm {person.words().list()[1]} 1"]) }
+  }
+
+  for party in parties { expect party.wait_for_exit(1s) == 0 }
+}
+
+fn long_session() {
+  first_session(["caller ann --minutes 90", "interpreter bob", "interpreter dan"])
+}
+
+test "a request for relief outlasts a repeat and a reboot, but not its session" with scenarios {
+  with_desk(() => {
+    long_session()
+    for who in ["ann", "zed"] {
+      expect meet("relieve {who}") == refusal("{who} isn't an interpreter in a session")
+    }
+
+    expect meet("stay bob") == refusal("bob hasn't asked for relief")
+    accepted(["relieve dan", "relieve bob", "relieve dan"])
+    scenarios.power_loss()
+    expect headings() == ["  dan has waited 0m 3s for relief", "  bob has waited 0m 2s for relief"]
+    expect meet("interpreter bob -l asl") == refusal("bob is still in session 1")
+
+    accepted(["stay dan"])
+    expect headings() == ["  bob has waited 0m 3s for relief"]
+    accepted([each("end 1", "cancel ann", "cancel bob")])
+    expect headings() == [] and meet("stay bob").exit_code == 4
   })
 }

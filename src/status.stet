@@ -34,7 +34,13 @@ pub fn describe(current: Board, now: Moment) -> Text {
     for line in report.reasons(post) { text.add("  {line}\n") }
   }
 
-  for session in sessions { text.add("session {session.id}: {parties_of(session)}\n") }
+  for session in sessions {
+    text.add("session {session.id}: {parties_of(session)}\n")
+    for request in current.relief_of(session.id).requests {
+      text.add("  {request.leaver} has waited {time_since(request.since, now)} for relief\n")
+    }
+  }
+
   for name, _ in current.kept_places { text.add("place kept for {name}, whose partner canceled\n") }
   text
 }
@@ -45,10 +51,13 @@ fn heading(post: Post, now: Moment) -> Text {
   if not profile.specialties.is_empty() { details.add("; {names.join(profile.specialties)}") }
   if profile.role is :caller(minutes) { details.add("; {minutes} min") }
 
-  // The date may have been set back since the post.
-  seconds = max((now - post.since).seconds(), 0)
   role = if post.is_caller() { "caller" } else { "interpreter" }
-  "{role} {profile.name} ({details}) has waited {seconds / 60}m {seconds % 60}s"
+  "{role} {profile.name} ({details}) has waited {time_since(post.since, now)}"
+}
+
+fn time_since(then: Moment, now: Moment) -> Text {
+  seconds = max((now - then).seconds(), 0)  // The date may have been set back.
+  "{seconds / 60}m {seconds % 60}s"
 }
 
 fn names_of(people: [Post]) -> Text { names.join(people.map(post => post.name())) }
