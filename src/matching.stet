@@ -69,7 +69,7 @@ pub fn find_team(caller: Post, free: [Post]) -> List<Post>? {
   [first, second]
 }
 
-fn can_pair(one: Post, other: Post) -> Bool {
+pub fn can_pair(one: Post, other: Post) -> Bool {
   claim result == may_work_together(one, other)
 
   one.name() != other.name() and not in_conflict(one, other)

@@ -63,7 +63,7 @@ fn Post.excludes(self, other: Post) -> Bool {
   @profile.exclusions.any(name => name.without_accents() == bare)
 }
 
-pub type Obstacle = language(Name) | specialty(Name) | conflict | declined
+pub type Obstacle = language(Name) | specialty(Name) | conflict | declined | relieved
 
 // Returns the first reason why this interpreter can't serve this caller.
 pub fn obstacle(caller: Post, interpreter: Post) -> Obstacle? {

@@ -129,5 +129,6 @@ fn in_words(obstacle: Obstacle) -> Text {
     :specialty(name) => "specialty {name} isn't covered"
     :conflict => "conflict of interest"
     :declined => "declined"
+    :relieved => "was relieved from this appointment"
   }
 }
