@@ -6,12 +6,28 @@ import json { Json }
 import ./matching { Parties, can_be_served, has_waited_longest, heeds_exclusions, is_sound }
 import ./names { Name }
 import ./posts { Post, Profile, WaiterId }
-import ./relief { Relief, Request, is_requested }
+import ./relief { Handover, Relief, Request, can_be_relieved, is_requested }
 
 // An offer, until the last party confirms it. From then on it's a session, with the same id.
-pub data Match { id: Int, parties: Parties, confirmed: Set<Name> = Set(), started: Moment? = none }
+pub data Match {
+  id: Int,
+  parties: Parties,
+  confirmed: Set<Name> = Set(),
+  started: Moment? = none,
+  // This is none for an appointment's first match.
+  handover: Handover? = none,
+}
 
 pub fn Match.is_session(self) -> Bool { @started is not none }
+
+// Returns true if this is an open offer of relief for that session.
+pub fn Match.would_replace(self, id: Int) -> Bool { @started is none and @handover?.replaces == id }
+
+// Returns the posts that this match takes from the queue. It's only their processes that it
+// concerns, since any other party's is still owed the record of an earlier session.
+pub fn Match.newcomers(self) -> List<Post> {
+  if @handover is some(handover) { [handover.newcomer] } else { @parties.posts() }
+}
 
 pub fn Match.unconfirmed(self) -> List<Post> {
   claim every post in result {
@@ -56,10 +72,26 @@ pub type Board {
       and found.parties.caller.place <= @last_place
       and every member in found.parties.interpreters { member.place <= @last_place }
   }
-  // Nobody is in two sessions or offers.
+  // Nobody is in two matches, but for a session and the offer that would replace it.
   // allow(slow-guard): there's at most one match for each interpreter who is at work.
   claim every id, one in @matches {
-    every other_id, other in @matches { id == other_id or are_apart(one.parties, other.parties) }
+    every other_id, other in @matches {
+      id == other_id
+        or are_apart(one.parties, other.parties)
+        or relieves(one, other_id)
+        or relieves(other, id)
+    }
+  }
+  // While relief is on offer, the session goes on. The offer replaces one interpreter, who asked.
+  claim every _, found in @matches {
+    if found.started is none and found.handover is some(handover) {
+      @matches.get(handover.replaces) is some(session)
+        and session.started is not none
+        and relief.is_handed_over(handover, session.parties, found.parties)
+        and found.parties.interpreters.has(handover.newcomer)
+        and @reliefs.get(handover.replaces) is some(asked)
+        and is_requested(asked, handover.leaver)
+    }
   }
   // Every match has a full team, with the right languages and specialties, and no party has
   // excluded another's exact name. Accents are left to make_offers and drop_conflicts.
@@ -72,10 +104,10 @@ pub type Board {
   }
   // Every party to a session has confirmed it.
   claim every _, found in @matches { found.started is none or all_confirmed(found) }
-  // The parties to an offer are still in the queue, and the parties to a session have left it.
+  // An offer's newcomers are still in the queue, and the parties to a session have left it.
   claim every _, found in @matches {
     if found.started is none {
-      all_queued(found.parties, @waiting)
+      all_queued(found, @waiting)
     } else {
       none_queued(found.parties, @waiting)
     }
@@ -92,10 +124,14 @@ pub type Board {
       and all_confirmed(found)
       and is_sound(found.parties)
   }
-  // No request outlives its session.
-  claim every id, _ in @reliefs { @matches.get(id)?.started is not none }
-  // A session stays exactly as it is until someone ends or cancels it.
-  claim every method except [end_session, cancel] {
+  // Each request is from an interpreter who is still in the session.
+  claim every id, asked in @reliefs {
+    @matches.get(id) is some(session)
+      and session.started is not none
+      and every request in asked.requests { interprets(session.parties, request.leaver) }
+  }
+  // A session stays exactly as it is until someone ends or cancels it, or confirms its handover.
+  claim every method except [end_session, cancel, confirm] {
     every id, found in old @matches { found.started is none or identical(@matches.get(id), found) }
   }
   // Nobody loses their place but by starting a session, leaving or dying. Those methods say who.
@@ -135,8 +171,9 @@ pub type Board {
     drop_dead,
     drop_conflicts,
     end_session,
+    stay,
   ] {
-    every id, _ in old @matches { @matches.has(id) }
+    every id, found in old @matches { found.started is not none or @matches.has(id) }
   }
   // Nothing but a confirmation changes an offer.
   claim every method except [confirm] {
@@ -191,8 +228,11 @@ pub fn Board.session_of(self, name: Name) -> Match? {
     if found.started is not none and includes(found.parties, name) { identical(result, found) }
   }
 
-  own = try @match_of(name)
-  if own.is_session() { own } else { none }
+  for _, found in @matches {
+    if found.is_session() and found.parties.has(name) { return found }
+  }
+
+  none
 }
 
 // Returns the offer or session that a Standing names.
@@ -210,6 +250,7 @@ pub fn Board.names(self) -> Set<Name> {
     for post in found.parties.posts() { names.extend(post.names()) }
   }
 
+  for _, asked in @reliefs { names.extend(asked.declined + asked.relieved) }
   names
 }
 
@@ -232,10 +273,10 @@ pub fn Board.free(self) -> List<Post> {
 pub fn Board.standings(self) -> Map<WaiterId, Standing> {
   claim every waiter, standing in result { stands(self, waiter, standing) }
 
-  // Nobody is left out, and no party to a match is told that they're only in the queue.
+  // Nobody is left out, and no newcomer to a match is told that they're only in the queue.
   claim every _, post in @waiting { result.has(post.waiter) }
-  claim every _, found in @matches { all_told(found.parties, result) }
-  claim every _, found in @finished { all_told(found.parties, result) }
+  claim every _, found in @matches { all_told(found, result) }
+  claim every _, found in @finished { all_told(found, result) }
 
   var standings = Map<WaiterId, Standing>()
   for _, post in @waiting {
@@ -249,15 +290,15 @@ pub fn Board.standings(self) -> Map<WaiterId, Standing> {
   for at, found in all {
     invariant every waiter, standing in standings { stands(self, waiter, standing) }
     invariant every _, post in @waiting { standings.has(post.waiter) }
-    invariant every done in all[..at] { all_told(done.parties, standings) }
+    invariant every done in all[..at] { all_told(done, standings) }
 
     standing: Standing = if found.is_session() { :matched(found.id) } else { :offered(found.id) }
     prove identical(@matches.get(found.id) else @finished.get(found.id), found)
     prove every waiter: WaiterId {
-      if has_waiter(found.parties, waiter) { stands(self, waiter, standing) }
+      if has_waiter(found, waiter) { stands(self, waiter, standing) }
     }
 
-    tell(edit standings, found.parties, standing)
+    tell(edit standings, found, standing)
   }
 
   prove every _, found in @matches {
@@ -271,12 +312,18 @@ pub fn Board.standings(self) -> Map<WaiterId, Standing> {
   standings
 }
 
-fn tell(edit standings: Map<WaiterId, Standing>, parties: Parties, standing: Standing) {
+fn tell(edit standings: Map<WaiterId, Standing>, found: Match, standing: Standing) {
   claim every waiter: WaiterId {
     standings.get(waiter)
-      == if has_waiter(parties, waiter) { some(standing) } else { (old standings).get(waiter) }
+      == if has_waiter(found, waiter) { some(standing) } else { (old standings).get(waiter) }
   }
 
+  if found.handover is some(handover) {
+    standings[handover.newcomer.waiter] = standing
+    return
+  }
+
+  parties = found.parties
   standings[parties.caller.waiter] = standing
   for at, member in parties.interpreters {
     invariant every waiter: WaiterId {
@@ -318,7 +365,7 @@ pub fn Board.join(edit self, profile: Profile, waiter: WaiterId, now: Moment) {
 
   name = profile.name
   if @waiting.has(name) { fail Refusal.already_waiting(name) }
-  if @match_of(name) is some(session) { fail Refusal.in_session(name, session.id) }
+  if @session_of(name) is some(session) { fail Refusal.in_session(name, session.id) }
   @last_place += 1
   var post = Post { profile, waiter, place: @last_place, since: now }
   if @kept_places.swap_remove(name) is some(kept) and kept.is_caller == post.is_caller() {
@@ -376,17 +423,26 @@ fn Board.make_offer(edit self) -> Bool {
       and heeds_exclusions(offer.parties)
   }
 
-  parties = matching.next_parties(@free()) else return false
-  prove is_unmatched(@matches, parties.caller.profile.name)
-  prove every member in parties.interpreters { is_unmatched(@matches, member.profile.name) }
-  prove every _, other in @matches { are_apart(parties, other.parties) }
-  prove every _, other in @matches { are_apart(other.parties, parties) }
-  @last_id += 1
-  @matches[@last_id] = Match { id: @last_id, parties }
+  offer = @next_offer() else return false
+  @last_id = offer.id
+  @matches[@last_id] = offer
   true
 }
 
-// The last confirmation starts the session. Repeating one changes nothing.
+// A request for relief competes with the waiting callers from its caller's original place.
+fn Board.next_offer(self) -> Match? {
+  free = @free()
+  for_session = @next_relief(free)
+  parties = matching.next_parties(free) else return for_session
+  if for_session is some(offer) and offer.parties.caller.place < parties.caller.place {
+    return offer
+  }
+
+  Match { id: @last_id + 1, parties }
+}
+
+// The last confirmation starts the session, and ends any that it replaces. Repeating one changes
+// nothing.
 pub fn Board.confirm(edit self, name: Name, id: Int, now: Moment) {
   // A party's confirmation is always accepted and counted, and the last one starts the session.
   claim succeeds == ((old @matches).get(id) is some(was) and includes(was.parties, name))
@@ -402,8 +458,15 @@ pub fn Board.confirm(edit self, name: Name, id: Int, now: Moment) {
       and (found.started == was.started or found.started == now)
   }
 
+  // A session gives way exactly when its replacement starts.
   claim every other_id, was in old @matches {
-    other_id == id or identical(@matches.get(other_id), was)
+    if (old @matches).get(id) is some(offer)
+        and relieves(offer, other_id)
+        and @matches.get(id)?.started is not none {
+      not @matches.has(other_id)
+    } else {
+      other_id == id or identical(@matches.get(other_id), was)
+    }
   }
 
   // Nobody leaves the queue but the parties to this session.
@@ -418,6 +481,7 @@ pub fn Board.confirm(edit self, name: Name, id: Int, now: Moment) {
   claim every other_id, found in @matches {
     (old @matches).get(other_id) is some(was)
       and found.parties == was.parties
+      and found.handover == was.handover
       and every who in found.confirmed {
         was.confirmed.has(who) or (who == name and other_id == id)
       }
@@ -436,11 +500,18 @@ pub fn Board.confirm(edit self, name: Name, id: Int, now: Moment) {
     }
 
     prove every other_id, other in @matches {
-      other_id == id or are_apart(other.parties, offer.parties)
+      other_id == id or other.started is not none or are_apart(other.parties, offer.parties)
     }
 
     prove every other_id, other in @matches {
-      other_id == id or other.started is not none or all_queued(other.parties, @waiting)
+      other_id == id or other.started is not none or all_queued(other, @waiting)
+    }
+
+    if offer.handover is some(handover) {
+      replaced = handover.replaces
+      @finished[replaced] = @matches.swap_remove(replaced) else panic("the session goes on")
+      asked = @reliefs.swap_remove(replaced) else panic("the leaver has asked")
+      @reliefs[id] = asked.after(handover)
     }
   }
 
@@ -521,7 +592,7 @@ pub fn Board.lapse(edit self, id: Int) {
   }
 
   prove every other_id, other in @matches {
-    other_id == id or are_apart(other.parties, offer.parties)
+    other_id == id or other.started is not none or are_apart(other.parties, offer.parties)
   }
 
   @matches.swap_remove(id)
@@ -550,17 +621,19 @@ pub fn Board.withdraw(edit self, name: Name) {
   @matches.retain((_, found) => found.is_session() or not found.parties.has(name))
 }
 
-// Frees a session's parties to post again.
+// Frees a session's parties to post again, and drops its requests for relief and their offer.
 pub fn Board.end_session(edit self, id: Int) {
   claim succeeds == ((old @matches).get(id)?.started is not none)
   claim if succeeds { not @matches.has(id) }
-  claim every other, found in old @matches { other == id or identical(@matches.get(other), found) }
+  claim every other, found in old @matches {
+    other == id or relieves(found, id) or identical(@matches.get(other), found)
+  }
 
   session = @matches.get(id) else fail Refusal.no_session(id)
   if not session.is_session() { fail Refusal.no_session(id) }
   @finished[id] = session
   @reliefs.swap_remove(id)
-  @matches.swap_remove(id)
+  @matches.retain((other, found) => other != id and not found.would_replace(id))
 }
 
 // Cancels whatever someone has: a post, a session or a kept place. Partners in a session have left
@@ -580,7 +653,9 @@ pub fn Board.cancel(edit self, name: Name) {
 
   claim every other, post in old @waiting { other == name or @waiting.get(other) == post }
   claim every id, found in old @matches {
-    includes(found.parties, name) or identical(@matches.get(id), found)
+    includes(found.parties, name)
+      or ((old self).session_of(name) is some(session) and relieves(found, session.id))
+      or identical(@matches.get(id), found)
   }
 
   claim if (old self).session_of(name) is some(session) {
@@ -624,32 +699,28 @@ pub fn Board.drop_dead(edit self, alive: Set<WaiterId>) {
   }
 
   claim every id, found in old @matches {
-    @matches.has(id) == (found.started is not none or all_alive(found.parties, alive))
+    @matches.has(id) == (found.started is not none or all_alive(found, alive))
   }
 
   claim every id, found in old @finished {
-    identical(@finished.get(id), found) or not any_alive(found.parties, alive)
+    identical(@finished.get(id), found) or not any_alive(found, alive)
   }
 
   @waiting.retain((_, post) => alive.has(post.waiter))
   @matches.retain((_, found) => {
-    found.is_session() or found.parties.posts().all(post => alive.has(post.waiter))
+    found.is_session() or found.newcomers().all(post => alive.has(post.waiter))
   })
 
-  prove every _, found in @matches { found.started is not none or all_alive(found.parties, alive) }
-  prove every _, found in @matches {
-    found.started is not none or all_queued(found.parties, old @waiting)
-  }
+  prove every _, found in @matches { found.started is not none or all_alive(found, alive) }
+  prove every _, found in @matches { found.started is not none or all_queued(found, old @waiting) }
 
   prove every name, post in old @waiting {
     not alive.has(post.waiter) or identical(@waiting.get(name), post)
   }
 
-  prove every _, found in @matches {
-    found.started is not none or all_queued(found.parties, @waiting)
-  }
+  prove every _, found in @matches { found.started is not none or all_queued(found, @waiting) }
 
-  @finished.retain((_, found) => found.parties.posts().any(post => alive.has(post.waiter)))
+  @finished.retain((_, found) => found.newcomers().any(post => alive.has(post.waiter)))
 }
 
 // Calls off any offer that an earlier version made because it took an accent to make another name.
@@ -683,7 +754,9 @@ pub spec fn is_real(found: Match) -> Bool {
   found.started is not none and all_confirmed(found) and is_sound(found.parties)
 }
 
-pub spec fn has_waiter(parties: Parties, waiter: WaiterId) -> Bool {
+pub spec fn has_waiter(found: Match, waiter: WaiterId) -> Bool {
+  if found.handover is some(handover) { return handover.newcomer.waiter == waiter }
+  parties = found.parties
   parties.caller.waiter == waiter or any member in parties.interpreters { member.waiter == waiter }
 }
 
@@ -691,16 +764,20 @@ spec fn stands(board: Board, waiter: WaiterId, standing: Standing) -> Bool {
   match standing {
     :queued => any _, post in board.waiting { post.waiter == waiter and post.missed_offer is none }
     :away(id) => any _, post in board.waiting { post.waiter == waiter and post.missed_offer == id }
-    :offered(id) => board.matches.get(id) is some(found)
-      and found.started is none
-      and has_waiter(found.parties, waiter)
+    :offered(id) =>
+      board.matches.get(id) is some(found) and found.started is none and has_waiter(found, waiter)
     :matched(id) => (board.matches.get(id) else board.finished.get(id)) is some(found)
       and is_real(found)
-      and has_waiter(found.parties, waiter)
+      and has_waiter(found, waiter)
   }
 }
 
-spec fn all_told(parties: Parties, standings: Map<WaiterId, Standing>) -> Bool {
+spec fn all_told(found: Match, standings: Map<WaiterId, Standing>) -> Bool {
+  if found.handover is some(handover) {
+    return standings.get(handover.newcomer.waiter) is some(:offered(_) | :matched(_))
+  }
+
+  parties = found.parties
   standings.get(parties.caller.waiter) is some(:offered(_) | :matched(_))
     and every member in parties.interpreters {
       standings.get(member.waiter) is some(:offered(_) | :matched(_))
@@ -727,7 +804,9 @@ spec fn is_queued(post: Post, waiting: Map<Name, Post>) -> Bool {
     and own.missed_offer is none
 }
 
-spec fn all_queued(parties: Parties, waiting: Map<Name, Post>) -> Bool {
+spec fn all_queued(found: Match, waiting: Map<Name, Post>) -> Bool {
+  if found.handover is some(handover) { return is_queued(handover.newcomer, waiting) }
+  parties = found.parties
   is_queued(parties.caller, waiting)
     and every member in parties.interpreters { is_queued(member, waiting) }
 }
@@ -742,12 +821,16 @@ spec fn none_kept(parties: Parties, kept_places: Map<Name, KeptPlace>) -> Bool {
     and every member in parties.interpreters { not kept_places.has(member.profile.name) }
 }
 
-spec fn all_alive(parties: Parties, alive: Set<WaiterId>) -> Bool {
+spec fn all_alive(found: Match, alive: Set<WaiterId>) -> Bool {
+  if found.handover is some(handover) { return alive.has(handover.newcomer.waiter) }
+  parties = found.parties
   alive.has(parties.caller.waiter)
     and every member in parties.interpreters { alive.has(member.waiter) }
 }
 
-spec fn any_alive(parties: Parties, alive: Set<WaiterId>) -> Bool {
+spec fn any_alive(found: Match, alive: Set<WaiterId>) -> Bool {
+  if found.handover is some(handover) { return alive.has(handover.newcomer.waiter) }
+  parties = found.parties
   alive.has(parties.caller.waiter)
     or any member in parties.interpreters { alive.has(member.waiter) }
 }

@@ -1242,3 +1242,87 @@ test "a request for relief outlasts a repeat and a reboot, but not its session" 
     expect headings() == [] and meet("stay bob").exit_code == 4
   })
 }
+
+fn sessions() -> List<Text> {
+  meet("status").stdout.lines().filter(line => line.starts_with("session ")).map(line => copy line)
+}
+
+// Returns what it has printed in short, as in "offer 2, offer_closed 2".
+fn told(process: HostProcess) -> Text {
+  process.stdout()
+    .lines()
+    .map(line => {
+      message = json.parse(line)
+      "{message.at("type").text()} {message.at("id").int()}"
+    })
+    .join(", ")
+}
+
+test "a request for relief has its caller's place, and so does the caller after a cancel"
+    with scenarios {
+  with_desk(() => {
+    cy = arrive("caller cy -l asl -s legal")
+    first_session(["caller ann", "interpreter bob"])
+    accepted(["relieve bob"])
+    expect_session([cy, arrive("interpreter eve -l asl -s legal")], "cy", "eve")
+    _ = arrive("caller di -l asl")
+    fay = arrive("interpreter fay -l asl")
+    expect_session([fay, arrive("record ann")], "ann", "fay")
+    expect told(fay) == "session 3" and fay.stdout().ends_with(`"minutes":30,"replaces":1}` + "\n")
+
+    accepted(["cancel fay"])
+    expect_session([arrive("caller ann -l asl"), arrive("interpreter gus -l asl")], "ann", "gus")
+    expect sessions() == ["session 2: cy with eve", "session 4: ann with gus"]
+  })
+}
+
+// The version before relief saved this. Session 1 is Ann with Bob, and neither had --ask.
+const board_before_relief: [u8] = embed "golden/board_before_relief.json"
+
+test "a caller who posted through an earlier version has to confirm a handover" with scenarios {
+  with_desk(() => {
+    write_file("desk/board.json", board_before_relief)
+    for command in ["relieve ann", "relieve zed", "stay bob"] {
+      expect meet(command).exit_code == 4
+    }
+
+    accepted(["relieve bob", "relieve bob"])
+    eve = arrive("interpreter eve -l asl")
+    expect meet("status").stdout.contains("  offer 2, ann with eve, isn't confirmed by ann\n")
+    expect meet("caller ann -l asl") == refusal("ann is still in session 1")
+    accepted(["confirm ann 2"])
+    expect_session([eve], "ann", "eve")
+    expect meet("status").stdout == "nobody is waiting\nsession 2: ann with eve\n"
+  })
+}
+
+test "whatever drops a request calls off its offer, and the newcomer is still first"
+    with scenarios {
+  with_desk(() => {
+    long_session()
+    eve = arrive("interpreter eve -l asl --ask")
+    _ = arrive("interpreter fay -l asl")
+    accepted(["relieve bob", "relieve dan", "stay dan"])
+    expect told(eve) == "offer 2" and eve.stdout().ends_with(`"minutes":90,"replaces":1}` + "\n")
+    accepted([each("stay bob", "end 1", "cancel ann", "cancel bob", "cancel dan")])
+    expect meet("confirm eve 2") == refusal("offer 2 isn't open to eve")
+    _ = arrive("caller cy -l asl")
+    expect told(eve) == "offer 2, offer_closed 2, offer 3"
+  })
+}
+
+test "a waiter prints the record that it confirmed, however late it wakes" with scenarios {
+  with_desk(() => {
+    people = ["caller ann --minutes 90", "interpreter bob", "interpreter dan", "interpreter eve"]
+    waiters = people.map(person => arrive("{person} -l asl --ask"))
+    for process in waiters { process.signal(:stop) }
+    _ = arrive("interpreter fay -l asl")
+    accepted(["confirm ann 1", "confirm bob 1", "confirm dan 1", "relieve bob", "relieve dan"])
+    accepted(["confirm ann 2", "confirm dan 2", "confirm eve 2"])
+    accepted(["confirm ann 3", "confirm eve 3", "end 3"][..each(0..=3)])
+    for process in waiters { process.signal(:cont) }
+    expect_session(waiters[..3], "ann", "bob dan")
+    expect_session(waiters[3..], "ann", "eve dan")
+    expect told(waiters[0]) == "offer 1, session 1" and told(waiters[3]) == "session 2"
+  })
+}

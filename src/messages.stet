@@ -15,6 +15,7 @@ data Terms {
   languages: List<Name>,
   specialties: List<Name>,
   minutes: Int,
+  replaces: Int?,
 }
 
 data OfferId { id: Int }
@@ -30,6 +31,7 @@ fn terms_of(found: Match) -> Terms {
     languages: caller.languages,
     specialties: caller.specialties,
     minutes,
+    replaces: found.handover?.replaces,
   }
 }
 

@@ -30,6 +30,11 @@ pub fn Relief.without_request(self, name: Name) -> Relief {
   Relief { ..self, requests: @requests.filter(request => request.leaver != name) }
 }
 
+// Returns what carries over to the next session.
+pub fn Relief.after(self, handover: Handover) -> Relief {
+  Relief { ..@without_request(handover.leaver), relieved: @relieved + [handover.leaver] }
+}
+
 // Returns the first reason why this interpreter can't take over from the leaver.
 pub fn Relief.obstacle(self, parties: Parties, leaver: Name, interpreter: Post) -> Obstacle? {
   claim (result is none) == fits_in(self, parties, leaver, interpreter)

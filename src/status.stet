@@ -97,7 +97,7 @@ fn Report.other_side(self, post: Post) -> List<Text> {
     if other.is_caller() == post.is_caller() { continue }
 
     // An interpreter in a session will be back, but a caller in one is no longer anyone's concern.
-    if other.is_caller() and @standings[other.waiter] is :matched(_) { continue }
+    if other.is_caller() and not @board.waiting.has(other.name()) { continue }
     groups.get_or_insert(@reason(post, other), []).push(other.name())
   }
 
@@ -111,7 +111,10 @@ fn Report.other_side(self, post: Post) -> List<Text> {
 fn Report.reason(self, post: Post, other: Post) -> Text {
   found = if post.is_caller() { posts.obstacle(post, other) } else { posts.obstacle(other, post) }
   if found is some(obstacle) { return in_words(obstacle) }
-  match @standings[other.waiter] {
+
+  // Whoever stayed at a handover has no standing once their first session has been forgotten.
+  standing = @standings.get(other.waiter) else return "in a session"
+  match standing {
     :matched(_) => "in a session"
     :offered(_) => "has another offer"
     :away(_) => "didn't answer an offer"

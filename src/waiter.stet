@@ -47,7 +47,7 @@ pub fn wait_for_session(desk: Folder, profile: Profile) -> Match? {
 
 fn Waiter.run(edit self, take seen: Board) -> Match? {
   claim if succeeds and result is some(session) {
-    is_real(session) and has_waiter(session.parties, @own.id)
+    is_real(session) and has_waiter(session, @own.id)
   }
 
   var woke = line.now()
@@ -146,7 +146,7 @@ fn news(was: Standing, now: Standing, seen: Board) -> Text {
 // session, so it's returned after all. If no turn can be had, exiting withdraws the post too.
 fn Waiter.leave(self) -> Match? {
   claim if succeeds and result is some(session) {
-    is_real(session) and has_waiter(session.parties, @own.id)
+    is_real(session) and has_waiter(session, @own.id)
   }
 
   seen = tasks.limit_waits(time_to_withdraw, () => @withdraw()) catch io.Error(_) { @desk.look() }
@@ -162,12 +162,12 @@ fn Waiter.withdraw(self) -> Board {
 }
 
 fn Waiter.session_on(self, seen: Board) -> Match? {
-  claim if result is some(session) { is_real(session) and has_waiter(session.parties, @own.id) }
+  claim if result is some(session) { is_real(session) and has_waiter(session, @own.id) }
 
   if seen.standings().get(@own.id) is some(:matched(id)) { seen.find(id) } else { none }
 }
 
-fn waiters_in(offer: Match) -> List<WaiterId> { offer.parties.posts().map(post => post.waiter) }
+fn waiters_in(offer: Match) -> List<WaiterId> { offer.newcomers().map(post => post.waiter) }
 
 fn Waiter.respond(self, edit board: Board, sent: Uptime) {
   // A process answers only for its own person, and never for one who asked to answer in person.
