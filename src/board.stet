@@ -519,7 +519,7 @@ pub fn Board.confirm(edit self, name: Name, id: Int, now: Moment) {
 }
 
 // Calls off an offer. Everyone stays in the queue, but whoever declined isn't offered the other
-// side again.
+// side again. If they're in the session that it would relieve, that's just the newcomer.
 pub fn Board.decline(edit self, name: Name, id: Int) {
   claim succeeds
     == ((old @matches).get(id) is some(was) and was.started is none and includes(was.parties, name))
@@ -556,6 +556,8 @@ pub fn Board.decline(edit self, name: Name, id: Int) {
     prove every member in offer.parties.interpreters {
       parties.has(member) and not member.is_caller()
     }
+  } else if offer.handover is some(handover) {
+    @reliefs[handover.replaces].declined.push(handover.newcomer.name())
   }
 
   @matches.swap_remove(id)
@@ -591,6 +593,11 @@ pub fn Board.lapse(edit self, id: Int) {
     if edit @waiting.get(silent.name()) is some(post) { post.missed_offer = id }
   }
 
+  if offer.handover is some(handover) {
+    stayers = unconfirmed.filter(post => post.name() != handover.newcomer.name())
+    @reliefs[handover.replaces].missed_offers = Map.of(stayers, post => (post.name(), id))
+  }
+
   prove every other_id, other in @matches {
     other_id == id or other.started is not none or are_apart(other.parties, offer.parties)
   }
@@ -598,15 +605,22 @@ pub fn Board.lapse(edit self, id: Int) {
   @matches.swap_remove(id)
 }
 
-// Lets someone who missed an offer have offers again.
+// Lets someone who missed an offer, or the session that they're in, have offers again.
 pub fn Board.resume(edit self, name: Name) {
-  claim succeeds == (old @waiting).has(name)
+  claim succeeds
+    == old (@waiting.has(name)
+      or (@session_of(name) is some(own) and @relief_of(own.id).missed_offers.has(name)))
   claim every other, post in old @waiting {
     @waiting.get(other) == if other == name { Post { ..post, missed_offer: none } } else { post }
   }
 
-  edit post = @waiting.get(name) else fail Refusal.not_waiting(name)
-  post.missed_offer = none
+  if edit @waiting.get(name) is some(post) {
+    post.missed_offer = none
+  } else if @session_of(name) is some(session) and @relief_of(session.id).missed_offers.has(name) {
+    @reliefs[session.id].missed_offers.swap_remove(name)
+  } else {
+    fail Refusal.not_waiting(name)
+  }
 }
 
 // Takes someone out of the queue, and calls off any offer that they have.

@@ -1326,3 +1326,62 @@ test "a waiter prints the record that it confirmed, however late it wakes" with 
     expect told(waiters[0]) == "offer 1, session 1" and told(waiters[3]) == "session 2"
   })
 }
+
+test "whoever was declined or relieved isn't offered the appointment again, even after a new post"
+    with scenarios {
+  with_desk(() => {
+    long_session()
+    eve = arrive("interpreter eve -l asl --ask")
+    fay = arrive("interpreter fay -l asl")
+    accepted(["relieve bob"])
+    for answer in ["confirm", "decline"] {
+      expect meet("{answer} bob 2") == refusal("offer 2 isn't open to bob")
+    }
+
+    accepted(["decline {each("ann", "dan")} 2"])
+    expect_session([fay], "ann", "fay dan")
+    expect told(eve) == "offer 2, offer_closed 2"
+
+    accepted(["cancel eve", "relieve {each("fay", "dan")}"])
+    for who in ["eve", "bob"] { expect told(arrive("interpreter {who} -l asl --ask")) == "" }
+    expect told(arrive("interpreter gus -l asl")) == "session 4"
+  })
+}
+
+test "a newcomer who declines or is silent is passed over, and the session isn't paused"
+    with scenarios {
+  with_desk(() => {
+    long_session()
+    eve = arrive("interpreter eve -l asl --ask")
+    fay = arrive("interpreter fay -l asl")
+    accepted(["relieve bob"])
+    if each(true, false) {
+      accepted(["decline eve 2"])
+    } else {
+      scenarios.wait(30s)
+      expect told(eve) == "offer 2, offer_closed 2, offer_missed 2"
+    }
+
+    expect_session([fay], "ann", "fay dan")
+  })
+}
+
+test "a silent caller and colleague pause every request, until each has resumed" with scenarios {
+  with_desk(() => {
+    first_session([
+      "caller ann --minutes 90 --ask",
+      "interpreter bob --answer-within 1h",
+      "interpreter dan --ask",
+    ])
+    eve = arrive("interpreter eve -l asl --ask")
+    accepted(["relieve bob", "confirm eve 2"])
+    scenarios.wait(29s)
+    expect meet("resume bob") == refusal("bob isn't waiting")
+
+    (first, second) = each(("ann", "dan"), ("dan", "ann"))
+    accepted(["stay bob", "relieve bob", "relieve dan", "resume {first}"])
+    expect told(eve) == "offer 2, offer_closed 2" and sessions() == ["session 1: ann with bob, dan"]
+    accepted(["resume {second}"])
+    expect told(eve) == "offer 2, offer_closed 2, offer 3"
+  })
+}

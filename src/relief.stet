@@ -12,6 +12,8 @@ pub data Relief {
   // Neither of these is offered the appointment again, even after posting anew.
   declined: List<Name> = [],
   relieved: List<Name> = [],
+  // The offer that each of these parties left unanswered. There's no other until all have resumed.
+  missed_offers: Map<Name, Int> = Map(),
 }
 
 pub data Handover { replaces: Int, leaver: Name, newcomer: Post }
@@ -76,6 +78,7 @@ pub fn Relief.next_handover(self, id: Int, parties: Parties, free: [Post]) -> Ha
     handover.replaces == id and is_next(handover, self, parties, free)
   }
 
+  if not @missed_offers.is_empty() { return none }
   for at, request in @requests {
     invariant every earlier in @requests[..at] {
       not can_be_replaced(self, parties, earlier.leaver, free)
@@ -135,7 +138,8 @@ spec fn can_be_replaced(asked: Relief, parties: Parties, leaver: Name, free: [Po
 }
 
 pub spec fn can_be_relieved(asked: Relief, parties: Parties, free: [Post]) -> Bool {
-  any request in asked.requests { can_be_replaced(asked, parties, request.leaver, free) }
+  asked.missed_offers.is_empty()
+    and any request in asked.requests { can_be_replaced(asked, parties, request.leaver, free) }
 }
 
 spec fn is_longest_free(
