@@ -1385,3 +1385,42 @@ test "a silent caller and colleague pause every request, until each has resumed"
     expect told(eve) == "offer 2, offer_closed 2, offer 3"
   })
 }
+
+test "the supervisor sees why a request for relief isn't served" with scenarios {
+  with_desk(() => {
+    first_session([
+      "caller ann -s medical --minutes 90 -x jose",
+      "interpreter bob -s medical -x gus",
+      "interpreter dan -s medical -x eve",
+    ])
+
+    accepted(["relieve bob"])
+    for person in ["José -s medical", "eve -s medical", "fay"] {
+      expect arrive("interpreter {person} -l asl").exit_code() is none
+    }
+
+    expect meet("status").stdout.ends_with("""
+      session 1: ann with bob, dan
+        bob has waited 0m 4s for relief
+          needs an interpreter
+          conflict of interest: josé, eve
+          specialty medical isn't covered: fay
+
+      """)
+    _ = arrive("interpreter gus -l asl -s medical")
+    expect sessions() == ["session 2: ann with gus, dan"]
+  })
+}
+
+test "a colleague whom an earlier version shouldn't have matched is relieved first" with scenarios {
+  with_desk(() => {
+    first_session(["caller ann --minutes 90 -x gus", "interpreter josé", "interpreter bob"])
+    saved = scenarios.read_file("desk/board.json") else panic("a session is saved")
+    write_file("desk/board.json", saved.replace(`"gus"`, `"jose"`))
+    accepted(["relieve bob"])
+    for who in ["eve", "fay"] { _ = arrive("interpreter {who} -l asl") }
+    expect meet("status").stdout.ends_with("and has to be relieved first\n")
+    accepted(["relieve josé"])
+    expect sessions() == ["session 3: ann with eve, fay"]
+  })
+}

@@ -3,6 +3,7 @@ import ./board { Board, Match, Standing }
 import ./matching
 import ./names { Name }
 import ./posts { Obstacle, Post, WaiterId }
+import ./relief
 
 pub const lock_warning =
   "warning: another process is holding the folder's lock, and no match is made until it lets go\n"
@@ -38,6 +39,7 @@ pub fn describe(current: Board, now: Moment) -> Text {
     text.add("session {session.id}: {parties_of(session)}\n")
     for request in current.relief_of(session.id).requests {
       text.add("  {request.leaver} has waited {time_since(request.since, now)} for relief\n")
+      for line in report.reasons_for_relief(session, request.leaver) { text.add("    {line}\n") }
     }
   }
 
@@ -68,14 +70,50 @@ fn parties_of(found: Match) -> Text {
 
 fn Report.reasons(self, post: Post) -> List<Text> {
   match @standings[post.waiter] {
-    :offered(id) => {
-      offer = @board.find(id)
-      ["offer {id}, {parties_of(offer)}, isn't confirmed by {names_of(offer.unconfirmed())}"]
-    }
-    :away(id) => ["didn't answer offer {id}, and gets no other until resumed"]
+    :offered(id) => [open_offer(@board.find(id))]
+    :away(id) => [missed_offer(id)]
     :queued => [@summary(post)] + @other_side(post)
     :matched(_) => panic("a session's parties have left the queue")
   }
+}
+
+fn open_offer(offer: Match) -> Text {
+  "offer {offer.id}, {parties_of(offer)}, isn't confirmed by {names_of(offer.unconfirmed())}"
+}
+
+fn missed_offer(id: Int) -> Text { "didn't answer offer {id}, and gets no other until resumed" }
+
+fn Report.reasons_for_relief(self, session: Match, leaver: Name) -> List<Text> {
+  if @board.offer_for(session.id) is some(offer) {
+    if offer.handover?.leaver == leaver { return [open_offer(offer)] }
+    return ["comes after offer {offer.id}, which is for the other request"]
+  }
+
+  asked = @board.relief_of(session.id)
+  if not asked.missed_offers.is_empty() {
+    return asked.missed_offers.map((name, id) => "{name} {missed_offer(id)}")
+  }
+
+  parties = session.parties
+  if relief.would_keep_conflict(parties, leaver) {
+    return [
+      "the colleague has a conflict of interest with the caller, and has to be relieved first",
+    ]
+  }
+
+  is_servable = asked.find_newcomer(parties, leaver, @free) is not none
+  summary: Text = if is_servable {
+    "can be served at the next turn"
+  } else {
+    "needs an interpreter"
+  }
+
+  lines = @by_reason(other => {
+    if other.is_caller() or parties.has(other.name()) { return none }
+    @reason(asked.obstacle(parties, leaver, other), other)
+  })
+
+  if lines.is_empty() { [summary, "no interpreter has posted"] } else { [summary] + lines }
 }
 
 fn Report.summary(self, post: Post) -> Text {
@@ -90,26 +128,35 @@ fn Report.summary(self, post: Post) -> Text {
   }
 }
 
-// Returns a line for each reason, with the people on the other side to whom it applies.
 fn Report.other_side(self, post: Post) -> List<Text> {
-  var groups = Map<Text, List<Name>>()
-  for other in @everyone {
-    if other.is_caller() == post.is_caller() { continue }
+  lines = @by_reason(other => {
+    if other.is_caller() == post.is_caller() { return none }
+    if post.is_caller() { return @reason(posts.obstacle(post, other), other) }
 
     // An interpreter in a session will be back, but a caller in one is no longer anyone's concern.
-    if other.is_caller() and not @board.waiting.has(other.name()) { continue }
-    groups.get_or_insert(@reason(post, other), []).push(other.name())
+    if not @board.waiting.has(other.name()) { return none }
+    @reason(posts.obstacle(other, post), other)
+  })
+
+  if lines.is_empty() {
+    return [if post.is_caller() { "no interpreter has posted" } else { "no caller is waiting" }]
   }
 
-  if groups.is_empty() {
-    return [if post.is_caller() { "no interpreter has posted" } else { "no caller is waiting" }]
+  lines
+}
+
+// Returns a line for each reason, with the people to whom it applies.
+fn Report.by_reason(self, reason_for: fn(Post) -> Text?) -> List<Text> {
+  var groups = Map<Text, List<Name>>()
+  for other in @everyone {
+    reason = reason_for(other) else continue
+    groups.get_or_insert(reason, []).push(other.name())
   }
 
   groups.map((reason, people) => "{reason}: {names.join(people)}")
 }
 
-fn Report.reason(self, post: Post, other: Post) -> Text {
-  found = if post.is_caller() { posts.obstacle(post, other) } else { posts.obstacle(other, post) }
+fn Report.reason(self, found: Obstacle?, other: Post) -> Text {
   if found is some(obstacle) { return in_words(obstacle) }
 
   // Whoever stayed at a handover has no standing once their first session has been forgotten.

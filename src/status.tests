@@ -97,3 +97,53 @@ test "a decline is shown, and so is a caller whom a death has freed since the la
 
     """
 }
+
+// Returns the report from its first session on.
+fn about_sessions(current: Board) -> Text {
+  report = describe(current, noon + 5s)
+  copy report[(report.find_bytes("session 1:") else panic("session 1 is listed"))..]
+}
+
+fn long_session_with_two_requests() -> Board {
+  var current = Board.new()
+  arrive(edit current, [
+    caller("ann", minutes: 90),
+    interpreter("bob"),
+    interpreter("dan", exclusions: "eve"),
+  ])
+  for who in ["ann", "bob", "dan"] { current.confirm(name(who), 1, noon) }
+  for who in ["bob", "dan"] { current.relieve(name(who), noon) }
+  current
+}
+
+test "each request for relief has its own reasons" {
+  var current = long_session_with_two_requests()
+  expect about_sessions(current)
+    .ends_with("    needs an interpreter\n    no interpreter has posted\n")
+  current.join(interpreter("eve"), waiter("eve"), noon)
+  expect about_sessions(current) == """
+    session 1: ann with bob, dan
+      bob has waited 0m 5s for relief
+        needs an interpreter
+        conflict of interest: eve
+      dan has waited 0m 5s for relief
+        can be served at the next turn
+        free and suitable: eve
+
+    """
+
+  current.make_offers()
+  current.confirm(name("bob"), 2, noon)
+  expect about_sessions(current) == """
+    session 1: ann with bob, dan
+      bob has waited 0m 5s for relief
+        comes after offer 2, which is for the other request
+      dan has waited 0m 5s for relief
+        offer 2, ann with bob, eve, isn't confirmed by ann, eve
+
+    """
+
+  current.lapse(2)
+  expect about_sessions(current).count("    ann didn't answer offer 2, and gets no other until")
+    == 2
+}
