@@ -3,7 +3,7 @@
 // cut short by a crash changes nothing.
 import io
 import json
-import ./board { Board }
+import ./board { Board, Match }
 import ./line { Uptime }
 import ./names { Name }
 import ./posts { Profile, WaiterId }
@@ -63,6 +63,7 @@ fn Folder.change_locked<E>(self, change: fn(edit Board) fails E) -> Board {
   // The bells come first, so that a crash can't save a change and leave its waiters asleep. They
   // answer by taking a turn, which can't come too early.
   for id in to_wake(before, after, alive) { presence.ring(@top, id) }
+  for id in to_nudge(before, after) { presence.nudge(@top, id) }
   if after != before { io.save(@board_file(), json.encode(after)) }
   after
 }
@@ -97,6 +98,19 @@ fn to_wake(before: Board, after: Board, alive: Set<WaiterId>) -> List<WaiterId> 
 
   // A process may be on neither board, if someone has removed the file.
   alive.keys().filter(id => not now.has(id) or now.get(id) != was.get(id))
+}
+
+// Returns those who have an offer of relief to start or stop watching.
+fn to_nudge(before: Board, after: Board) -> List<WaiterId> {
+  changed = offers_only_on(before, after) + offers_only_on(after, before)
+  if changed.is_empty() { return [] }
+  after.free()
+    .filter(post => changed.any(offer => offer.may_hold_up(post)))
+    .map(post => post.waiter)
+}
+
+fn offers_only_on(one: Board, other: Board) -> List<Match> {
+  one.relief_offers().filter(offer => other.matches.get(offer.id)?.is_session() != false)
 }
 
 // Tells one saved board from the next, without reading it.

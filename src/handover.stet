@@ -16,6 +16,20 @@ pub fn Board.offer_for(self, session: Int) -> read Match? {
   none
 }
 
+pub fn Board.relief_offers(self) -> List<Match> {
+  @matches.values().filter(found => not found.is_session() and found.handover is not none)
+}
+
+// Returns true if this person might be next, should this offer of relief fall through.
+pub fn Match.may_hold_up(self, post: Post) -> Bool {
+  not post.is_caller() and posts.obstacle(@parties.caller, post) is none
+}
+
+pub fn Board.offers_ahead_of(self, name: Name) -> List<Match> {
+  post = @waiting.get(name) else return []
+  @relief_offers().filter(offer => offer.may_hold_up(post))
+}
+
 // Asks for a replacement. Repeating it changes nothing.
 pub fn Board.relieve(edit self, name: Name, now: Moment) {
   claim succeeds

@@ -114,7 +114,7 @@ fn profile_of(name: TypedName, role: Role, posting: Posting) -> Profile {
 claim never uses messages.session except [print_record]
 claim never uses io.save except [Folder.change_locked]
 
-// Outside a turn, nothing changes any file but a waiter's own folder, its bell and the tickets.
+// Outside a turn, nothing changes any file but a waiter's own folder, what's in it and the tickets.
 claim never uses files except [
   files.read,
   io.lock,
@@ -122,6 +122,7 @@ claim never uses files except [
   Folder.change_locked,
   Presence.open,
   Presence.clear_bell,
+  Presence.clear_nudge,
   line.Ticket.renew,
   line.discard,
 ]

@@ -1424,3 +1424,97 @@ test "a colleague whom an earlier version shouldn't have matched is relieved fir
     expect sessions() == ["session 3: ann with eve, fay"]
   })
 }
+
+test "a dead newcomer is noticed though nobody follows the session" with scenarios {
+  with_desk(() => {
+    first_session(["caller ann", "interpreter bob"])
+    eve = arrive("interpreter eve -l asl --ask")
+    fay = arrive("interpreter fay -l asl --ask")
+    accepted(["relieve bob", "stay bob", "relieve bob"])
+    expect told(eve) == "offer 2, offer_closed 2, offer 3"
+    eve.signal(:kill)
+    scenarios.wait(2s)
+    expect told(fay) == "offer 4"
+    accepted(["end 1"])
+    expect told(fay) == "offer 4, offer_closed 4" and fay.exit_code() is none
+    expect meet("confirm fay 4").exit_code == 4
+  })
+}
+
+test "each frozen newcomer delays the next by the time to answer, and keeps a place"
+    with scenarios {
+  with_desk(() => {
+    long_session()
+    frozen = ["eve", "fay"].map(who => arrive("interpreter {who} -l asl"))
+    gus = arrive("interpreter gus -l asl")
+    for process in frozen { process.signal(:stop) }
+    accepted(["relieve bob"])
+    expect gus.wait_for_exit(58s) is none and gus.wait_for_exit(3s) == 0
+    expect told(gus) == "session 4"
+
+    for process in frozen { process.signal(:cont) }
+    scenarios.wait(1s)
+    expect_session([arrive("caller cy -l asl"), frozen[0]], "cy", "eve")
+  })
+}
+
+test "a dead newcomer is noticed by someone who came later, and suits only the other request"
+    with scenarios {
+  with_desk(() => {
+    long_session()
+    eve = arrive("interpreter eve -l asl --ask")
+    accepted(["relieve bob", "relieve dan"])
+    fay = arrive("interpreter fay -l asl -x dan")
+    eve.signal(:kill)
+    expect_session([fay], "ann", "bob fay")
+  })
+}
+
+test "a dead newcomer is noticed, wherever the turn that made the offer was held up"
+    with scenarios {
+  set_time_limit(120s)
+  with_desk(() => {
+    first_session(["caller ann", "interpreter bob"])
+    eve = arrive("interpreter eve -l asl --ask")
+    fay = arrive("interpreter fay -l asl")
+    relieve = start_command("desk relieve bob")
+    at_each_operation(() => finish(relieve), () => scenarios.wait(1s))
+    eve.signal(:kill)
+    expect fay.wait_for_exit(2s) == 0
+  })
+}
+
+test "an answer for a frozen newcomer counts if it was sent in time, though the lock is held"
+    with scenarios {
+  with_desk(() => {
+    long_session()
+    arrive("interpreter eve -l asl --ask").signal(:stop)
+    _ = arrive("interpreter fay -l asl")
+    accepted(["relieve bob"])
+    scenarios.wait(27s)
+    lock = hold_lock()
+    (delay, exit_code, outcome) = each((1s, 0, "2: ann with eve"), (3s, 4, "3: ann with fay"))
+    scenarios.wait(delay)
+    confirm = start_command("desk confirm eve 2")
+    scenarios.wait(3s)
+    _ = take lock
+    scenarios.wait(2s)
+    expect confirm.exit_code() == exit_code and sessions() == ["session {outcome}, dan"]
+  })
+}
+
+test "the next interpreter sits out a failure to write that the newcomer is gone" with scenarios {
+  with_desk(() => {
+    long_session()
+    eve = arrive("interpreter eve -l asl --ask")
+    fay = arrive("interpreter fay -l asl")
+    accepted(["relieve bob"])
+    fail_writes(each(WriteFailure.all))
+    for command in ["stay bob", "relieve dan"] { expect meet(command).exit_code == 1 }
+    eve.signal(each(SignalKind.kill, SignalKind.stop))
+    expect fay.wait_for_exit(35s) is none and fay.stderr().lines().size == 1
+    fail_writes(none)
+    scenarios.wait(1s)
+    expect_session([fay], "ann", "fay dan")
+  })
+}

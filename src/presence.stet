@@ -1,6 +1,7 @@
 // How waiting processes see and wake each other. Each has a folder of its own in waiters/, which it
 // keeps locked. The kernel drops that lock however the process ends, so a folder that can be locked
-// belongs to a dead one. To wake a process, another one puts a file, the bell, in its folder.
+// belongs to a dead one. To wake a process, another one puts a file, the bell, in its folder. A
+// nudge is a second such file, which only asks it to read the board, and not to take a turn.
 import codec
 import file_watch
 import io
@@ -12,7 +13,7 @@ const id_bytes = 16
 
 // How often to look for what the kernel doesn't announce: a partner's death during an offer, and
 // otherwise only that the shared folder has been moved.
-const poll_interval = 200ms
+pub const poll_interval = 200ms
 const idle_interval = 10s
 
 pub type Presence {
@@ -25,6 +26,7 @@ pub type Presence {
 
 fn folder_of(top: Path, id: WaiterId) -> Path { "{top}/waiters/{id}" }
 fn bell_of(top: Path, id: WaiterId) -> Path { "{folder_of(top, id)}/bell" }
+fn nudge_of(top: Path, id: WaiterId) -> Path { "{folder_of(top, id)}/nudge" }
 
 // The caller has to hold the shared folder's lock, or a sweep could come between the making of this
 // folder and its locking.
@@ -39,15 +41,17 @@ fn try_watch(own: Path) -> file_watch.TreeWatch? {
   file_watch.watch_tree(own, []) catch _ { return none }
 }
 
-// Waits until the bell rings, one of the partners dies, the deadline passes, this process's folder
-// is removed or the task is canceled.
-pub fn Presence.wait(edit self, partners: [WaiterId], deadline: Uptime?) {
+// Returns true when the bell rings, this process's folder is removed or the task is canceled, and
+// false when it's nudged, one of the partners dies or the deadline passes.
+pub fn Presence.wait(edit self, partners: [WaiterId], deadline: Uptime?) -> Bool {
   while not tasks.is_canceled() {
-    if deadline is some(end) and line.now() >= end { return }
-    if @was_rung() or not io.exists(folder_of(@top, @id)) { return }
-    if partners.any(partner => not is_alive(@top, partner)) { return }
+    if @was_rung() or not io.exists(folder_of(@top, @id)) { return true }
+    if deadline is some(end) and line.now() >= end { return false }
+    if @was_nudged() or partners.any(partner => not is_alive(@top, partner)) { return false }
     @pause(if partners.is_empty() and deadline is none { idle_interval } else { poll_interval })
   }
+
+  true
 }
 
 fn Presence.pause(edit self, longest: Duration) {
@@ -62,6 +66,11 @@ pub fn Presence.was_rung(self) -> Bool { io.exists(bell_of(@top, @id)) }
 pub fn Presence.clear_bell(self) { io.remove(bell_of(@top, @id), durable: false) }
 
 pub fn ring(top: Path, id: WaiterId) { _ = io.open_to_write(bell_of(top, id), durable: false) }
+
+pub fn Presence.was_nudged(self) -> Bool { io.exists(nudge_of(@top, @id)) }
+pub fn Presence.clear_nudge(self) { io.remove(nudge_of(@top, @id), durable: false) }
+
+pub fn nudge(top: Path, id: WaiterId) { _ = io.open_to_write(nudge_of(top, id), durable: false) }
 
 // The probe is a shared lock, so that two probes can't take each other for the owner.
 pub fn is_alive(top: Path, id: WaiterId) -> Bool {

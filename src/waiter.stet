@@ -4,8 +4,9 @@ import tasks
 import ./board { Board, Match, Standing, has_waiter, is_real }
 import ./folder { Folder }
 import ./line { Ticket, Uptime }
+import ./lookout { Forestalled, Lookout }
 import ./messages
-import ./posts { Profile, WaiterId }
+import ./posts { Profile }
 import ./presence { Presence }
 import ./trouble { Trouble }
 
@@ -19,8 +20,7 @@ type Waiter {
   profile: Profile,
   own: Presence,
   standing: Standing = :queued,
-  // When the open offer lapses. Each party times it by itself, so setting the date can't affect it.
-  deadline: Uptime? = none,
+  lookout: Lookout,
   // Holds the lapse's place in line, if the deadline passes while an earlier turn is waiting.
   lapse_ticket: Ticket? = none,
   // The version of the board when the bell rang, if the news may be in the next one.
@@ -37,7 +37,7 @@ pub fn wait_for_session(desk: Folder, profile: Profile) -> Match? {
     fail e
   }
 
-  var waiter = Waiter { desk, profile, own }
+  var waiter = Waiter { desk, profile, own, lookout: Lookout.new(desk) }
   waiter.run(seen) catch e {
     // A cancel that comes during a turn makes it fail, whether or not it was saved.
     if tasks.is_canceled() { return as_cleanup(() => waiter.leave()) }
@@ -57,13 +57,16 @@ fn Waiter.run(edit self, take seen: Board) -> Match? {
       @move_to(standing, seen)
       if standing is :matched(id) { return seen.find(id) }
       if not @trouble.is_ongoing {
-        partners = if standing is :offered(id) { waiters_in(seen.find(id)) } else { [] }
-        @own.wait(partners, @deadline)
+        wake = @lookout.wait(edit @own)
         woke = line.now()
+        if wake is :news {
+          seen = @desk.load()
+          continue
+        }
       }
 
       if tasks.is_canceled() { return as_cleanup(() => @leave()) }
-      @take_turn(woke)
+      @take_turn(woke) catch Forestalled(_) { @desk.load() }
     } catch io.Error(error) {
       @lapse_ticket = none  // It would hold up the others, and this process's own withdrawal.
 
@@ -78,29 +81,38 @@ fn Waiter.run(edit self, take seen: Board) -> Match? {
 // A turn counts as sent when this process woke for it, however often it's tried, and a lapse as
 // sent at the deadline. So a confirmation that couldn't be saved still comes before the lapse.
 fn Waiter.take_turn(edit self, woke: Uptime) -> Board {
-  sent = min(woke, @deadline else woke)
+  sent = min(woke, @lookout.deadline() else woke)
   _ticket = if @trouble.is_ongoing { some(line.rejoin(@desk.top, sent)) } else { none }
   desk = copy @desk
-  turn = desk.wait_for_turn(sent, () => @keep_up())
+  is_for_others = @standing is :queued and @lookout.is_due()
+  turn = desk.wait_for_turn(sent, () => {
+    @keep_up()
+    if is_for_others and @has_nothing_to_do() { fail Forestalled {} }
+  })
 
   // Nobody else can ring during this turn, so no ring is lost.
   @own.clear_bell()
+  @own.clear_nudge()
   @rung_at = none
   seen = turn.make((edit board) => @respond(edit board, sent))
   @trouble.end()
   seen
 }
 
+fn Waiter.has_nothing_to_do(self) -> Bool {
+  @standing is :queued and @rung_at is none and not @lookout.is_due()
+}
+
 // Shows and times offers during a wait for a turn, which may outlast them.
 fn Waiter.keep_up(edit self) {
-  if @has_news() {
+  if @has_news() or @lookout.has_news(@own) {
     seen = @desk.load()
     if seen.standings().get(@own.id) is some(standing) { @move_to(standing, seen) }
   }
 
   if @lapse_ticket is some(ticket) {
     ticket.renew()
-  } else if @deadline is some(end) and line.now() >= end {
+  } else if @lookout.deadline() is some(end) and line.now() >= end {
     @lapse_ticket = Ticket.new(@desk.top, end)
   }
 }
@@ -121,15 +133,16 @@ fn Waiter.has_news(edit self) -> Bool {
 fn Waiter.move_to(edit self, standing: Standing, seen: Board) {
   claim if succeeds { @standing == standing }
 
-  if standing == @standing { return }
-  if @profile.asks { io.write_stdout(news(@standing, standing, seen)) }
+  if standing != @standing and @profile.asks { io.write_stdout(news(@standing, standing, seen)) }
   @standing = standing
-  @lapse_ticket = none
-  @deadline = if standing is :offered(id) {
-    line.now() + seen.find(id).time_to_answer()
-  } else {
-    none
-  }
+  deadline = @lookout.deadline()
+  @lookout.watch(match standing {
+    :offered(id) => [seen.find(id)]
+    :queued => seen.offers_ahead_of(@profile.name)
+    :away(_) | :matched(_) => []
+  })
+
+  if @lookout.deadline() != deadline { @lapse_ticket = none }
 }
 
 // Returns the lines that tell a person how their offers have changed.
@@ -167,20 +180,17 @@ fn Waiter.session_on(self, seen: Board) -> Match? {
   if seen.standings().get(@own.id) is some(:matched(id)) { seen.find(id) } else { none }
 }
 
-fn waiters_in(offer: Match) -> List<WaiterId> { offer.newcomers().map(post => post.waiter) }
-
 fn Waiter.respond(self, edit board: Board, sent: Uptime) {
   // A process answers only for its own person, and never for one who asked to answer in person.
   claim before Board.confirm(_, name, _, _) { name == @profile.name and not @profile.asks }
 
   standing = board.standings().get(@own.id) else return
   match standing {
-    :offered(id) => {
-      if not @profile.asks { board.confirm(@profile.name, id, Clock.now()) }
-      if standing == @standing and @deadline is some(end) and sent >= end { board.lapse(id) }
-    }
+    :offered(id) => if not @profile.asks { board.confirm(@profile.name, id, Clock.now()) }
     // A process that answers for itself was only frozen, and evidently isn't any more.
     :away(_) => if not @profile.asks { board.resume(@profile.name) }
     :queued | :matched(_) => {}
   }
+
+  @lookout.lapse_overdue(edit board, sent)
 }

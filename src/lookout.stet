@@ -1,0 +1,79 @@
+// Watches offers on behalf of one process, for a newcomer's death and for the end of their time.
+//
+// An offer of relief has no process but its newcomer's, so others have to watch it. They learn of
+// it by a nudge, which costs no turn, since there may be a crowd of them.
+import io
+import tasks
+import ./board { Board, Match }
+import ./folder { Folder }
+import ./line { Uptime }
+import ./posts { WaiterId }
+import ./presence { Presence }
+
+const usual_time_to_save = 50ms
+
+pub type Lookout {
+  desk: Folder,
+  // When each offer lapses. Each process times it by itself, so setting the date can't affect it.
+  deadlines: Map<Int, Uptime> = Map(),
+  newcomers: List<WaiterId> = [],
+  // The version of the board at the last nudge, if the news may be in the next one.
+  nudged_at: io.Stat? = none,
+}
+
+// `called` means that the bell rang, the process's folder was removed or the task was canceled.
+pub type Wake = called | news | due
+
+// Ends a wait for a turn, when another process has closed the offer that the turn was for.
+pub data Forestalled {}
+
+pub fn Lookout.new(desk: Folder) -> Lookout { Lookout { desk } }
+
+// Watches just these offers. The time for each runs from when it was first among them.
+pub fn Lookout.watch(edit self, offers: [Match]) {
+  now = line.now()
+  @deadlines = Map.of(
+    offers,
+    offer => (offer.id, @deadlines.get(offer.id) else (now + offer.time_to_answer())),
+  )
+  @newcomers = offers.flat_map(offer => offer.newcomers()).map(post => post.waiter)
+}
+
+pub fn Lookout.deadline(self) -> Uptime? { @deadlines.values().min() }
+
+pub fn Lookout.is_overdue(self) -> Bool { @deadline() is some(end) and line.now() >= end }
+
+// Returns true if a turn would close one of the offers.
+pub fn Lookout.is_due(self) -> Bool {
+  @is_overdue() or @newcomers.any(id => not presence.is_alive(@desk.top, id))
+}
+
+pub fn Lookout.lapse_overdue(self, edit board: Board, sent: Uptime) {
+  for id, end in @deadlines {
+    if sent >= end { board.lapse(id) }
+  }
+}
+
+pub fn Lookout.wait(edit self, edit own: Presence) -> Wake {
+  loop {
+    until = if @nudged_at is none { @deadline() } else { line.now() + presence.poll_interval }
+    if own.wait(@newcomers, until) { return :called }
+    if @has_news(own) { return :news }
+    if @is_due() { return :due }
+  }
+}
+
+// Returns true if the board should be read again. A turn nudges before it saves, so if no save
+// follows soon, the next one calls for another look.
+pub fn Lookout.has_news(edit self, own: Presence) -> Bool {
+  was_nudged = own.was_nudged()
+  if was_nudged {
+    own.clear_nudge()
+    @nudged_at = @desk.version()
+    _ = tasks.sleep(usual_time_to_save)
+  }
+
+  if @nudged_at is none or @nudged_at == @desk.version() { return was_nudged }
+  @nudged_at = none
+  true
+}
