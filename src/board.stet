@@ -1,12 +1,13 @@
 // Everything that the processes share: who is waiting, and the offers and sessions among them. It
 // knows nothing about files or processes, so its rules can be proved.
-part fairness, handover
+part fairness, following, handover
 
 import json { Json }
 import ./matching { Parties, can_be_served, has_waited_longest, heeds_exclusions, is_sound }
 import ./names { Name }
 import ./posts { Post, Profile, WaiterId }
 import ./relief { Handover, Relief, Request, can_be_relieved, is_requested }
+import ./trails { Ending, Trail }
 
 // An offer, until the last party confirms it. From then on it's a session, with the same id.
 pub data Match {
@@ -59,7 +60,8 @@ pub type Board {
   pub readonly kept_places: Map<Name, KeptPlace> = Map(),
   // By the id of the appointment's current session.
   reliefs: Map<Int, Relief> = Map(),
-  // Sessions that are over, but whose record a party's process may not have collected yet.
+  pub readonly followers: Map<WaiterId, Trail> = Map(),
+  // Sessions that are over, but whose record a waiter or a follower may not have collected yet.
   finished: Map<Int, Match> = Map(),
   last_place: Int = 0,
   last_id: Int = 0,
@@ -130,6 +132,8 @@ pub type Board {
       and session.started is not none
       and every request in asked.requests { interprets(session.parties, request.leaver) }
   }
+  // Every record that a follower is owed can be had.
+  claim every _, trail in @followers { is_on_record(trail, @matches, @finished) }
   // A session stays exactly as it is until someone ends or cancels it, or confirms its handover.
   claim every method except [end_session, cancel, confirm] {
     every id, found in old @matches { found.started is none or identical(@matches.get(id), found) }
@@ -512,6 +516,7 @@ pub fn Board.confirm(edit self, name: Name, id: Int, now: Moment) {
       @finished[replaced] = @matches.swap_remove(replaced) else panic("the session goes on")
       asked = @reliefs.swap_remove(replaced) else panic("the leaver has asked")
       @reliefs[id] = asked.after(handover)
+      for _, edit trail in @followers { trail = trail.after_handover(handover, id) }
     }
   }
 
@@ -636,7 +641,7 @@ pub fn Board.withdraw(edit self, name: Name) {
 }
 
 // Frees a session's parties to post again, and drops its requests for relief and their offer.
-pub fn Board.end_session(edit self, id: Int) {
+pub fn Board.end_session(edit self, id: Int, why: Ending = :ended) {
   claim succeeds == ((old @matches).get(id)?.started is not none)
   claim if succeeds { not @matches.has(id) }
   claim every other, found in old @matches {
@@ -646,6 +651,7 @@ pub fn Board.end_session(edit self, id: Int) {
   session = @matches.get(id) else fail Refusal.no_session(id)
   if not session.is_session() { fail Refusal.no_session(id) }
   @finished[id] = session
+  for _, edit trail in @followers { trail = trail.after_end(id, why) }
   @reliefs.swap_remove(id)
   @matches.retain((other, found) => other != id and not found.would_replace(id))
 }
@@ -679,7 +685,7 @@ pub fn Board.cancel(edit self, name: Name) {
   }
 
   if @session_of(name) is some(session) {
-    @end_session(session.id)
+    @end_session(session.id, :canceled)
     parties = session.parties.posts()
     for at, partner in parties {
       invariant every post in parties[..at] {
@@ -734,7 +740,11 @@ pub fn Board.drop_dead(edit self, alive: Set<WaiterId>) {
 
   prove every _, found in @matches { found.started is not none or all_queued(found, @waiting) }
 
-  @finished.retain((_, found) => found.newcomers().any(post => alive.has(post.waiter)))
+  @followers.retain((follower, _) => alive.has(follower))
+  @finished.retain((id, found) => {
+    found.newcomers().any(post => alive.has(post.waiter))
+      or @followers.any((_, trail) => trail.has(id))
+  })
 }
 
 // Calls off any offer that an earlier version made because it took an accent to make another name.

@@ -32,6 +32,14 @@ pub fn Folder.enter(self, profile: Profile) -> (Presence, Board) {
   (own, seen)
 }
 
+// Starts a trail, which is kept up for as long as the Presence is kept. Returns the board too.
+pub fn Folder.follow(self, name: Name) -> (Presence, Board) {
+  _lock = line.wait_for_lock(@top, line.now(), () => {})
+  own = Presence.open(@top)
+  seen = @change_locked((edit board) => board.follow(name, own.id))
+  (own, seen)
+}
+
 // Makes one change, and the offers that it allows. Returns the board as it then stands.
 pub fn Folder.take_turn<E>(self, change: fn(edit Board) fails E) -> Board {
   @wait_for_turn(line.now(), () => {}).make(change)
@@ -97,16 +105,21 @@ fn to_wake(before: Board, after: Board, alive: Set<WaiterId>) -> List<WaiterId> 
   now = after.standings()
 
   // A process may be on neither board, if someone has removed the file.
-  alive.keys().filter(id => not now.has(id) or now.get(id) != was.get(id))
+  waiters = alive.keys().filter(id => not after.followers.has(id))
+  waiters.filter(id => not now.has(id) or now.get(id) != was.get(id))
 }
 
-// Returns those who have an offer of relief to start or stop watching.
+// Returns those who have something to print, or an offer of relief to start or stop watching.
 fn to_nudge(before: Board, after: Board) -> List<WaiterId> {
   changed = offers_only_on(before, after) + offers_only_on(after, before)
-  if changed.is_empty() { return [] }
-  after.free()
-    .filter(post => changed.any(offer => offer.may_hold_up(post)))
-    .map(post => post.waiter)
+  followers = after.followers.filter_map((id, trail) => {
+    has_news = before.followers.get(id) is some(was) and was != trail
+    if has_news or changed.any(offer => offer.would_replace(trail.latest)) { id } else { none }
+  })
+
+  if changed.is_empty() { return followers }
+  next = after.free().filter(post => changed.any(offer => offer.may_hold_up(post)))
+  followers + next.map(post => post.waiter)
 }
 
 fn offers_only_on(one: Board, other: Board) -> List<Match> {

@@ -7,9 +7,11 @@ import sockets
 import system
 import ./board { Board, Match, Refusal }
 import ./folder { Damaged, Folder }
+import ./follower { Forgotten }
 import ./line
 import ./messages
 import ./names { Name }
+import ./output { print_record }
 import ./posts { Minutes, Profile, Role }
 import ./presence { Presence }
 import ./status
@@ -29,6 +31,7 @@ type Command =
   | end(session: Int)  // end a session, so that its parties can post again
   | relieve(name: TypedName)  // ask for a replacement for an interpreter in a session
   | stay(name: TypedName)  // withdraw a request for relief
+  | follow(name: TypedName)  // print each record of someone's appointment, until their part is over
   | record(name: TypedName)  // print the record of the session that someone is in
   | status  // show who is waiting and why, and the sessions in progress
 
@@ -110,8 +113,9 @@ fn profile_of(name: TypedName, role: Role, posting: Posting) -> Profile {
   }
 }
 
-// A record is printed in only one way, and the board is saved in only one.
+// A record or an ending is printed in only one way, and the board is saved in only one.
 claim never uses messages.session except [print_record]
+claim never uses messages.session_over except [output.print_ending]
 claim never uses io.save except [Folder.change_locked]
 
 // Outside a turn, nothing changes any file but a waiter's own folder, what's in it and the tickets.
@@ -136,14 +140,6 @@ claim never uses io.lock except [
 ]
 
 claim before Folder.change_locked(_, _) { line.wait_for_lock returned _ }
-
-fn print_record(desk: Folder, session: Match) {
-  proved require board.is_real(session)
-  claim before io.write_stdout(_) { io.sync returned _ }
-
-  desk.make_durable()
-  io.write_stdout(messages.session(session))
-}
 
 // A party is owed its record, so it sits out a failure to sync or print that too.
 fn deliver_record(desk: Folder, session: Match) {
@@ -213,6 +209,10 @@ fn run(desk: Folder, command: Command) -> u8 {
       change(desk, (edit board) => board.relieve(name_of(name), sent))
     }
     :stay(name) => change(desk, (edit board) => board.stay(name_of(name)))
+    :follow(name) => {
+      follower.follow(desk, name_of(name))
+      0
+    }
     :record(name) => show_record(desk, name_of(name))
     :status => show_status(desk)
     :end(id) => change(desk, (edit board) => board.end_session(id))
@@ -243,6 +243,7 @@ fn main() -> u8 {
     match e {
       Refusal(refusal) => report(refused, explain(refusal))
       Damaged(damage) => report(failed, "board.json is damaged: {damage.reason}")
+      Forgotten(_) => report(failed, "the folder no longer knows this follower")
       io.Error(error) => report(failed, error.unquoted())
     }
   }

@@ -97,7 +97,7 @@ test "every kind of semicolon is refused wherever a name is typed" with scenario
     for mark in ";\u{37e}\u{61b}\u{1364}\u{204f}\u{2e35}\u{a6f6}\u{fe14}\u{fe54}\u{ff1b}".chars {
       typed = "\"dan{mark}eve\""
       var commands: List<Text> = ["confirm {typed} 1", "decline {typed} 1"]
-      for command in ["resume", "cancel", "record", "relieve", "stay"] {
+      for command in ["resume", "cancel", "record", "relieve", "stay", "follow"] {
         commands.push("{command} {typed}")
       }
 
@@ -1268,9 +1268,12 @@ test "a request for relief has its caller's place, and so does the caller after 
     _ = arrive("caller di -l asl")
     fay = arrive("interpreter fay -l asl")
     expect_session([fay, arrive("record ann")], "ann", "fay")
+    ann = arrive("follow ann")
+    expect ann.stdout() == fay.stdout()
     expect told(fay) == "session 3" and fay.stdout().ends_with(`"minutes":30,"replaces":1}` + "\n")
 
     accepted(["cancel fay"])
+    expect_over(ann, 3, "canceled")
     expect_session([arrive("caller ann -l asl"), arrive("interpreter gus -l asl")], "ann", "gus")
     expect sessions() == ["session 2: cy with eve", "session 4: ann with gus"]
   })
@@ -1282,7 +1285,7 @@ const board_before_relief: [u8] = embed "golden/board_before_relief.json"
 test "a caller who posted through an earlier version has to confirm a handover" with scenarios {
   with_desk(() => {
     write_file("desk/board.json", board_before_relief)
-    for command in ["relieve ann", "relieve zed", "stay bob"] {
+    for command in ["relieve ann", "relieve zed", "stay bob", "follow zed"] {
       expect meet(command).exit_code == 4
     }
 
@@ -1516,5 +1519,97 @@ test "the next interpreter sits out a failure to write that the newcomer is gone
     fail_writes(none)
     scenarios.wait(1s)
     expect_session([fay], "ann", "fay dan")
+  })
+}
+
+fn expect_over(process: HostProcess, id: Int, why: Str) {
+  expect process.wait_for_exit(1s) == 0
+  expect last_line(process.stdout()) == "\{\"type\":\"session_over\",\"id\":{id},\"why\":\"{why}\"}"
+}
+
+test "those who stay get the newcomer's record, and the leaver is told to go" with scenarios {
+  with_desk(() => {
+    long_session()
+    (ann, bob, dan) = (arrive("follow ann"), arrive("follow bob"), arrive("follow dan"))
+    cy = arrive("caller cy -l asl")
+    accepted(["relieve bob"])
+    expect meet("interpreter bob -l asl").exit_code == 4
+
+    eve = arrive("interpreter eve -l asl")
+    record = last_line(eve.stdout())
+    expect record.starts_with(`{"type":"session","id":2,"started":"`)
+    expect record.ends_with(
+      `Z","caller":"ann","interpreters":["eve","dan"],`
+        + `"languages":["asl"],"specialties":[],"minutes":90,"replaces":1}`
+    )
+    expect Clock.now() - json.parse(record).at("started").decode<Moment>() <= 1.5s
+    for stayer in [ann, dan] { expect last_line(stayer.stdout()) == record }
+    expect_over(bob, 1, "relieved")
+    expect told(bob) == "session 1, session_over 1" and meet("end 1").exit_code == 4
+
+    expect_session([cy, arrive("interpreter bob -l asl")], "cy", "bob")
+    expect told(cy) == "session 3" and not cy.stdout().contains("replaces")
+    accepted(["end 2"])
+    for stayer in [ann, dan] {
+      expect_over(stayer, 2, "ended")
+      expect told(stayer) == "session 1, session 2, session_over 2"
+    }
+  })
+}
+
+test "a frozen follower holds nobody up, and then prints all that it missed" with scenarios {
+  with_desk(() => {
+    long_session()
+    (ann, bob) = (arrive("follow ann"), arrive("follow bob"))
+    for process in [ann, bob] { process.signal(:stop) }
+    arrive("follow dan").signal(:kill)
+    accepted(["relieve dan", "relieve bob"])
+    eve = arrive("interpreter eve -l asl")
+    expect_session([eve], "ann", "bob eve")
+    fay = arrive("interpreter fay -l asl")
+    expect_session([fay], "ann", "fay eve")
+    expect fay.stdout().contains(`"replaces":2}`)
+    accepted(["end 3"])
+
+    // Their next appointment is no concern of these followers.
+    expect_session(rush(["caller ann", "interpreter bob"]), "ann", "bob")
+    for process in [ann, bob] { process.signal(:cont) }
+    expect_over(ann, 3, "ended")
+    expect told(ann) == "session 1, session 2, session 3, session_over 3"
+    expect ann.stdout().contains(eve.stdout() + fay.stdout())
+    expect_over(bob, 2, "relieved")
+    expect told(bob) == "session 1, session 2, session_over 2"
+
+    accepted(["relieve bob"])
+    expect scenarios.read_file("desk/board.json")?.contains(`"followers":{},"finished":[]`) == true
+  })
+}
+
+test "a follower whose board or folder is removed doesn't wait forever" with scenarios {
+  with_desk(() => {
+    long_session()
+    ann = arrive("follow ann")
+    if each(true, false) {
+      scenarios.remove_file("desk/board.json")
+      _ = arrive("caller cat -l asl")
+    } else {
+      scenarios.main_host().run_function(() => io.rename("desk/waiters", "desk/moved"))
+    }
+
+    expect ann.wait_for_exit(11s) == 1
+  })
+}
+
+test "relieve, stay and follow take effect in order, though the lock is held" with scenarios {
+  with_desk(() => {
+    long_session()
+    lock = hold_lock()
+    commands = [
+      "relieve bob", "relieve dan", "stay bob", "follow dan", "stay bob", "end 1", "follow ann",
+    ]
+    sent = commands.map(command => arrive(command))
+    _ = take lock
+    expect sent.map(process => process.wait_for_exit(2s) else -1) == [0, 0, 0, 0, 4, 0, 4]
+    expect told(sent[3]) == "session 1, session_over 1"
   })
 }

@@ -1,9 +1,15 @@
-// The lines of JSON that a waiter prints. They leave out exclusions, which are private.
+// The lines of JSON that a process prints. They leave out exclusions, which are private.
 import json { Json }
 import ./board { Match }
 import ./names { Name }
+import ./trails { Ending }
 
-type Message = session(Terms) | offer(Terms) | offer_closed(OfferId) | offer_missed(OfferId)
+type Message =
+  | session(Terms)
+  | offer(Terms)
+  | offer_closed(OfferId)
+  | offer_missed(OfferId)
+  | session_over(Over)
 
 Message is Json { tag = :member("type") }
 
@@ -19,6 +25,7 @@ data Terms {
 }
 
 data OfferId { id: Int }
+data Over { id: Int, why: Ending }
 
 fn terms_of(found: Match) -> Terms {
   caller = found.parties.caller.profile
@@ -47,3 +54,4 @@ pub fn session(found: Match) -> Text {
 pub fn offer(found: Match) -> Text { line(:offer(terms_of(found))) }
 pub fn offer_closed(id: Int) -> Text { line(:offer_closed(OfferId { id })) }
 pub fn offer_missed(id: Int) -> Text { line(:offer_missed(OfferId { id })) }
+pub fn session_over(id: Int, why: Ending) -> Text { line(:session_over(Over { id, why })) }

@@ -1,0 +1,21 @@
+// Prints what people act on, once it's sure to outlast a power cut.
+import io
+import ./board { Match }
+import ./folder { Folder }
+import ./messages
+import ./trails { Ending }
+
+pub fn print_record(desk: Folder, session: Match) {
+  proved require board.is_real(session)
+  claim before io.write_stdout(_) { io.sync returned _ }
+
+  desk.make_durable()
+  io.write_stdout(messages.session(session))
+}
+
+pub fn print_ending(desk: Folder, session: Int, why: Ending) {
+  claim before io.write_stdout(_) { io.sync returned _ }
+
+  desk.make_durable()
+  io.write_stdout(messages.session_over(session, why))
+}

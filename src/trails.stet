@@ -1,0 +1,24 @@
+// What each follower is owed. Turns keep it up to date, so a follower can be as slow as it likes.
+import ./names { Name }
+import ./relief { Handover }
+
+pub type Ending = ended | canceled | relieved
+
+// The sessions that someone has been in since a process began to follow them.
+pub data Trail { name: Name, earlier: List<Int> = [], latest: Int, ending: Ending? = none }
+
+pub fn Trail.sessions(self) -> List<Int> { @earlier + [@latest] }
+
+pub fn Trail.has(self, session: Int) -> Bool { @latest == session or @earlier.has(session) }
+
+pub fn Trail.is_at(self, session: Int) -> Bool { @latest == session and @ending is none }
+
+pub fn Trail.after_end(take self, session: Int, why: Ending) -> Trail {
+  if @is_at(session) { Trail { ..self, ending: why } } else { self }
+}
+
+pub fn Trail.after_handover(take self, handover: Handover, next: Int) -> Trail {
+  if not @is_at(handover.replaces) { return self }
+  if @name == handover.leaver { return Trail { ..self, ending: :relieved } }
+  Trail { ..self, earlier: @sessions(), latest: next }
+}
