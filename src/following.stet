@@ -11,6 +11,19 @@ pub fn Board.follow(edit self, name: Name, follower: WaiterId) {
   @followers[follower] = Trail { name, latest: session.id }
 }
 
+// Returns where a followed person stands with offers of relief.
+pub fn Board.standing_on(self, trail: Trail) -> Standing {
+  if @offer_for(trail.latest) is some(offer) and offer.parties.has(trail.name) {
+    return :offered(offer.id)
+  }
+
+  if @relief_of(trail.latest).missed_offers.get(trail.name) is some(id) {
+    :away(id)
+  } else {
+    :queued
+  }
+}
+
 // Returns a session that a Trail names.
 pub fn Board.record(self, id: Int) -> read Match {
   require @finished.has(id) or @matches.get(id)?.started is not none

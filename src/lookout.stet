@@ -41,11 +41,13 @@ pub fn Lookout.watch(edit self, offers: [Match]) {
 
 pub fn Lookout.deadline(self) -> Uptime? { @deadlines.values().min() }
 
-pub fn Lookout.is_overdue(self) -> Bool { @deadline() is some(end) and line.now() >= end }
+pub fn Lookout.has_lost_newcomer(self) -> Bool {
+  @newcomers.any(id => not presence.is_alive(@desk.top, id))
+}
 
 // Returns true if a turn would close one of the offers.
 pub fn Lookout.is_due(self) -> Bool {
-  @is_overdue() or @newcomers.any(id => not presence.is_alive(@desk.top, id))
+  (@deadline() is some(end) and line.now() >= end) or @has_lost_newcomer()
 }
 
 pub fn Lookout.lapse_overdue(self, edit board: Board, sent: Uptime) {

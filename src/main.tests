@@ -1613,3 +1613,90 @@ test "relieve, stay and follow take effect in order, though the lock is held" wi
     expect told(sent[3]) == "session 1, session_over 1"
   })
 }
+
+test "a follower shows the offers that its person has to answer" with scenarios {
+  with_desk(() => {
+    first_session(["caller ann --ask", "interpreter bob --ask"])
+    (eve, fay) = (arrive("interpreter eve -l asl"), arrive("interpreter fay -l asl"))
+    accepted(["relieve bob"])
+    (ann, bob) = (arrive("follow ann"), arrive("follow bob"))
+    expect last_line(ann.stdout())
+      == `{"type":"offer","id":2,"caller":"ann","interpreters":["eve"],`
+        + `"languages":["asl"],"specialties":[],"minutes":30,"replaces":1}`
+    expect meet("confirm bob 2").exit_code == 4 and told(arrive("record ann")) == "session 1"
+
+    accepted(["decline ann 2", "confirm ann 3"])
+    expect told(ann) == "session 1, offer 2, offer_closed 2, offer 3, session 3"
+    expect last_line(ann.stdout()) == last_line(fay.stdout())
+    expect told(bob) == "session 1, session_over 1"
+
+    accepted(["relieve fay"])
+    _ = arrive("interpreter bob -l asl")
+    expect eve.exit_code() is none
+    expect meet("status").stdout
+      .ends_with("    declined: eve\n    was relieved from this appointment: bob\n")
+  })
+}
+
+test "a follower tells a silent caller, and the session goes on" with scenarios {
+  with_desk(() => {
+    first_session(["caller ann --ask --answer-within 3s", "interpreter bob --answer-within 3s"])
+    ann = arrive("follow ann")
+    _ = arrive("interpreter eve -l asl --answer-within 3s")
+    accepted(["relieve bob"])
+    scenarios.wait(each(3s, 1m))
+    expect told(ann) == "session 1, offer 2, offer_closed 2, offer_missed 2"
+    expect told(arrive("follow ann")) == "session 1, offer_missed 2"
+    expect sessions() == ["session 1: ann with bob"]
+    accepted(["resume ann"])
+    expect last_line(ann.stdout())
+      .starts_with(`{"type":"offer","id":3,"caller":"ann","interpreters":["eve"],`)
+  })
+}
+
+test "a follower sees an offer close when its newcomer is dead or frozen, and nobody is next"
+    with scenarios {
+  with_desk(() => {
+    first_session(["caller ann --minutes 90", "interpreter bob", "interpreter dan --ask"])
+    (ann, dan) = (arrive("follow ann"), arrive("follow dan"))
+    eve = arrive("interpreter eve -l asl --ask")
+    accepted(["relieve bob", "confirm dan 2"])
+    (signal, delay) = each((SignalKind.kill, 1s), (SignalKind.stop, 30s))
+    eve.signal(signal)
+    scenarios.wait(delay)
+    expect told(dan) == "session 1, offer 2, offer_closed 2" and told(ann) == "session 1"
+    expect meet("confirm eve 2").exit_code == 4
+  })
+}
+
+test "a follower that was frozen closes its offer before it prints later records" with scenarios {
+  with_desk(() => {
+    first_session(["caller ann --ask", "interpreter bob"])
+    for who in ["eve", "fay"] { _ = arrive("interpreter {who} -l asl") }
+    accepted(["relieve bob"])
+    ann = arrive("follow ann")
+    ann.signal(:stop)
+    accepted(["decline ann 2", "confirm ann 3", "cancel ann"])
+    ann.signal(:cont)
+    expect_over(ann, 3, "canceled")
+    expect told(ann) == "session 1, offer 2, offer_closed 2, session 3, session_over 3"
+  })
+}
+
+test "a follower sits out a failure to write, and its lapse comes after an unsaved confirmation"
+    with scenarios {
+  with_desk(() => {
+    long_session()
+    ann = arrive("follow ann")
+    eve = arrive("interpreter eve -l asl")
+    eve.signal(:stop)
+    accepted(["relieve bob"])
+    fail_writes(each(WriteFailure.all))
+    expect meet("follow dan").exit_code == 1
+    eve.signal(:cont)
+    expect ann.wait_for_exit(35s) is none and ann.stderr().lines().size == 1
+    fail_writes(none)
+    scenarios.wait(2s)
+    expect told(ann) == "session 1, session 2" and told(eve) == "session 2"
+  })
+}

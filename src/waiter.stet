@@ -146,7 +146,7 @@ fn Waiter.move_to(edit self, standing: Standing, seen: Board) {
 }
 
 // Returns the lines that tell a person how their offers have changed.
-fn news(was: Standing, now: Standing, seen: Board) -> Text {
+pub fn news(was: Standing, now: Standing, seen: Board) -> Text {
   closed = if was is :offered(id) and now != :matched(id) { messages.offer_closed(id) } else { "" }
   match now {
     :offered(id) => closed + messages.offer(seen.find(id))
