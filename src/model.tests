@@ -5,25 +5,41 @@ import ./board { Board }
 import ./posts { Profile }
 import ./samples { caller, interpreter, noon, waiter }
 import ./status
+import ./trails { Ending }
 
 fn cast() -> List<Profile> {
   [
     caller("ann", minutes: 90),
     caller("cat", "asl spanish"),
     caller("fay", specialties: "legal", exclusions: "böb"),
-    caller("ida"),
+    Profile { ..caller("ida"), asks: false },
     interpreter("bob", "asl spanish", "legal"),
     interpreter("dan", exclusions: "eve"),
     interpreter("ève", specialties: "legal", exclusions: "ida"),
+    Profile { ..interpreter("gus"), asks: false },
   ]
 }
 
 // People are positions in the cast. These are each caller's possible teams, worked out by hand.
-const teams: List<List<List<Int>>> = [[[4, 5], [4, 6]], [[4]], [[6]], [[4], [5]]]
+const teams: List<List<List<Int>>> = [
+  [[4, 5], [4, 6], [4, 7], [5, 7], [6, 7]],
+  [[4]],
+  [[6]],
+  [[4], [5], [7]],
+]
 
-type Step = join | confirm | decline | cancel | die | lapse | resume | end
+const never_asked = [3, 7]
 
-data Group { id: Int, people: List<Int>, agreed: Set<Int> = Set() }
+type Step = join | confirm | decline | cancel | die | lapse | resume | end | relieve | stay | follow
+
+data Group { id: Int, people: List<Int>, agreed: Set<Int> = Set(), swap: Swap? = none }
+
+data Swap { leaver: Int, newcomer: Int }
+
+// What's known of a caller's current appointment.
+data Appointment { leavers: List<Int> = [], banned: Set<Int> = Set(), silent: Set<Int> = Set() }
+
+data Diary { sessions: List<Int>, ending: Ending? = none }
 
 fn Group.is_real(self) -> Bool { @agreed.size == @people.size }
 
@@ -35,15 +51,49 @@ data Model {
   refusals: Set<(Int, Int)> = Set(),
   groups: List<Group> = [],
   offers_made: Int = 0,
+  appointments: Map<Int, Appointment> = Map(),
+  diaries: Map<Int, Diary> = Map(),
 }
 
 fn Model.group_of(self, who: Int) -> Group? { @groups.first_where(group => group.people.has(who)) }
+
+fn Model.session_of(self, who: Int) -> Group? {
+  @groups.first_where(group => group.is_real() and group.people.has(who))
+}
+
+fn Model.offer_of(self, who: Int) -> Group? {
+  @groups.first_where(group => not group.is_real() and group.people.has(who))
+}
 
 fn Model.is_free(self, who: Int) -> Bool {
   @present.has(who) and not @away.has(who) and @group_of(who) is none
 }
 
 fn Model.break_up(edit self, who: Int) { @groups.retain(group => not group.people.has(who)) }
+
+fn Model.call_off(edit self, offer: Group) { @groups.retain(group => group.id != offer.id) }
+
+fn Model.close_diaries(edit self, people: [Int], why: Ending) {
+  for who, edit diary in @diaries {
+    if people.has(who) and diary.ending is none { diary.ending = why }
+  }
+}
+
+fn Model.start(edit self, session: Group) {
+  @present.retain(other => not session.people.has(other))
+  swap = session.swap else {
+    @appointments[session.people[0]] = Appointment {}
+    return
+  }
+
+  @leave(swap.leaver)
+  @appointments[session.people[0]].leavers.retain(other => other != swap.leaver)
+  @appointments[session.people[0]].banned.add(swap.leaver)
+  @close_diaries([swap.leaver], :relieved)
+  for who, edit diary in @diaries {
+    if session.people.has(who) and diary.ending is none { diary.sessions.push(session.id) }
+  }
+}
 
 fn Model.leave(edit self, who: Int) {
   @break_up(who)
@@ -52,46 +102,99 @@ fn Model.leave(edit self, who: Int) {
 }
 
 fn Model.apply(edit self, step: Step, who: Int) {
-  group = @group_of(who)
-  in_session = group?.is_real() == true
-  offer = if in_session { none } else { group }
+  session = @session_of(who)
+  offer = @offer_of(who)
   match step {
-    :join => if not in_session and @present.add(who) {
+    :join => if session is none and @present.add(who) {
       @line.push_unique(who)
       @away.swap_remove(who)
       @refusals.retain(pair => pair.0 != who)
     }
-    :confirm => for edit own in @groups {
-      if not own.people.has(who) { continue }
-      own.agreed.add(who)
-      if own.is_real() { @present.retain(other => not own.people.has(other)) }
+    :confirm => if offer is some(own) {
+      var answered = copy own
+      answered.agreed.add(who)
+      @groups = @groups.map(group => if group.id == own.id { answered } else { group })
+      if answered.is_real() { @start(answered) }
     }
     :decline => if offer is some(own) {
-      for other in own.people { @refusals.add((who, other)) }
-      @break_up(who)
+      if own.swap is some(swap) and who != swap.newcomer {
+        @appointments[own.people[0]].banned.add(swap.newcomer)
+      } else {
+        for other in own.people { @refusals.add((who, other)) }
+      }
+
+      @call_off(own)
     }
-    :cancel => @leave(who)
+    :cancel => {
+      if session is some(own) {
+        @close_diaries(own.people, :canceled)
+        @break_up(own.people[0])
+      }
+
+      @leave(who)
+    }
     :die => if @present.has(who) { @leave(who) }
     :lapse => if offer is some(own) {
-      @away.extend(own.people.filter(other => not own.agreed.has(other)))
-      @break_up(who)
+      for other in own.people.filter(other => not own.agreed.has(other)) {
+        if @present.has(other) {
+          @away.add(other)
+        } else {
+          @appointments[own.people[0]].silent.add(other)
+        }
+      }
+
+      @call_off(own)
     }
-    :resume => @away.swap_remove(who)
-    :end => if in_session and group is some(own) {
+    :resume => {
+      @away.swap_remove(who)
+      if session is some(own) { @appointments[own.people[0]].silent.swap_remove(who) }
+    }
+    :end => if session is some(own) {
+      @close_diaries(own.people, :ended)
       for other in own.people { @leave(other) }
     }
+    :relieve => if session is some(own) and who != own.people[0] {
+      @appointments[own.people[0]].leavers.push_unique(who)
+    }
+    :stay => if session is some(own) {
+      @appointments[own.people[0]].leavers.retain(other => other != who)
+      if @offer_of(own.people[0]) is some(open) and open.swap?.leaver == who { @call_off(open) }
+    }
+    :follow => if session is some(own) { @diaries[who] = Diary { sessions: [own.id] } }
   }
 
   @make_offers()
 }
 
+fn Model.is_available(self, member: Int, who: Int) -> Bool {
+  @is_free(member) and not @refusals.has((who, member)) and not @refusals.has((member, who))
+}
+
+fn Model.offer_relief(edit self, session: Group) {
+  who = session.people[0]
+  appointment = copy @appointments[who]
+  if not appointment.silent.is_empty() { return }
+  for leaver in appointment.leavers {
+    for newcomer in copy @line {
+      if not @is_available(newcomer, who) or appointment.banned.has(newcomer) { continue }
+      people = session.people.map(other => if other == leaver { newcomer } else { other })
+      if not teams[who].has(people[1..].sorted()) { continue }
+      agreed = Set.of(people.filter(other => other != newcomer and never_asked.has(other)))
+      @offers_made += 1
+      @groups.push(Group { id: @offers_made, people, agreed, swap: Swap { leaver, newcomer } })
+
+      return
+    }
+  }
+}
+
 fn Model.make_offers(edit self) {
   for who in copy @line {
-    if who >= teams.size or not @is_free(who) { continue }
+    if who >= teams.size { continue }
+    if @session_of(who) is some(session) and @offer_of(who) is none { @offer_relief(session) }
+    if not @is_free(who) { continue }
     possible = teams[who]
-      .filter(team => team.all(member => {
-        @is_free(member) and not @refusals.has((who, member)) and not @refusals.has((member, who))
-      }))
+      .filter(team => team.all(member => @is_available(member, who)))
       .map(team => @line.filter(member => team.has(member)))
     best = possible.min_by(team => team.map(member => @line.find(member) else panic("in line")))
       else continue
@@ -102,40 +205,53 @@ fn Model.make_offers(edit self) {
 
 fn apply_to(edit real: Board, step: Step, profile: Profile, turn: Int) {
   name = profile.name
-  id = real.match_of(name)?.id else 0
+  ids = real.matches.values().filter(found => found.parties.has(name)).map(found => found.id)
+  id = ids.max() else 0
   match step {
     :join => real.join(profile, waiter("{turn}"), noon)
     :confirm => real.confirm(name, id, noon)
     :decline => real.decline(name, id)
     :cancel => real.cancel(name)
     :die => real.drop_dead(
-      Set.of(real.waiting.values().filter(post => post.name() != name).map(post => post.waiter))
+      Set.of(
+        real.waiting.values().filter(post => post.name() != name).map(post => post.waiter)
+          + real.followers.keys()
+      )
     )
     :lapse => real.lapse(id)
     :resume => real.resume(name)
-    :end => real.end_session(id)
+    :end => real.end_session(ids.min() else 0)
+    :relieve => real.relieve(name, noon)
+    :stay => real.stay(name)
+    :follow => real.follow(name, waiter("{name}"))
   }
 }
 
 // The report has a heading for each person who's waiting, with a reason under it, and for no other.
-fn expect_explained(real: Board, waiting: [Profile]) {
+fn expect_explained(real: Board, waiting: [Profile], leavers: [Profile]) {
   lines = status.describe(real, noon).lines().map(line => copy line)
-  expect lines.count(line => line.contains(" has waited ")) == waiting.size
+  expect lines.count(line => line.contains(" has waited ")) == waiting.size + leavers.size
+  for profile in leavers {
+    heading = lines.find("  {profile.name} has waited 0m 0s for relief")
+    expect heading is some(at) and lines.get(at + 1)?.starts_with("    ") == true
+  }
+
   for profile in waiting {
     heading = lines.find_where(line => line.contains(" {profile.name} ("))
     expect heading is some(at) and lines.get(at + 1)?.starts_with("  ") == true
   }
 }
 
-test "the board agrees with a plain queue" {
+// Returns the sessions that there were, and whether each began at a handover.
+fn compare_with_model(steps: [Step], actors: [Int]) -> Map<Int, Bool> {
   people = cast()
-  var rng = random.new(each(0..100)), real = Board.new(), model = Model {}, sessions = Set<Int>()
-
-  // Most steps are joins and confirmations, or few offers would become sessions.
-  steps = List.filled(5, Step.join) + List.filled(6, Step.confirm) + Step.all
+  var rng = random.new(each(0..100))
+  var real = Board.new()
+  var model = Model {}
+  var sessions = Map<Int, Bool>()
   for turn in 0..1500 {
     step = steps[rng.below(steps.size)]
-    who = rng.below(people.size)
+    who = actors[rng.below(actors.size)]
     apply_to(edit real, step, people[who], turn) catch board.Refusal(_) {}
     real.make_offers()
     model.apply(step, who)
@@ -148,13 +264,44 @@ test "the board agrees with a plain queue" {
       == model.groups.map(group => (group.id, group.is_real(), group.people.map(at => people[at])))
     expect real.waiting.values().sorted_by(post => post.place).map(post => post.profile)
       == model.line.filter(at => model.present.has(at)).map(at => people[at])
+    expect real.followers.values().map(trail => Diary {
+      sessions: trail.sessions().map(id => real.record(id).id),
+      ending: trail.ending,
+    }) == model.diaries.values()
+
     if turn % 25 == 0 {
-      expect_explained(real, model.present.keys().map(at => people[at]))
+      leavers = model.groups
+        .filter(group => group.is_real())
+        .flat_map(group => model.appointments[group.people[0]].leavers)
+      expect_explained(
+        real,
+        model.present.keys().map(at => people[at]),
+        leavers.map(at => people[at]),
+      )
       expect json.decode_saved<Board>(json.encode(real)) == real
     }
 
-    sessions.extend(model.groups.filter(group => group.is_real()).map(group => group.id))
+    for group in model.groups {
+      if group.is_real() { sessions[group.id] = group.swap is not none }
+    }
   }
 
-  expect sessions.size >= 3  // So the run got past the handshake.
+  sessions
+}
+
+test "the board agrees with a plain queue" {
+  set_time_limit(120s)
+
+  // Most steps are joins and confirmations, or few offers would become sessions.
+  steps = List.filled(5, Step.join) + List.filled(6, Step.confirm) + Step.all
+  everyone = List.filled_by(cast().size, at => at)
+  expect compare_with_model(steps, everyone).size >= 3  // So the run got past the handshake.
+}
+
+test "the board agrees with a plain queue when relief is common" {
+  set_time_limit(120s)
+  steps = List.filled(10, Step.join) + List.filled(20, Step.confirm) + List.filled(6, Step.relieve)
+
+  // Cat and Fay are left out, since each has only one possible interpreter.
+  expect compare_with_model(steps + Step.all, [0, 3, 4, 5, 6, 7]).values().has(true)
 }
