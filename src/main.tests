@@ -1700,3 +1700,103 @@ test "a follower sits out a failure to write, and its lapse comes after an unsav
     expect told(ann) == "session 1, session 2" and told(eve) == "session 2"
   })
 }
+
+// Eve is to take over from Bob, and only Ann's confirmation is missing. Returns their processes.
+fn almost_handed_over() -> (HostProcess, HostProcess, HostProcess) {
+  first_session(["caller ann --ask", "interpreter bob"])
+  accepted(["relieve bob"])
+  (arrive("follow ann"), arrive("follow bob"), arrive("interpreter eve -l asl"))
+}
+
+test "wherever an objection meets a handover, exactly one of them counts" with scenarios {
+  set_time_limit(120s)
+  with_desk(() => {
+    (ann, bob, eve) = almost_handed_over()
+    codes = race("confirm ann 2", each("stay bob", "end 1"))
+    if codes.0 == 0 {
+      expect codes.1 == 4 and sessions() == ["session 2: ann with eve"]
+      expect told(ann) == "session 1, offer 2, session 2" and ann.stdout().ends_with(eve.stdout())
+      expect_over(bob, 1, "relieved")
+    } else {
+      expect codes == (some(4), some(0)) and eve.exit_code() is none
+      expect told(ann).starts_with("session 1, offer 2, offer_closed 2")
+      expect not bob.stdout().contains("relieved")
+    }
+  })
+}
+
+test "whatever fails in a handover, the caller has an interpreter, and what anyone was told stands"
+    with scenarios {
+  set_time_limit(120s)
+  with_desk(() => {
+    (ann, bob, eve) = almost_handed_over()
+    confirm = simulate(() => arrive("confirm ann 2"))
+    scenarios.power_loss()
+    if sessions() == ["session 2: ann with eve"] {
+      saved = saved_record(["ann", "eve"])
+      for party in [ann, eve] {
+        if told(party).contains("session 2") { expect party.stdout().ends_with(saved) }
+      }
+    } else {
+      expect sessions() == ["session 1: ann with bob"] and headings().size == 1
+      expect confirm.exit_code() != 0 and told(bob) == "session 1"
+      expect not has_record(eve) and not told(ann).contains("session 2")
+    }
+  })
+}
+
+test "a leaver who is told to go stays relieved after a power cut, wherever the turn was killed"
+    with scenarios {
+  set_time_limit(120s)
+  with_desk(() => {
+    (ann, bob, eve) = almost_handed_over()
+    for party in [ann, eve] { party.signal(:stop) }  // So neither of them syncs the folder.
+    confirm = start_command("desk confirm ann 2")
+    at_each_operation(() => finish(confirm), () => confirm.signal(:kill))
+    scenarios.wait(1s)
+    scenarios.power_loss()
+    is_relieved = bob.stdout().contains("relieved")
+    expect sessions()
+      == [if is_relieved { "session 2: ann with eve" } else { "session 1: ann with bob" }]
+  })
+}
+
+test "wherever a follower is frozen as one newcomer dies and the next takes over, nobody is held up"
+    with scenarios {
+  set_time_limit(120s)
+  with_desk(() => {
+    first_session(["caller ann", "interpreter bob"])
+    ann = arrive("follow ann")
+    eve = arrive("interpreter eve -l asl --ask")
+    accepted(["relieve bob"])
+    eve.signal(:kill)
+    at_each_operation(
+      () => {
+        scenarios.wait(1s)
+        expect arrive("interpreter fay -l asl").exit_code() == 0
+      },
+      () => ann.signal(:stop),
+    )
+
+    ann.signal(:cont)
+    scenarios.wait(1s)
+    expect told(ann) == "session 1, session 3"
+  })
+}
+
+test "in any order, a rush of requests and arrivals relieves both interpreters" with scenarios {
+  set_time_limit(120s)
+  with_desk(() => {
+    long_session()
+    ann = arrive("follow ann")
+    simulate(only: [], () => {
+      commands = ["relieve bob", "relieve dan", "interpreter eve -l asl", "interpreter fay -l asl"]
+      started = commands.map(command => start_command("desk {command}"))
+      for process in started { expect process.wait_for_exit(10m) == 0 }
+    })
+
+    scenarios.wait(1s)
+    expect told(ann) == "session 1, session 2, session 3"
+    expect last_line(ann.stdout()) + "\n" == saved_record(["ann", "eve", "fay"])
+  })
+}
