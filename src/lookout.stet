@@ -56,10 +56,11 @@ pub fn Lookout.lapse_overdue(self, edit board: Board, sent: Uptime) {
   }
 }
 
-pub fn Lookout.wait(edit self, edit own: Presence) -> Wake {
+// Leaves a nudge unanswered for `delay`.
+pub fn Lookout.wait(edit self, edit own: Presence, delay: Duration = 0s) -> Wake {
   loop {
     until = if @nudged_at is none { @deadline() } else { line.now() + presence.poll_interval }
-    if own.wait(@newcomers, until) { return :called }
+    if own.wait(@newcomers, until, delay) { return :called }
     if @has_news(own) { return :news }
     if @is_due() { return :due }
   }

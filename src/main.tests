@@ -1800,3 +1800,16 @@ test "in any order, a rush of requests and arrivals relieves both interpreters" 
     expect last_line(ann.stdout()) + "\n" == saved_record(["ann", "eve", "fay"])
   })
 }
+
+test "an interpreter who is far back in a crowd still notices a dead newcomer in time"
+    with scenarios {
+  with_desk(() => {
+    long_session()
+    ahead = List.filled_by(12, number => arrive("interpreter i{number} -l asl --ask"))
+    fay = arrive("interpreter fay -l asl")
+    expect meet("relieve bob") == CommandResult {}
+    scenarios.wait(each(0..8) * 200ms)
+    for process in ahead { process.signal(:kill) }
+    expect fay.wait_for_exit(2s) == 0
+  })
+}

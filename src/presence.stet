@@ -41,14 +41,28 @@ fn try_watch(own: Path) -> file_watch.TreeWatch? {
   file_watch.watch_tree(own, []) catch _ { return none }
 }
 
-// Returns true when the bell rings, this process's folder is removed or the task is canceled, and
-// false when it's nudged, one of the partners dies or the deadline passes.
-pub fn Presence.wait(edit self, partners: [WaiterId], deadline: Uptime?) -> Bool {
+// Returns true when the bell rings, this process's folder is removed or the task is canceled.
+// Returns false when one of the partners dies, the deadline passes or a nudge has waited for
+// `delay`.
+pub fn Presence.wait(
+  edit self,
+  partners: [WaiterId],
+  deadline: Uptime?,
+  delay: Duration = 0s,
+) -> Bool {
+  var nudged: Uptime? = none
   while not tasks.is_canceled() {
     if @was_rung() or not io.exists(folder_of(@top, @id)) { return true }
     if deadline is some(end) and line.now() >= end { return false }
-    if @was_nudged() or partners.any(partner => not is_alive(@top, partner)) { return false }
-    @pause(if partners.is_empty() and deadline is none { idle_interval } else { poll_interval })
+    if nudged is none and @was_nudged() { nudged = line.now() }
+    if nudged is some(time) {
+      if line.now() >= time + delay { return false }
+    } else if partners.any(partner => not is_alive(@top, partner)) {
+      return false
+    }
+
+    is_idle = partners.is_empty() and deadline is none and nudged is none
+    @pause(if is_idle { idle_interval } else { poll_interval })
   }
 
   true

@@ -15,6 +15,11 @@ import ./trouble { Trouble }
 pub const grace = 5s
 const time_to_withdraw = 3s
 
+// If a whole crowd read the board at each nudge, it would slow the handover that it's watching. So
+// only the first few interpreters are prompt. The rest still notice a death within 2 seconds.
+const prompt_watchers = 10
+const delay_for_the_rest = 1s
+
 type Waiter {
   desk: Folder,
   profile: Profile,
@@ -57,7 +62,7 @@ fn Waiter.run(edit self, take seen: Board) -> Match? {
       @move_to(standing, seen)
       if standing is :matched(id) { return seen.find(id) }
       if not @trouble.is_ongoing {
-        wake = @lookout.wait(edit @own)
+        wake = @lookout.wait(edit @own, @delay_for_news(seen))
         woke = line.now()
         if wake is :news {
           seen = @desk.load()
@@ -76,6 +81,13 @@ fn Waiter.run(edit self, take seen: Board) -> Match? {
       @desk.load()
     }
   }
+}
+
+fn Waiter.delay_for_news(self, seen: Board) -> Duration {
+  if @standing is not :queued { return 0s }
+  own = seen.waiting[@profile.name]
+  ahead = seen.waiting.count((_, post) => not post.is_caller() and post.place < own.place)
+  if ahead < prompt_watchers { 0s } else { delay_for_the_rest }
 }
 
 // A turn counts as sent when this process woke for it, however often it's tried, and a lapse as
