@@ -7,7 +7,7 @@ import ./matching { Parties, can_be_served, has_waited_longest, heeds_exclusions
 import ./names { Name }
 import ./posts { Post, Profile, WaiterId }
 import ./relief { Handover, Relief, Request, can_be_relieved, is_requested }
-import ./trails { Ending, Trail }
+import ./trails { Ending, Trail, has_moved_on }
 
 // An offer, until the last party confirms it. From then on it's a session, with the same id.
 pub data Match {
@@ -35,6 +35,7 @@ pub fn Match.unconfirmed(self) -> List<Post> {
     includes(@parties, post.profile.name) and not @confirmed.has(post.profile.name)
   }
 
+  claim result.is_empty() == all_confirmed(self)
   claim @confirmed.has(@parties.caller.profile.name) or result.has(@parties.caller)
   claim every member in @parties.interpreters {
     @confirmed.has(member.profile.name) or result.has(member)
@@ -86,14 +87,7 @@ pub type Board {
   }
   // While relief is on offer, the session goes on. The offer replaces one interpreter, who asked.
   claim every _, found in @matches {
-    if found.started is none and found.handover is some(handover) {
-      @matches.get(handover.replaces) is some(session)
-        and session.started is not none
-        and relief.is_handed_over(handover, session.parties, found.parties)
-        and found.parties.interpreters.has(handover.newcomer)
-        and @reliefs.get(handover.replaces) is some(asked)
-        and is_requested(asked, handover.leaver)
-    }
+    found.started is not none or answers_request(found, @matches, @reliefs)
   }
   // Every match has a full team, with the right languages and specialties, and no party has
   // excluded another's exact name. Accents are left to make_offers and drop_conflicts.
@@ -137,6 +131,32 @@ pub type Board {
   // A session stays exactly as it is until someone ends or cancels it, or confirms its handover.
   claim every method except [end_session, cancel, confirm] {
     every id, found in old @matches { found.started is none or identical(@matches.get(id), found) }
+  }
+  // So no caller is left short. Each is still in a session, and every session has a full team.
+  claim every method except [end_session, cancel] {
+    every _, was in old @matches {
+      was.started is none or any _, now in @matches {
+        now.started is not none and now.parties.caller == was.parties.caller
+      }
+    }
+  }
+  // Nothing else touches a request or a pause, so a death or a reboot doesn't.
+  claim every method except [relieve, stay, decline, lapse, resume, confirm, end_session, cancel] {
+    identical(@reliefs, old @reliefs)
+  }
+  // A request stands for as long as its session does, unless it's withdrawn.
+  claim every method except [stay] {
+    every id, was in old @reliefs {
+      not @matches.has(id)
+        or (@reliefs.get(id) is some(now)
+          and every request in was.requests { now.requests.has(request) })
+    }
+  }
+  // Whoever has been ruled out of a session stays ruled out.
+  claim every method {
+    every id, was in old @reliefs {
+      not @matches.has(id) or (@reliefs.get(id) is some(now) and relief.rules_out_as_many(was, now))
+    }
   }
   // Nobody loses their place but by starting a session, leaving or dying. Those methods say who.
   claim every method except [confirm, withdraw, cancel, drop_dead] {
@@ -382,7 +402,7 @@ pub fn Board.join(edit self, profile: Profile, waiter: WaiterId, now: Moment) {
 
 // Makes offers until nobody who is free can be served.
 pub fn Board.make_offers(edit self) {
-  claim nobody_can_be_served(@free())
+  claim nobody_can_be_served(@free()) and nobody_can_be_relieved(self, @free())
   claim identical(@waiting, old @waiting)
 
   // No new offer ignores an exclusion, with or without its accents.
@@ -390,6 +410,10 @@ pub fn Board.make_offers(edit self) {
 
   // Each new offer is fair among those whom the offers before it left free.
   claim are_fair_since(old @last_id, self)
+  claim heed_requests_since(old @last_id, self)
+
+  // No confirmation is skipped.
+  claim every id, offer in @matches { id <= old @last_id or presumes_rightly(offer) }
 
   // So nobody is left waiting whom a later caller's interpreters could have served.
   claim every id, offer in @matches { id <= old @last_id or skips_nobody(offer, @free()) }
@@ -397,6 +421,8 @@ pub fn Board.make_offers(edit self) {
   loop {
     // The offers so far are fair, and one more can't change that.
     invariant are_fair_since(old @last_id, self)
+    invariant heed_requests_since(old @last_id, self)
+    invariant every id, offer in @matches { id <= old @last_id or presumes_rightly(offer) }
     invariant every id, offer in @matches { id <= old @last_id or heeds_exclusions(offer.parties) }
     invariant @last_id >= old @last_id
     invariant every id, found in old @matches { identical(@matches.get(id), found) }
@@ -411,6 +437,8 @@ pub fn Board.make_offers(edit self) {
 
     proof fair_among_same(@matches[@last_id], before.free(), free_before(@last_id, before))
     proof stay_fair(old @last_id, before, self)
+    proof heeds_among_same(@matches[@last_id], before.free(), free_before(@last_id, before), before)
+    proof stay_heedful(old @last_id, before, self)
   }
 
   proof fair_offers_skip_nobody(old @last_id, self, @free())
@@ -420,22 +448,34 @@ fn Board.make_offer(edit self) -> Bool {
   claim identical(@waiting, old @waiting)
   claim every id, _ in @matches { id == @last_id or (old @matches).has(id) }
   claim if result { @last_id > old @last_id }
-  claim if not result { identical(self, old self) and nobody_can_be_served(@free()) }
+  claim if not result {
+    identical(self, old self)
+      and nobody_can_be_served(@free())
+      and nobody_can_be_relieved(self, @free())
+  }
+
   claim if result {
     @matches.get(@last_id) is some(offer)
       and is_fair(offer, (old self).free())
+      and heeds_requests(offer, (old self).free(), old self)
+      and presumes_rightly(offer)
       and heeds_exclusions(offer.parties)
   }
 
-  offer = @next_offer() else return false
+  offer = @next_offer(@free()) else return false
   @last_id = offer.id
   @matches[@last_id] = offer
   true
 }
 
 // A request for relief competes with the waiting callers from its caller's original place.
-fn Board.next_offer(self) -> Match? {
-  free = @free()
+fn Board.next_offer(self, free: [Post]) -> Match? {
+  proved require are_free(free, self)
+  claim (result is none) == (nobody_can_be_served(free) and nobody_can_be_relieved(self, free))
+  claim if result is some(offer) {
+    can_be_added(offer, self) and is_fair(offer, free) and heeds_requests(offer, free, self)
+  }
+
   for_session = @next_relief(free)
   parties = matching.next_parties(free) else return for_session
   if for_session is some(offer) and offer.parties.caller.place < parties.caller.place {
@@ -471,6 +511,14 @@ pub fn Board.confirm(edit self, name: Name, id: Int, now: Moment) {
     } else {
       other_id == id or identical(@matches.get(other_id), was)
     }
+  }
+
+  // The other request carries over, and the leaver joins those who are ruled out.
+  claim if (old @matches).get(id) is some(was)
+      and was.started is none
+      and was.handover is some(handover)
+      and @matches.get(id)?.started is not none {
+    relief.carries_over((old self).relief_of(handover.replaces), handover.leaver, @relief_of(id))
   }
 
   // Nobody leaves the queue but the parties to this session.
@@ -516,11 +564,18 @@ pub fn Board.confirm(edit self, name: Name, id: Int, now: Moment) {
       @finished[replaced] = @matches.swap_remove(replaced) else panic("the session goes on")
       asked = @reliefs.swap_remove(replaced) else panic("the leaver has asked")
       @reliefs[id] = asked.after(handover)
-      for _, edit trail in @followers { trail = trail.after_handover(handover, id) }
+      hand_over_trails(edit @followers, handover, id)
     }
   }
 
+  spec answered = offer
   @matches[id] = offer
+  prove identical(@matches.get(id), answered)
+  prove every other_id, was in old @matches {
+    was.started is none
+      or identical(@matches.get(other_id), was)
+      or (answered.started is not none and answered.parties.caller == was.parties.caller)
+  }
 }
 
 // Calls off an offer. Everyone stays in the queue, but whoever declined isn't offered the other
@@ -539,6 +594,14 @@ pub fn Board.decline(edit self, name: Name, id: Int) {
     @waiting.get(name) is some(after) and after.missed_offer is none and every who: Name {
       after.declined.has(who) == (before.declined.has(who) or is_across(was.parties, before, who))
     }
+  }
+
+  // A colleague's decline counts as the caller's.
+  claim if succeeds
+      and (old @matches).get(id)?.handover is some(handover)
+      and name != handover.newcomer.profile.name {
+    @relief_of(handover.replaces).declined
+      == (old self).relief_of(handover.replaces).declined + [handover.newcomer.profile.name]
   }
 
   offer = @matches.get(id) else fail Refusal.no_offer(name, id)
@@ -582,6 +645,15 @@ pub fn Board.lapse(edit self, id: Int) {
     }
   }
 
+  claim if (old @matches).get(id) is some(was)
+      and was.started is none
+      and was.handover is some(handover) {
+    every name: Name {
+      @relief_of(handover.replaces).missed_offers.has(name)
+        == (is_silent(was, name) and name != handover.newcomer.profile.name)
+    }
+  }
+
   offer = @matches.get(id) else return
   if offer.is_session() { return }
   unconfirmed = offer.unconfirmed()
@@ -598,13 +670,20 @@ pub fn Board.lapse(edit self, id: Int) {
     if edit @waiting.get(silent.name()) is some(post) { post.missed_offer = id }
   }
 
-  if offer.handover is some(handover) {
-    stayers = unconfirmed.filter(post => post.name() != handover.newcomer.name())
-    @reliefs[handover.replaces].missed_offers = Map.of(stayers, post => (post.name(), id))
+  prove every other_id, other in @matches {
+    other_id == id or other.started is not none or are_apart(other.parties, offer.parties)
+  }
+
+  prove every name, post in old @waiting {
+    includes(offer.parties, name) or @waiting.get(name) == post
   }
 
   prove every other_id, other in @matches {
-    other_id == id or other.started is not none or are_apart(other.parties, offer.parties)
+    other_id == id or other.started is not none or all_queued(other, @waiting)
+  }
+
+  if offer.handover is some(handover) {
+    @reliefs[handover.replaces].missed_offers = missed_by_stayers(offer, handover.newcomer.name())
   }
 
   @matches.swap_remove(id)
@@ -726,6 +805,8 @@ pub fn Board.drop_dead(edit self, alive: Set<WaiterId>) {
     identical(@finished.get(id), found) or not any_alive(found, alive)
   }
 
+  claim every id, trail in old @followers { not alive.has(id) or @followers.get(id) == trail }
+
   @waiting.retain((_, post) => alive.has(post.waiter))
   @matches.retain((_, found) => {
     found.is_session() or found.newcomers().all(post => alive.has(post.waiter))
@@ -741,10 +822,20 @@ pub fn Board.drop_dead(edit self, alive: Set<WaiterId>) {
   prove every _, found in @matches { found.started is not none or all_queued(found, @waiting) }
 
   @followers.retain((follower, _) => alive.has(follower))
+  prove every _, trail in @followers { is_on_record(trail, old @matches, old @finished) }
+  followed = sessions_on(@followers)
   @finished.retain((id, found) => {
-    found.newcomers().any(post => alive.has(post.waiter))
-      or @followers.any((_, trail) => trail.has(id))
+    found.newcomers().any(post => alive.has(post.waiter)) or followed.has(id)
   })
+
+  prove every id, _ in old @finished { not followed.has(id) or @finished.has(id) }
+  prove every _, trail in @followers {
+    every id in trail.earlier { followed.has(id) and (old @finished).has(id) }
+  }
+
+  prove every _, trail in @followers {
+    every id in trail.earlier { @finished.has(id) }
+  }
 }
 
 // Calls off any offer that an earlier version made because it took an accent to make another name.
@@ -877,6 +968,35 @@ pub spec fn nobody_can_be_served(free: [Post]) -> Bool {
   every post in free { not can_be_served(post, free) }
 }
 
+spec fn are_free(people: [Post], board: Board) -> Bool {
+  every post in people {
+    board.waiting.get(post.profile.name) == post
+      and post.missed_offer is none
+      and is_unmatched(board.matches, post.profile.name)
+  }
+}
+
+// All that the board's claims ask of one more offer.
+spec fn can_be_added(offer: Match, board: Board) -> Bool {
+  parties = offer.parties
+  offer.id == board.last_id + 1
+    and offer.started is none
+    and is_sound(parties)
+    and heeds_exclusions(parties)
+    and presumes_rightly(offer)
+    and all_queued(offer, board.waiting)
+    and none_kept(parties, board.kept_places)
+    and answers_request(offer, board.matches, board.reliefs)
+    and parties.caller.place <= board.last_place
+    and (every member in parties.interpreters {
+      member.place <= board.last_place and member.profile.name != parties.caller.profile.name
+    })
+    and every id, other in board.matches {
+      relieves(offer, id)
+        or (are_apart(parties, other.parties) and are_apart(other.parties, parties))
+    }
+}
+
 // Offers are numbered in the order in which they're made.
 spec fn was_free(post: Post, id: Int, board: Board) -> Bool {
   post.missed_offer is none and every earlier, found in board.matches {
@@ -898,22 +1018,37 @@ spec fn are_fair_since(last_id: Int, board: Board) -> Bool {
   every id, offer in board.matches { id <= last_id or is_fair(offer, free_before(id, board)) }
 }
 
-spec fn skips_nobody(offer: Match, left: [Post]) -> Bool {
-  every post in left {
-    post.place >= offer.parties.caller.place
-      or not can_be_served(post, left + offer.parties.interpreters)
+spec fn heed_requests_since(last_id: Int, board: Board) -> Bool {
+  every id, offer in board.matches {
+    id <= last_id or heeds_requests(offer, free_before(id, board), board)
   }
 }
 
-// The offer is new, is among people who were free, and passes over nobody who could be served.
+spec fn skips_nobody(offer: Match, left: [Post]) -> Bool {
+  taken: [Post] = if offer.handover is some(handover) {
+    [handover.newcomer]
+  } else {
+    offer.parties.interpreters
+  }
+
+  every post in left {
+    post.place >= offer.parties.caller.place or not can_be_served(post, left + taken)
+  }
+}
+
+// The offer takes people who were free, and passes over no caller who could be served.
 spec fn is_fair(offer: Match, free: [Post]) -> Bool {
+  is_chosen_from(offer, free) and every post in free {
+    if can_be_served(post, free) { offer.parties.caller.place <= post.place }
+  }
+}
+
+spec fn is_chosen_from(offer: Match, free: [Post]) -> Bool {
+  if offer.handover is some(handover) { return free.has(handover.newcomer) }
   offer.confirmed.is_empty()
     and free.has(offer.parties.caller)
     and (every member in offer.parties.interpreters { free.has(member) })
     and has_waited_longest(offer.parties.caller, offer.parties.interpreters, free)
-    and every post in free {
-      if can_be_served(post, free) { offer.parties.caller.place <= post.place }
-    }
 }
 
 // That includes those who may come back to an earlier place.

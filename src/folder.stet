@@ -59,6 +59,7 @@ pub fn Turn.make<E>(take self, change: fn(edit Board) fails E) -> Board {
 fn Folder.change_locked<E>(self, change: fn(edit Board) fails E) -> Board {
   // Whatever the change was, no turn ends with a caller whom the free interpreters could serve.
   claim if succeeds { board.nobody_can_be_served(result.free()) }
+  claim if succeeds { board.nobody_can_be_relieved(result, result.free()) }
 
   alive = presence.sweep(@top)
   before = @load()

@@ -32,6 +32,28 @@ pub fn Board.record(self, id: Int) -> read Match {
   @find(id)
 }
 
+fn hand_over_trails(edit followers: Map<WaiterId, Trail>, handover: Handover, next: Int) {
+  claim every id, trail in followers {
+    (old followers).get(id) is some(was) and has_moved_on(was, trail, handover, next)
+  }
+
+  for _, edit trail in followers { trail = trail.after_handover(handover, next) }
+}
+
+fn sessions_on(followers: Map<WaiterId, Trail>) -> Set<Int> {
+  claim every _, trail in followers {
+    result.has(trail.latest) and every id in trail.earlier { result.has(id) }
+  }
+
+  var sessions = Set<Int>()
+  for _, trail in followers {
+    sessions.extend(trail.earlier)
+    sessions.add(trail.latest)
+  }
+
+  sessions
+}
+
 spec fn is_on_record(trail: Trail, matches: Map<Int, Match>, finished: Map<Int, Match>) -> Bool {
   (finished.has(trail.latest) or matches.get(trail.latest)?.started is not none)
     and every id in trail.earlier { finished.has(id) }

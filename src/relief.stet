@@ -34,6 +34,8 @@ pub fn Relief.without_request(self, name: Name) -> Relief {
 
 // Returns what carries over to the next session.
 pub fn Relief.after(self, handover: Handover) -> Relief {
+  claim carries_over(self, handover.leaver, result)
+
   Relief { ..@without_request(handover.leaver), relieved: @relieved + [handover.leaver] }
 }
 
@@ -106,10 +108,38 @@ pub fn Handover.applied_to(self, parties: Parties) -> Parties {
   }
 }
 
+pub proof fn handover_keeps_rules(
+  handover: Handover,
+  asked: Relief,
+  before: Parties,
+  after: Parties,
+) {
+  require is_sound(before) and is_handed_over(handover, before, after)
+  require any member in before.interpreters { member.profile.name == handover.leaver }
+  require may_replace(asked, before, handover.leaver, handover.newcomer)
+  claim is_sound(after) and heeds_exclusions(after) and after.interpreters.has(handover.newcomer)
+}
+
 // The rules are stated again below for the claims, and call none of the code above.
 
 pub spec fn is_requested(asked: Relief, name: Name) -> Bool {
   any request in asked.requests { request.leaver == name }
+}
+
+pub spec fn rules_out_as_many(before: Relief, after: Relief) -> Bool {
+  (every name in before.declined { after.declined.has(name) })
+    and every name in before.relieved { after.relieved.has(name) }
+}
+
+pub spec fn carries_over(before: Relief, leaver: Name, after: Relief) -> Bool {
+  rules_out_as_many(before, after)
+    and after.relieved.has(leaver)
+    and (every request in before.requests {
+      request.leaver == leaver or after.requests.has(request)
+    })
+    and every request in after.requests {
+      request.leaver != leaver and before.requests.has(request)
+    }
 }
 
 spec fn fits_in(asked: Relief, parties: Parties, leaver: Name, post: Post) -> Bool {

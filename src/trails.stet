@@ -18,7 +18,15 @@ pub fn Trail.after_end(take self, session: Int, why: Ending) -> Trail {
 }
 
 pub fn Trail.after_handover(take self, handover: Handover, next: Int) -> Trail {
+  claim has_moved_on(old self, result, handover, next)
+
   if not @is_at(handover.replaces) { return self }
   if @name == handover.leaver { return Trail { ..self, ending: :relieved } }
   Trail { ..self, earlier: @sessions(), latest: next }
+}
+
+// A handover adds nothing to a trail but the new session.
+pub spec fn has_moved_on(was: Trail, now: Trail, handover: Handover, next: Int) -> Bool {
+  (now.latest == was.latest or now.latest == next)
+    and every id in now.earlier { was.earlier.has(id) or id == handover.replaces }
 }
