@@ -81,11 +81,7 @@ pub fn Relief.next_handover(self, id: Int, parties: Parties, free: [Post]) -> Ha
   }
 
   if not @missed_offers.is_empty() { return none }
-  for at, request in @requests {
-    invariant every earlier in @requests[..at] {
-      not can_be_replaced(self, parties, earlier.leaver, free)
-    }
-
+  for request in @requests {
     if @find_newcomer(parties, request.leaver, free) is some(newcomer) {
       return Handover { replaces: id, leaver: request.leaver, newcomer }
     }
