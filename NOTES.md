@@ -28,7 +28,7 @@
 - An exclusion names one person, and works in both directions. It can't name an organization. One that matches nobody gives no warning, since that person may post later.
 - An exclusion doesn't ignore the Greek iota subscript, U+0345, since ignoring case has already made it the letter ι. So ᾳ is excluded by ᾳ or αι, and not by α.
 - A session that an earlier version started stands, even if an exclusion would rule it out today. An offer of that kind is called off, and its parties keep their places.
-- An offer's time runs from when its parties' processes first see it, which they do within a moment of its being saved, even if the lock is held. It can't lapse while all of them are frozen. An offer of relief is timed by its newcomer, by the session's followers and by each free interpreter who suits the caller, and the leaver's `--answer-within` doesn't count.
+- An offer's time runs from when its parties' processes first see it, which they do within a moment of its being saved, even if the lock is held. It can't lapse while all of them are frozen. But an offer of relief can: its time runs from when it was saved, and the leaver's `--answer-within` doesn't count.
 - A process confirms by itself only once the offer has been made, so a command that was already waiting for the lock comes first. `status` takes no turn, and doesn't list a post that's still waiting for one.
 - A process that was passed while it was frozen goes to the head of the line when it's continued. What was done meanwhile stands.
 - Among suitable interpreters, those who have been free longest are chosen.

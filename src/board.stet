@@ -3,6 +3,7 @@
 part fairness, following, handover
 
 import json { Json }
+import time
 import ./matching { Parties, can_be_served, has_waited_longest, heeds_exclusions, is_sound }
 import ./names { Name }
 import ./posts { Post, Profile, WaiterId }
@@ -61,6 +62,9 @@ pub type Board {
   pub readonly kept_places: Map<Name, KeptPlace> = Map(),
   // By the id of the appointment's current session.
   reliefs: Map<Int, Relief> = Map(),
+  // When offers of relief lapse, in time since boot, for there may be no process to time them. No
+  // offer outlasts a reboot, and an entry for one that has closed means nothing.
+  pub readonly deadlines: Map<Int, time.Seconds> = Map(),
   pub readonly followers: Map<WaiterId, Trail> = Map(),
   // Sessions that are over, but whose record a waiter or a follower may not have collected yet.
   finished: Map<Int, Match> = Map(),

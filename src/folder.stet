@@ -21,7 +21,7 @@ pub fn Folder.enter(self, profile: Profile) -> (Presence, Board) {
   _lock = line.wait_for_lock(@top, sent, () => {})
   own = Presence.open(@top)
   since = Clock.now() - (line.now() - sent)
-  seen = @change_locked((edit board) => board.join(profile, own.id, since))
+  seen = @change_locked(sent, (edit board) => board.join(profile, own.id, since))
 
   // The post has rung its own bell, which only calls for another turn if there's an offer to
   // answer. A needless turn is better than losing a post that's been saved.
@@ -34,9 +34,10 @@ pub fn Folder.enter(self, profile: Profile) -> (Presence, Board) {
 
 // Starts a trail, which is kept up for as long as the Presence is kept. Returns the board too.
 pub fn Folder.follow(self, name: Name) -> (Presence, Board) {
-  _lock = line.wait_for_lock(@top, line.now(), () => {})
+  sent = line.now()
+  _lock = line.wait_for_lock(@top, sent, () => {})
   own = Presence.open(@top)
-  seen = @change_locked((edit board) => board.follow(name, own.id))
+  seen = @change_locked(sent, (edit board) => board.follow(name, own.id))
   (own, seen)
 }
 
@@ -45,18 +46,18 @@ pub fn Folder.take_turn<E>(self, change: fn(edit Board) fails E) -> Board {
   @wait_for_turn(line.now(), () => {}).make(change)
 }
 
-pub type Turn { desk: Folder, lock: io.Lock }
+pub type Turn { desk: Folder, sent: Uptime, lock: io.Lock }
 
 // Returns the turn that's due to a change that was sent then. Calls `meanwhile` as it waits.
 pub fn Folder.wait_for_turn<E>(self, sent: Uptime, meanwhile: fn() fails E) -> Turn {
-  Turn { desk: self, lock: line.wait_for_lock(@top, sent, meanwhile) }
+  Turn { desk: self, sent, lock: line.wait_for_lock(@top, sent, meanwhile) }
 }
 
 pub fn Turn.make<E>(take self, change: fn(edit Board) fails E) -> Board {
-  @desk.change_locked(change)
+  @desk.change_locked(@sent, change)
 }
 
-fn Folder.change_locked<E>(self, change: fn(edit Board) fails E) -> Board {
+fn Folder.change_locked<E>(self, sent: Uptime, change: fn(edit Board) fails E) -> Board {
   // Whatever the change was, no turn ends with a caller whom the free interpreters could serve.
   claim if succeeds { board.nobody_can_be_served(result.free()) }
   claim if succeeds { board.nobody_can_be_relieved(result, result.free()) }
@@ -66,6 +67,7 @@ fn Folder.change_locked<E>(self, change: fn(edit Board) fails E) -> Board {
   var after = copy before
   after.drop_dead(alive)
   after.drop_conflicts()
+  lapse_overdue(edit after, sent)
   change(edit after)
   after.make_offers()
 
@@ -74,19 +76,33 @@ fn Folder.change_locked<E>(self, change: fn(edit Board) fails E) -> Board {
   for id in to_wake(before, after, alive) { presence.ring(@top, id) }
   for id in to_nudge(before, after) { presence.nudge(@top, id) }
   if after != before { io.save(@board_file(), json.encode(after)) }
+
+  // An offer's time runs from when it could be seen, however slow that save was. The change stands
+  // even if this one fails, and then the next turn sets the deadline.
+  if after.set_deadlines(line.now()) {
+    io.save(@board_file(), json.encode(after)) catch io.Error(_) {}
+  }
+
   after
+}
+
+fn lapse_overdue(edit seen: Board, now: Uptime) {
+  for id, deadline in copy seen.deadlines {
+    if now >= deadline { seen.lapse(id) }
+  }
 }
 
 // Whoever saved the board last may have been killed between its rename and its sync. So what a turn
 // has seen isn't sure to outlast a power cut until this returns.
 pub fn Folder.make_durable(self) { io.sync(@top) }
 
-// Returns the board without the dead. It changes nothing and needs no turn, so it works even while
-// a frozen process holds the lock.
+// Returns the board without the dead or overdue offers of relief. It changes nothing and needs no
+// turn, so it works even while a frozen process holds the lock.
 pub fn Folder.look(self) -> Board {
   var seen = @load()
   seen.drop_dead(presence.all_alive(@top))
   seen.drop_conflicts()
+  lapse_overdue(edit seen, line.now())
   seen
 }
 

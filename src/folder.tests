@@ -153,7 +153,7 @@ test "the folder is held only if it can't be had, and no turn changes the board 
     () => desk.is_held_for(2s),
     () => {
       _ = tasks.sleep(turn_after)
-      desk.change_locked((edit board) => if is_change { board.cancel(name("ann")) })
+      desk.change_locked(line.now(), (edit board) => if is_change { board.cancel(name("ann")) })
     },
   )
 

@@ -44,7 +44,7 @@ fn Follower.run(edit self, take seen: Board) {
     {
       @report(trail, seen)
       if trail.ending is not none { return }
-      @wait(@open_offer(trail, seen))
+      @wait(trail, seen)
     } catch io.Error(error) {
       @trouble.sit_out(error)
     }
@@ -88,8 +88,9 @@ fn Follower.move_to(edit self, standing: Standing, trail: Trail, seen: Board) {
 }
 
 // Returns when the board should be read again.
-fn Follower.wait(edit self, offer: Match?) {
-  @lookout.watch(if offer is some(open) { [open] } else { [] })
+fn Follower.wait(edit self, trail: Trail, seen: Board) {
+  offer = @open_offer(trail, seen)
+  @lookout.watch(if offer is some(open) { [open] } else { [] }, seen)
   if @lookout.deadline() is some(end) and line.now() >= end + head_start {
     @lapse(end) catch Forestalled(_) { return }
   } else {

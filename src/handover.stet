@@ -17,7 +17,11 @@ pub fn Board.offer_for(self, session: Int) -> read Match? {
 }
 
 pub fn Board.relief_offers(self) -> List<Match> {
-  @matches.values().filter(found => not found.is_session() and found.handover is not none)
+  @matches.filter_map((_, found) => if found.is_session() or found.handover is none {
+    none
+  } else {
+    found
+  })
 }
 
 // Returns true if this person might be next, should this offer of relief fall through.
@@ -28,6 +32,16 @@ pub fn Match.may_hold_up(self, post: Post) -> Bool {
 pub fn Board.offers_ahead_of(self, name: Name) -> List<Match> {
   post = @waiting.get(name) else return []
   @relief_offers().filter(offer => offer.may_hold_up(post))
+}
+
+// Gives each open offer of relief a deadline. Returns false if they all had one.
+pub fn Board.set_deadlines(edit self, uptime: Duration) -> Bool {
+  untimed = @relief_offers().filter(offer => not @deadlines.has(offer.id))
+  if untimed.is_empty() { return false }
+  open = @relief_offers().map(offer => offer.id)
+  @deadlines.retain((id, _) => open.has(id))
+  for offer in untimed { @deadlines[offer.id] = uptime + offer.time_to_answer() }
+  true
 }
 
 // Asks for a replacement. Repeating it changes nothing.

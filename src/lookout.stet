@@ -14,7 +14,7 @@ const usual_time_to_save = 50ms
 
 pub type Lookout {
   desk: Folder,
-  // When each offer lapses. Each process times it by itself, so setting the date can't affect it.
+  // When each offer lapses. Setting the date can't affect it.
   deadlines: Map<Int, Uptime> = Map(),
   newcomers: List<WaiterId> = [],
   // The version of the board at the last nudge, if the news may be in the next one.
@@ -29,12 +29,18 @@ pub data Forestalled {}
 
 pub fn Lookout.new(desk: Folder) -> Lookout { Lookout { desk } }
 
-// Watches just these offers. The time for each runs from when it was first among them.
-pub fn Lookout.watch(edit self, offers: [Match]) {
+// Watches just these offers. Unless the board has a deadline for one, its time runs from when it
+// was first among them.
+pub fn Lookout.watch(edit self, offers: [Match], seen: Board) {
   now = line.now()
   @deadlines = Map.of(
     offers,
-    offer => (offer.id, @deadlines.get(offer.id) else (now + offer.time_to_answer())),
+    offer => (
+      offer.id,
+      @deadlines.get(offer.id)
+        else seen.deadlines.get(offer.id)
+        else (now + offer.time_to_answer()),
+    ),
   )
   @newcomers = offers.flat_map(offer => offer.newcomers()).map(post => post.waiter)
 }

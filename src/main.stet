@@ -139,7 +139,7 @@ claim never uses io.lock except [
   Folder.is_held_for,
 ]
 
-claim before Folder.change_locked(_, _) { line.wait_for_lock returned _ }
+claim before Folder.change_locked(_, _, _) { line.wait_for_lock returned _ }
 
 // A party is owed its record, so it sits out a failure to sync or print that too.
 fn deliver_record(desk: Folder, session: Match) {

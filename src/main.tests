@@ -1813,3 +1813,40 @@ test "an interpreter who is far back in a crowd still notices a dead newcomer in
     expect fay.wait_for_exit(2s) == 0
   })
 }
+
+test "an offer to a frozen newcomer lapses on time, though no process was there to time it"
+    with scenarios {
+  with_desk(() => {
+    long_session()
+    arrive("interpreter eve -l asl").signal(:stop)
+    accepted(["relieve bob"])
+    (cy, di) = (arrive("caller cy -l asl"), arrive("caller di -l asl"))
+    scenarios.move_clock(each(-1h, 1h))
+    scenarios.wait(26s)
+    expect_session([cy, arrive("interpreter fay -l asl")], "cy", "fay")
+    scenarios.wait(1s)
+    expect meet("status").stdout.contains("  didn't answer offer 2,")
+    expect meet("confirm eve 2").exit_code == 4
+    expect_session([arrive("interpreter gus -l asl")], "ann", "gus dan")
+    expect di.exit_code() is none
+  })
+}
+
+test "an offer of relief gets its full time once it's saved, however slow that was" with scenarios {
+  set_time_limit(120s)
+  with_desk(() => {
+    first_session(["caller ann", "interpreter bob"])
+    eve = arrive("interpreter eve -l asl --ask")
+    relieve = start_command("desk relieve bob")
+    was_saved = at_each_operation(
+      () => finish(relieve),
+      () => {
+        scenarios.wait(5s)
+        scenarios.read_file("desk/board.json")?.contains(`"handover"`) == true
+      },
+    )
+
+    scenarios.wait(if was_saved { 24s } else { 29s })
+    accepted(["confirm eve 2"])
+  })
+}

@@ -148,12 +148,13 @@ fn Waiter.move_to(edit self, standing: Standing, seen: Board) {
   if standing != @standing and @profile.asks { io.write_stdout(news(@standing, standing, seen)) }
   @standing = standing
   deadline = @lookout.deadline()
-  @lookout.watch(match standing {
+  offers: List<Match> = match standing {
     :offered(id) => [seen.find(id)]
     :queued => seen.offers_ahead_of(@profile.name)
     :away(_) | :matched(_) => []
-  })
+  }
 
+  @lookout.watch(offers, seen)
   if @lookout.deadline() != deadline { @lapse_ticket = none }
 }
 
