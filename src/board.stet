@@ -809,6 +809,7 @@ pub fn Board.drop_dead(edit self, alive: Set<WaiterId>) {
     identical(@finished.get(id), found) or not any_alive(found, alive)
   }
 
+  claim every id, found in @finished { identical((old @finished).get(id), found) }
   claim every id, trail in old @followers { not alive.has(id) or @followers.get(id) == trail }
 
   @waiting.retain((_, post) => alive.has(post.waiter))
