@@ -1,8 +1,8 @@
 # Notes
 
 ## Open questions about the spec
-- **May a follower ever hold the folder's lock?** Freezing one should affect nobody, but `follow` has to take effect in order, and offers have to lapse. So it takes one turn before it prints anything, and another only to lapse an offer that no waiter has lapsed. Frozen in one of those turns, it holds the lock as any process would. The alternative is a `follow` that may overtake earlier commands, and an offer to a frozen newcomer that stays open until another interpreter comes.
-- **May a handover keep a conflict that an earlier version missed?** If such a session has ann, who excluded jose, with josé and bob, then rule 2 outranks the ticket, and bob isn't relieved until josé has been. `status` says so. The alternative is to let the old conflict stand in the new session.
+- **May a session with one interpreter be corrected to more than 60 minutes?** Rule 3 outranks the ticket, so `length` refuses, and the record keeps a length that's too short to bill from. The alternatives are to let one interpreter work a long appointment, or to add a way for a second to join a session.
+- **Does an interpreter's yes hold for another length?** One who posted with `--ask` answers for the length that the offer showed, so by rules 3 and 10 `length` calls that offer off, and a new one is made. If it's an offer of relief, the follower of anyone who has to confirm it prints those lines, though followers print nothing for the change itself. The alternative is to keep the offer, and give the interpreter a length that they never saw.
 
 ## Rules that must always hold
 1. Nobody is in two sessions, or has two offers, at once.
@@ -15,10 +15,14 @@
 8. Nobody who is waiting loses their place because a write failed.
 9. Relief never leaves a caller short of an interpreter, whoever declines, dies or doesn't answer, and wherever a crash falls.
 10. A handover keeps every promise of a first match: nobody is in two sessions or has two offers, no requirement, conflict or confirmation is skipped, nobody's turn is taken, and all get the same record.
+11. Changing a length never costs anyone their place, and never ends a session.
 
 ## Other rules
 - A long appointment is one of more than 60 minutes. Its two interpreters take turns, so each has to cover every language and specialty, and they mustn't be in conflict with each other.
 - A long appointment can wait forever. A lone interpreter isn't held back until a second one comes, and interpreters who arrive together are matched one at a time, so four of them go to four short calls that are behind a long one.
+- A session that's shortened to 60 minutes or less keeps both its interpreters, through handovers too, and can be made long again.
+- An open offer takes its caller's new length, and keeps its id, its confirmations and its deadline. But it's called off if it has a waiting interpreter with `--ask`, or if it's a first offer and the new length needs another number of interpreters. Its parties are then matched afresh from their places, so an earlier caller who has since become free goes first.
+- A waiter prints the length that its session started with, however late it wakes, and so does a follower for each handover. `record`, and a follower's first line, give the length as it stands.
 - A session is over only when somebody says so, or at a handover. It never times out, and nor does a request for relief.
 - When a partner cancels a session that has started, a place is kept until its owner posts again or cancels, however long that takes. Only `follow` tells them of the cancel, and later callers are served until the service starts their process again.
 - Names of people, languages and specialties ignore case, extra spaces, invisible characters such as a zero-width space, full and half widths, and which dash or apostrophe was typed. Turkish ı and İ count as i. They're printed in lower case, in the plain spelling. They can't have control characters, commas or semicolons, including Arabic, Chinese and Japanese ones. A name is one person, whichever role it's posted in.
@@ -28,6 +32,7 @@
 - An exclusion names one person, and works in both directions. It can't name an organization. One that matches nobody gives no warning, since that person may post later.
 - An exclusion doesn't ignore the Greek iota subscript, U+0345, since ignoring case has already made it the letter ι. So ᾳ is excluded by ᾳ or αι, and not by α.
 - A session that an earlier version started stands, even if an exclusion would rule it out today. An offer of that kind is called off, and its parties keep their places.
+- A handover doesn't keep a conflict that an earlier version missed. If such a session has ann, who excluded jose, with josé and bob, then bob isn't relieved until josé has been. `status` says so.
 - An offer's time runs from when its parties' processes first see it, which they do within a moment of its being saved, even if the lock is held. It can't lapse while all of them are frozen. But an offer of relief can: its time runs from when it was saved, and the leaver's `--answer-within` doesn't count.
 - A process confirms by itself only once the offer has been made, so a command that was already waiting for the lock comes first. `status` takes no turn, and doesn't list a post that's still waiting for one.
 - A process that was passed while it was frozen goes to the head of the line when it's continued. What was done meanwhile stands.
@@ -43,6 +48,7 @@
 - If the caller or a colleague declines an offer of relief, only the newcomer is ruled out, for the rest of the appointment, even after posting again. A newcomer who declines isn't offered that caller during that wait. A caller who posts again after a cancel starts afresh.
 - A pause lasts until each silent party has been resumed, even if the requests are withdrawn and made again. `resume` for anyone else in a session exits with 4. A follower that starts during its person's pause prints `offer_missed` after the record.
 - An interpreter who has asked for relief is still a colleague who stays, in the other's offer. A request that's withdrawn and made again goes behind the other's.
+- A follower takes one turn before it prints anything, and another only to lapse an offer that no waiter has lapsed. Frozen in one of those turns, it holds the folder's lock as any process would.
 - A follower prints `offer_closed` a moment after the newcomer dies, without a turn. If a very slow turn was already saving the last confirmation, the record still follows.
 - A follower that was frozen doesn't print offers that opened and closed meanwhile. One that the folder no longer knows, as when the board was removed, exits with 1.
 - The shared folder is never created, so that a mistyped path doesn't start a second queue.
