@@ -1,12 +1,12 @@
 // Everything that the processes share: who is waiting, and the offers and sessions among them. It
 // knows nothing about files or processes, so its rules can be proved.
-part fairness, following, handover
+part fairness, following, handover, length
 
 import json { Json }
 import time
 import ./matching { Parties, can_be_served, has_waited_longest, heeds_exclusions, is_sound }
 import ./names { Name }
-import ./posts { Post, Profile, WaiterId }
+import ./posts { Minutes, Post, Profile, WaiterId }
 import ./relief { Handover, Relief, Request, can_be_relieved, is_requested }
 import ./trails { Ending, Trail, has_moved_on }
 
@@ -163,15 +163,16 @@ pub type Board {
     }
   }
   // Nobody loses their place but by starting a session, leaving or dying. Those methods say who.
-  claim every method except [confirm, withdraw, cancel, drop_dead] {
+  // set_length changes a profile, so it claims this in its own words.
+  claim every method except [confirm, withdraw, cancel, drop_dead, set_length] {
     keeps_places(old @waiting, @waiting)
   }
   // Nobody gets a place but by joining.
   claim every method except [join] {
     every name, _ in @waiting { (old @waiting).has(name) }
   }
-  // Nobody is passed over, or freed from that, but by these three. They say who.
-  claim every method except [decline, lapse, resume] {
+  // Nobody is passed over, or freed from that, but by the first three. They say who.
+  claim every method except [decline, lapse, resume, set_length] {
     every name, post in old @waiting { not @waiting.has(name) or @waiting.get(name) == post }
   }
   // A kept place stays until its owner posts or cancels.
@@ -200,11 +201,12 @@ pub type Board {
     drop_conflicts,
     end_session,
     stay,
+    set_length,
   ] {
     every id, found in old @matches { found.started is not none or @matches.has(id) }
   }
-  // Nothing but a confirmation changes an offer.
-  claim every method except [confirm] {
+  // Nothing but a confirmation or a new length changes an offer.
+  claim every method except [confirm, set_length] {
     every id, found in old @matches { not @matches.has(id) or identical(@matches.get(id), found) }
   }
   // An id is never used again, so a late answer can't count for a newer offer.
@@ -229,6 +231,7 @@ pub type Refusal =
   | not_waiting(Name)
   | not_in_session(Name)
   | not_interpreting(Name)
+  | not_caller(Name)
   | no_request(Name)
   | unknown(Name)
 

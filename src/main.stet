@@ -29,6 +29,7 @@ type Command =
   | resume(name: TypedName)  // take offers again, after leaving one unanswered
   | cancel(name: TypedName)  // cancel a wait or a session. Partners keep their places
   | end(session: Int)  // end a session, so that its parties can post again
+  | length(name: TypedName, minutes: Minutes)  // correct the length of a caller's appointment
   | relieve(name: TypedName)  // ask for a replacement for an interpreter in a session
   | stay(name: TypedName)  // withdraw a request for relief
   | follow(name: TypedName)  // print each record of someone's appointment, until their part is over
@@ -204,6 +205,7 @@ fn run(desk: Folder, command: Command) -> u8 {
     :decline(name, id) => change(desk, (edit board) => board.decline(name_of(name), id))
     :resume(name) => change(desk, (edit board) => board.resume(name_of(name)))
     :cancel(name) => change(desk, (edit board) => board.cancel(name_of(name)))
+    :length(name, minutes) => change(desk, (edit board) => board.set_length(name_of(name), minutes))
     :relieve(name) => {
       sent = Clock.now()
       change(desk, (edit board) => board.relieve(name_of(name), sent))
@@ -228,6 +230,7 @@ fn explain(refusal: Refusal) -> Text {
     :not_waiting(name) => "{name} isn't waiting"
     :not_in_session(name) => "{name} isn't in a session"
     :not_interpreting(name) => "{name} isn't an interpreter in a session"
+    :not_caller(name) => "{name} is an interpreter, and only a caller has a length"
     :no_request(name) => "{name} hasn't asked for relief"
     :unknown(name) => "{name} isn't waiting or in a session"
   }

@@ -96,7 +96,7 @@ test "every kind of semicolon is refused wherever a name is typed" with scenario
   with_desk(() => {
     for mark in ";\u{37e}\u{61b}\u{1364}\u{204f}\u{2e35}\u{a6f6}\u{fe14}\u{fe54}\u{ff1b}".chars {
       typed = "\"dan{mark}eve\""
-      var commands: List<Text> = ["confirm {typed} 1", "decline {typed} 1"]
+      var commands: List<Text> = ["confirm {typed} 1", "decline {typed} 1", "length {typed} 1"]
       for command in ["resume", "cancel", "record", "relieve", "stay", "follow"] {
         commands.push("{command} {typed}")
       }
@@ -1848,5 +1848,88 @@ test "an offer of relief gets its full time once it's saved, however slow that w
 
     scenarios.wait(if was_saved { 24s } else { 29s })
     accepted(["confirm eve 2"])
+  })
+}
+
+// Returns the length in each line that has one, of those that it has printed.
+fn lengths(process: HostProcess) -> List<Int> {
+  process.stdout()
+    .lines()
+    .filter(line => line.contains(`"minutes":`))
+    .map(line => json.parse(line).at("minutes").int())
+}
+
+test "a waiting caller with a new length keeps her place and her wait" with scenarios {
+  with_desk(() => {
+    (ann, cy) = (arrive("caller ann -l asl"), arrive("caller cy -l asl"))
+    accepted(["length ann 45"])
+    expect headings()
+      == ["caller ann (asl; 45 min) has waited 0m 3s", "caller cy (asl; 30 min) has waited 0m 2s"]
+    expect_session([ann, arrive("interpreter bob -l asl")], "ann", "bob")
+    expect told(ann) == "session 1" and lengths(ann) == [45] and cy.exit_code() is none
+  })
+}
+
+test "a long appointment that's made short gets the interpreter who is free" with scenarios {
+  with_desk(() => {
+    parties = [arrive("caller ann -l asl --minutes 61"), arrive("interpreter bob -l asl")]
+    expect meet("length bob 45") == refusal("bob is an interpreter, and only a caller has a length")
+    accepted(["length ann 60"])
+    expect_session(parties, "ann", "bob")
+  })
+}
+
+test "an offer takes a new length, so its caller keeps her interpreter" with scenarios {
+  with_desk(() => {
+    cy = arrive("caller cy -l asl --minutes 90")
+    (ann, bob) = (arrive("caller ann -l asl --ask"), arrive("interpreter bob -l asl"))
+    accepted(["length cy 30", "length ann 45", "confirm ann 1"])
+    expect_session([ann, bob], "ann", "bob")
+    expect told(ann) == "offer 1, session 1" and lengths(bob) == [45] and cy.exit_code() is none
+  })
+}
+
+test "an interpreter who was asked about one length is asked again about another" with scenarios {
+  with_desk(() => {
+    (ann, bob) = (arrive("caller ann -l asl --ask"), arrive("interpreter bob -l asl --ask"))
+    _ = arrive("caller cy -l asl")
+    accepted(["confirm {each("ann", "bob")} 1", "length ann 30"])
+    expect told(bob) == "offer 1"
+    accepted(["length ann 45"])
+    expect meet("confirm bob 1") == refusal("offer 1 isn't open to bob")
+    accepted(["confirm ann 2"])
+    expect told(bob) == "offer 1, offer_closed 1, offer 2"
+    accepted(["confirm bob 2"])
+    expect_session([ann, bob], "ann", "bob")
+    expect lengths(bob) == [30, 45, 45]
+  })
+}
+
+test "an offer is called off if the new length needs another number of interpreters"
+    with scenarios {
+  with_desk(() => {
+    (ann, bob) = (arrive("caller ann -l asl --ask"), arrive("interpreter bob -l asl"))
+    accepted(["length ann 61"])
+    expect told(ann) == "offer 1, offer_closed 1" and meet("confirm ann 1").exit_code == 4
+    dan = arrive("interpreter dan -l asl")
+    expect last_line(ann.stdout()).contains(`"id":2,"caller":"ann","interpreters":["bob","dan"],`)
+
+    cy = arrive("caller cy -l asl")
+    accepted(["length ann 60", "confirm ann 3"])
+    expect_session([ann, bob], "ann", "bob")
+    expect_session([cy, dan], "cy", "dan")
+    expect lengths(ann) == [30, 61, 60, 60]
+  })
+}
+
+test "a new length gives no more time to answer, and doesn't resume its caller" with scenarios {
+  with_desk(() => {
+    ann = arrive("caller ann -l asl --ask")
+    _ = arrive("interpreter bob -l asl")
+    scenarios.wait(28s)
+    accepted(["length ann 45"])
+    scenarios.wait(1s)
+    accepted(["length ann 50"])
+    expect told(ann) == "offer 1, offer_closed 1, offer_missed 1"
   })
 }

@@ -29,7 +29,6 @@ data Over { id: Int, why: Ending }
 
 fn terms_of(found: Match) -> Terms {
   caller = found.parties.caller.profile
-  :caller(minutes) = caller.role else panic("a match on the board has a caller")
   Terms {
     id: found.id,
     started: found.started,
@@ -37,7 +36,7 @@ fn terms_of(found: Match) -> Terms {
     interpreters: found.parties.interpreters.map(post => post.name()),
     languages: caller.languages,
     specialties: caller.specialties,
-    minutes,
+    minutes: found.minutes(),
     replaces: found.handover?.replaces,
   }
 }

@@ -43,10 +43,14 @@ pub fn Post.names(self) -> List<Name> {
 
 const longest_alone_minutes = 60
 
+pub fn team_size_for(minutes: Minutes) -> Int {
+  if minutes > longest_alone_minutes { 2 } else { 1 }
+}
+
 // Returns how many interpreters this person needs.
 pub fn Post.team_size(self) -> Int {
   match @profile.role {
-    :caller(minutes) => if minutes > longest_alone_minutes { 2 } else { 1 }
+    :caller(minutes) => team_size_for(minutes)
     :interpreter => 0
   }
 }
