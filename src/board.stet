@@ -6,7 +6,7 @@ import json { Json }
 import time
 import ./matching { Parties, can_be_served, has_waited_longest, heeds_exclusions, is_sound }
 import ./names { Name }
-import ./posts { Minutes, Post, Profile, WaiterId }
+import ./posts { Minutes, Post, Profile, Role, WaiterId }
 import ./relief { Handover, Relief, Request, can_be_relieved, is_requested }
 import ./trails { Ending, Trail, has_moved_on }
 
@@ -18,6 +18,8 @@ pub data Match {
   started: Moment? = none,
   // This is none for an appointment's first match.
   handover: Handover? = none,
+  // This is none unless the length has been corrected since the session started.
+  minutes_at_start: Minutes? = none,
 }
 
 pub fn Match.is_session(self) -> Bool { @started is not none }
@@ -96,6 +98,9 @@ pub type Board {
   // Every match has a full team, with the right languages and specialties, and no party has
   // excluded another's exact name. Accents are left to make_offers and drop_conflicts.
   claim every _, found in @matches { is_sound(found.parties) }
+  // A team suits the length that it started with too, and had no spare unless it took over.
+  claim every _, found in @matches { suits_first_length(found) }
+  claim every _, found in @finished { suits_first_length(found) }
   // Nobody interprets for themselves.
   claim every _, found in @matches {
     every member in found.parties.interpreters {
@@ -132,12 +137,12 @@ pub type Board {
   }
   // Every record that a follower is owed can be had.
   claim every _, trail in @followers { is_on_record(trail, @matches, @finished) }
-  // A session stays exactly as it is until someone ends or cancels it, or confirms its handover.
-  claim every method except [end_session, cancel, confirm] {
+  // A session stays exactly as it is until it's ended, canceled, handed over or given a new length.
+  claim every method except [end_session, cancel, confirm, set_length] {
     every id, found in old @matches { found.started is none or identical(@matches.get(id), found) }
   }
   // So no caller is left short. Each is still in a session, and every session has a full team.
-  claim every method except [end_session, cancel] {
+  claim every method except [end_session, cancel, set_length] {
     every _, was in old @matches {
       was.started is none or any _, now in @matches {
         now.started is not none and now.parties.caller == was.parties.caller
@@ -232,6 +237,7 @@ pub type Refusal =
   | not_in_session(Name)
   | not_interpreting(Name)
   | not_caller(Name)
+  | too_long(session: Int)
   | no_request(Name)
   | unknown(Name)
 
@@ -874,7 +880,10 @@ spec fn all_confirmed(found: Match) -> Bool {
 
 // A match that anyone may be given a record of.
 pub spec fn is_real(found: Match) -> Bool {
-  found.started is not none and all_confirmed(found) and is_sound(found.parties)
+  found.started is not none
+    and all_confirmed(found)
+    and is_sound(found.parties)
+    and suits_first_length(found)
 }
 
 pub spec fn has_waiter(found: Match, waiter: WaiterId) -> Bool {
@@ -990,6 +999,7 @@ spec fn can_be_added(offer: Match, board: Board) -> Bool {
   offer.id == board.last_id + 1
     and offer.started is none
     and is_sound(parties)
+    and suits_first_length(offer)
     and heeds_exclusions(parties)
     and presumes_rightly(offer)
     and all_queued(offer, board.waiting)

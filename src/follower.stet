@@ -69,7 +69,9 @@ fn Follower.report(edit self, trail: Trail, seen: Board) {
   }
 
   for id in trail.sessions()[@records_printed..] {
-    output.print_record(@desk, seen.record(id))
+    // The first is the record as it stands, and each later one is what its newcomer was given.
+    session = seen.record(id)
+    output.print_record(@desk, if @records_printed == 0 { session } else { session.as_started() })
     @records_printed += 1
   }
 

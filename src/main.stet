@@ -166,7 +166,7 @@ fn wait(desk: Folder, name: TypedName, role: Role, posting: Posting) -> u8 {
     }
 
     session = found else return false
-    deliver_record(desk, session)
+    deliver_record(desk, session.as_started())
     true
   })
 
@@ -179,6 +179,13 @@ fn change<E>(desk: Folder, step: fn(edit Board) fails E) -> u8 {
   _ = desk.take_turn(step)
   desk.make_durable()  // A repeated command saves nothing, and the first may have been cut short.
   0
+}
+
+fn correct_length(desk: Folder, name: Name, minutes: Minutes) -> u8 {
+  change(desk, (edit board) => board.set_length(name, minutes)) catch Refusal(refusal) {
+    if refusal is :too_long(_) { desk.make_durable() }  // It reports a session.
+    fail refusal
+  }
 }
 
 // For a party whose process died after it had confirmed.
@@ -205,7 +212,7 @@ fn run(desk: Folder, command: Command) -> u8 {
     :decline(name, id) => change(desk, (edit board) => board.decline(name_of(name), id))
     :resume(name) => change(desk, (edit board) => board.resume(name_of(name)))
     :cancel(name) => change(desk, (edit board) => board.cancel(name_of(name)))
-    :length(name, minutes) => change(desk, (edit board) => board.set_length(name_of(name), minutes))
+    :length(name, minutes) => correct_length(desk, name_of(name), minutes)
     :relieve(name) => {
       sent = Clock.now()
       change(desk, (edit board) => board.relieve(name_of(name), sent))
@@ -231,6 +238,7 @@ fn explain(refusal: Refusal) -> Text {
     :not_in_session(name) => "{name} isn't in a session"
     :not_interpreting(name) => "{name} isn't an interpreter in a session"
     :not_caller(name) => "{name} is an interpreter, and only a caller has a length"
+    :too_long(id) => "that length needs two interpreters, and session {id} has one"
     :no_request(name) => "{name} hasn't asked for relief"
     :unknown(name) => "{name} isn't waiting or in a session"
   }

@@ -24,6 +24,7 @@ pub fn next_parties(free: [Post]) -> Parties? {
   claim (result is none) == (every post in free { not can_be_served(post, free) })
   claim if result is some(parties) {
     is_sound(parties)
+      and has_no_spare(parties.caller, parties.interpreters)
       and heeds_exclusions(parties)
       and free.has(parties.caller)
       and every member in parties.interpreters { free.has(member) }
@@ -49,6 +50,7 @@ pub fn find_team(caller: Post, free: [Post]) -> List<Post>? {
   claim (result is not none) == can_be_served(caller, free)
   claim if result is some(team) {
     is_full_team(caller, team)
+      and has_no_spare(caller, team)
       and are_clear(caller, team)
       and every member in team { free.has(member) }
   }
@@ -92,13 +94,18 @@ pub spec fn is_full_team(caller: Post, team: [Post]) -> Bool {
       and posts.suits_but_for_conflicts(caller, member)
       and no_exact_conflict(caller, member)
   })
-    and if minutes <= 60 {
-      team.size == 1
+    and if team.size == 1 {
+      minutes <= 60
     } else {
       team.size == 2
         and team[0].profile.name != team[1].profile.name
         and no_exact_conflict(team[0], team[1])
     }
+}
+
+// This holds for a first match as it's made. A session that's shortened keeps both interpreters.
+pub spec fn has_no_spare(caller: Post, team: [Post]) -> Bool {
+  team.size == 1 or (caller.profile.role is :caller(minutes) and minutes > 60)
 }
 
 // This holds for every match. One that an earlier version made may not heed exclusions as well.
