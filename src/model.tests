@@ -2,7 +2,7 @@
 import json
 import random
 import ./board { Board }
-import ./posts { Profile }
+import ./posts { Minutes, Profile }
 import ./samples { caller, interpreter, noon, waiter }
 import ./status
 import ./trails { Ending }
@@ -22,15 +22,28 @@ fn cast() -> List<Profile> {
 
 // People are positions in the cast. These are each caller's possible teams, worked out by hand.
 const teams: List<List<List<Int>>> = [
-  [[4, 5], [4, 6], [4, 7], [5, 7], [6, 7]],
+  [[4], [5], [6], [7], [4, 5], [4, 6], [4, 7], [5, 7], [6, 7]],
   [[4]],
   [[6]],
-  [[4], [5], [7]],
+  [[4], [5], [7], [4, 5], [4, 7], [5, 7]],
 ]
 
 const never_asked = [3, 7]
+const new_lengths: List<Minutes> = [30, 60, 61, 90]
 
-type Step = join | confirm | decline | cancel | die | lapse | resume | end | relieve | stay | follow
+type Step =
+  | join
+  | confirm
+  | decline
+  | cancel
+  | die
+  | lapse
+  | resume
+  | end
+  | relieve
+  | stay
+  | follow
+  | length
 
 data Group { id: Int, people: List<Int>, agreed: Set<Int> = Set(), swap: Swap? = none }
 
@@ -53,6 +66,18 @@ data Model {
   offers_made: Int = 0,
   appointments: Map<Int, Appointment> = Map(),
   diaries: Map<Int, Diary> = Map(),
+  // Each caller's length now, and the one that each session started with.
+  lengths: Map<Int, Minutes> = Map(),
+  first_lengths: Map<Int, Minutes> = Map(),
+}
+
+fn needed_for(minutes: Minutes) -> Int {
+  if minutes > 60 { 2 } else { 1 }
+}
+
+fn Model.profile(self, people: [Profile], who: Int) -> Profile {
+  minutes = @lengths.get(who) else return people[who]
+  Profile { ..people[who], role: :caller(minutes) }
 }
 
 fn Model.group_of(self, who: Int) -> Group? { @groups.first_where(group => group.people.has(who)) }
@@ -81,6 +106,7 @@ fn Model.close_diaries(edit self, people: [Int], why: Ending) {
 
 fn Model.start(edit self, session: Group) {
   @present.retain(other => not session.people.has(other))
+  @first_lengths[session.id] = @lengths[session.people[0]]
   swap = session.swap else {
     @appointments[session.people[0]] = Appointment {}
     return
@@ -101,12 +127,29 @@ fn Model.leave(edit self, who: Int) {
   @line.retain(other => other != who)
 }
 
-fn Model.apply(edit self, step: Step, who: Int) {
+fn Model.set_length(edit self, who: Int, minutes: Minutes) {
+  session = @session_of(who)
+  if who >= teams.size or (session is none and not @present.has(who)) { return }
+  if minutes == @lengths[who] or (minutes > 60 and session?.people.size == 2) { return }
+  @lengths[who] = minutes
+  offer = @offer_of(who) else return
+  team = offer.people[1..]
+  stands = if offer.swap is some(swap) {
+    never_asked.has(swap.newcomer)
+  } else {
+    team.size == needed_for(minutes) and team.all(member => never_asked.has(member))
+  }
+
+  if not stands { @call_off(offer) }
+}
+
+fn Model.apply(edit self, step: Step, who: Int, minutes: Minutes) {
   session = @session_of(who)
   offer = @offer_of(who)
   match step {
     :join => if session is none and @present.add(who) {
       @line.push_unique(who)
+      if cast()[who].role is :caller(booked) { @lengths[who] = booked }
       @away.swap_remove(who)
       @refusals.retain(pair => pair.0 != who)
     }
@@ -161,6 +204,7 @@ fn Model.apply(edit self, step: Step, who: Int) {
       if @offer_of(own.people[0]) is some(open) and open.swap?.leaver == who { @call_off(open) }
     }
     :follow => if session is some(own) { @diaries[who] = Diary { sessions: [own.id] } }
+    :length => @set_length(who, minutes)
   }
 
   @make_offers()
@@ -194,6 +238,7 @@ fn Model.make_offers(edit self) {
     if @session_of(who) is some(session) and @offer_of(who) is none { @offer_relief(session) }
     if not @is_free(who) { continue }
     possible = teams[who]
+      .filter(team => team.size == needed_for(@lengths[who]))
       .filter(team => team.all(member => @is_available(member, who)))
       .map(team => @line.filter(member => team.has(member)))
     best = possible.min_by(team => team.map(member => @line.find(member) else panic("in line")))
@@ -203,7 +248,7 @@ fn Model.make_offers(edit self) {
   }
 }
 
-fn apply_to(edit real: Board, step: Step, profile: Profile, turn: Int) {
+fn apply_to(edit real: Board, step: Step, profile: Profile, minutes: Minutes, turn: Int) {
   name = profile.name
   ids = real.matches.values().filter(found => found.parties.has(name)).map(found => found.id)
   id = ids.max() else 0
@@ -224,6 +269,7 @@ fn apply_to(edit real: Board, step: Step, profile: Profile, turn: Int) {
     :relieve => real.relieve(name, noon)
     :stay => real.stay(name)
     :follow => real.follow(name, waiter("{name}"))
+    :length => real.set_length(name, minutes)
   }
 }
 
@@ -252,18 +298,27 @@ fn compare_with_model(steps: [Step], actors: [Int]) -> Map<Int, Bool> {
   for turn in 0..1500 {
     step = steps[rng.below(steps.size)]
     who = actors[rng.below(actors.size)]
-    apply_to(edit real, step, people[who], turn) catch board.Refusal(_) {}
+    minutes = new_lengths[rng.below(new_lengths.size)]
+    apply_to(edit real, step, people[who], minutes, turn) catch board.Refusal(_) {}
     real.make_offers()
-    model.apply(step, who)
+    model.apply(step, who, minutes)
 
     expect real.matches
         .map(
           (id, found) => (id, found.is_session(), found.parties.posts().map(post => post.profile))
         )
         .sorted_by(row => row.0)
-      == model.groups.map(group => (group.id, group.is_real(), group.people.map(at => people[at])))
+      == model.groups.map(
+        group => (group.id, group.is_real(), group.people.map(at => model.profile(people, at)))
+      )
     expect real.waiting.values().sorted_by(post => post.place).map(post => post.profile)
-      == model.line.filter(at => model.present.has(at)).map(at => people[at])
+      == model.line.filter(at => model.present.has(at)).map(at => model.profile(people, at))
+    for id, found in real.matches {
+      if found.is_session() {
+        expect found.as_started().minutes() == model.first_lengths[id]
+      }
+    }
+
     expect real.followers.values().map(trail => Diary {
       sessions: trail.sessions().map(id => real.record(id).id),
       ending: trail.ending,
@@ -304,4 +359,11 @@ test "the board agrees with a plain queue when relief is common" {
 
   // Cat and Fay are left out, since each has only one possible interpreter.
   expect compare_with_model(steps + Step.all, [0, 3, 4, 5, 6, 7]).values().has(true)
+}
+
+test "the board agrees with a plain queue when lengths often change" {
+  set_time_limit(120s)
+  steps = List.filled(10, Step.join) + List.filled(20, Step.confirm) + List.filled(6, Step.relieve)
+  steps_with_lengths = steps + List.filled(15, Step.length) + Step.all
+  expect compare_with_model(steps_with_lengths, [0, 3, 4, 5, 6, 7]).size >= 3
 }
