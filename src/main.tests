@@ -2067,3 +2067,72 @@ test "a slow waiter or follower prints the same record as the others, whatever t
     expect lengths(following) == [30, 45]
   })
 }
+
+test "new lengths take effect in order, though the lock is held" with scenarios {
+  with_desk(() => {
+    first_session(["caller ann", "interpreter bob"])
+    lock = hold_lock()
+    commands = [
+      "length ann 40", "record ann", "length ann 50", "length ann 45", "record bob", "end 1",
+      "length ann 55",
+    ]
+    sent = commands.map(command => arrive(command))
+    _ = take lock
+    expect sent.map(process => process.wait_for_exit(2s) else -1) == [0, 0, 0, 0, 0, 0, 4]
+    expect sent.flat_map(process => lengths(process)) == [40, 45]
+  })
+}
+
+test "a length that can't be saved changes nothing" with scenarios {
+  with_desk(() => {
+    first_session(["caller ann", "interpreter bob"])
+    (cy, dan) = (arrive("caller cy -l asl"), arrive("interpreter dan -l asl --ask"))
+    fail_writes(each(WriteFailure.all))
+    for who in ["ann", "cy"] { expect meet("length {who} 45").exit_code == 1 }
+    fail_writes(none)
+    accepted(["confirm dan 2"])
+    expect_session([cy, dan], "cy", "dan")
+    expect lengths(cy) == [30] and lengths(arrive("record ann")) == [30]
+  })
+}
+
+test "wherever a long length meets the last confirmation, exactly one of them counts"
+    with scenarios {
+  set_time_limit(120s)
+  with_desk(() => {
+    Handshake { ann, bob, cat } = almost_confirmed()
+    codes = race("confirm ann 1", "length ann 90")
+    if codes.0 == 0 {
+      expect_session([ann, bob, arrive("record ann")], "ann", "bob")
+      expect codes.1 == 4 and lengths(bob) == [30]
+    } else {
+      expect codes == (some(4), some(0)) and headings()[0].starts_with("caller ann (asl; 90 min)")
+      expect_session([cat, bob], "cat", "bob")
+    }
+  })
+}
+
+test "wherever a new length meets a handover, both count, and all print the same record"
+    with scenarios {
+  set_time_limit(120s)
+  with_desk(() => {
+    (ann, _, eve) = almost_handed_over()
+    expect race("confirm ann 2", "length ann 45") == (some(0), some(0))
+    expect told(ann) == "session 1, offer 2, session 2" and told(eve) == "session 2"
+    expect ann.stdout().ends_with(eve.stdout()) and lengths(arrive("record eve")) == [45]
+  })
+}
+
+test "whatever fails as a length is corrected, the session goes on, and one that's accepted stands"
+    with scenarios {
+  set_time_limit(120s)
+  with_desk(() => {
+    first_session(["caller ann", "interpreter bob"])
+    first = saved_record(["ann"])
+    tries = simulate(() => [arrive("length ann 45"), arrive("length ann 45")])
+    scenarios.power_loss()
+    saved = saved_record(["ann", "bob"])
+    expect saved == with_minutes(first, 30, 45)
+      or (saved == first and tries.all(process => process.exit_code() != 0))
+  })
+}
