@@ -142,6 +142,7 @@ pub type Board {
     every id, found in old @matches { found.started is none or identical(@matches.get(id), found) }
   }
   // So no caller is left short. Each is still in a session, and every session has a full team.
+  // set_length changes the caller's post, so it claims this in its own words.
   claim every method except [end_session, cancel, set_length] {
     every _, was in old @matches {
       was.started is none or any _, now in @matches {
@@ -547,6 +548,7 @@ pub fn Board.confirm(edit self, name: Name, id: Int, now: Moment) {
     (old @matches).get(other_id) is some(was)
       and found.parties == was.parties
       and found.handover == was.handover
+      and found.minutes_at_start == was.minutes_at_start
       and every who in found.confirmed {
         was.confirmed.has(who) or (who == name and other_id == id)
       }
