@@ -2136,3 +2136,28 @@ test "whatever fails as a length is corrected, the session goes on, and one that
       or (saved == first and tries.all(process => process.exit_code() != 0))
   })
 }
+
+test "a newcomer is told to come when the leaver is told to go, though the lock is held"
+    with scenarios {
+  with_desk(() => {
+    (_, bob, eve) = almost_handed_over()
+    eve.signal(:stop)
+    expect meet("confirm ann 2") == CommandResult {}
+    _lock = hold_lock()
+    eve.signal(:cont)
+    expect_session([eve], "ann", "eve")
+    expect told(eve) == "session 2" and eve.stdout().contains(`"replaces":1`)
+    expect_over(bob, 1, "relieved")
+  })
+}
+
+test "a party to a first match prints its record, though the lock is held" with scenarios {
+  with_desk(() => {
+    (ann, bob) = (arrive("caller ann -l asl --ask"), arrive("interpreter bob -l asl"))
+    bob.signal(:stop)
+    accepted(["confirm ann 1"])
+    _lock = hold_lock()
+    bob.signal(:cont)
+    expect_session([ann, bob], "ann", "bob")
+  })
+}
