@@ -536,17 +536,19 @@ test "a new offer gets its full time, though the one before it is overdue" with 
   })
 }
 
+// A turn that's killed before it saves leaves bells like these.
+fn ring_every_bell() {
+  for id in scenarios.main_host().run_function(() => io.list_names("desk/waiters")) {
+    write_file("desk/waiters/{id}/bell", "")
+  }
+}
+
 test "an offer lapses on time, though its parties were woken for nothing" with scenarios {
   with_desk(() => {
     ann = arrive("caller ann -l asl --ask")
     _ = arrive("interpreter bob -l asl")
     scenarios.wait(20s)
-
-    // A turn that's killed before it saves leaves bells like these.
-    for id in scenarios.main_host().run_function(() => io.list_names("desk/waiters")) {
-      write_file("desk/waiters/{id}/bell", "")
-    }
-
+    ring_every_bell()
     scenarios.wait(10s)
     expect last_line(ann.stdout()) == `{"type":"offer_missed","id":1}`
   })
@@ -2159,5 +2161,61 @@ test "a party to a first match prints its record, though the lock is held" with 
     _lock = hold_lock()
     bob.signal(:cont)
     expect_session([ann, bob], "ann", "bob")
+  })
+}
+
+// Returns the id of an offer that lacks only Ann's confirmation, and the waiters who are in it.
+fn lacking_only_ann() -> (Int, List<HostProcess>) {
+  (id, minutes) = each((1, 30), (1, 90), (2, 30))
+  var parties = List<HostProcess>()
+  if id == 1 {
+    parties.push(arrive("caller ann -l asl --ask --minutes {minutes}"))
+    if minutes == 90 { parties.push(arrive("interpreter bob -l asl")) }
+  } else {
+    first_session(["caller ann --ask", "interpreter bob"])
+    accepted(["relieve bob"])
+  }
+
+  parties.push(arrive("interpreter eve -l asl{each("", " --ask")}"))
+  accepted(["confirm eve {id}"])
+  (id, parties)
+}
+
+test "wherever the last confirmation is frozen, all have the record once the session is saved"
+    with scenarios {
+  set_time_limit(120s)
+  run_as_written()
+  with_desk(() => {
+    (id, parties) = lacking_only_ann()
+    confirm = start_command("desk confirm ann {id}")
+    delay = each(0..=30) * 2ms
+    scenarios.wait(delay)
+    confirm.signal(:stop)
+    scenarios.wait(1s)
+    if delay == 60ms { expect confirm.exit_code() == 0 }  // So no moment was left out.
+
+    have_records = parties.map(party => party.exit_code() == 0 and has_record(party))
+    has_started = sessions().any(line => line.starts_with("session {id}:"))
+    expect have_records == parties.map(_ => has_started)
+  })
+}
+
+test "whatever a party is in line for, it leaves with its record when its session starts"
+    with scenarios {
+  with_desk(() => {
+    (id, parties) = lacking_only_ann()
+    lock = hold_lock()
+    confirm = arrive("confirm ann {id}")
+    if each(false, true) { ring_every_bell() }
+    if each(false, true) { parties[0].signal(:term) }
+    scenarios.wait(500ms)
+
+    for party in parties { party.signal(:stop) }  // So only the confirmation gets a turn.
+    _ = take lock
+    expect confirm.wait_for_exit(1s) == 0
+    _lock = hold_lock()
+    for party in parties { party.signal(:cont) }
+    for party in parties { expect party.wait_for_exit(1s) == 0 and has_record(party) }
+    expect record_of(parties)?.contains("\"id\":{id},") == true
   })
 }
