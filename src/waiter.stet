@@ -99,7 +99,7 @@ fn Waiter.take_turn(edit self, woke: Uptime) -> Board {
   is_for_others = @standing is :queued and @lookout.is_due()
   turn = desk.wait_for_turn(sent, () => {
     @keep_up()
-    if is_for_others and @has_nothing_to_do() { fail Forestalled {} }
+    if @standing is :matched(_) or (is_for_others and @has_nothing_to_do()) { fail Forestalled {} }
   })
 
   // Nobody else can ring during this turn, so no ring is lost.
@@ -170,7 +170,7 @@ pub fn news(was: Standing, now: Standing, seen: Board) -> Text {
 
 // Withdraws the post. If the last confirmation got there first, the partners have been promised the
 // session, so it's returned after all. If no turn can be had, exiting withdraws the post too.
-fn Waiter.leave(self) -> Match? {
+fn Waiter.leave(edit self) -> Match? {
   claim if succeeds and result is some(session) {
     is_real(session) and has_waiter(session, @own.id)
   }
@@ -179,8 +179,15 @@ fn Waiter.leave(self) -> Match? {
   @session_on(seen)
 }
 
-fn Waiter.withdraw(self) -> Board {
-  @desk.take_turn((edit board) => {
+fn Waiter.withdraw(edit self) -> Board {
+  desk = copy @desk
+  turn = desk.wait_for_turn(line.now(), () => {
+    if @has_news() and @session_on(desk.load()) is not none { fail Forestalled {} }
+  }) catch Forestalled(_) {
+    return desk.load()
+  }
+
+  turn.make((edit board) => {
     if board.standings().get(@own.id) is some(standing) and standing is not :matched(_) {
       board.withdraw(@profile.name)
     }
