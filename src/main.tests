@@ -2219,3 +2219,25 @@ test "whatever a party is in line for, it leaves with its record when its sessio
     expect record_of(parties)?.contains("\"id\":{id},") == true
   })
 }
+
+test "a new follower shows an offer in time to answer it, though the lock is held" with scenarios {
+  with_desk(() => {
+    first_session(["caller ann --ask --answer-within 5s", "interpreter bob --answer-within 5s"])
+    eve = arrive("interpreter eve -l asl --answer-within 5s")
+    accepted(["relieve bob"])
+    lock = hold_lock()
+    ann = arrive("follow ann")
+    expect told(ann) == "session 1, offer 2"
+
+    scenarios.wait(1.5s)
+    confirm = start_command("desk confirm ann 2")
+    scenarios.wait(4.5s)
+    _ = take lock
+    expect confirm.wait_for_exit(1s) == 0
+    expect_session([eve], "ann", "eve")
+    accepted(["end 2"])
+    expect_over(ann, 2, "ended")
+    expect told(ann) == "session 1, offer 2, session 2, session_over 2"
+    expect ann.stdout().contains(eve.stdout())
+  })
+}
