@@ -2241,3 +2241,71 @@ test "a new follower shows an offer in time to answer it, though the lock is hel
     expect ann.stdout().contains(eve.stdout())
   })
 }
+
+test "whatever is done while a follower is in line, it prints what one that had its turn does"
+    with scenarios {
+  set_time_limit(120s)
+  run_as_written()
+  with_desk(() => {
+    first_session(["caller ann --minutes 90 --ask", "interpreter bob", "interpreter dan"])
+    free = ["eve", "fay", "gus", "hal"].map(who => arrive("interpreter {who} -l asl"))
+    settled = arrive("follow ann")
+    lock = hold_lock()
+    late = arrive("follow ann")
+    _ = take lock
+
+    // It's frozen whenever the lock is free, so it never gets its turn.
+    var rng = random.new(each(0..20))
+    for _ in 0..8 {
+      late.signal(:stop)
+      latest = json.parse(last_line(settled.stdout()))
+      (id, team) = (latest.at("id").int(), latest.at("interpreters").decode<List<Text>>())
+      match if latest.at("type").text() == "offer" { rng.below(4) } else { -1 } {
+        0 | 1 => accepted(["confirm ann {id}"])
+        2 => accepted(["decline ann {id}"])
+        3 => free[id - 2].signal(:kill)
+        else => accepted(["relieve {team[rng.below(2)]}"])
+      }
+
+      scenarios.wait(3s)
+      held = hold_lock()
+      late.signal(:cont)
+      scenarios.wait(2s)
+      expect late.stdout() == settled.stdout()
+      _ = take held
+    }
+
+    accepted(["cancel ann"])
+    expect late.exit_code() == 0 and late.stdout() == settled.stdout()
+  })
+}
+
+test "a follower that's passed in line catches up, but never with another appointment"
+    with scenarios {
+  with_desk(() => {
+    first_session(["caller ann --minutes 90 --ask", "interpreter bob", "interpreter dan"])
+    eve = arrive("interpreter eve -l asl")
+    _ = arrive("interpreter fay -l asl")
+    accepted(["relieve bob", "relieve dan"])
+    lock = hold_lock()
+    ann = arrive("follow ann")
+    ann.signal(:stop)
+    _ = take lock
+
+    // Session 2 is forgotten once Eve has its record.
+    is_remembered = each(true, false)
+    if is_remembered { eve.signal(:stop) }
+    accepted(["confirm ann 2", "confirm ann 3", "length ann 100"])
+    steps = ["end 3", "caller ann -l asl", "interpreter bob -l asl"][..each(0, 1, 3)]
+    for step in steps { _ = arrive(step) }
+    ann.signal(:cont)
+
+    if steps.is_empty() {
+      expect ann.wait_for_exit(2s) is none
+      expect told(ann)
+        == "session 1, offer 2, {if is_remembered { "session 2, " } else { "" }}session 3"
+    } else {
+      expect ann.wait_for_exit(2s) == 4 and told(ann) == "session 1, offer 2"
+    }
+  })
+}
