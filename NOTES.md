@@ -48,7 +48,8 @@
 - If the caller or a colleague declines an offer of relief, only the newcomer is ruled out, for the rest of the appointment, even after posting again. A newcomer who declines isn't offered that caller during that wait. A caller who posts again after a cancel starts afresh.
 - A pause lasts until each silent party has been resumed, even if the requests are withdrawn and made again. `resume` for anyone else in a session exits with 4. A follower that starts during its person's pause prints `offer_missed` after the record.
 - An interpreter who has asked for relief is still a colleague who stays, in the other's offer. A request that's withdrawn and made again goes behind the other's.
-- A follower takes one turn before it prints anything, and another only to lapse an offer that no waiter has lapsed. Frozen in one of those turns, it holds the folder's lock as any process would.
+- A follower takes one turn as it starts, and exits with 1 if that can't be saved. It takes another only to lapse an offer that no waiter has lapsed. Frozen in one of those turns, it holds the folder's lock as any process would.
+- No record is kept for a follower until its first turn. So one that's still in line can miss a session that starts and is handed over between two of its looks, as when it's frozen. If its person's part ends by then, it exits with 4 and prints no `offer_closed` or `session_over`.
 - A follower prints `offer_closed` a moment after the newcomer dies, without a turn. If a very slow turn was already saving the last confirmation, the record still follows.
 - A follower that was frozen doesn't print offers that opened and closed meanwhile. One that the folder no longer knows, as when the board was removed, exits with 1.
 - The shared folder is never created, so that a mistyped path doesn't start a second queue.

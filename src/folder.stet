@@ -32,15 +32,6 @@ pub fn Folder.enter(self, profile: Profile) -> (Presence, Board) {
   (own, seen)
 }
 
-// Starts a trail, which is kept up for as long as the Presence is kept. Returns the board too.
-pub fn Folder.follow(self, name: Name) -> (Presence, Board) {
-  sent = line.now()
-  _lock = line.wait_for_lock(@top, sent, () => {})
-  own = Presence.open(@top)
-  seen = @change_locked(sent, (edit board) => board.follow(name, own.id))
-  (own, seen)
-}
-
 // Makes one change, and the offers that it allows. Returns the board as it then stands.
 pub fn Folder.take_turn<E>(self, change: fn(edit Board) fails E) -> Board {
   @wait_for_turn(line.now(), () => {}).make(change)
@@ -55,6 +46,13 @@ pub fn Folder.wait_for_turn<E>(self, sent: Uptime, meanwhile: fn() fails E) -> T
 
 pub fn Turn.make<E>(take self, change: fn(edit Board) fails E) -> Board {
   @desk.change_locked(@sent, change)
+}
+
+// Starts a trail, which is kept up for as long as the Presence is kept. Returns the board too.
+pub fn Turn.follow(take self, name: Name, printed: Match?) -> (Presence, Board) {
+  own = Presence.open(@desk.top)
+  seen = @make((edit board) => board.follow(name, own.id, printed))
+  (own, seen)
 }
 
 fn Folder.change_locked<E>(self, sent: Uptime, change: fn(edit Board) fails E) -> Board {

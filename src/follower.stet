@@ -16,14 +16,21 @@ import ./waiter
 // How long the waiters are given to close an offer whose newcomer is dead, or whose time is up.
 const head_start = 300ms
 
+// Nobody nudges a follower before its first turn, so it has to keep reading the board. If a crowd
+// did that with a large one, it would slow the line. So each rests for many times as long as it
+// read.
+const rest_per_read = 100
+const longest_rest = 1s
+
 // The board, or this process's own folder, has been removed.
 pub data Forgotten {}
 
 type Follower {
   desk: Folder,
-  own: Presence,
+  name: Name,
   lookout: Lookout,
-  records_printed: Size = 0,
+  // The last record that it has printed.
+  printed: Match? = none,
   standing: Standing = :queued,
   // An offer whose newcomer has died. It's on the board until the next turn, but it's as good as
   // closed.
@@ -31,20 +38,49 @@ type Follower {
   trouble: Trouble = Trouble.new(),
 }
 
+// The version of the board that was last read from the line, and when to read another.
+data Glance { version: io.Stat? = none, next: Uptime = 0s }
+
 // Returns when the person's part is over.
 pub fn follow(desk: Folder, name: Name) {
-  (own, seen) = desk.follow(name)
-  var follower = Follower { desk, own, lookout: Lookout.new(desk) }
-  follower.run(seen)
+  var follower = Follower { desk, name, lookout: Lookout.new(desk) }, glance = Glance {}
+  turn = desk.wait_for_turn(line.now(), () => {
+    follower.keep_up(edit glance) catch io.Error(error) { follower.trouble.sit_out(error) }
+  })
+
+  (own, seen) = turn.follow(name, follower.printed)
+  follower.run(own, seen)
 }
 
-fn Follower.run(edit self, take seen: Board) {
+// Reports during the wait for the first turn, which may outlast an offer.
+fn Follower.keep_up(edit self, edit glance: Glance) {
+  began = line.now()
+  if began < glance.next { return }
+  version = @desk.version()
+  if version == glance.version and not @lookout.has_lost_newcomer() { return }
+  seen = @desk.load()
+  glance = Glance { next: began + min((line.now() - began) * rest_per_read, longest_rest) }
+
+  // A command that's ahead in line may yet start the session.
+  if @printed is not none or seen.session_of(@name) is not none {
+    trail = seen.trail_since(@name, @printed)
+    offer = @watch_offer(trail, seen)
+
+    // If the board has changed, the newcomer may have left with the record.
+    if @lookout.has_lost_newcomer() and @desk.version() == version { @dead_offer = offer }
+    @report(trail, seen)
+  }
+
+  glance.version = version
+}
+
+fn Follower.run(edit self, take own: Presence, take seen: Board) {
   loop {
-    trail = seen.followers.get(@own.id) else fail Forgotten {}
+    trail = seen.followers.get(own.id) else fail Forgotten {}
     {
       @report(trail, seen)
       if trail.ending is not none { return }
-      @wait(trail, seen)
+      @wait(edit own, trail, seen)
     } catch io.Error(error) {
       @trouble.sit_out(error)
     }
@@ -53,9 +89,15 @@ fn Follower.run(edit self, take seen: Board) {
   }
 }
 
-fn Follower.open_offer(self, trail: Trail, seen: Board) -> Match? {
-  offer = try seen.offer_for(trail.latest)
-  if offer.id == @dead_offer { none } else { offer }
+// Watches the session's open offer, if it has one, and returns its id.
+fn Follower.watch_offer(edit self, trail: Trail, seen: Board) -> Int? {
+  if seen.offer_for(trail.latest) is some(offer) and offer.id != @dead_offer {
+    @lookout.watch([offer], seen)
+    return offer.id
+  }
+
+  @lookout.watch([], seen)
+  none
 }
 
 // Prints what's new. If a line fails, the next call goes on from that line.
@@ -65,14 +107,19 @@ fn Follower.report(edit self, trail: Trail, seen: Board) {
 
   // An offer that fell through did so before any record that's still to be printed.
   if @standing is :offered(id) and standing != @standing {
-    @move_to(if trail.has(id) { :matched(id) } else { :queued }, trail, seen)
+    // Its own record may have been forgotten while this process was in line.
+    was_taken =
+      trail.sessions().any(later => later == id or seen.record(later).handover?.replaces == id)
+    @move_to(if was_taken { :matched(id) } else { :queued }, trail, seen)
   }
 
-  for id in trail.sessions()[@records_printed..] {
+  for id in trail.sessions() {
+    if @printed is some(last) and id <= last.id { continue }
+
     // The first is the record as it stands, and each later one is what its newcomer was given.
     session = seen.record(id)
-    output.print_record(@desk, if @records_printed == 0 { session } else { session.as_started() })
-    @records_printed += 1
+    output.print_record(@desk, if @printed is none { session } else { session.as_started() })
+    @printed = session
   }
 
   @move_to(standing, trail, seen)
@@ -90,21 +137,20 @@ fn Follower.move_to(edit self, standing: Standing, trail: Trail, seen: Board) {
 }
 
 // Returns when the board should be read again.
-fn Follower.wait(edit self, trail: Trail, seen: Board) {
-  offer = @open_offer(trail, seen)
-  @lookout.watch(if offer is some(open) { [open] } else { [] }, seen)
+fn Follower.wait(edit self, edit own: Presence, trail: Trail, seen: Board) {
+  offer = @watch_offer(trail, seen)
   if @lookout.deadline() is some(end) and line.now() >= end + head_start {
-    @lapse(end) catch Forestalled(_) { return }
+    @lapse(own, end) catch Forestalled(_) { return }
   } else {
-    match @lookout.wait(edit @own) {
+    match @lookout.wait(edit own) {
       :news => {}
       :called => {
-        if not presence.is_alive(@desk.top, @own.id) { fail Forgotten {} }
-        @own.clear_bell()
+        if not presence.is_alive(@desk.top, own.id) { fail Forgotten {} }
+        own.clear_bell()
       }
       :due => {
         _ = tasks.sleep(head_start)
-        if @lookout.has_lost_newcomer() { @dead_offer = offer?.id }
+        if @lookout.has_lost_newcomer() { @dead_offer = offer }
       }
     }
   }
@@ -112,9 +158,9 @@ fn Follower.wait(edit self, trail: Trail, seen: Board) {
   @trouble.end()
 }
 
-fn Follower.lapse(edit self, deadline: Uptime) {
+fn Follower.lapse(edit self, own: Presence, deadline: Uptime) {
   _ticket = if @trouble.is_ongoing { some(line.rejoin(@desk.top, deadline)) } else { none }
   desk = copy @desk
-  turn = desk.wait_for_turn(deadline, () => if @lookout.has_news(@own) { fail Forestalled {} })
+  turn = desk.wait_for_turn(deadline, () => if @lookout.has_news(own) { fail Forestalled {} })
   _ = turn.make((edit board) => @lookout.lapse_overdue(edit board, deadline))
 }

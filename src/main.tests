@@ -2259,7 +2259,8 @@ test "whatever is done while a follower is in line, it prints what one that had 
     for _ in 0..8 {
       late.signal(:stop)
       latest = json.parse(last_line(settled.stdout()))
-      (id, team) = (latest.at("id").int(), latest.at("interpreters").decode<List<Text>>())
+      id = latest.at("id").int()
+      team = json.parse(saved_record(["ann"])).at("interpreters").decode<List<Text>>()
       match if latest.at("type").text() == "offer" { rng.below(4) } else { -1 } {
         0 | 1 => accepted(["confirm ann {id}"])
         2 => accepted(["decline ann {id}"])

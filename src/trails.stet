@@ -9,8 +9,6 @@ pub data Trail { name: Name, earlier: List<Int> = [], latest: Int, ending: Endin
 
 pub fn Trail.sessions(self) -> List<Int> { @earlier + [@latest] }
 
-pub fn Trail.has(self, session: Int) -> Bool { @latest == session or @earlier.has(session) }
-
 pub fn Trail.is_at(self, session: Int) -> Bool { @latest == session and @ending is none }
 
 pub fn Trail.after_end(take self, session: Int, why: Ending) -> Trail {
