@@ -2310,3 +2310,46 @@ test "a follower that's passed in line catches up, but never with another appoin
     }
   })
 }
+
+// Posts with 3 seconds to answer, and doesn't wait.
+fn post_briskly(person: Str) -> HostProcess {
+  start_command("desk {person} -l asl --answer-within 3s")
+}
+
+fn arrive_briskly(person: Str) -> HostProcess { arrive("{person} -l asl --answer-within 3s") }
+
+// Makes a sync take 5 seconds if it begins at one moment, and tries each moment in the next `span`.
+fn slow_one_sync(span: Duration = 80ms) {
+  scenarios.wait(each(0..span.ms() / 2) * 2ms)
+  scenarios.set_disk_fault(:slow(5s), optional: true)
+  scenarios.wait(2ms)
+  scenarios.set_disk_fault(:ok)
+}
+
+test "a slow sync doesn't give a caller's interpreter to a later caller" with scenarios {
+  run_as_written()
+  with_desk(() => {
+    bob = arrive_briskly("interpreter bob")
+    ann = post_briskly("caller ann")
+    slow_one_sync()
+    scenarios.wait(1.3s)
+    cy = post_briskly("caller cy")
+    expect cy.wait_for_exit(5s) is none
+    expect_session([ann, bob], "ann", "bob")
+    expect told(ann) == "session 1"
+  })
+}
+
+test "someone whose post is slow to save still has time to answer" with scenarios {
+  run_as_written()
+  with_desk(() => {
+    ann = arrive_briskly("caller ann")
+    bob = post_briskly("interpreter bob --ask")
+    slow_one_sync()
+    expect scenarios.becomes_true(6s, () => told(bob) != "")
+    scenarios.wait(1s)
+    accepted(["confirm bob 1"])
+    expect_session([ann, bob], "ann", "bob")
+    expect told(bob) == "offer 1, session 1"
+  })
+}
