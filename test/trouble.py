@@ -1,6 +1,6 @@
 #!/usr/bin/env python3
-# Tries a held lock and failing writes with real processes, which have to share a clock.
-import fcntl, json, os, resource, signal, subprocess, time
+# Tries a held lock, failing writes and slow syncs with real processes, which have to share a clock.
+import fcntl, json, os, resource, shutil, signal, subprocess, time
 from concurrent.futures import ThreadPoolExecutor
 
 processes = []
@@ -11,9 +11,9 @@ class Desk:
         os.mkdir(path)
         self.path = path
 
-    def start(self, words, **options):
+    def start(self, words, under=(), **options):
         options = {"stdout": subprocess.PIPE, "stderr": subprocess.PIPE, "text": True, **options}
-        processes.append(subprocess.Popen([os.environ["PROGRAM"], self.path, *words.split()], **options))
+        processes.append(subprocess.Popen([*under, os.environ["PROGRAM"], self.path, *words.split()], **options))
         return processes[-1]
 
     def status(self):
@@ -25,9 +25,9 @@ class Desk:
             assert time.monotonic() < deadline, status
             time.sleep(0.05)
 
-    def post(self, words, **options):
+    def post(self, words, until=None, **options):
         process = self.start(words + " -l asl", **options)
-        self.wait_for(" ".join(words.split()[:2]))
+        self.wait_for(until or " ".join(words.split()[:2]))
         return process
 
     def hold(self):
@@ -116,6 +116,51 @@ def output_waits_for_room(desk):
         assert [json.loads(line) for line in file] == printed(bob)
 
 
+def slow_sync(number):
+    # With -D the program is still this script's child, so it can be killed.
+    return f"strace -D -f -o /dev/null -e inject=fsync:delay_enter=5000000:when={number}".split()
+
+
+def read_line(process):
+    message = json.loads(process.stdout.readline())
+    return f"{message['type']} {message['id']}"
+
+
+def a_slow_post_keeps_its_offer(desk, slowly):
+    bob = desk.post("interpreter bob --answer-within 3s")
+    ann = desk.post("caller ann --answer-within 3s", under=slowly, until="ann")
+    cy = desk.start("caller cy -l asl --answer-within 3s")
+    [record] = printed(bob)
+    assert (record["id"], record["caller"]) == (1, "ann"), record
+    assert printed(ann) == [record] and cy.poll() is None
+
+
+def a_slow_follower_keeps_its_offers(desk, slowly):
+    desk.post("caller ann --minutes 90 --ask --answer-within 3s")
+    for person in "bob", "dan", "eve --answer-within 3s", "fay --answer-within 3s":
+        desk.post(f"interpreter {person}")
+    for words in "confirm ann 1", "relieve bob", "relieve dan":
+        assert desk.start(words).wait(30) == 0
+    ann = desk.start("follow ann", under=slowly)
+    for id in 2, 3:
+        assert [read_line(ann), read_line(ann)] == [f"session {id - 1}", f"offer {id}"]
+        time.sleep(1)
+        assert desk.start(f"confirm ann {id}").wait(30) == 0, desk.path
+    assert read_line(ann) == "session 3"
+
+
+def a_follower_frozen_in_a_sync_holds_no_offer(desk, slowly):
+    desk.post("caller ann --ask --answer-within 3s")
+    for person in "bob", "eve --answer-within 3s":
+        desk.post(f"interpreter {person}")
+    for words in "confirm ann 1", "relieve bob":
+        assert desk.start(words).wait(30) == 0
+    ann = desk.start("follow ann", under=slowly)
+    time.sleep(2)
+    ann.send_signal(signal.SIGSTOP)
+    desk.wait_for("ann didn't answer offer 2")
+
+
 tests = [
     posts_keep_their_order,
     an_answer_in_time_counts,
@@ -123,9 +168,21 @@ tests = [
     a_size_limit_costs_no_place,
     output_waits_for_room,
 ]
+
+# The simulated disk stops a whole process during a slow sync, which a real one doesn't.
+slow_runs = [(a_slow_post_keeps_its_offer, number) for number in range(1, 6)]
+slow_runs += [(a_slow_follower_keeps_its_offers, number) for number in range(1, 5)]
+slow_runs += [(a_follower_frozen_in_a_sync_holds_no_offer, 3)]
+if not shutil.which("strace") or subprocess.call("strace -o /dev/null true".split()):
+    print("strace can't run here, so slow syncs aren't tried")
+    slow_runs = []
+
 try:
-    with ThreadPoolExecutor(len(tests)) as pool:
-        list(pool.map(lambda test: test(Desk(test.__name__)), tests))
+    with ThreadPoolExecutor(len(tests) + len(slow_runs)) as pool:
+        runs = [pool.submit(test, Desk(test.__name__)) for test in tests]
+        runs += [pool.submit(test, Desk(f"{test.__name__}{n}"), slow_sync(n)) for test, n in slow_runs]
+    for run in runs:
+        run.result()
 finally:
     for process in processes:
         process.kill()
