@@ -11,11 +11,12 @@
 4. A free interpreter is offered the longest-waiting caller who can be fully served. A request for relief counts from its caller's original place.
 5. Someone whose partner cancels, dies or doesn't answer keeps their original place.
 6. Every party receives the same session record, and a crash doesn't lose a session that anyone was told about.
-7. Nobody loses their turn or their offer because the folder was busy.
+7. Nobody loses their turn or their offer because the folder was busy, or an offer because the disk was slow.
 8. Nobody who is waiting loses their place because a write failed.
 9. Relief never leaves a caller short of an interpreter, whoever declines, dies or doesn't answer, and wherever a crash falls.
 10. A handover keeps every promise of a first match: nobody is in two sessions or has two offers, no requirement, conflict or confirmation is skipped, nobody's turn is taken, and all get the same record.
 11. Changing a length never costs anyone their place, and never ends a session.
+12. Once a session has started, no party waits on anyone else's process to be told of it.
 
 ## Other rules
 - A long appointment is one of more than 60 minutes. Its two interpreters take turns, so each has to cover every language and specialty, and they mustn't be in conflict with each other.
@@ -33,7 +34,8 @@
 - An exclusion doesn't ignore the Greek iota subscript, U+0345, since ignoring case has already made it the letter ι. So ᾳ is excluded by ᾳ or αι, and not by α.
 - A session that an earlier version started stands, even if an exclusion would rule it out today. An offer of that kind is called off, and its parties keep their places.
 - A handover doesn't keep a conflict that an earlier version missed. If such a session has ann, who excluded jose, with josé and bob, then bob isn't relieved until josé has been. `status` says so.
-- An offer's time runs from when its parties' processes first see it, which they do within a moment of its being saved, even if the lock is held. It can't lapse while all of them are frozen. But an offer of relief can: its time runs from when it was saved, and the leaver's `--answer-within` doesn't count.
+- An offer's time runs from the end of its save, or from when its parties' processes first see it if that's later. They see it within a moment, even if the lock is held. It can't lapse while all of them are frozen. But an offer of relief can: its time runs from the end of its save, and the leaver's `--answer-within` doesn't count.
+- While the disk holds up a follower's first turn or one of its records, an offer of relief that its person has yet to answer starts its time again every half second.
 - A process confirms by itself only once the offer has been made, so a command that was already waiting for the lock comes first. `status` takes no turn, and doesn't list a post that's still waiting for one.
 - A process that was passed while it was frozen goes to the head of the line when it's continued. What was done meanwhile stands.
 - Among suitable interpreters, those who have been free longest are chosen.

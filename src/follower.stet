@@ -118,7 +118,8 @@ fn Follower.report(edit self, trail: Trail, seen: Board) {
 
     // The first is the record as it stands, and each later one is what its newcomer was given.
     session = seen.record(id)
-    output.print_record(@desk, if @printed is none { session } else { session.as_started() })
+    record = if @printed is none { session } else { session.as_started() }
+    output.print_record(@desk, record, followed: @name)
     @printed = session
   }
 

@@ -23,13 +23,23 @@ pub type Uptime = Duration
 
 pub fn now() -> Uptime { Clock.monotonic_micros() * 1us }
 
-// An empty file, which needs no room on a full disk. Its modification time is an Uptime too.
-pub unique type Ticket { top: Path, name: Text } cleanup discard(top, name)
+// Keeps the present Uptime as a file's modification time, which needs neither room nor a sync.
+pub fn stamp(file: Path) {
+  time = FileTime.from_nanos(now().micros() * 1000)
+  file_details.set_times(file, time, time)
+}
+
+// A file that hasn't been stamped yet has the date, which reads as far in the future.
+pub fn stamp_in(modified: FileTime) -> Uptime { modified.moment() - Moment.from_seconds(0) }
+
+// An empty file, which needs no room on a full disk.
+pub unique type Ticket { top: Path, name: Text, pub readonly sent: Uptime }
+  cleanup discard(top, name)
 
 fn file_of(top: Path, name: Str) -> Path { "{top}/line/{name}" }
 
 pub fn Ticket.new(top: Path, sent: Uptime) -> Ticket {
-  ticket = Ticket { top, name: "{sent.micros().zero_pad(16)}-{codec.hex(Random.bytes(8))}" }
+  ticket = Ticket { top, name: "{sent.micros().zero_pad(16)}-{codec.hex(Random.bytes(8))}", sent }
   ticket.renew()
   ticket
 }
@@ -47,8 +57,7 @@ fn Ticket.write(self) {
     _ = io.open_to_write(file, durable: false)
   }
 
-  time = FileTime.from_nanos(now().micros() * 1000)
-  file_details.set_times(file, time, time)
+  stamp(file)
 }
 
 // Unlike io.make_folders, this can't bring back a shared folder that has been removed.
@@ -128,9 +137,7 @@ fn earlier_tickets(top: Path, sent: Uptime) -> List<Entry> {
 fn still_waiting(top: Path, take line: List<Entry>) -> List<Entry> {
   while line.last() is some(first) {
     if io.stat(file_of(top, first.name)) is some(file) {
-      // A new ticket has the date as its modification time, for a moment.
-      renewed = file.modified.moment() - Moment.from_seconds(0)
-      if is_recent(first.sent) or is_recent(renewed) { break }
+      if is_recent(first.sent) or is_recent(stamp_in(file.modified)) { break }
       discard(top, first.name)
     }
 

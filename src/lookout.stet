@@ -14,7 +14,8 @@ const usual_time_to_save = 50ms
 
 pub type Lookout {
   desk: Folder,
-  // When each offer lapses. Setting the date can't affect it.
+  offers: List<Match> = [],
+  // When each offer lapses, unless its clock was started later. Setting the date can't affect it.
   deadlines: Map<Int, Uptime> = Map(),
   newcomers: List<WaiterId> = [],
   // The version of the board at the last nudge, if the news may be in the next one.
@@ -33,6 +34,7 @@ pub fn Lookout.new(desk: Folder) -> Lookout { Lookout { desk } }
 // was first among them.
 pub fn Lookout.watch(edit self, offers: [Match], seen: Board) {
   now = line.now()
+  @offers = offers
   @deadlines = Map.of(
     offers,
     offer => (
@@ -45,7 +47,9 @@ pub fn Lookout.watch(edit self, offers: [Match], seen: Board) {
   @newcomers = offers.flat_map(offer => offer.newcomers()).map(post => post.waiter)
 }
 
-pub fn Lookout.deadline(self) -> Uptime? { @deadlines.values().min() }
+pub fn Lookout.deadline(self) -> Uptime? {
+  @offers.map(offer => @desk.deadline_of(offer, @deadlines[offer.id])).min()
+}
 
 pub fn Lookout.has_lost_newcomer(self) -> Bool {
   @newcomers.any(id => not presence.is_alive(@desk.top, id))
@@ -57,9 +61,7 @@ pub fn Lookout.is_due(self) -> Bool {
 }
 
 pub fn Lookout.lapse_overdue(self, edit board: Board, sent: Uptime) {
-  for id, end in @deadlines {
-    if sent >= end { board.lapse(id) }
-  }
+  for id, earliest in @deadlines { @desk.lapse_if_overdue(edit board, id, earliest, sent) }
 }
 
 // Leaves a nudge unanswered for `delay`.

@@ -119,7 +119,8 @@ claim never uses messages.session except [print_record]
 claim never uses messages.session_over except [output.print_ending]
 claim never uses io.save except [Folder.change_locked]
 
-// Outside a turn, nothing changes any file but a waiter's own folder, what's in it and the tickets.
+// Outside a turn, nothing changes any file but a waiter's own folder, what's in it, an offer's
+// clock and the tickets.
 claim never uses files except [
   files.read,
   io.lock,
@@ -128,6 +129,7 @@ claim never uses files except [
   Presence.open,
   Presence.clear_bell,
   Presence.clear_nudge,
+  presence.start_clock,
   line.Ticket.renew,
   line.discard,
 ]
@@ -141,6 +143,9 @@ claim never uses io.lock except [
 ]
 
 claim before Folder.change_locked(_, _, _) { line.wait_for_lock returned _ }
+
+// Nothing lapses an offer without looking at its clock.
+claim never uses Board.lapse except [Folder.lapse_if_overdue]
 
 // A party is owed its record, so it sits out a failure to sync or print that too.
 fn deliver_record(desk: Folder, session: Match) {

@@ -3,13 +3,20 @@ import io
 import ./board { Match }
 import ./folder { Folder }
 import ./messages
+import ./names { Name }
 import ./trails { Ending }
 
-pub fn print_record(desk: Folder, session: Match) {
+// `followed` is someone whose offers can't be shown until this record has been.
+pub fn print_record(desk: Folder, session: Match, followed: Name? = none) {
   proved require board.is_real(session)
   claim before io.write_stdout(_) { io.sync returned _ }
 
-  desk.make_durable()
+  if followed is some(name) {
+    desk.keep_offer_open(name, () => desk.make_durable())
+  } else {
+    desk.make_durable()
+  }
+
   io.write_stdout(messages.session(session))
 }
 

@@ -2,6 +2,7 @@
 // keeps locked. The kernel drops that lock however the process ends, so a folder that can be locked
 // belongs to a dead one. To wake a process, another one puts a file, the bell, in its folder. A
 // nudge is a second such file, which only asks it to read the board, and not to take a turn.
+// A third, the clock, shows when the time for the process's offer was last started.
 import codec
 import file_watch
 import io
@@ -27,6 +28,7 @@ pub type Presence {
 fn folder_of(top: Path, id: WaiterId) -> Path { "{top}/waiters/{id}" }
 fn bell_of(top: Path, id: WaiterId) -> Path { "{folder_of(top, id)}/bell" }
 fn nudge_of(top: Path, id: WaiterId) -> Path { "{folder_of(top, id)}/nudge" }
+fn clock_of(top: Path, id: WaiterId) -> Path { "{folder_of(top, id)}/clock" }
 
 // The caller has to hold the shared folder's lock, or a sweep could come between the making of this
 // folder and its locking.
@@ -85,6 +87,17 @@ pub fn Presence.was_nudged(self) -> Bool { io.exists(nudge_of(@top, @id)) }
 pub fn Presence.clear_nudge(self) { io.remove(nudge_of(@top, @id), durable: false) }
 
 pub fn nudge(top: Path, id: WaiterId) { _ = io.open_to_write(nudge_of(top, id), durable: false) }
+
+pub fn start_clock(top: Path, id: WaiterId) {
+  _ = io.open_to_write(clock_of(top, id), durable: false)
+  line.stamp(clock_of(top, id))
+}
+
+pub fn clock_started(top: Path, id: WaiterId) -> Uptime? {
+  file = try io.stat(clock_of(top, id))
+  started = line.stamp_in(file.modified)
+  if started <= line.now() { started } else { none }
+}
 
 // The probe is a shared lock, so that two probes can't take each other for the owner.
 pub fn is_alive(top: Path, id: WaiterId) -> Bool {

@@ -122,11 +122,16 @@ fn Waiter.keep_up(edit self) {
     if seen.standings().get(@own.id) is some(standing) { @move_to(standing, seen) }
   }
 
+  @drop_stale_ticket()
   if @lapse_ticket is some(ticket) {
     ticket.renew()
   } else if @lookout.deadline() is some(end) and line.now() >= end {
     @lapse_ticket = Ticket.new(@desk.top, end)
   }
+}
+
+fn Waiter.drop_stale_ticket(edit self) {
+  if @lapse_ticket is some(ticket) and @lookout.deadline() != ticket.sent { @lapse_ticket = none }
 }
 
 // A turn rings before it saves, so each ring calls for a look now, and another after the next save.
@@ -147,7 +152,6 @@ fn Waiter.move_to(edit self, standing: Standing, seen: Board) {
 
   if standing != @standing and @profile.asks { io.write_stdout(news(@standing, standing, seen)) }
   @standing = standing
-  deadline = @lookout.deadline()
   offers: List<Match> = match standing {
     :offered(id) => [seen.find(id)]
     :queued => seen.offers_ahead_of(@profile.name)
@@ -155,7 +159,7 @@ fn Waiter.move_to(edit self, standing: Standing, seen: Board) {
   }
 
   @lookout.watch(offers, seen)
-  if @lookout.deadline() != deadline { @lapse_ticket = none }
+  @drop_stale_ticket()
 }
 
 // Returns the lines that tell a person how their offers have changed.
@@ -205,6 +209,11 @@ fn Waiter.respond(self, edit board: Board, sent: Uptime) {
   claim before Board.confirm(_, name, _, _) { name == @profile.name and not @profile.asks }
 
   standing = board.standings().get(@own.id) else return
+
+  // What this process has to print mustn't wait for a save that's only for others.
+  is_unseen_offer = standing is :offered(_) and standing != @standing and @profile.asks
+  if is_unseen_offer or standing is :matched(_) { fail Forestalled {} }
+
   match standing {
     :offered(id) => if not @profile.asks { board.confirm(@profile.name, id, Clock.now()) }
     // A process that answers for itself was only frozen, and evidently isn't any more.

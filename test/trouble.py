@@ -13,8 +13,9 @@ class Desk:
 
     def start(self, words, under=(), **options):
         options = {"stdout": subprocess.PIPE, "stderr": subprocess.PIPE, "text": True, **options}
-        processes.append(subprocess.Popen([*under, os.environ["PROGRAM"], self.path, *words.split()], **options))
-        return processes[-1]
+        process = subprocess.Popen([*under, os.environ["PROGRAM"], self.path, *words.split()], **options)
+        processes.append(process)
+        return process
 
     def status(self):
         return self.start("status").communicate()[0]
@@ -135,12 +136,18 @@ def a_slow_post_keeps_its_offer(desk, slowly):
     assert printed(ann) == [record] and cy.poll() is None
 
 
+def confirm_and_relieve(desk, *leavers):
+    assert desk.start("confirm ann 1").wait(30) == 0
+    desk.wait_for("session 1")  # The interpreters' own confirmations may come just after hers.
+    for name in leavers:
+        assert desk.start(f"relieve {name}").wait(30) == 0
+
+
 def a_slow_follower_keeps_its_offers(desk, slowly):
     desk.post("caller ann --minutes 90 --ask --answer-within 3s")
     for person in "bob", "dan", "eve --answer-within 3s", "fay --answer-within 3s":
         desk.post(f"interpreter {person}")
-    for words in "confirm ann 1", "relieve bob", "relieve dan":
-        assert desk.start(words).wait(30) == 0
+    confirm_and_relieve(desk, "bob", "dan")
     ann = desk.start("follow ann", under=slowly)
     for id in 2, 3:
         assert [read_line(ann), read_line(ann)] == [f"session {id - 1}", f"offer {id}"]
@@ -153,8 +160,7 @@ def a_follower_frozen_in_a_sync_holds_no_offer(desk, slowly):
     desk.post("caller ann --ask --answer-within 3s")
     for person in "bob", "eve --answer-within 3s":
         desk.post(f"interpreter {person}")
-    for words in "confirm ann 1", "relieve bob":
-        assert desk.start(words).wait(30) == 0
+    confirm_and_relieve(desk, "bob")
     ann = desk.start("follow ann", under=slowly)
     time.sleep(2)
     ann.send_signal(signal.SIGSTOP)
