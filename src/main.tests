@@ -554,17 +554,43 @@ test "an offer lapses on time, though its parties were woken for nothing" with s
   })
 }
 
+fn expect_lost(process: HostProcess) {
+  expect process.wait_for_exit(11s) == 1
+  expect last_line(process.stderr()) == "meet: the place was lost with the folder or the board"
+}
+
 test "a waiter whose folder or board is removed doesn't wait forever" with scenarios {
   with_desk(() => {
     ann = arrive("caller ann -l asl")
-    if each(true, false) {
-      scenarios.remove_file("desk/board.json")
-      _ = arrive("caller cat -l asl")
-    } else {
-      scenarios.main_host().run_function(() => io.rename("desk/waiters", "desk/moved"))
-    }
+    lose(each(Loss.folder_replaced, Loss.board_removed, Loss.waiters_moved))
+    if each(true, false) { _ = arrive("caller cy -l asl") }
+    expect_lost(ann)
+    expect ann.stdout() == ""
+  })
+}
 
-    expect ann.wait_for_exit(11s) == 3
+type Loss = folder_replaced | board_removed | waiters_moved
+
+fn lose(loss: Loss) {
+  scenarios.main_host().run_function(() => match loss {
+    :folder_replaced => {
+      io.rename("desk", "desk.old")
+      io.make_folders("desk")
+    }
+    :board_removed => io.remove("desk/board.json")
+    :waiters_moved => io.rename("desk/waiters", "desk/moved")
+  })
+}
+
+test "a canceled waiter exits with 3, however late it wakes" with scenarios {
+  with_desk(() => {
+    ann = arrive("caller ann -l asl")
+    ann.signal(:stop)
+    accepted(["cancel ann"])
+    _ = arrive("caller cy -l asl")
+    scenarios.wait(each(0s, 1h))
+    ann.signal(:cont)
+    expect ann.wait_for_exit(1s) == 3 and ann.stderr() == "meet: the wait was canceled\n"
   })
 }
 
