@@ -70,6 +70,8 @@ pub type Board {
   pub readonly followers: Map<WaiterId, Trail> = Map(),
   // Sessions that are over, but whose record a waiter or a follower may not have collected yet.
   finished: Map<Int, Match> = Map(),
+  // The processes whose waits have been canceled, until they exit.
+  canceled: Set<WaiterId> = Set(),
   last_place: Int = 0,
   last_id: Int = 0,
 }
@@ -193,6 +195,8 @@ pub type Board {
       found.started is none or @matches.has(id) or identical(@finished.get(id), found)
     }
   }
+  // Only a cancel marks a wait as canceled, and only its process's end clears that. They say whose.
+  claim every method except [cancel, drop_dead] { identical(@canceled, old @canceled) }
   // A refusal changes nothing.
   claim every method {
     if fails { identical(self, old self) }
@@ -758,6 +762,12 @@ pub fn Board.cancel(edit self, name: Name) {
     == old (@waiting.has(name) or @kept_places.has(name) or not is_unmatched(@matches, name))
   claim not @waiting.has(name) and not @kept_places.has(name) and is_unmatched(@matches, name)
 
+  // Their wait is marked as canceled, and nobody else's.
+  claim every waiter: WaiterId {
+    @canceled.has(waiter)
+      == ((old @canceled).has(waiter) or (old @waiting).get(name)?.waiter == waiter)
+  }
+
   // Nobody else loses anything, and only a partner in a session has a place set aside.
   claim every other, kept in old @kept_places { other == name or @kept_places.get(other) == kept }
   claim every other, _ in @kept_places {
@@ -805,6 +815,12 @@ pub fn Board.cancel(edit self, name: Name) {
   }
 }
 
+pub fn Board.was_canceled(self, waiter: WaiterId) -> Bool {
+  claim result == @canceled.has(waiter)
+
+  @canceled.has(waiter)
+}
+
 // Withdraws the posts of processes that have ended. Sessions stay, since they outlive them.
 pub fn Board.drop_dead(edit self, alive: Set<WaiterId>) {
   claim every _, post in @waiting { alive.has(post.waiter) }
@@ -822,6 +838,9 @@ pub fn Board.drop_dead(edit self, alive: Set<WaiterId>) {
 
   claim every id, found in @finished { identical((old @finished).get(id), found) }
   claim every id, trail in old @followers { not alive.has(id) or @followers.get(id) == trail }
+  claim every waiter: WaiterId {
+    @canceled.has(waiter) == ((old @canceled).has(waiter) and alive.has(waiter))
+  }
 
   @waiting.retain((_, post) => alive.has(post.waiter))
   @matches.retain((_, found) => {

@@ -569,7 +569,14 @@ test "a waiter whose folder or board is removed doesn't wait forever" with scena
   })
 }
 
-type Loss = folder_replaced | board_removed | waiters_moved
+type Loss =
+  | folder_moved
+  | folder_replaced
+  | folder_copied
+  | folder_emptied
+  | board_removed
+  | board_replaced
+  | waiters_moved
 
 fn lose(loss: Loss) {
   scenarios.main_host().run_function(() => match loss {
@@ -577,8 +584,51 @@ fn lose(loss: Loss) {
       io.rename("desk", "desk.old")
       io.make_folders("desk")
     }
+    :folder_moved => io.rename("desk", "desk.old")
+    :folder_copied => {
+      io.rename("desk", "desk.old")
+      for id in io.list_names("desk.old/waiters") { io.make_folders("desk/waiters/{id}") }
+      io.copy_file("desk.old/board.json", "desk/board.json")
+    }
+    :folder_emptied => for name in io.list_names("desk") { io.remove_tree("desk/{name}") }
+    :board_replaced => io.save("desk/board.json", board_before_relief)
     :board_removed => io.remove("desk/board.json")
     :waiters_moved => io.rename("desk/waiters", "desk/moved")
+  })
+}
+
+test "however a place is lost and whatever its process was doing, it says so in time"
+    with scenarios {
+  run_as_written()
+  with_desk(() => {
+    first_session(["caller gus", "interpreter hal"])
+    following = arrive("follow gus")
+
+    // Ann misses an offer, Cat has one with Bob, and Fay has none.
+    people = [
+      "caller ann --ask --answer-within 1s",
+      "interpreter bob --answer-within 1s",
+      "caller cat --ask",
+      "caller fay",
+    ]
+    waiters = people.map(person => arrive("{person} -l asl"))
+    (is_in_line, is_held) = each((false, false), (false, true), (true, true))
+    old_lock = if is_held { some(hold_lock()) } else { none }
+    if is_in_line { ring_every_bell() }
+    scenarios.wait(1s)
+
+    loss = each(Loss.all)
+    lose(loss)
+    _new_lock = if is_held and loss is :folder_replaced | :folder_copied {
+      some(hold_lock())
+    } else {
+      none
+    }
+
+    if old_lock is none and each(true, false) { _ = arrive("caller cy -l bsl") }
+    scenarios.wait(11s)
+    expect following.exit_code() == 1 and waiters.all(process => process.exit_code() == 1)
+    for process in waiters { expect_lost(process) }
   })
 }
 

@@ -55,6 +55,11 @@ fn Waiter.run(edit self, take seen: Board) -> Match? {
     is_real(session) and has_waiter(session, @own.id)
   }
 
+  // A wait ends without a session only after a signal, or if the board says that it was canceled.
+  claim if succeeds and result is none {
+    Board.was_canceled(waiter: old @own.id) returned true or Waiter.leave called
+  }
+
   var woke = line.now()
   loop {
     standing = try seen.standings().get(@own.id)
