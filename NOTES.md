@@ -17,6 +17,7 @@
 10. A handover keeps every promise of a first match: nobody is in two sessions or has two offers, no requirement, conflict or confirmation is skipped, nobody's turn is taken, and all get the same record.
 11. Changing a length never costs anyone their place, and never ends a session.
 12. Once a session has started, no party waits on anyone else's process to be told of it.
+13. A wait is reported as canceled only if somebody canceled it.
 
 ## Other rules
 - A long appointment is one of more than 60 minutes. Its two interpreters take turns, so each has to cover every language and specialty, and they mustn't be in conflict with each other.
@@ -44,6 +45,7 @@
 - A process without `--ask` that missed an offer while it was frozen resumes by itself.
 - A waiter or a follower sits out a failure to print its own output too. The line is printed again whole, and any part of it that the failed write left behind stays in front of it.
 - A spell of trouble ends with the waiter's next turn that succeeds, even one that had nothing to write. Those who can write don't wait for one that can't, so its offer may lapse, which leaves it its place. A board that can't be read still ends a wait with 1.
+- A cancel is kept on the board. If that's lost before a frozen waiter wakes, the waiter reports a lost place. So does one whose folder is replaced by a copy.
 - Someone who cancels, or whose process dies, loses their place. So does everyone who was waiting at a reboot. Sessions and kept places survive one.
 - A signal that comes after the last confirmation doesn't cancel the session. The process prints the record and exits with 0, even if the folder's lock is held or the disk is full. A signal that comes earlier withdraws the post at the process's next turn, or by its exit after 3 seconds. If the session starts just as it exits, only `record` gives that party the record.
 - A kept place is for the same role only. Posting in the other role, or `cancel`, gives it up.

@@ -808,7 +808,8 @@ pub fn Board.cancel(edit self, name: Name) {
         is_caller: partner.is_caller(),
       }
     }
-  } else if @waiting.has(name) {
+  } else if @waiting.get(name) is some(post) {
+    @canceled.add(post.waiter)
     @withdraw(name)
   } else if @kept_places.swap_remove(name) is none {
     fail Refusal.unknown(name)
@@ -856,6 +857,7 @@ pub fn Board.drop_dead(edit self, alive: Set<WaiterId>) {
 
   prove every _, found in @matches { found.started is not none or all_queued(found, @waiting) }
 
+  @canceled.retain(waiter => alive.has(waiter))
   @followers.retain((follower, _) => alive.has(follower))
   prove every _, trail in @followers { is_on_record(trail, old @matches, old @finished) }
   followed = sessions_on(@followers)

@@ -187,6 +187,12 @@ fn offers_only_on(one: Board, other: Board) -> List<Match> {
 // Tells one saved board from the next, without reading it.
 pub fn Folder.version(self) -> io.Stat? { io.stat(@board_file()) }
 
+// Returns false if a process isn't on the board. A crowd couldn't afford to decode it for that.
+pub fn Folder.mentions(self, id: WaiterId) -> Bool {
+  saved = io.read(@board_file()) catch io.Error { reason: :missing, .. } { return false }
+  saved.contains("{id}")
+}
+
 // Returns the board as the last turn saved it. It needs no turn.
 pub fn Folder.load(self) -> Board {
   saved = io.read(@board_file()) catch io.Error { reason: :missing, .. } {

@@ -166,7 +166,7 @@ test "a waiter that can't get a watch still hears its bell" {
   var ann = desk.arrive(caller("ann"))
   began = Clock.monotonic()
   _ = tasks.all(
-    () => ann.wait([], none),
+    () => ann.wait([], line.now() + 1h),
     () => {
       _ = tasks.sleep(1s)
       desk.arrive(interpreter("bob"))

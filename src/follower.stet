@@ -8,7 +8,7 @@ import ./line { Uptime }
 import ./lookout { Forestalled, Lookout }
 import ./names { Name }
 import ./output
-import ./presence { Presence }
+import ./presence { Forgotten, Presence }
 import ./trails { Trail }
 import ./trouble { Trouble }
 import ./waiter
@@ -21,9 +21,6 @@ const head_start = 300ms
 // read.
 const rest_per_read = 100
 const longest_rest = 1s
-
-// The board, or this process's own folder, has been removed.
-pub data Forgotten {}
 
 type Follower {
   desk: Folder,

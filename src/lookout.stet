@@ -1,4 +1,5 @@
 // Watches offers on behalf of one process, for a newcomer's death and for the end of their time.
+// It also notices when the process's own place is lost.
 //
 // An offer of relief has no process but its newcomer's, so others have to watch it. They learn of
 // it by a nudge, which costs no turn, since there may be a crowd of them.
@@ -8,9 +9,12 @@ import ./board { Board, Match }
 import ./folder { Folder }
 import ./line { Uptime }
 import ./posts { WaiterId }
-import ./presence { Presence }
+import ./presence { Forgotten, Presence }
 
 const usual_time_to_save = 50ms
+
+// How often to check that the folder still knows this process, as nobody may be left to ring it.
+const check_interval = 10s
 
 pub type Lookout {
   desk: Folder,
@@ -20,15 +24,18 @@ pub type Lookout {
   newcomers: List<WaiterId> = [],
   // The version of the board at the last nudge, if the news may be in the next one.
   nudged_at: io.Stat? = none,
+  next_check: Uptime,
 }
 
-// `called` means that the bell rang, the process's folder was removed or the task was canceled.
+// `called` means that the bell rang or the task was canceled.
 pub type Wake = called | news | due
 
 // Ends a wait for a turn, when another process has settled what the turn was for.
 pub data Forestalled {}
 
-pub fn Lookout.new(desk: Folder) -> Lookout { Lookout { desk } }
+pub fn Lookout.new(desk: Folder) -> Lookout {
+  Lookout { desk, next_check: line.now() + check_interval }
+}
 
 // Watches just these offers. Unless the board has a deadline for one, its time runs from when it
 // was first among them.
@@ -68,15 +75,22 @@ pub fn Lookout.lapse_overdue(self, edit board: Board, sent: Uptime) {
 pub fn Lookout.wait(edit self, edit own: Presence, delay: Duration = 0s) -> Wake {
   loop {
     until = if @nudged_at is none { @deadline() } else { line.now() + presence.poll_interval }
-    if own.wait(@newcomers, until, delay) { return :called }
+    if own.wait(@newcomers, min(until else @next_check, @next_check), delay) { return :called }
     if @has_news(own) { return :news }
     if @is_due() { return :due }
   }
 }
 
+fn Lookout.check_place(edit self, own: Presence) {
+  if line.now() < @next_check { return }
+  if not presence.is_alive(@desk.top, own.id) or not @desk.mentions(own.id) { fail Forgotten {} }
+  @next_check = line.now() + check_interval
+}
+
 // Returns true if the board should be read again. A turn nudges before it saves, so if no save
 // follows soon, the next one calls for another look.
 pub fn Lookout.has_news(edit self, own: Presence) -> Bool {
+  @check_place(own)
   was_nudged = own.was_nudged()
   if was_nudged {
     own.clear_nudge()

@@ -7,16 +7,16 @@ import sockets
 import system
 import ./board { Board, Match, Refusal }
 import ./folder { Damaged, Folder }
-import ./follower { Forgotten }
+import ./follower
 import ./line
 import ./messages
 import ./names { Name }
 import ./output { print_record }
 import ./posts { Minutes, Profile, Role }
-import ./presence { Presence }
+import ./presence { Forgotten, Presence }
 import ./status
 import ./trouble { Trouble }
-import ./waiter
+import ./waiter { PlaceLost }
 
 // Pairs waiting callers with waiting sign language interpreters, through a folder that they share.
 data Meet { folder: cli.File, command: Command }
@@ -259,6 +259,7 @@ fn main() -> u8 {
     match e {
       Refusal(refusal) => report(refused, explain(refusal))
       Damaged(damage) => report(failed, "board.json is damaged: {damage.reason}")
+      PlaceLost(_) => report(failed, "the place was lost with the folder or the board")
       Forgotten(_) => report(failed, "the folder no longer knows this follower")
       io.Error(error) => report(failed, error.unquoted())
     }

@@ -12,10 +12,11 @@ import ./posts { WaiterId }
 
 const id_bytes = 16
 
-// How often to look for what the kernel doesn't announce: a partner's death during an offer, and
-// otherwise only that the shared folder has been moved.
+// How often to look for a partner's death during an offer, which the kernel doesn't announce.
 pub const poll_interval = 200ms
-const idle_interval = 10s
+
+// The board, or this process's own folder, has been removed or replaced.
+pub data Forgotten {}
 
 pub type Presence {
   top: Path,
@@ -43,19 +44,20 @@ fn try_watch(own: Path) -> file_watch.TreeWatch? {
   file_watch.watch_tree(own, []) catch _ { return none }
 }
 
-// Returns true when the bell rings, this process's folder is removed or the task is canceled.
+// Returns true when the bell rings or the task is canceled.
 // Returns false when one of the partners dies, the deadline passes or a nudge has waited for
 // `delay`.
 pub fn Presence.wait(
   edit self,
   partners: [WaiterId],
-  deadline: Uptime?,
+  deadline: Uptime,
   delay: Duration = 0s,
 ) -> Bool {
   var nudged: Uptime? = none
   while not tasks.is_canceled() {
-    if @was_rung() or not io.exists(folder_of(@top, @id)) { return true }
-    if deadline is some(end) and line.now() >= end { return false }
+    if @was_rung() { return true }
+    if not io.exists(folder_of(@top, @id)) { fail Forgotten {} }
+    if line.now() >= deadline { return false }
     if nudged is none and @was_nudged() { nudged = line.now() }
     if nudged is some(time) {
       if line.now() >= time + delay { return false }
@@ -63,8 +65,8 @@ pub fn Presence.wait(
       return false
     }
 
-    is_idle = partners.is_empty() and deadline is none and nudged is none
-    @pause(if is_idle { idle_interval } else { poll_interval })
+    is_idle = partners.is_empty() and nudged is none
+    @pause(if is_idle { deadline - line.now() } else { poll_interval })
   }
 
   true

@@ -7,7 +7,7 @@ import ./line { Ticket, Uptime }
 import ./lookout { Forestalled, Lookout }
 import ./messages
 import ./posts { Profile }
-import ./presence { Presence }
+import ./presence { Forgotten, Presence }
 import ./trouble { Trouble }
 
 // How long a waiter may take to exit after a signal, and how much of that it may wait for a turn.
@@ -19,6 +19,9 @@ const time_to_withdraw = 3s
 // only the first few interpreters are prompt. The rest still notice a death within 2 seconds.
 const prompt_watchers = 10
 const delay_for_the_rest = 1s
+
+// Nobody canceled the wait, but the folder no longer has its post.
+pub data PlaceLost {}
 
 type Waiter {
   desk: Folder,
@@ -33,7 +36,7 @@ type Waiter {
   trouble: Trouble = Trouble.new(),
 }
 
-// Returns the session, or none if the post was withdrawn or the task was canceled first.
+// Returns the session, or none if the wait or the task was canceled first.
 pub fn wait_for_session(desk: Folder, profile: Profile) -> Match? {
   claim if succeeds and result is some(session) { is_real(session) }
 
@@ -46,6 +49,7 @@ pub fn wait_for_session(desk: Folder, profile: Profile) -> Match? {
   waiter.run(seen) catch e {
     // A cancel that comes during a turn makes it fail, whether or not it was saved.
     if tasks.is_canceled() { return as_cleanup(() => waiter.leave()) }
+    if e is Forgotten(_) | io.Error { reason: :missing | :not_folder, .. } { fail PlaceLost {} }
     fail e
   }
 }
@@ -62,7 +66,8 @@ fn Waiter.run(edit self, take seen: Board) -> Match? {
 
   var woke = line.now()
   loop {
-    standing = try seen.standings().get(@own.id)
+    if seen.was_canceled(@own.id) { return none }
+    standing = seen.standings().get(@own.id) else fail Forgotten {}
     seen = {
       @move_to(standing, seen)
       if standing is :matched(id) { return seen.find(id) }
@@ -77,11 +82,12 @@ fn Waiter.run(edit self, take seen: Board) -> Match? {
 
       if tasks.is_canceled() { return as_cleanup(() => @leave()) }
       @take_turn(woke) catch Forestalled(_) { @desk.load() }
-    } catch io.Error(error) {
+    } catch e {
       @lapse_ticket = none  // It would hold up the others, and this process's own withdrawal.
 
       // The partners may have the record already, and reading it needs no turn.
       if @session_on(@desk.load()) is some(session) { return session }
+      io.Error(error) = e else fail e
       @trouble.sit_out(error)
       @desk.load()
     }
