@@ -2515,3 +2515,19 @@ test "the first offer succeeds, though every sync outlasts the time to answer" w
     for party in parties[..] + [dan] { expect told(party) == "session 1" }
   })
 }
+
+test "files that the program didn't make stay, and commands work as usual" with scenarios {
+  with_desk(() => {
+    theirs = [
+      "desk/line/2027-01-08.log",
+      "desk/line/555-0100.txt",
+      "desk/line/1",
+      "desk/waiters/d41d8cd98f00b204e9800998ecf8427e/cv.txt",
+    ]
+    for path in theirs { write_file(path, "mine") }
+    expect meet("record zed").exit_code == 4
+    expect_session([arrive("caller ann -l asl"), arrive("interpreter bob -l asl")], "ann", "bob")
+    accepted(["end 1"])
+    for path in theirs { expect scenarios.read_file(path) == "mine" }
+  })
+}
