@@ -1,3 +1,4 @@
+import file_details
 import system { Disks, FakeDisk }
 import tasks
 import unix { FakeWatch }
@@ -32,6 +33,68 @@ test "the next turn clears away a dead waiter, and nothing else" {
   bob = desk.arrive(interpreter("bob"))
   expect desk.load().waiting.keys() == [name("bob")]
   expect io.list_names("desk/waiters") == ["{bob.id}", "notes.txt"]
+}
+
+type Thing = empty_file | text | empty_folder | full_folder | link | link_out
+
+fn make(path: Path, thing: Thing) {
+  match thing {
+    :empty_file => io.save(path, "")
+    :text => io.save(path, "mine")
+    :empty_folder => io.make_folders(path)
+    :full_folder => {
+      io.make_folders(path)
+      io.save("{path}/cv.txt", "")
+    }
+    :link => file_details.make_symlink(each("../other", "../other/bell"), path)
+    :link_out => file_details.make_symlink("/tmp", path)
+  }
+}
+
+fn all_but_the_board() -> List<Text> {
+  io.walk("desk", _ => true).map(entry => entry.name).filter(name => name != "board.json")
+}
+
+test "a turn removes only what's empty and has exactly the name of a leftover of its kind" {
+  (ticket, id) = ("line/0000000000000001-0123456789abcdef", "d41d8cd98f00b204e9800998ecf8427e")
+  own_files: List<Text> = [ticket, "waiters/{id}/bell", "waiters/{id}/nudge", "waiters/{id}/clock"]
+  near_misses: List<Text> = [
+    "line/1",
+    "line/2027-01-08.log",
+    "line/1-0123456789abcdef",
+    "line/99999999999999999999-0123456789abcdef",
+    "{ticket}.txt",
+    "{ticket}00",
+    ticket.replace("f", "F"),
+    ticket.replace("f", "g"),
+    "waiters/{id}00",
+    "waiters/{id.upper_ascii()}",
+    "waiters/{id}/bell.txt",
+  ]
+
+  desk = new_folder()
+  name = each(own_files + near_misses + ["waiters/{id}"])
+  thing = each(Thing.all)
+  for parent in ["other", name.cut_last('/').0] { io.make_folders(inside_desk(parent)) }
+  io.save("desk/other/bell", "")
+  make(inside_desk(name), thing)
+  before = all_but_the_board()
+
+  _ = tasks.sleep(2s)
+  _ = desk.take_turn(_ => {})
+  _ = desk.look()
+  is_leftover = if name == "waiters/{id}" {
+    thing is :empty_folder
+  } else {
+    thing is :empty_file and own_files.has(name)
+  }
+
+  expect all_but_the_board()
+    == before.filter(path => not is_leftover or (path != name and path != "waiters/{id}"))
+}
+
+fn inside_desk(name: Str) -> Path {
+  Folder { top: "desk" }.top.inside(name) else panic("it's a plain path")
 }
 
 test "a dead waiter doesn't seem alive while someone else is looking at it too" {
