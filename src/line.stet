@@ -4,11 +4,14 @@
 // post or command was sent, and lets every earlier ticket go first. It renews the ticket as it
 // waits, so one that hasn't been renewed belongs to a process that's frozen or dead, and is passed.
 // Only the lock keeps turns apart, so trouble with a ticket can't do more than change their order.
-import codec
 import file_details
 import io
 import system { FileTime }
 import tasks
+import ./marks
+
+const time_digits = 16
+const tag_bytes = 8
 
 const renewal_interval = 200ms
 const ticket_life = 1500ms
@@ -39,7 +42,12 @@ pub unique type Ticket { top: Path, name: Text, pub readonly sent: Uptime }
 fn file_of(top: Path, name: Str) -> Path { "{top}/line/{name}" }
 
 pub fn Ticket.new(top: Path, sent: Uptime) -> Ticket {
-  ticket = Ticket { top, name: "{sent.micros().zero_pad(16)}-{codec.hex(Random.bytes(8))}", sent }
+  ticket = Ticket {
+    top,
+    name: "{sent.micros().zero_pad(time_digits)}-{marks.random_tag(tag_bytes)}",
+    sent,
+  }
+
   ticket.renew()
   ticket
 }
@@ -122,13 +130,19 @@ fn report_long_wait(top: Path) {
 
 data Entry { name: Text, sent: Uptime }
 
+fn entry_named(name: Str) -> Entry? {
+  (time, tag) = name.cut('-')
+  if time.size != time_digits or not marks.is_tag(try tag, tag_bytes) { return none }
+  Entry { name, sent: (try time.parse_digits(10)) * 1us }
+}
+
 // Returns them with the earliest last. Those from the future are from before a reboot, and are
 // included so that they're cleared away.
 fn earlier_tickets(top: Path, sent: Uptime) -> List<Entry> {
   names = io.list_names("{top}/line") catch io.Error { reason: :missing | :not_folder, .. } { [] }
   listed = now()
   names
-    .filter_map(name => Entry { name, sent: (try name.cut('-').0.parse_digits(10)) * 1us })
+    .filter_map(name => entry_named(name))
     .filter(entry => entry.sent < sent or entry.sent > listed)
     .reversed()
 }
@@ -136,7 +150,7 @@ fn earlier_tickets(top: Path, sent: Uptime) -> List<Entry> {
 // Drops tickets from the head of the line, until it comes to one whose owner is waiting.
 fn still_waiting(top: Path, take line: List<Entry>) -> List<Entry> {
   while line.last() is some(first) {
-    if io.stat(file_of(top, first.name)) is some(file) {
+    if marks.empty_file(file_of(top, first.name)) is some(file) {
       if is_recent(first.sent) or is_recent(stamp_in(file.modified)) { break }
       discard(top, first.name)
     }

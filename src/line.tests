@@ -20,7 +20,7 @@ test "however many are frozen in line, they hold up the rest by 2 seconds at mos
 test "a ticket from before a reboot is cleared away, and anything else is left alone" {
   io.make_folders("desk/line")
   io.save("desk/line/notes.txt", "mine")
-  io.save("desk/line/{(now() + 1h).micros()}-00", "")
+  io.save("desk/line/{(now() + 1h).micros().zero_pad(16)}-0123456789abcdef", "")
   expect time_to_lock() < 50ms and io.list_names("desk/line") == ["notes.txt"]
 }
 

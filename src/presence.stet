@@ -3,11 +3,12 @@
 // belongs to a dead one. To wake a process, another one puts a file, the bell, in its folder. A
 // nudge is a second such file, which only asks it to read the board, and not to take a turn.
 // A third, the clock, shows when the time for the process's offer was last started.
-import codec
+import file_details
 import file_watch
 import io
 import tasks
 import ./line { Uptime }
+import ./marks
 import ./posts { WaiterId }
 
 const id_bytes = 16
@@ -34,7 +35,7 @@ fn clock_of(top: Path, id: WaiterId) -> Path { "{folder_of(top, id)}/clock" }
 // The caller has to hold the shared folder's lock, or a sweep could come between the making of this
 // folder and its locking.
 pub fn Presence.open(top: Path) -> Presence {
-  id = WaiterId(codec.hex(Random.bytes(id_bytes)))
+  id = WaiterId(marks.random_tag(id_bytes))
   own = folder_of(top, id)
   io.make_folders(own, durable: false)
   Presence { top, id, lock: io.lock("{own}/"), watch: try_watch(own) }
@@ -105,17 +106,21 @@ pub fn clock_started(top: Path, id: WaiterId) -> Uptime? {
 pub fn is_alive(top: Path, id: WaiterId) -> Bool {
   _probe = io.lock("{folder_of(top, id)}/", 0s, shared: true) catch e {
     if e.reason is :busy { return true }
-    if e.reason is :missing { return false }
+    if e.reason is :missing or not has_folder(top, id) { return false }
     fail e
   }
 
   false
 }
 
-// Leaves out anything in waiters/ that this program didn't make.
+fn has_folder(top: Path, id: WaiterId) -> Bool {
+  file_details.metadata(folder_of(top, id), follow: false)?.kind == :folder
+}
+
+// Leaves out anything in waiters/ that isn't named like a process's folder.
 fn list(top: Path) -> List<WaiterId> {
   names = io.list_names("{top}/waiters") catch io.Error { reason: :missing, .. } { [] }
-  names.filter(name => codec.from_hex(name)?.size == id_bytes).map(name => WaiterId(name))
+  names.filter(name => marks.is_tag(name, id_bytes)).map(name => WaiterId(name))
 }
 
 pub fn all_alive(top: Path) -> Set<WaiterId> { Set.of(list(top).filter(id => is_alive(top, id))) }
@@ -125,8 +130,19 @@ pub fn all_alive(top: Path) -> Set<WaiterId> { Set.of(list(top).filter(id => is_
 pub fn sweep(top: Path) -> Set<WaiterId> {
   alive = all_alive(top)
   for id in list(top) {
-    if not alive.has(id) { io.remove_tree(folder_of(top, id), durable: false) }
+    if not alive.has(id) {
+      clear_away(top, id) catch io.Error(_) {}  // What's left behind holds nobody up.
+    }
   }
 
   alive
+}
+
+fn clear_away(top: Path, id: WaiterId) {
+  if not has_folder(top, id) { return }
+  for file in [bell_of(top, id), nudge_of(top, id), clock_of(top, id)] {
+    if marks.empty_file(file) is not none { io.remove(file, durable: false) }
+  }
+
+  _ = io.remove_folder_if_empty(folder_of(top, id), durable: false)
 }
