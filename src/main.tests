@@ -2531,3 +2531,21 @@ test "files that the program didn't make stay, and commands work as usual" with 
     for path in theirs { expect scenarios.read_file(path) == "mine" }
   })
 }
+
+test "the supervisor sees that the interpreters for a long appointment are in conflict"
+    with scenarios {
+  with_desk(() => {
+    ann = arrive("caller ann -l asl --minutes 90")
+    bob = arrive("interpreter bob -l asl -x dan")
+    _ = arrive("interpreter dan -l asl")
+    expect meet("status").stdout.starts_with("""
+      caller ann (asl; 90 min) has waited 0m 3s
+        needs two interpreters with no conflict between them
+        free and suitable: bob, dan
+        in conflict with each other: bob, dan
+      interpreter bob
+      """)
+    expect_session([ann, bob, arrive("interpreter eve -l asl")], "ann", "bob eve")
+    expect told(ann) == "session 1"
+  })
+}
