@@ -60,6 +60,29 @@ test "a caller's report accounts for every interpreter" {
     """
 }
 
+test "a conflict is named exactly when enough are free and suitable, and still no offer follows" {
+  var current = Board.new()
+  minutes = each(60, 61)
+  people = [
+    caller("ann", minutes: minutes),
+    interpreter("eve", exclusions: each("", "bob", "dan", "bob dán", "ann")),
+    interpreter("fay", "bsl"),
+    interpreter("bob", exclusions: each("", "eve", "dan", "ann")),
+    interpreter("dan", each("asl", "bsl"), exclusions: each("", "eve", "bob")),
+  ]
+  for profile in people { current.join(profile, waiter("{profile.name}"), noon) }
+
+  report = describe(current, noon)
+  listed =
+    report.cut_text("\ninterpreter ").0.cut_text("  free and suitable: ").1?.cut('\n').0 else ""
+  current.make_offers()
+  is_stuck = listed.contains(", ") and current.matches.is_empty()
+  expect report.count("in conflict with each other") == if is_stuck { 1 } else { 0 }
+  if is_stuck {
+    expect report.contains("suitable: {listed}\n  in conflict with each other: {listed}\n")
+  }
+}
+
 test "a kept place is shown, and brings its waiting time back with it" {
   var current = Board.new()
   arrive(edit current, [caller("ann"), interpreter("bob")])
