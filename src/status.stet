@@ -8,6 +8,8 @@ import ./relief
 pub const lock_warning =
   "warning: another process is holding the folder's lock, and no match is made until it lets go\n"
 
+const available = "free and suitable"
+
 type Report {
   board: Board,
   standings: Map<WaiterId, Standing>,
@@ -129,7 +131,7 @@ fn Report.summary(self, post: Post) -> Text {
 }
 
 fn Report.other_side(self, post: Post) -> List<Text> {
-  lines = @by_reason(other => {
+  var lines = @by_reason(other => {
     if other.is_caller() == post.is_caller() { return none }
     if post.is_caller() { return @reason(posts.obstacle(post, other), other) }
 
@@ -142,7 +144,20 @@ fn Report.other_side(self, post: Post) -> List<Text> {
     return [if post.is_caller() { "no interpreter has posted" } else { "no caller is waiting" }]
   }
 
+  if @rivals_for(post) is some(rivals) {
+    at = lines.find("{available}: {names_of(rivals)}") else panic("they're free and suitable")
+    lines.insert(at + 1, "in conflict with each other: {names_of(rivals)}")
+  }
+
   lines
+}
+
+// Returns those who are free and suit a long appointment, if only their conflicts stand in its way.
+fn Report.rivals_for(self, caller: Post) -> List<Post>? {
+  if caller.team_size() != 2 { return none }
+  suitable = @free.filter(post => not post.is_caller() and posts.obstacle(caller, post) is none)
+  has_pair = suitable.any(one => suitable.any(other => matching.can_pair(one, other)))
+  if suitable.size < 2 or has_pair { none } else { suitable.sorted_by(post => post.place) }
 }
 
 // Returns a line for each reason, with the people to whom it applies.
@@ -165,11 +180,7 @@ fn Report.reason(self, found: Obstacle?, other: Post) -> Text {
     :matched(_) => "in a session"
     :offered(_) => "has another offer"
     :away(_) => "didn't answer an offer"
-    :queued => if other.team_size() == 2 {
-      "needs a second interpreter"
-    } else {
-      "free and suitable"
-    }
+    :queued => if other.team_size() == 2 { "needs a second interpreter" } else { available }
   }
 }
 
