@@ -95,7 +95,7 @@ fn Folder.change_locked<E>(self, sent: Uptime, change: fn(edit Board) fails E) -
 }
 
 // Gives an offer its whole time from now. If the disk won't take that, its deadline stands.
-pub fn Folder.start_clock(self, offer: Match) {
+fn Folder.start_clock(self, offer: Match) {
   presence.start_clock(@top, timekeeper(offer)) catch io.Error(_) {}
 }
 

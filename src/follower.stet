@@ -142,10 +142,7 @@ fn Follower.wait(edit self, edit own: Presence, trail: Trail, seen: Board) {
   } else {
     match @lookout.wait(edit own) {
       :news => {}
-      :called => {
-        if not presence.is_alive(@desk.top, own.id) { fail Forgotten {} }
-        own.clear_bell()
-      }
+      :called => own.clear_bell()
       :due => {
         _ = tasks.sleep(head_start)
         if @lookout.has_lost_newcomer() { @dead_offer = offer }

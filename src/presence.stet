@@ -45,9 +45,8 @@ fn try_watch(own: Path) -> file_watch.TreeWatch? {
   file_watch.watch_tree(own, []) catch _ { return none }
 }
 
-// Returns true when the bell rings or the task is canceled.
-// Returns false when one of the partners dies, the deadline passes or a nudge has waited for
-// `delay`.
+// Returns true when the bell rings or the task is canceled. Returns false when one of the partners
+// dies, the deadline passes or a nudge has waited for `delay`.
 pub fn Presence.wait(
   edit self,
   partners: [WaiterId],
