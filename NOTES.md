@@ -1,8 +1,7 @@
 # Notes
 
 ## Open questions about the spec
-- **May a session with one interpreter be corrected to more than 60 minutes?** Rule 3 outranks the ticket, so `length` refuses, and the record keeps a length that's too short to bill from. The alternatives are to let one interpreter work a long appointment, or to add a way for a second to join a session.
-- **Does an interpreter's yes hold for another length?** One who posted with `--ask` answers for the length that the offer showed, so by rules 3 and 10 `length` calls that offer off, and a new one is made. If it's an offer of relief, the follower of anyone who has to confirm it prints those lines, though followers print nothing for the change itself. The alternative is to keep the offer, and give the interpreter a length that they never saw.
+None.
 
 ## Rules that must always hold
 1. Nobody is in two sessions, or has two offers, at once.
@@ -22,6 +21,8 @@
 ## Other rules
 - A long appointment is one of more than 60 minutes. Its two interpreters take turns, so each has to cover every language and specialty, and they mustn't be in conflict with each other.
 - A long appointment can wait forever. A lone interpreter isn't held back until a second one comes, and interpreters who arrive together are matched one at a time, so four of them go to four short calls that are behind a long one.
+- A session with one interpreter can't be corrected to more than 60 minutes, even if a second is free. Its record keeps the shorter length.
+- The yes of a waiting interpreter with `--ask` holds only for the length that the offer showed. If `length` calls off an offer of relief for that, the follower of anyone who has to confirm it prints `offer_closed` and the new offer.
 - A session that's shortened to 60 minutes or less keeps both its interpreters, through handovers too, and can be made long again.
 - An open offer takes its caller's new length, and keeps its id, its confirmations and its deadline. But it's called off if it has a waiting interpreter with `--ask`, or if it's a first offer and the new length needs another number of interpreters. Its parties are then matched afresh from their places, so an earlier caller who has since become free goes first.
 - A waiter prints the length that its session started with, however late it wakes, and so does a follower for each handover. `record`, and a follower's first line, give the length as it stands.
