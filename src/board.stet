@@ -248,6 +248,9 @@ pub type Refusal =
 
 pub fn Board.new() -> Board { Board {} }
 
+// No amount of use counts this high, and counting on from here could overflow.
+pub fn Board.has_impossible_count(self) -> Bool { max(@last_place, @last_id) > Int.max_value() / 2 }
+
 pub fn Board.match_of(self, name: Name) -> read Match? {
   claim (result is none) == is_unmatched(@matches, name)
   claim if result is some(own) {

@@ -200,7 +200,9 @@ pub fn Folder.load(self) -> Board {
     return Board.new()
   }
 
-  respelled(json.decode_saved<Board>(saved) catch e { fail Damaged { reason: "{e}" } })
+  seen = json.decode_saved<Board>(saved) catch e { fail Damaged { reason: "{e}" } }
+  if seen.has_impossible_count() { fail Damaged { reason: "its last place or id is too large" } }
+  respelled(seen)
 }
 
 // Gives each name the spelling that it would get if it were typed today, which an earlier version

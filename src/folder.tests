@@ -193,6 +193,13 @@ test "an offer that an earlier version made against an exclusion can't become a 
   expect desk.load().standings().get(ann.id) == :offered(2)
 }
 
+test "a board whose next place or id would overflow is refused" {
+  desk = new_folder()
+  count = each("last_place", "last_id")
+  io.save("desk/board.json", "\{\"{count}\":{Int.max_value()}}")
+  expect desk.arrive(caller("ann")) fails Damaged { reason: "its last place or id is too large" }
+}
+
 test "a board whose parts disagree is refused" {
   desk = new_folder()
   (good, bad) = each(
