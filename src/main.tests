@@ -2549,3 +2549,125 @@ test "the supervisor sees that the interpreters for a long appointment are in co
     expect told(ann) == "session 1"
   })
 }
+
+test "a record has the caller's languages and specialties once each, in the order typed"
+    with scenarios {
+  with_desk(() => {
+    ann = arrive("caller ann -l BSL,asl -l ASL -s Legal,legal")
+    expect_session([ann, arrive("interpreter bob -l asl,bsl -s legal")], "ann", "bob")
+    expect told(ann) == "session 1"
+    expect ann.stdout().contains(`"languages":["bsl","asl"],"specialties":["legal"]`)
+  })
+}
+
+test "an interpreter has no length, and nobody has less than a second to answer" with scenarios {
+  with_desk(() => {
+    (post, message) = each(
+      ("interpreter bob --minutes 30", "unknown option --minutes"),
+      ("interpreter bob --answer-within 500ms", "--answer-within must be at least 1s"),
+      ("caller ann --answer-within 500ms", "--answer-within must be at least 1s"),
+    )
+
+    expect meet("{post} -l asl")
+      == CommandResult { exit_code: 2, stderr: "meet: {message} (see --help)\n" }
+    expect meet("status").stdout == "nobody is waiting\n"
+  })
+}
+
+test "when an offer's party cancels, only the partner is told that it has closed" with scenarios {
+  with_desk(() => {
+    (ann, bob) = (arrive("caller ann -l asl --ask"), arrive("interpreter bob -l asl --ask"))
+    accepted(["cancel ann"])
+    expect ann.exit_code() == 3 and told(ann) == "offer 1"
+    expect told(bob) == "offer 1, offer_closed 1"
+    accepted(["cancel bob"])
+    expect bob.exit_code() == 3
+  })
+}
+
+test "a caller who posts again after a partner's cancel is offered someone whom she had declined"
+    with scenarios {
+  with_desk(() => {
+    first = arrive("caller ann -l asl --ask")
+    _ = arrive("interpreter eve -l asl")
+    accepted(["decline ann 1"])
+    bob = arrive("interpreter bob -l asl")
+    accepted(["confirm ann 2"])
+    expect_session([first, bob], "ann", "bob")
+    expect told(bob) == "session 2"
+    accepted(["cancel bob"])
+    again = arrive("caller ann -l asl --ask")
+    expect told(again) == "offer 3" and again.stdout().contains(`"interpreters":["eve"]`)
+  })
+}
+
+test "a partner's cancel loses a corrected length" with scenarios {
+  with_desk(() => {
+    first_session(["caller ann --minutes 70", "interpreter bob", "interpreter dan"])
+    dan = arrive("follow dan")
+    accepted(["length ann 480", "cancel bob"])
+    expect_over(dan, 1, "canceled")
+    expect told(dan) == "session 1, session_over 1" and lengths(dan) == [70]
+    expect meet("record ann").exit_code == 4
+    expect meet("status").stdout == """
+      nobody is waiting
+      place kept for ann, whose partner canceled
+      place kept for dan, whose partner canceled
+
+      """
+  })
+}
+
+test "a new follower prints the old length, while a new one waits for the lock" with scenarios {
+  with_desk(() => {
+    first_session(["caller ann", "interpreter bob"])
+    lock = hold_lock()
+    (correction, ann) = (arrive("length ann 50"), arrive("follow ann"))
+    expect told(ann) == "session 1" and lengths(ann) == [30]
+    _ = take lock
+    expect correction.wait_for_exit(1s) == 0 and lengths(arrive("record ann")) == [50]
+    accepted(["end 1"])
+    expect_over(ann, 1, "ended")
+    expect told(ann) == "session 1, session_over 1"
+  })
+}
+
+test "a follower and a waiter each say in their own words that the board is gone" with scenarios {
+  with_desk(() => {
+    first_session(["caller ann", "interpreter bob"])
+    (bob, cy) = (arrive("follow bob"), arrive("caller cy -l asl"))
+    lose(:board_removed)
+    expect_lost(cy)
+    expect bob.wait_for_exit(4s) == 1
+    expect bob.stderr() == "meet: the folder no longer knows this follower\n"
+  })
+}
+
+test "the supervisor sees different conflicts for a long appointment and a request for relief"
+    with scenarios {
+  with_desk(() => {
+    first_session(["caller ann", "interpreter bob"])
+    for person in ["dan -x ann,eve", "eve -x ann", "fay -x cy,ann"] {
+      _ = arrive("interpreter {person} -l asl")
+    }
+
+    accepted(["relieve bob"])
+    _ = arrive("caller cy -l asl --minutes 90")
+    report = meet("status").stdout
+    expect report.starts_with("""
+      caller cy (asl; 90 min) has waited 0m 1s
+        needs two interpreters with no conflict between them
+        in a session: bob
+        free and suitable: dan, eve
+        in conflict with each other: dan, eve
+        conflict of interest: fay
+      interpreter dan
+      """)
+    expect report.ends_with("""
+        bob has waited 0m 2s for relief
+          needs an interpreter
+          conflict of interest: dan, eve, fay
+
+      """)
+  })
+}
