@@ -64,8 +64,8 @@ pub type Board {
   pub readonly kept_places: Map<Name, KeptPlace> = Map(),
   // By the id of the appointment's current session.
   reliefs: Map<Int, Relief> = Map(),
-  // The earliest that offers of relief lapse, in time since boot, for there may be no process to
-  // time them. No offer outlasts a reboot, and an entry for one that has closed means nothing.
+  // The earliest that offers of relief lapse, as deadlines.stet explains. No offer outlasts a
+  // reboot, and an entry for one that has closed means nothing.
   pub readonly deadlines: Map<Int, time.Seconds> = Map(),
   pub readonly followers: Map<WaiterId, Trail> = Map(),
   // Sessions that are over, but whose record a waiter or a follower may not have collected yet.

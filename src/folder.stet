@@ -3,14 +3,12 @@
 // cut short by a crash changes nothing.
 import io
 import json
-import tasks
 import ./board { Board, Match }
+import ./deadlines { Deadlines }
 import ./line { Uptime }
 import ./names { Name }
 import ./posts { Profile, WaiterId }
 import ./presence { Presence }
-
-const slow_save = 500ms
 
 pub type Folder { pub top: Path }
 
@@ -54,7 +52,7 @@ pub fn Turn.make<E>(take self, change: fn(edit Board) fails E) -> Board {
 // Starts a trail, which is kept up for as long as the Presence is kept. Returns the board too.
 pub fn Turn.follow(take self, name: Name, printed: Match?) -> (Presence, Board) {
   own = Presence.open(@desk.top)
-  seen = @desk.keep_offer_open(name, () => {
+  seen = deadlines.keep_offer_open(@desk, name, () => {
     @desk.change_locked(@sent, (edit board) => board.follow(name, own.id, printed))
   })
 
@@ -71,7 +69,7 @@ fn Folder.change_locked<E>(self, sent: Uptime, change: fn(edit Board) fails E) -
   var after = copy before
   after.drop_dead(alive)
   after.drop_conflicts()
-  @lapse_overdue(edit after, sent)
+  Deadlines.saved_on(after, self).lapse_overdue(edit after, sent)
   change(edit after)
   after.make_offers()
 
@@ -88,49 +86,10 @@ fn Folder.change_locked<E>(self, sent: Uptime, change: fn(edit Board) fails E) -
 
   // This comes last, so that however slow the saves were, they count against nobody.
   for id, offer in after.matches {
-    if not before.matches.has(id) { @start_clock(offer) }
+    if not before.matches.has(id) { deadlines.start_clock(self, offer) }
   }
 
   after
-}
-
-// Gives an offer its whole time from now. If the disk won't take that, its deadline stands.
-fn Folder.start_clock(self, offer: Match) {
-  presence.start_clock(@top, timekeeper(offer)) catch io.Error(_) {}
-}
-
-// A follower can't show an offer while it waits for the disk. So while that's slow, this keeps
-// restarting any offer that its person has to answer. One that's frozen stops doing so.
-pub fn Folder.keep_offer_open<T, E>(self, name: Name, saving: fn() -> T fails E) -> T {
-  tasks.cancel_when(saving, () => {
-    while tasks.sleep(slow_save) is :woke {
-      @restart_offer_to(name) catch _ {}
-    }
-  })
-}
-
-fn Folder.restart_offer_to(self, name: Name) {
-  for offer in @load().relief_offers() {
-    if offer.unconfirmed().any(post => post.name() == name) { @start_clock(offer) }
-  }
-}
-
-fn timekeeper(offer: Match) -> WaiterId { offer.newcomers()[0].waiter }
-
-// Returns `earliest` until that has come, and from then on the time when the offer really lapses.
-pub fn Folder.deadline_of(self, offer: Match, earliest: Uptime) -> Uptime {
-  if line.now() < earliest { return earliest }
-  started = presence.clock_started(@top, timekeeper(offer)) else return earliest
-  max(earliest, started + offer.time_to_answer())
-}
-
-pub fn Folder.lapse_if_overdue(self, edit seen: Board, id: Int, earliest: Uptime, now: Uptime) {
-  offer = seen.matches.get(id) else return
-  if not offer.is_session() and now >= @deadline_of(offer, earliest) { seen.lapse(id) }
-}
-
-fn Folder.lapse_overdue(self, edit seen: Board, now: Uptime) {
-  for id, earliest in copy seen.deadlines { @lapse_if_overdue(edit seen, id, earliest, now) }
 }
 
 // Whoever saved the board last may have been killed between its rename and its sync. So what a turn
@@ -143,7 +102,7 @@ pub fn Folder.look(self) -> Board {
   var seen = @load()
   seen.drop_dead(presence.all_alive(@top))
   seen.drop_conflicts()
-  @lapse_overdue(edit seen, line.now())
+  Deadlines.saved_on(seen, self).lapse_overdue(edit seen, line.now())
   seen
 }
 

@@ -157,5 +157,5 @@ fn Follower.lapse(edit self, own: Presence, deadline: Uptime) {
   _ticket = if @trouble.is_ongoing { some(line.rejoin(@desk.top, deadline)) } else { none }
   desk = copy @desk
   turn = desk.wait_for_turn(deadline, () => if @lookout.has_news(own) { fail Forestalled {} })
-  _ = turn.make((edit board) => @lookout.lapse_overdue(edit board, deadline))
+  _ = turn.make((edit board) => @lookout.deadlines.lapse_overdue(edit board, deadline))
 }

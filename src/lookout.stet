@@ -6,6 +6,7 @@
 import io
 import tasks
 import ./board { Board, Match }
+import ./deadlines { Deadlines }
 import ./folder { Folder }
 import ./line { Uptime }
 import ./posts { WaiterId }
@@ -19,8 +20,7 @@ const check_interval = 10s
 pub type Lookout {
   desk: Folder,
   offers: List<Match> = [],
-  // When each offer lapses, unless its clock was started later. Setting the date can't affect it.
-  deadlines: Map<Int, Uptime> = Map(),
+  pub readonly deadlines: Deadlines,
   newcomers: List<WaiterId> = [],
   // The version of the board at the last nudge, if the news may be in the next one.
   nudged_at: io.Stat? = none,
@@ -34,29 +34,17 @@ pub type Wake = called | news | due
 pub data Forestalled {}
 
 pub fn Lookout.new(desk: Folder) -> Lookout {
-  Lookout { desk, next_check: line.now() + check_interval }
+  Lookout { desk, deadlines: Deadlines.new(desk), next_check: line.now() + check_interval }
 }
 
-// Watches just these offers. Unless the board has a deadline for one, its time runs from when it
-// was first among them.
+// Watches just these offers.
 pub fn Lookout.watch(edit self, offers: [Match], seen: Board) {
-  now = line.now()
   @offers = offers
-  @deadlines = Map.of(
-    offers,
-    offer => (
-      offer.id,
-      @deadlines.get(offer.id)
-        else seen.deadlines.get(offer.id)
-        else (now + offer.time_to_answer()),
-    ),
-  )
+  @deadlines.track(offers, seen)
   @newcomers = offers.flat_map(offer => offer.newcomers()).map(post => post.waiter)
 }
 
-pub fn Lookout.deadline(self) -> Uptime? {
-  @offers.map(offer => @desk.deadline_of(offer, @deadlines[offer.id])).min()
-}
+pub fn Lookout.deadline(self) -> Uptime? { @offers.map(offer => @deadlines.of(offer)).min() }
 
 pub fn Lookout.has_lost_newcomer(self) -> Bool {
   @newcomers.any(id => not presence.is_alive(@desk.top, id))
@@ -65,10 +53,6 @@ pub fn Lookout.has_lost_newcomer(self) -> Bool {
 // Returns true if a turn would close one of the offers.
 pub fn Lookout.is_due(self) -> Bool {
   (@deadline() is some(end) and line.now() >= end) or @has_lost_newcomer()
-}
-
-pub fn Lookout.lapse_overdue(self, edit board: Board, sent: Uptime) {
-  for id, earliest in @deadlines { @desk.lapse_if_overdue(edit board, id, earliest, sent) }
 }
 
 // Leaves a nudge unanswered for `delay`.

@@ -6,6 +6,7 @@ import io
 import sockets
 import system
 import ./board { Board, Match, Refusal }
+import ./deadlines
 import ./folder { Damaged, Folder }
 import ./follower
 import ./line
@@ -145,7 +146,7 @@ claim never uses io.lock except [
 claim before Folder.change_locked(_, _, _) { line.wait_for_lock returned _ }
 
 // Nothing lapses an offer without looking at its clock.
-claim never uses Board.lapse except [Folder.lapse_if_overdue]
+claim never uses Board.lapse except [deadlines.Deadlines.lapse_overdue]
 
 // A party is owed its record, so it sits out a failure to sync or print that too.
 fn deliver_record(desk: Folder, session: Match) {

@@ -1,6 +1,7 @@
 // Prints what people act on, once it's sure to outlast a power cut.
 import io
 import ./board { Match }
+import ./deadlines
 import ./folder { Folder }
 import ./messages
 import ./names { Name }
@@ -12,7 +13,7 @@ pub fn print_record(desk: Folder, session: Match, followed: Name? = none) {
   claim before io.write_stdout(_) { io.sync returned _ }
 
   if followed is some(name) {
-    desk.keep_offer_open(name, () => desk.make_durable())
+    deadlines.keep_offer_open(desk, name, () => desk.make_durable())
   } else {
     desk.make_durable()
   }

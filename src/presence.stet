@@ -2,7 +2,7 @@
 // keeps locked. The kernel drops that lock however the process ends, so a folder that can be locked
 // belongs to a dead one. To wake a process, another one puts a file, the bell, in its folder. A
 // nudge is a second such file, which only asks it to read the board, and not to take a turn.
-// A third, the clock, shows when the time for the process's offer was last started.
+// A third is the clock of the process's offer, which deadlines.stet explains.
 import file_details
 import file_watch
 import io

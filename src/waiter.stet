@@ -232,5 +232,5 @@ fn Waiter.respond(self, edit board: Board, sent: Uptime) {
     :queued | :matched(_) => {}
   }
 
-  @lookout.lapse_overdue(edit board, sent)
+  @lookout.deadlines.lapse_overdue(edit board, sent)
 }
