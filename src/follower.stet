@@ -3,6 +3,7 @@
 import io
 import tasks
 import ./board { Board, Match, Standing }
+import ./deadlines
 import ./folder { Folder }
 import ./line { Uptime }
 import ./lookout { Forestalled, Lookout }
@@ -115,13 +116,20 @@ fn Follower.report(edit self, trail: Trail, seen: Board) {
 
     // The first is the record as it stands, and each later one is what its newcomer was given.
     session = seen.record(id)
-    record = if @printed is none { session } else { session.as_started() }
-    output.print_record(@desk, record, followed: @name)
+    @print_record(if @printed is none { session } else { session.as_started() })
     @printed = session
   }
 
   @move_to(standing, trail, seen)
   if trail.ending is some(why) { output.print_ending(@desk, trail.latest, why) }
+}
+
+// An offer stays open while the disk holds the record up, but not while its reader does.
+fn Follower.print_record(self, session: Match) {
+  proved require board.is_real(session)
+
+  record = deadlines.keep_offer_open(@desk, @name, () => output.durable_record(@desk, session))
+  io.write_stdout(record)
 }
 
 fn Follower.move_to(edit self, standing: Standing, trail: Trail, seen: Board) {

@@ -115,8 +115,8 @@ fn profile_of(name: TypedName, role: Role, posting: Posting) -> Profile {
   }
 }
 
-// A record or an ending is printed in only one way, and the board is saved in only one.
-claim never uses messages.session except [print_record]
+// There's only one way to get a record or an ending to print, and only one to save the board.
+claim never uses messages.session except [output.durable_record]
 claim never uses messages.session_over except [output.print_ending]
 claim never uses io.save except [Folder.change_locked]
 
