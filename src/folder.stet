@@ -9,6 +9,8 @@ import ./line { Uptime }
 import ./names { Name }
 import ./posts { Profile, WaiterId }
 import ./presence { Presence }
+import ./respelling { respelled }
+import ./waking
 
 pub type Folder { pub top: Path }
 
@@ -75,8 +77,8 @@ fn Folder.change_locked<E>(self, sent: Uptime, change: fn(edit Board) fails E) -
 
   // The bells come first, so that a crash can't save a change and leave its waiters asleep. They
   // answer by taking a turn, which can't come too early.
-  for id in to_wake(before, after, alive) { presence.ring(@top, id) }
-  for id in to_nudge(before, after) { presence.nudge(@top, id) }
+  for id in waking.to_ring(before, after, alive) { presence.ring(@top, id) }
+  for id in waking.to_nudge(before, after) { presence.nudge(@top, id) }
   if after != before { io.save(@board_file(), json.encode(after)) }
 
   // The change stands even if this save fails, and then the next turn sets the deadline.
@@ -117,32 +119,6 @@ pub fn Folder.is_held_for(self, time: Duration) -> Bool {
   false
 }
 
-fn to_wake(before: Board, after: Board, alive: Set<WaiterId>) -> List<WaiterId> {
-  was = before.standings()
-  now = after.standings()
-
-  // A process may be on neither board, if someone has removed the file.
-  waiters = alive.keys().filter(id => not after.followers.has(id))
-  waiters.filter(id => not now.has(id) or now.get(id) != was.get(id))
-}
-
-// Returns those who have something to print, or an offer of relief to start or stop watching.
-fn to_nudge(before: Board, after: Board) -> List<WaiterId> {
-  changed = offers_only_on(before, after) + offers_only_on(after, before)
-  followers = after.followers.filter_map((id, trail) => {
-    has_news = before.followers.get(id) is some(was) and was != trail
-    if has_news or changed.any(offer => offer.would_replace(trail.latest)) { id } else { none }
-  })
-
-  if changed.is_empty() { return followers }
-  next = after.free().filter(post => changed.any(offer => offer.may_hold_up(post)))
-  followers + next.map(post => post.waiter)
-}
-
-fn offers_only_on(one: Board, other: Board) -> List<Match> {
-  one.relief_offers().filter(offer => other.matches.get(offer.id)?.is_session() != false)
-}
-
 // Tells one saved board from the next, without reading it.
 pub fn Folder.version(self) -> io.Stat? { io.stat(@board_file()) }
 
@@ -162,18 +138,4 @@ pub fn Folder.load(self) -> Board {
   seen = json.decode_saved<Board>(saved) catch e { fail Damaged { reason: "{e}" } }
   if seen.has_impossible_count() { fail Damaged { reason: "its last place or id is too large" } }
   respelled(seen)
-}
-
-// Gives each name the spelling that it would get if it were typed today, which an earlier version
-// may not have saved. A name is left alone if it can no longer be typed, or for as long as its new
-// spelling would break one of the board's rules, as when both spellings are in sessions.
-fn respelled(take seen: Board) -> Board {
-  for saved in seen.names() {
-    current = Name.read("{saved}") else continue
-    if current == saved { continue }
-    proposed = json.encode(seen).replace(json.encode(saved), json.encode(current))
-    seen = json.decode_saved<Board>(proposed) catch _ { continue }
-  }
-
-  seen
 }
