@@ -12,6 +12,7 @@ import ./output
 import ./presence { Forgotten, Presence }
 import ./trails { Trail }
 import ./trouble { Trouble }
+import ./turns
 import ./waiter
 
 // How long the waiters are given to close an offer whose newcomer is dead, or whose time is up.
@@ -42,7 +43,7 @@ data Glance { version: io.Stat? = none, next: Uptime = 0s }
 // Returns when the person's part is over.
 pub fn follow(desk: Folder, name: Name) {
   var follower = Follower { desk, name, lookout: Lookout.new(desk) }, glance = Glance {}
-  turn = desk.wait_for_turn(line.now(), () => {
+  turn = turns.wait_for_turn(desk, line.now(), () => {
     follower.keep_up(edit glance) catch io.Error(error) { follower.trouble.sit_out(error) }
   })
 
@@ -164,6 +165,7 @@ fn Follower.wait(edit self, edit own: Presence, trail: Trail, seen: Board) {
 fn Follower.lapse(edit self, own: Presence, deadline: Uptime) {
   _ticket = if @trouble.is_ongoing { some(line.rejoin(@desk.top, deadline)) } else { none }
   desk = copy @desk
-  turn = desk.wait_for_turn(deadline, () => if @lookout.has_news(own) { fail Forestalled {} })
+  turn =
+    turns.wait_for_turn(desk, deadline, () => if @lookout.has_news(own) { fail Forestalled {} })
   _ = turn.make((edit board) => @lookout.deadlines.lapse_overdue(edit board, deadline))
 }

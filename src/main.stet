@@ -17,6 +17,7 @@ import ./posts { Minutes, Profile, Role }
 import ./presence { Forgotten, Presence }
 import ./status
 import ./trouble { Trouble }
+import ./turns
 import ./waiter { PlaceLost }
 
 // Pairs waiting callers with waiting sign language interpreters, through a folder that they share.
@@ -118,7 +119,7 @@ fn profile_of(name: TypedName, role: Role, posting: Posting) -> Profile {
 // There's only one way to get a record or an ending to print, and only one to save the board.
 claim never uses messages.session except [output.durable_record]
 claim never uses messages.session_over except [output.print_ending]
-claim never uses io.save except [Folder.change_locked]
+claim never uses io.save except [turns.change_locked]
 
 // Outside a turn, nothing changes any file but a waiter's own folder, what's in it, an offer's
 // clock and the tickets.
@@ -126,7 +127,7 @@ claim never uses files except [
   files.read,
   io.lock,
   io.sync,
-  Folder.change_locked,
+  turns.change_locked,
   Presence.open,
   Presence.clear_bell,
   Presence.clear_nudge,
@@ -143,7 +144,7 @@ claim never uses io.lock except [
   Folder.is_held_for,
 ]
 
-claim before Folder.change_locked(_, _, _) { line.wait_for_lock returned _ }
+claim before turns.change_locked(_, _, _) { line.wait_for_lock returned _ }
 
 // Nothing lapses an offer without looking at its clock.
 claim never uses Board.lapse except [deadlines.Deadlines.lapse_overdue]
@@ -182,7 +183,7 @@ fn wait(desk: Folder, name: TypedName, role: Role, posting: Posting) -> u8 {
 }
 
 fn change<E>(desk: Folder, step: fn(edit Board) fails E) -> u8 {
-  _ = desk.take_turn(step)
+  _ = turns.take_turn(desk, step)
   desk.make_durable()  // A repeated command saves nothing, and the first may have been cut short.
   0
 }
@@ -196,14 +197,14 @@ fn correct_length(desk: Folder, name: Name, minutes: Minutes) -> u8 {
 
 // For a party whose process died after it had confirmed.
 fn show_record(desk: Folder, name: Name) -> u8 {
-  session = desk.take_turn(_ => {}).session_of(name) else fail Refusal.not_in_session(name)
+  session = turns.take_turn(desk, _ => {}).session_of(name) else fail Refusal.not_in_session(name)
   print_record(desk, session)
   0
 }
 
 fn show_status(desk: Folder) -> u8 {
   if desk.is_held_for(2s) { io.write_stdout(status.lock_warning) }
-  seen = desk.look()
+  seen = turns.preview(desk)
   if seen.matches.any((_, found) => found.is_session()) { desk.make_durable() }
   io.write_stdout(status.describe(seen, Clock.now()))
   0

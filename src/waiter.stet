@@ -9,6 +9,7 @@ import ./messages
 import ./posts { Profile }
 import ./presence { Forgotten, Presence }
 import ./trouble { Trouble }
+import ./turns
 
 // How long a waiter may take to exit after a signal, and how much of that it may wait for a turn.
 // The rest is for printing a record.
@@ -40,7 +41,7 @@ type Waiter {
 pub fn wait_for_session(desk: Folder, profile: Profile) -> Match? {
   claim if succeeds and result is some(session) { is_real(session) }
 
-  (own, seen) = desk.enter(profile) catch e {
+  (own, seen) = turns.enter(desk, profile) catch e {
     if tasks.is_canceled() { return none }
     fail e
   }
@@ -108,7 +109,7 @@ fn Waiter.take_turn(edit self, woke: Uptime) -> Board {
   _ticket = if @trouble.is_ongoing { some(line.rejoin(@desk.top, sent)) } else { none }
   desk = copy @desk
   is_for_others = @standing is :queued and @lookout.is_due()
-  turn = desk.wait_for_turn(sent, () => {
+  turn = turns.wait_for_turn(desk, sent, () => {
     @keep_up()
     if @standing is :matched(_) or (is_for_others and @has_nothing_to_do()) { fail Forestalled {} }
   })
@@ -190,13 +191,16 @@ fn Waiter.leave(edit self) -> Match? {
     is_real(session) and has_waiter(session, @own.id)
   }
 
-  seen = tasks.limit_waits(time_to_withdraw, () => @withdraw()) catch io.Error(_) { @desk.look() }
+  seen = tasks.limit_waits(time_to_withdraw, () => @withdraw()) catch io.Error(_) {
+    turns.preview(@desk)
+  }
+
   @session_on(seen)
 }
 
 fn Waiter.withdraw(edit self) -> Board {
   desk = copy @desk
-  turn = desk.wait_for_turn(line.now(), () => {
+  turn = turns.wait_for_turn(desk, line.now(), () => {
     if @has_news() and @session_on(desk.load()) is not none { fail Forestalled {} }
   }) catch Forestalled(_) {
     return desk.load()
