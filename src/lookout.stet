@@ -3,12 +3,12 @@
 //
 // An offer of relief has no process but its newcomer's, so others have to watch it. They learn of
 // it by a nudge, which costs no turn, since there may be a crowd of them.
-import io
 import tasks
 import ./board { Board, Match }
 import ./deadlines { Deadlines }
 import ./folder { Folder }
 import ./line { Uptime }
+import ./next_save { NextSave }
 import ./posts { WaiterId }
 import ./presence { Forgotten, Presence }
 
@@ -22,8 +22,7 @@ pub type Lookout {
   offers: List<Match> = [],
   pub readonly deadlines: Deadlines,
   newcomers: List<WaiterId> = [],
-  // The version of the board at the last nudge, if the news may be in the next one.
-  nudged_at: io.Stat? = none,
+  save_after_nudge: NextSave,
   next_check: Uptime,
 }
 
@@ -34,7 +33,12 @@ pub type Wake = called | news | due
 pub data Forestalled {}
 
 pub fn Lookout.new(desk: Folder) -> Lookout {
-  Lookout { desk, deadlines: Deadlines.new(desk), next_check: line.now() + check_interval }
+  Lookout {
+    desk,
+    deadlines: Deadlines.new(desk),
+    save_after_nudge: NextSave.new(desk),
+    next_check: line.now() + check_interval,
+  }
 }
 
 // Watches just these offers.
@@ -58,7 +62,12 @@ pub fn Lookout.is_due(self) -> Bool {
 // Leaves a nudge unanswered for `delay`.
 pub fn Lookout.wait(edit self, edit own: Presence, delay: Duration = 0s) -> Wake {
   loop {
-    until = if @nudged_at is none { @deadline() } else { line.now() + presence.poll_interval }
+    until = if @save_after_nudge.is_awaited() {
+      line.now() + presence.poll_interval
+    } else {
+      @deadline()
+    }
+
     if own.wait(@newcomers, min(until else @next_check, @next_check), delay) { return :called }
     if @has_news(own) { return :news }
     if @is_due() { return :due }
@@ -71,18 +80,15 @@ fn Lookout.check_place(edit self, own: Presence) {
   @next_check = line.now() + check_interval
 }
 
-// Returns true if the board should be read again. A turn nudges before it saves, so if no save
-// follows soon, the next one calls for another look.
+// Returns true if a nudge calls for the board to be read again.
 pub fn Lookout.has_news(edit self, own: Presence) -> Bool {
   @check_place(own)
   was_nudged = own.was_nudged()
   if was_nudged {
     own.clear_nudge()
-    @nudged_at = @desk.version()
-    _ = tasks.sleep(usual_time_to_save)
+    @save_after_nudge.start_awaiting()
+    _ = tasks.sleep(usual_time_to_save)  // So that one look will usually do.
   }
 
-  if @nudged_at is none or @nudged_at == @desk.version() { return was_nudged }
-  @nudged_at = none
-  true
+  @save_after_nudge.has_come() or was_nudged
 }

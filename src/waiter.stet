@@ -6,6 +6,7 @@ import ./folder { Folder }
 import ./line { Ticket, Uptime }
 import ./lookout { Forestalled, Lookout }
 import ./messages
+import ./next_save { NextSave }
 import ./posts { Profile }
 import ./presence { Forgotten, Presence }
 import ./trouble { Trouble }
@@ -32,8 +33,7 @@ type Waiter {
   lookout: Lookout,
   // Holds the lapse's place in line, if the deadline passes while an earlier turn is waiting.
   lapse_ticket: Ticket? = none,
-  // The version of the board when the bell rang, if the news may be in the next one.
-  rung_at: io.Stat? = none,
+  save_after_bell: NextSave,
   trouble: Trouble = Trouble.new(),
 }
 
@@ -46,7 +46,14 @@ pub fn wait_for_session(desk: Folder, profile: Profile) -> Match? {
     fail e
   }
 
-  var waiter = Waiter { desk, profile, own, lookout: Lookout.new(desk) }
+  var waiter = Waiter {
+    desk,
+    profile,
+    own,
+    lookout: Lookout.new(desk),
+    save_after_bell: NextSave.new(desk),
+  }
+
   waiter.run(seen) catch e {
     // A cancel that comes during a turn makes it fail, whether or not it was saved.
     if tasks.is_canceled() { return as_cleanup(() => waiter.leave()) }
@@ -117,14 +124,14 @@ fn Waiter.take_turn(edit self, woke: Uptime) -> Board {
   // Nobody else can ring during this turn, so no ring is lost.
   @own.clear_bell()
   @own.clear_nudge()
-  @rung_at = none
+  @save_after_bell.stop_awaiting()
   seen = turn.make((edit board) => @respond(edit board, sent))
   @trouble.end()
   seen
 }
 
 fn Waiter.has_nothing_to_do(self) -> Bool {
-  @standing is :queued and @rung_at is none and not @lookout.is_due()
+  @standing is :queued and not @save_after_bell.is_awaited() and not @lookout.is_due()
 }
 
 // Shows and times offers during a wait for a turn, which may outlast them.
@@ -146,16 +153,11 @@ fn Waiter.drop_stale_ticket(edit self) {
   if @lapse_ticket is some(ticket) and @lookout.deadline() != ticket.sent { @lapse_ticket = none }
 }
 
-// A turn rings before it saves, so each ring calls for a look now, and another after the next save.
+// Returns true if the bell calls for the board to be read again.
 fn Waiter.has_news(edit self) -> Bool {
-  if @own.was_rung() {
-    @own.clear_bell()
-    @rung_at = @desk.version()
-    return true
-  }
-
-  if @rung_at is none or @rung_at == @desk.version() { return false }
-  @rung_at = none
+  if not @own.was_rung() { return @save_after_bell.has_come() }
+  @own.clear_bell()
+  @save_after_bell.start_awaiting()
   true
 }
 
