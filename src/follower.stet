@@ -6,7 +6,7 @@ import ./board { Board, Match, Standing }
 import ./deadlines
 import ./folder { Folder }
 import ./line { Uptime }
-import ./lookout { Forestalled, Lookout }
+import ./lookout { Lookout }
 import ./names { Name }
 import ./output
 import ./presence { Forgotten, Presence }
@@ -147,25 +147,26 @@ fn Follower.move_to(edit self, standing: Standing, trail: Trail, seen: Board) {
 fn Follower.wait(edit self, edit own: Presence, trail: Trail, seen: Board) {
   offer = @watch_offer(trail, seen)
   if @lookout.deadline() is some(end) and line.now() >= end + head_start {
-    @lapse(own, end) catch Forestalled(_) { return }
-  } else {
-    match @lookout.wait(edit own) {
-      :news => {}
-      :called => own.clear_bell()
-      :due => {
-        _ = tasks.sleep(head_start)
-        if @lookout.has_lost_newcomer() { @dead_offer = offer }
-      }
+    @lapse(own, end)
+    return
+  }
+
+  match @lookout.wait(edit own) {
+    :news => {}
+    :called => own.clear_bell()
+    :due => {
+      _ = tasks.sleep(head_start)
+      if @lookout.has_lost_newcomer() { @dead_offer = offer }
     }
   }
 
   @trouble.end()
 }
 
+// Lapses the offer, unless there's news of it before this process has its turn.
 fn Follower.lapse(edit self, own: Presence, deadline: Uptime) {
-  _ticket = if @trouble.is_ongoing { some(line.rejoin(@desk.top, deadline)) } else { none }
-  desk = copy @desk
-  turn =
-    turns.wait_for_turn(desk, deadline, () => if @lookout.has_news(own) { fail Forestalled {} })
+  turn = turns.wait_unless(@desk, deadline, @trouble.is_ongoing, () => @lookout.has_news(own))
+    else return
   _ = turn.make((edit board) => @lookout.deadlines.lapse_overdue(edit board, deadline))
+  @trouble.end()
 }

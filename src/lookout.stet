@@ -29,9 +29,6 @@ pub type Lookout {
 // `called` means that the bell rang or the task was canceled.
 pub type Wake = called | news | due
 
-// Ends a wait for a turn, when another process has settled what the turn was for.
-pub data Forestalled {}
-
 pub fn Lookout.new(desk: Folder) -> Lookout {
   Lookout {
     desk,

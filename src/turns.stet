@@ -6,7 +6,7 @@ import json
 import ./board { Board, Match }
 import ./deadlines { Deadlines }
 import ./folder { Folder }
-import ./line { Uptime }
+import ./line { Ticket, Uptime }
 import ./names { Name }
 import ./posts { Profile }
 import ./presence { Presence }
@@ -34,11 +34,33 @@ pub fn take_turn<E>(desk: Folder, change: fn(edit Board) fails E) -> Board {
   wait_for_turn(desk, line.now(), () => {}).make(change)
 }
 
-pub type Turn { desk: Folder, sent: Uptime, lock: io.Lock }
+// The lock is let go first, and then any ticket that was put back for a retry.
+pub type Turn { desk: Folder, sent: Uptime, lock: io.Lock, ticket: Ticket? = none }
 
 // Returns the turn that's due to a change that was sent then. Calls `meanwhile` as it waits.
 pub fn wait_for_turn<E>(desk: Folder, sent: Uptime, meanwhile: fn() fails E) -> Turn {
   Turn { desk, sent, lock: line.wait_for_lock(desk.top, sent, meanwhile) }
+}
+
+// Ends a wait for a turn, when another process has settled what the turn was for.
+data Forestalled {}
+
+// Does the same, but leaves the line and returns none as soon as `is_needless` returns true. A
+// retry of a turn that failed takes up its old place first.
+pub fn wait_unless<E>(
+  take desk: Folder,
+  sent: Uptime,
+  is_retry: Bool,
+  is_needless: fn() -> Bool fails E,
+) -> Turn? {
+  ticket = if is_retry { some(line.rejoin(desk.top, sent)) } else { none }
+  lock = line.wait_for_lock(desk.top, sent, () => {
+    if is_needless() { fail Forestalled {} }
+  }) catch Forestalled(_) {
+    return none
+  }
+
+  Turn { desk, sent, lock, ticket }
 }
 
 pub fn Turn.make<E>(take self, change: fn(edit Board) fails E) -> Board {

@@ -4,7 +4,7 @@ import tasks
 import ./board { Board, Match, Standing, has_waiter, is_real }
 import ./folder { Folder }
 import ./line { Ticket, Uptime }
-import ./lookout { Forestalled, Lookout }
+import ./lookout { Lookout }
 import ./messages
 import ./next_save { NextSave }
 import ./posts { Profile }
@@ -24,6 +24,10 @@ const delay_for_the_rest = 1s
 
 // Nobody canceled the wait, but the folder no longer has its post.
 pub data PlaceLost {}
+
+// Gives a turn up before it saves. An offer or a record that this process has yet to print mustn't
+// wait for a save that's only for others.
+data MustPrintFirst {}
 
 type Waiter {
   desk: Folder,
@@ -89,7 +93,7 @@ fn Waiter.run(edit self, take seen: Board) -> Match? {
       }
 
       if tasks.is_canceled() { return as_cleanup(() => @leave()) }
-      @take_turn(woke) catch Forestalled(_) { @desk.load() }
+      @take_turn(woke) else @desk.load()
     } catch e {
       @lapse_ticket = none  // It would hold up the others, and this process's own withdrawal.
 
@@ -111,21 +115,23 @@ fn Waiter.delay_for_news(self, seen: Board) -> Duration {
 
 // A turn counts as sent when this process woke for it, however often it's tried, and a lapse as
 // sent at the deadline. So a confirmation that couldn't be saved still comes before the lapse.
-fn Waiter.take_turn(edit self, woke: Uptime) -> Board {
+// Returns none if the turn proved needless, or was given up.
+fn Waiter.take_turn(edit self, woke: Uptime) -> Board? {
   sent = min(woke, @lookout.deadline() else woke)
-  _ticket = if @trouble.is_ongoing { some(line.rejoin(@desk.top, sent)) } else { none }
-  desk = copy @desk
   is_for_others = @standing is :queued and @lookout.is_due()
-  turn = turns.wait_for_turn(desk, sent, () => {
+  turn = turns.wait_unless(@desk, sent, @trouble.is_ongoing, () => {
     @keep_up()
-    if @standing is :matched(_) or (is_for_others and @has_nothing_to_do()) { fail Forestalled {} }
-  })
+    @standing is :matched(_) or (is_for_others and @has_nothing_to_do())
+  }) else return none
 
   // Nobody else can ring during this turn, so no ring is lost.
   @own.clear_bell()
   @own.clear_nudge()
   @save_after_bell.stop_awaiting()
-  seen = turn.make((edit board) => @respond(edit board, sent))
+  seen = turn.make((edit board) => @respond(edit board, sent)) catch MustPrintFirst(_) {
+    return none
+  }
+
   @trouble.end()
   seen
 }
@@ -201,12 +207,9 @@ fn Waiter.leave(edit self) -> Match? {
 }
 
 fn Waiter.withdraw(edit self) -> Board {
-  desk = copy @desk
-  turn = turns.wait_for_turn(desk, line.now(), () => {
-    if @has_news() and @session_on(desk.load()) is not none { fail Forestalled {} }
-  }) catch Forestalled(_) {
-    return desk.load()
-  }
+  turn = turns.wait_unless(@desk, line.now(), false, () => {
+    @has_news() and @session_on(@desk.load()) is not none
+  }) else return @desk.load()
 
   turn.make((edit board) => {
     if board.standings().get(@own.id) is some(standing) and standing is not :matched(_) {
@@ -227,9 +230,8 @@ fn Waiter.respond(self, edit board: Board, sent: Uptime) {
 
   standing = board.standings().get(@own.id) else return
 
-  // What this process has to print mustn't wait for a save that's only for others.
   is_unseen_offer = standing is :offered(_) and standing != @standing and @profile.asks
-  if is_unseen_offer or standing is :matched(_) { fail Forestalled {} }
+  if is_unseen_offer or standing is :matched(_) { fail MustPrintFirst {} }
 
   match standing {
     :offered(id) => if not @profile.asks { board.confirm(@profile.name, id, Clock.now()) }
