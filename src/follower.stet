@@ -7,13 +7,13 @@ import ./deadlines
 import ./folder { Folder }
 import ./line { Uptime }
 import ./lookout { Lookout }
+import ./messages
 import ./names { Name }
 import ./output
 import ./presence { Forgotten, Presence }
 import ./trails { Trail }
 import ./trouble { Trouble }
 import ./turns
-import ./waiter
 
 // How long the waiters are given to close an offer whose newcomer is dead, or whose time is up.
 const head_start = 300ms
@@ -137,7 +137,7 @@ fn Follower.move_to(edit self, standing: Standing, trail: Trail, seen: Board) {
   if standing == @standing { return }
   parties = seen.record(trail.latest).parties.posts()
   if parties.any(post => post.name() == trail.name and post.profile.asks) {
-    io.write_stdout(waiter.news(@standing, standing, seen))
+    io.write_stdout(messages.offer_news(@standing, standing, seen))
   }
 
   @standing = standing

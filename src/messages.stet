@@ -1,6 +1,6 @@
 // The lines of JSON that a process prints. They leave out exclusions, which are private.
 import json { Json }
-import ./board { Match }
+import ./board { Board, Match, Standing }
 import ./names { Name }
 import ./trails { Ending }
 
@@ -50,7 +50,18 @@ pub fn session(found: Match) -> Text {
   line(:session(terms_of(found)))
 }
 
-pub fn offer(found: Match) -> Text { line(:offer(terms_of(found))) }
-pub fn offer_closed(id: Int) -> Text { line(:offer_closed(OfferId { id })) }
-pub fn offer_missed(id: Int) -> Text { line(:offer_missed(OfferId { id })) }
 pub fn session_over(id: Int, why: Ending) -> Text { line(:session_over(Over { id, why })) }
+
+// Returns the lines that tell a person how their offers have changed.
+pub fn offer_news(was: Standing, now: Standing, seen: Board) -> Text {
+  closed = match was {
+    :offered(id) if now != :matched(id) => line(:offer_closed(OfferId { id }))
+    else => ""
+  }
+
+  match now {
+    :offered(id) => closed + line(:offer(terms_of(seen.find(id))))
+    :away(id) => closed + line(:offer_missed(OfferId { id }))
+    :queued | :matched(_) => closed
+  }
+}

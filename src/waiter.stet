@@ -170,7 +170,10 @@ fn Waiter.has_news(edit self) -> Bool {
 fn Waiter.move_to(edit self, standing: Standing, seen: Board) {
   claim if succeeds { @standing == standing }
 
-  if standing != @standing and @profile.asks { io.write_stdout(news(@standing, standing, seen)) }
+  if standing != @standing and @profile.asks {
+    io.write_stdout(messages.offer_news(@standing, standing, seen))
+  }
+
   @standing = standing
   offers: List<Match> = match standing {
     :offered(id) => [seen.find(id)]
@@ -180,16 +183,6 @@ fn Waiter.move_to(edit self, standing: Standing, seen: Board) {
 
   @lookout.watch(offers, seen)
   @drop_stale_ticket()
-}
-
-// Returns the lines that tell a person how their offers have changed.
-pub fn news(was: Standing, now: Standing, seen: Board) -> Text {
-  closed = if was is :offered(id) and now != :matched(id) { messages.offer_closed(id) } else { "" }
-  match now {
-    :offered(id) => closed + messages.offer(seen.find(id))
-    :away(id) => closed + messages.offer_missed(id)
-    :queued | :matched(_) => closed
-  }
 }
 
 // Withdraws the post. If the last confirmation got there first, the partners have been promised the
