@@ -4,7 +4,7 @@ import tasks
 import ./board { Board, Match, Standing, has_waiter, is_real }
 import ./folder { Folder }
 import ./line { Ticket, Uptime }
-import ./lookout { Lookout }
+import ./lookout { Lookout, Wake }
 import ./messages
 import ./next_save { NextSave }
 import ./posts { Profile }
@@ -35,6 +35,8 @@ type Waiter {
   own: Presence,
   standing: Standing = :queued,
   lookout: Lookout,
+  // When this process last woke, or began to wait.
+  woke: Uptime,
   // Holds the lapse's place in line, if the deadline passes while an earlier turn is waiting.
   lapse_ticket: Ticket? = none,
   save_after_bell: NextSave,
@@ -55,6 +57,7 @@ pub fn wait_for_session(desk: Folder, profile: Profile) -> Match? {
     profile,
     own,
     lookout: Lookout.new(desk),
+    woke: line.now(),
     save_after_bell: NextSave.new(desk),
   }
 
@@ -66,6 +69,7 @@ pub fn wait_for_session(desk: Folder, profile: Profile) -> Match? {
   }
 }
 
+// Waits, and starts again after each failure that may pass.
 fn Waiter.run(edit self, take seen: Board) -> Match? {
   claim if succeeds and result is some(session) {
     is_real(session) and has_waiter(session, @own.id)
@@ -76,34 +80,51 @@ fn Waiter.run(edit self, take seen: Board) -> Match? {
     Board.was_canceled(waiter: old @own.id) returned true or Waiter.leave called
   }
 
-  var woke = line.now()
   loop {
-    if seen.was_canceled(@own.id) { return none }
-    standing = seen.standings().get(@own.id) else fail Forgotten {}
-    seen = {
-      @move_to(standing, seen)
-      if standing is :matched(id) { return seen.find(id) }
-      if not @trouble.is_ongoing {
-        wake = @lookout.wait(edit @own, @delay_for_news(seen))
-        woke = line.now()
-        if wake is :news {
-          seen = @desk.load()
-          continue
-        }
-      }
-
-      if tasks.is_canceled() { return as_cleanup(() => @leave()) }
-      @take_turn(woke) else @desk.load()
-    } catch e {
+    return @wait(seen) catch e {
       @lapse_ticket = none  // It would hold up the others, and this process's own withdrawal.
 
       // The partners may have the record already, and reading it needs no turn.
       if @session_on(@desk.load()) is some(session) { return session }
       io.Error(error) = e else fail e
       @trouble.sit_out(error)
-      @desk.load()
+      seen = @desk.load()
+      continue
     }
   }
+}
+
+// Follows this process's standing from one board to the next, until the wait is over.
+fn Waiter.wait(edit self, take seen: Board) -> Match? {
+  claim if succeeds and result is some(session) {
+    is_real(session) and has_waiter(session, @own.id)
+  }
+
+  claim if succeeds and result is none {
+    Board.was_canceled(waiter: old @own.id) returned true or Waiter.leave called
+  }
+
+  loop {
+    if seen.was_canceled(@own.id) { return none }
+    standing = seen.standings().get(@own.id) else fail Forgotten {}
+    @move_to(standing, seen)
+    if standing is :matched(id) { return seen.find(id) }
+
+    // In a spell of trouble, the turn that failed is still owed.
+    if not @trouble.is_ongoing and @sleep(seen) is :news {
+      seen = @desk.load()
+    } else if tasks.is_canceled() {
+      return as_cleanup(() => @leave())
+    } else {
+      seen = @take_turn() else @desk.load()
+    }
+  }
+}
+
+fn Waiter.sleep(edit self, seen: Board) -> Wake {
+  wake = @lookout.wait(edit @own, @delay_for_news(seen))
+  @woke = line.now()
+  wake
 }
 
 fn Waiter.delay_for_news(self, seen: Board) -> Duration {
@@ -116,8 +137,8 @@ fn Waiter.delay_for_news(self, seen: Board) -> Duration {
 // A turn counts as sent when this process woke for it, however often it's tried, and a lapse as
 // sent at the deadline. So a confirmation that couldn't be saved still comes before the lapse.
 // Returns none if the turn proved needless, or was given up.
-fn Waiter.take_turn(edit self, woke: Uptime) -> Board? {
-  sent = min(woke, @lookout.deadline() else woke)
+fn Waiter.take_turn(edit self) -> Board? {
+  sent = min(@woke, @lookout.deadline() else @woke)
   is_for_others = @standing is :queued and @lookout.is_due()
   turn = turns.wait_unless(@desk, sent, @trouble.is_ongoing, () => {
     @keep_up()
