@@ -346,8 +346,6 @@ test "a signal doesn't lose the record, though the folder's lock can't be had" w
   })
 }
 
-type Hindrance = lock_held | disk_full
-
 test "whatever keeps a party from a turn, it has a record exactly if its session has started"
     with scenarios {
   with_desk(() => {
@@ -365,17 +363,8 @@ test "whatever keeps a party from a turn, it has a record exactly if its session
     scenarios.wait(1s)
     bystander.signal(:kill)  // So the next turn has something to save.
 
-    trouble = each(Hindrance.all)
-    host = scenarios.main_host()
-    _lock = if trouble is :lock_held {
-      some(host.run_function(() => io.lock("desk/")))
-    } else {
-      none
-    }
-
-    if trouble is :disk_full {
-      host.edit_disk(disk => { disk.free_bytes = 0 })
-    }
+    lock = if each(true, false) { some(hold_lock()) } else { none }
+    if lock is none { fail_writes(:full_disk) }
 
     // The signal comes either before the party tries for a turn, or after.
     if each(true, false) {
@@ -400,15 +389,7 @@ test "wherever a signal lands in the handshake, both have the session or neither
   with_desk(() => {
     bob = arrive("interpreter bob -l asl")
     ann = start_command("desk caller ann -l asl")
-    operation = each(1..=last_operation)
-    (_, signaled) = sim.pause_at_file_operation(
-      operation,
-      1m,
-      () => ann.wait_for_exit(1m),
-      _ => ann.signal(:term),
-    )
-
-    if operation == last_operation { expect signaled is none }  // So no operation was left out.
+    at_each_operation(() => finish(ann), () => ann.signal(:term))
     if ann.wait_for_exit(1m) == 0 {
       expect_session([ann, bob], "ann", "bob")
     } else {
@@ -870,15 +851,7 @@ test "a record outlasts a power cut, wherever the process that saved it was kill
     ann = arrive("caller ann -l asl --ask")
     bob = arrive("interpreter bob -l asl")
     confirm = start_command("desk confirm ann 1")
-    operation = each(1..=last_operation)
-    (_, killed) = sim.pause_at_file_operation(
-      operation,
-      1m,
-      () => confirm.wait_for_exit(1m),
-      _ => confirm.signal(:kill),
-    )
-
-    if operation == last_operation { expect killed is none }  // So no operation was left out.
+    at_each_operation(() => finish(confirm), () => confirm.signal(:kill))
     scenarios.wait(1s)
     expect ann.exit_code() == bob.exit_code()
     scenarios.power_loss()
