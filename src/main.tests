@@ -1020,15 +1020,41 @@ test "whichever one change to the disk fails in a handshake, the caller is still
   })
 }
 
-// Ann and Bob have offer 1, and only Ann's confirmation is missing. Cat is next in line.
-data Handshake { ann: HostProcess, bob: HostProcess, cat: HostProcess }
+type OfferKind = short | long | relief
 
-// The offer is short, since a file operation that's held up for 30 s fails, as on a hung disk.
-fn almost_confirmed() -> Handshake {
-  Handshake {
-    ann: arrive("caller ann -l asl --ask --answer-within 10s"),
-    cat: arrive("caller cat -l asl"),
-    bob: arrive("interpreter bob -l asl --answer-within 10s"),
+// Who the third is depends on the offer: Cat, who is behind Ann in the queue; Bob, who is to work
+// with Eve; or the follower of Bob, whom Eve is to relieve. In that last case, Ann is a follower
+// too.
+data Handshake { id: Int, ann: HostProcess, eve: HostProcess, third: HostProcess }
+
+// Makes an offer between Ann and Eve that lacks only Ann's confirmation. A first offer lapses after
+// 10 s, since a file operation that's held up for 30 s fails, as on a hung disk.
+fn lacking_only_ann(kind: OfferKind, eve_asks: Bool = false) -> Handshake {
+  options = "-l asl --answer-within 10s"
+  (id, ann, third) = match kind {
+    :short => (1, arrive("caller ann {options} --ask"), arrive("caller cat -l asl"))
+    :long =>
+      (1, arrive("caller ann {options} --ask --minutes 90"), arrive("interpreter bob {options}"))
+    :relief => {
+      first_session(["caller ann --ask", "interpreter bob"])
+      accepted(["relieve bob"])
+      (2, arrive("follow ann"), arrive("follow bob"))
+    }
+  }
+
+  eve = arrive("interpreter eve {options}{if eve_asks { " --ask" } else { "" }}")
+  if eve_asks { accepted(["confirm eve {id}"]) }
+  Handshake { id, ann, eve, third }
+}
+
+// Tries each kind of offer. Returns its id, and the waiters who are in it.
+fn each_offer_lacking_only_ann() -> (Int, List<HostProcess>) {
+  kind = each(OfferKind.all)
+  Handshake { id, ann, eve, third } = lacking_only_ann(kind, eve_asks: each(false, true))
+  match kind {
+    :short => (id, [ann, eve])
+    :long => (id, [ann, third, eve])
+    :relief => (id, [eve])
   }
 }
 
@@ -1059,14 +1085,14 @@ test "wherever an interpreter's cancel meets the last confirmation, the caller i
     with scenarios {
   set_time_limit(120s)
   with_desk(() => {
-    Handshake { ann, bob, cat } = almost_confirmed()
-    (confirm_code, cancel_code) = race("confirm ann 1", "cancel bob")
+    Handshake { ann, eve, third: cat, .. } = lacking_only_ann(:short)
+    (confirm_code, cancel_code) = race("confirm ann 1", "cancel eve")
     expect cancel_code == 0 and meet("record ann") == refusal("ann isn't in a session")
     waiting = if confirm_code == 0 {
-      expect_session([ann, bob], "ann", "bob")
+      expect_session([ann, eve], "ann", "eve")
       arrive("caller ann -l asl --ask")
     } else {
-      expect confirm_code == 4 and bob.exit_code() == 3 and bob.stdout() == ""
+      expect confirm_code == 4 and eve.exit_code() == 3 and eve.stdout() == ""
       expect last_line(ann.stdout()) == `{"type":"offer_closed","id":1}`
       ann
     }
@@ -1082,16 +1108,16 @@ test "wherever a caller's cancel meets the last confirmation, the interpreter go
     with scenarios {
   set_time_limit(120s)
   with_desk(() => {
-    Handshake { ann, bob, cat } = almost_confirmed()
+    Handshake { ann, eve, third: cat, .. } = lacking_only_ann(:short)
     (confirm_code, cancel_code) = race("confirm ann 1", "cancel ann")
     expect cancel_code == 0 and meet("cancel ann") == refusal("ann isn't waiting or in a session")
     if confirm_code == 0 {
-      expect_session([ann, bob], "ann", "bob")
-      expect meet("status").stdout.contains("place kept for bob,")
-      expect_session([cat, arrive("interpreter bob -l asl")], "cat", "bob")
+      expect_session([ann, eve], "ann", "eve")
+      expect meet("status").stdout.contains("place kept for eve,")
+      expect_session([cat, arrive("interpreter eve -l asl")], "cat", "eve")
     } else {
       expect confirm_code == 4 and ann.exit_code() == 3 and not has_record(ann)
-      expect_session([cat, bob], "cat", "bob")
+      expect_session([cat, eve], "cat", "eve")
     }
   })
 }
@@ -1099,15 +1125,15 @@ test "wherever a caller's cancel meets the last confirmation, the interpreter go
 test "wherever a decline meets the last confirmation, exactly one of them counts" with scenarios {
   set_time_limit(120s)
   with_desk(() => {
-    Handshake { ann, bob, cat } = almost_confirmed()
-    (confirm_code, decline_code) = race("confirm ann 1", "decline bob 1")
+    Handshake { ann, eve, third: cat, .. } = lacking_only_ann(:short)
+    (confirm_code, decline_code) = race("confirm ann 1", "decline eve 1")
     if confirm_code == 0 {
       expect decline_code == 4 and cat.exit_code() is none
-      expect_session([ann, bob], "ann", "bob")
+      expect_session([ann, eve], "ann", "eve")
     } else {
       expect confirm_code == 4 and decline_code == 0
       expect ann.exit_code() is none and last_line(ann.stdout()) == `{"type":"offer_closed","id":1}`
-      expect_session([cat, bob], "cat", "bob")
+      expect_session([cat, eve], "cat", "eve")
     }
   })
 }
@@ -1122,7 +1148,7 @@ test "wherever a lapse meets the last confirmation, both have the session or nei
     with scenarios {
   set_time_limit(120s)
   with_desk(() => {
-    Handshake { ann, bob, cat } = almost_confirmed()
+    Handshake { ann, eve, third: cat, .. } = lacking_only_ann(:short)
     confirm = if each(true, false) {
       // The confirmation is held up until the time is over.
       started = start_command("desk confirm ann 1")
@@ -1135,11 +1161,11 @@ test "wherever a lapse meets the last confirmation, both have the session or nei
     }
 
     if confirm.wait_for_exit(1m) == 0 {
-      expect_session([ann, bob], "ann", "bob")
+      expect_session([ann, eve], "ann", "eve")
       expect cat.wait_for_exit(1s) is none and not ann.stdout().contains("offer_missed")
     } else {
       expect confirm.exit_code() == 4
-      expect_session([cat, bob], "cat", "bob")
+      expect_session([cat, eve], "cat", "eve")
       expect ann.exit_code() is none and last_line(ann.stdout()) == `{"type":"offer_missed","id":1}`
     }
   })
@@ -1753,17 +1779,10 @@ test "a follower sits out a failure to write, and its lapse comes after an unsav
   })
 }
 
-// Eve is to take over from Bob, and only Ann's confirmation is missing. Returns their processes.
-fn almost_handed_over() -> (HostProcess, HostProcess, HostProcess) {
-  first_session(["caller ann --ask", "interpreter bob"])
-  accepted(["relieve bob"])
-  (arrive("follow ann"), arrive("follow bob"), arrive("interpreter eve -l asl"))
-}
-
 test "wherever an objection meets a handover, exactly one of them counts" with scenarios {
   set_time_limit(120s)
   with_desk(() => {
-    (ann, bob, eve) = almost_handed_over()
+    Handshake { ann, eve, third: bob, .. } = lacking_only_ann(:relief)
     codes = race("confirm ann 2", each("stay bob", "end 1"))
     if codes.0 == 0 {
       expect codes.1 == 4 and sessions() == ["session 2: ann with eve"]
@@ -1781,7 +1800,7 @@ test "whatever fails in a handover, the caller has an interpreter, and what anyo
     with scenarios {
   set_time_limit(120s)
   with_desk(() => {
-    (ann, bob, eve) = almost_handed_over()
+    Handshake { ann, eve, third: bob, .. } = lacking_only_ann(:relief)
     confirm = simulate(() => arrive("confirm ann 2"))
     scenarios.power_loss()
     if sessions() == ["session 2: ann with eve"] {
@@ -1801,7 +1820,7 @@ test "a leaver who is told to go stays relieved after a power cut, wherever the 
     with scenarios {
   set_time_limit(120s)
   with_desk(() => {
-    (ann, bob, eve) = almost_handed_over()
+    Handshake { ann, eve, third: bob, .. } = lacking_only_ann(:relief)
     for party in [ann, eve] { party.signal(:stop) }  // So neither of them syncs the folder.
     confirm = start_command("desk confirm ann 2")
     at_each_operation(() => finish(confirm), () => confirm.signal(:kill))
@@ -2151,14 +2170,14 @@ test "wherever a long length meets the last confirmation, exactly one of them co
     with scenarios {
   set_time_limit(120s)
   with_desk(() => {
-    Handshake { ann, bob, cat } = almost_confirmed()
+    Handshake { ann, eve, third: cat, .. } = lacking_only_ann(:short)
     codes = race("confirm ann 1", "length ann 90")
     if codes.0 == 0 {
-      expect_session([ann, bob, arrive("record ann")], "ann", "bob")
-      expect codes.1 == 4 and lengths(bob) == [30]
+      expect_session([ann, eve, arrive("record ann")], "ann", "eve")
+      expect codes.1 == 4 and lengths(eve) == [30]
     } else {
       expect codes == (some(4), some(0)) and headings()[0].starts_with("caller ann (asl; 90 min)")
-      expect_session([cat, bob], "cat", "bob")
+      expect_session([cat, eve], "cat", "eve")
     }
   })
 }
@@ -2167,7 +2186,7 @@ test "wherever a new length meets a handover, both count, and all print the same
     with scenarios {
   set_time_limit(120s)
   with_desk(() => {
-    (ann, _, eve) = almost_handed_over()
+    Handshake { ann, eve, .. } = lacking_only_ann(:relief)
     expect race("confirm ann 2", "length ann 45") == (some(0), some(0))
     expect told(ann) == "session 1, offer 2, session 2" and told(eve) == "session 2"
     expect ann.stdout().ends_with(eve.stdout()) and lengths(arrive("record eve")) == [45]
@@ -2191,7 +2210,7 @@ test "whatever fails as a length is corrected, the session goes on, and one that
 test "a newcomer is told to come when the leaver is told to go, though the lock is held"
     with scenarios {
   with_desk(() => {
-    (_, bob, eve) = almost_handed_over()
+    Handshake { eve, third: bob, .. } = lacking_only_ann(:relief)
     eve.signal(:stop)
     expect meet("confirm ann 2") == CommandResult {}
     _lock = hold_lock()
@@ -2213,29 +2232,12 @@ test "a party to a first match prints its record, though the lock is held" with 
   })
 }
 
-// Returns the id of an offer that lacks only Ann's confirmation, and the waiters who are in it.
-fn lacking_only_ann() -> (Int, List<HostProcess>) {
-  (id, minutes) = each((1, 30), (1, 90), (2, 30))
-  var parties = List<HostProcess>()
-  if id == 1 {
-    parties.push(arrive("caller ann -l asl --ask --minutes {minutes}"))
-    if minutes == 90 { parties.push(arrive("interpreter bob -l asl")) }
-  } else {
-    first_session(["caller ann --ask", "interpreter bob"])
-    accepted(["relieve bob"])
-  }
-
-  parties.push(arrive("interpreter eve -l asl{each("", " --ask")}"))
-  accepted(["confirm eve {id}"])
-  (id, parties)
-}
-
 test "wherever the last confirmation is frozen, all have the record once the session is saved"
     with scenarios {
   set_time_limit(120s)
   run_as_written()
   with_desk(() => {
-    (id, parties) = lacking_only_ann()
+    (id, parties) = each_offer_lacking_only_ann()
     confirm = start_command("desk confirm ann {id}")
     delay = each(0..=30) * 2ms
     scenarios.wait(delay)
@@ -2252,7 +2254,7 @@ test "wherever the last confirmation is frozen, all have the record once the ses
 test "whatever a party is in line for, it leaves with its record when its session starts"
     with scenarios {
   with_desk(() => {
-    (id, parties) = lacking_only_ann()
+    (id, parties) = each_offer_lacking_only_ann()
     lock = hold_lock()
     confirm = arrive("confirm ann {id}")
     if each(false, true) { ring_every_bell() }
