@@ -1,40 +1,19 @@
 // These tests run several copies of the real main on one simulated machine.
 import json
 import random
-import sim
 import unix { SignalKind }
 import server/scenarios { CommandResult, HostProcess, run_command, start_command, write_file }
-
-// A handshake makes fewer file operations than this.
-const last_operation = 300
-
-fn with_desk(scene: fn()) {
-  scenarios.run(main, autostart: false, files: [("desk/.keep", "")], scene)
+import ./end_to_end/helpers/commands { accepted, arrive, finish, meet, rush, with_desk }
+import ./end_to_end/helpers/faults {
+  WriteFailure, at_each_operation, fail_writes, hold_lock, race, ring_every_bell,
 }
-
-fn meet(arguments: Str) -> CommandResult { run_command("desk {arguments}") }
-
-// Starts a waiter, and gives everyone time to do all that they can.
-fn arrive(arguments: Str) -> HostProcess {
-  process = start_command("desk {arguments}")
-  scenarios.wait(1s)
-  process
+import ./end_to_end/helpers/printed {
+  expect_over, expect_session, has_record, headings, last_line, lengths, record_of, refusal,
+  saved_record, sessions, told, with_minutes,
 }
-
-fn refusal(message: Str) -> CommandResult {
-  CommandResult { exit_code: 4, stderr: "meet: {message}\n" }
-}
-
-fn last_line(output: Str) -> Text { copy output.lines().last() else "" }
-
-// Expects that they all finish with one and the same record, which has these people in it.
-fn expect_session(parties: [HostProcess], caller: Str, interpreters: Str) {
-  for party in parties { expect party.wait_for_exit(1s) == 0 }
-  records = parties.map(party => last_line(party.stdout()))
-  expect records.all(record => record == records[0])
-  expect records[0].starts_with(`{"type":"session",`)
-  quoted = interpreters.words().map(name => "\"{name}\"").join(",")
-  expect records[0].contains("\"caller\":\"{caller}\",\"interpreters\":[{quoted}],")
+import ./end_to_end/helpers/scenes {
+  Handshake, board_before_relief, each_offer_lacking_only_ann, first_session, lacking_only_ann,
+  long_session,
 }
 
 test "a caller and an interpreter receive the same record, whoever comes first" with scenarios {
@@ -517,13 +496,6 @@ test "a new offer gets its full time, though the one before it is overdue" with 
   })
 }
 
-// A turn that's killed before it saves leaves bells like these.
-fn ring_every_bell() {
-  for id in scenarios.main_host().run_function(() => io.list_names("desk/waiters")) {
-    write_file("desk/waiters/{id}/bell", "")
-  }
-}
-
 test "an offer lapses on time, though its parties were woken for nothing" with scenarios {
   with_desk(() => {
     ann = arrive("caller ann -l asl --ask")
@@ -658,12 +630,6 @@ test "the supervisor isn't told that matching has stopped when the folder is onl
     expect supervisor.wait_for_exit(5s) == 0
     expect supervisor.stdout() == "nobody is waiting\nsession 1: ann with bob\n"
   })
-}
-
-fn hold_lock() -> io.Lock { scenarios.main_host().run_function(() => io.lock("desk/")) }
-
-fn headings() -> List<Text> {
-  meet("status").stdout.lines().filter(line => line.contains(" has waited ")).map(line => copy line)
 }
 
 test "those who post while the lock is held are queued in order, and have waited since they posted"
@@ -878,16 +844,6 @@ test "a session that a command has reported outlasts a power cut, though no part
   })
 }
 
-type WriteFailure = full_disk | size_limit | failing_disk
-
-fn fail_writes(failure: WriteFailure?) {
-  scenarios.main_host().edit_disk(disk => {
-    disk.free_bytes = if failure == :full_disk { 0 } else { 1_000_000_000 }
-    disk.max_file_size = if failure == :size_limit { 0 } else { 1 << 30 }
-    disk.write_errors_one_in = if failure == :failing_disk { 1 } else { 0 }
-  })
-}
-
 // Returns Ann and Cy, once Ann's partner has died at a time when she can't save that.
 fn bereaved_in_trouble() -> (HostProcess, HostProcess) {
   ann = arrive("caller ann -l asl --ask")
@@ -1020,67 +976,6 @@ test "whichever one change to the disk fails in a handshake, the caller is still
   })
 }
 
-type OfferKind = short | long | relief
-
-// Who the third is depends on the offer: Cat, who is behind Ann in the queue; Bob, who is to work
-// with Eve; or the follower of Bob, whom Eve is to relieve. In that last case, Ann is a follower
-// too.
-data Handshake { id: Int, ann: HostProcess, eve: HostProcess, third: HostProcess }
-
-// Makes an offer between Ann and Eve that lacks only Ann's confirmation. A first offer lapses after
-// 10 s, since a file operation that's held up for 30 s fails, as on a hung disk.
-fn lacking_only_ann(kind: OfferKind, eve_asks: Bool = false) -> Handshake {
-  options = "-l asl --answer-within 10s"
-  (id, ann, third) = match kind {
-    :short => (1, arrive("caller ann {options} --ask"), arrive("caller cat -l asl"))
-    :long =>
-      (1, arrive("caller ann {options} --ask --minutes 90"), arrive("interpreter bob {options}"))
-    :relief => {
-      first_session(["caller ann --ask", "interpreter bob"])
-      accepted(["relieve bob"])
-      (2, arrive("follow ann"), arrive("follow bob"))
-    }
-  }
-
-  eve = arrive("interpreter eve {options}{if eve_asks { " --ask" } else { "" }}")
-  if eve_asks { accepted(["confirm eve {id}"]) }
-  Handshake { id, ann, eve, third }
-}
-
-// Tries each kind of offer. Returns its id, and the waiters who are in it.
-fn each_offer_lacking_only_ann() -> (Int, List<HostProcess>) {
-  kind = each(OfferKind.all)
-  Handshake { id, ann, eve, third } = lacking_only_ann(kind, eve_asks: each(false, true))
-  match kind {
-    :short => (id, [ann, eve])
-    :long => (id, [ann, third, eve])
-    :relief => (id, [eve])
-  }
-}
-
-fn has_record(process: HostProcess) -> Bool { process.stdout().contains(`"type":"session"`) }
-
-// Calls `meanwhile` before each file operation that's made `during` something, and last after it.
-fn at_each_operation<T>(during: concurrent fn(), meanwhile: concurrent fn() -> T) -> T {
-  operation = each(1..=last_operation)
-  (_, outcome) = sim.pause_at_file_operation(operation, 1m, () => during(), _ => meanwhile())
-  if operation == last_operation { expect outcome is none }  // So no operation was left out.
-  take outcome else meanwhile()
-}
-
-fn finish(process: HostProcess) { expect process.wait_for_exit(1m) is not none }
-
-// Starts either command at each point of the other. Returns their exit codes, in the order given.
-fn race(one: Str, other: Str) -> (Int?, Int?) {
-  is_swapped = each(false, true)
-  first = start_command("desk {if is_swapped { other } else { one }}")
-  second =
-    at_each_operation(() => finish(first), () => arrive(if is_swapped { one } else { other }))
-  codes = (first.wait_for_exit(1m), second.wait_for_exit(1m))
-  scenarios.wait(1s)
-  if is_swapped { (codes.1, codes.0) } else { codes }
-}
-
 test "wherever an interpreter's cancel meets the last confirmation, the caller is still first"
     with scenarios {
   set_time_limit(120s)
@@ -1171,13 +1066,6 @@ test "wherever a lapse meets the last confirmation, both have the session or nei
   })
 }
 
-// Starts them all at once, and gives them time to finish.
-fn rush(commands: [Str]) -> List<HostProcess> {
-  processes = commands.map(command => start_command("desk {command} -l asl"))
-  scenarios.wait(5s)
-  processes
-}
-
 test "in a rush, whatever fails, each record that's printed is every party's only one"
     with scenarios {
   set_time_limit(120s)
@@ -1203,20 +1091,6 @@ test "in a rush, whatever fails, each record that's printed is every party's onl
     // Nothing that was left behind gets in the way of the next people.
     expect_session(rush(["caller fay", "interpreter gus"]), "fay", "gus")
   })
-}
-
-// Returns the record that they were all given, leaving out any who got none.
-fn record_of(parties: [HostProcess]) -> Text? {
-  records = parties.filter(party => has_record(party)).map(party => last_line(party.stdout()))
-  expect records.all(record => record == records[0])
-  "{try records.first()}\n"
-}
-
-// Returns the record that the board has for them all, or "" if they're in no session.
-fn saved_record(people: [Str]) -> Text {
-  records = people.map(who => meet("record {who}").stdout)
-  expect records.all(record => record == records[0])
-  records[0]
 }
 
 test "in a rush of answers and cancels, whatever fails, each one that's accepted stands"
@@ -1280,27 +1154,6 @@ test "in any order, a rush of callers and interpreters is paired off" with scena
   })
 }
 
-fn accepted(commands: [Str]) {
-  for command in commands {
-    expect (command, meet(command)) == (command, CommandResult {})
-    scenarios.wait(1s)
-  }
-}
-
-// Makes session 1 of these people, and confirms it for those who ask.
-fn first_session(people: [Str]) {
-  parties = people.map(person => arrive("{person} -l asl"))
-  for person in people {
-    if person.contains("--ask") { accepted(["confirm {person.words().list()[1]} 1"]) }
-  }
-
-  for party in parties { expect party.wait_for_exit(1s) == 0 }
-}
-
-fn long_session() {
-  first_session(["caller ann --minutes 90", "interpreter bob", "interpreter dan"])
-}
-
 test "a request for relief outlasts a repeat and a reboot, but not its session" with scenarios {
   with_desk(() => {
     long_session()
@@ -1319,21 +1172,6 @@ test "a request for relief outlasts a repeat and a reboot, but not its session" 
     accepted([each("end 1", "cancel ann", "cancel bob")])
     expect headings() == [] and meet("stay bob").exit_code == 4
   })
-}
-
-fn sessions() -> List<Text> {
-  meet("status").stdout.lines().filter(line => line.starts_with("session ")).map(line => copy line)
-}
-
-// Returns what it has printed in short, as in "offer 2, offer_closed 2".
-fn told(process: HostProcess) -> Text {
-  process.stdout()
-    .lines()
-    .map(line => {
-      message = json.parse(line)
-      "{message.at("type").text()} {message.at("id").int()}"
-    })
-    .join(", ")
 }
 
 test "a request for relief has its caller's place, and so does the caller after a cancel"
@@ -1356,9 +1194,6 @@ test "a request for relief has its caller's place, and so does the caller after 
     expect sessions() == ["session 2: cy with eve", "session 4: ann with gus"]
   })
 }
-
-// The version before relief saved this. Session 1 is Ann with Bob, and neither had --ask.
-const board_before_relief: [u8] = embed "golden/board_before_relief.json"
 
 test "a caller who posted through an earlier version has to confirm a handover" with scenarios {
   with_desk(() => {
@@ -1598,11 +1433,6 @@ test "the next interpreter sits out a failure to write that the newcomer is gone
     scenarios.wait(1s)
     expect_session([fay], "ann", "fay dan")
   })
-}
-
-fn expect_over(process: HostProcess, id: Int, why: Str) {
-  expect process.wait_for_exit(1s) == 0
-  expect last_line(process.stdout()) == "\{\"type\":\"session_over\",\"id\":{id},\"why\":\"{why}\"}"
 }
 
 test "those who stay get the newcomer's record, and the leaver is told to go" with scenarios {
@@ -1922,14 +1752,6 @@ test "an offer of relief gets its full time once it's saved, however slow that w
   })
 }
 
-// Returns the length in each line that has one, of those that it has printed.
-fn lengths(process: HostProcess) -> List<Int> {
-  process.stdout()
-    .lines()
-    .filter(line => line.contains(`"minutes":`))
-    .map(line => json.parse(line).at("minutes").int())
-}
-
 test "a waiting caller with a new length keeps her place and her wait" with scenarios {
   with_desk(() => {
     (ann, cy) = (arrive("caller ann -l asl"), arrive("caller cy -l asl"))
@@ -2003,11 +1825,6 @@ test "a new length gives no more time to answer, and doesn't resume its caller" 
     accepted(["length ann 50"])
     expect told(ann) == "offer 1, offer_closed 1, offer_missed 1"
   })
-}
-
-fn with_minutes(record: Str, was: Int, now: Int) -> Text {
-  expect record.contains("\"minutes\":{was}")
-  record.replace("\"minutes\":{was}", "\"minutes\":{now}")
 }
 
 test "a session's new length is in every party's record, and outlasts a reboot" with scenarios {
