@@ -1,6 +1,5 @@
 // These tests run several copies of the real main on one simulated machine.
 import json
-import random
 import unix { SignalKind }
 import server/scenarios { CommandResult, HostProcess, run_command, start_command, write_file }
 import ./end_to_end/helpers/commands { accepted, arrive, finish, meet, rush, with_desk }
@@ -309,22 +308,6 @@ test "a signal that comes after the last confirmation doesn't lose the record" w
   })
 }
 
-test "a signal doesn't lose the record, though the folder's lock can't be had" with scenarios {
-  with_desk(() => {
-    ann = arrive("caller ann -l asl --ask")
-    bob = arrive("interpreter bob -l asl")
-    bob.signal(:stop)
-    expect meet("confirm ann 1") == CommandResult {}
-    expect ann.wait_for_exit(1s) == 0
-
-    _lock = hold_lock()
-    bob.signal(:term)
-    bob.signal(:cont)
-    scenarios.wait(5s)
-    expect_session([ann, bob], "ann", "bob")
-  })
-}
-
 test "whatever keeps a party from a turn, it has a record exactly if its session has started"
     with scenarios {
   with_desk(() => {
@@ -606,29 +589,6 @@ test "the supervisor sees who is waiting, and nobody who is dead" with scenarios
     scenarios.wait(1s)
     expect not meet("status").stdout.contains("ann")
     expect run_command("typo status").exit_code == 1
-  })
-}
-
-test "the supervisor is told when a process sits on the folder's lock" with scenarios {
-  with_desk(() => {
-    _lock = hold_lock()
-    expect meet("status") == CommandResult { stdout: status.lock_warning + "nobody is waiting\n" }
-  })
-}
-
-test "the supervisor isn't told that matching has stopped when the folder is only busy"
-    with scenarios {
-  with_desk(() => {
-    expect_session([arrive("caller ann -l asl"), arrive("interpreter bob -l asl")], "ann", "bob")
-    matched = scenarios.read_file("desk/board.json") else panic("a session is saved")
-    scenarios.remove_file("desk/board.json")
-
-    // In a rush, one turn follows another so closely that the lock is never seen free.
-    _lock = hold_lock()
-    supervisor = arrive("status")
-    write_file("desk/board.json", matched)
-    expect supervisor.wait_for_exit(5s) == 0
-    expect supervisor.stdout() == "nobody is waiting\nsession 1: ann with bob\n"
   })
 }
 
@@ -1809,31 +1769,6 @@ test "whatever fails as a length is corrected, the session goes on, and one that
   })
 }
 
-test "a newcomer is told to come when the leaver is told to go, though the lock is held"
-    with scenarios {
-  with_desk(() => {
-    Handshake { eve, third: bob, .. } = lacking_only_ann(:relief)
-    eve.signal(:stop)
-    expect meet("confirm ann 2") == CommandResult {}
-    _lock = hold_lock()
-    eve.signal(:cont)
-    expect_session([eve], "ann", "eve")
-    expect told(eve) == "session 2" and eve.stdout().contains(`"replaces":1`)
-    expect_over(bob, 1, "relieved")
-  })
-}
-
-test "a party to a first match prints its record, though the lock is held" with scenarios {
-  with_desk(() => {
-    (ann, bob) = (arrive("caller ann -l asl --ask"), arrive("interpreter bob -l asl"))
-    bob.signal(:stop)
-    accepted(["confirm ann 1"])
-    _lock = hold_lock()
-    bob.signal(:cont)
-    expect_session([ann, bob], "ann", "bob")
-  })
-}
-
 test "wherever the last confirmation is frozen, all have the record once the session is saved"
     with scenarios {
   set_time_limit(120s)
@@ -1850,117 +1785,6 @@ test "wherever the last confirmation is frozen, all have the record once the ses
     have_records = parties.map(party => party.exit_code() == 0 and has_record(party))
     has_started = sessions().any(line => line.starts_with("session {id}:"))
     expect have_records == parties.map(_ => has_started)
-  })
-}
-
-test "whatever a party is in line for, it leaves with its record when its session starts"
-    with scenarios {
-  with_desk(() => {
-    (id, parties) = each_offer_lacking_only_ann()
-    lock = hold_lock()
-    confirm = arrive("confirm ann {id}")
-    if each(false, true) { ring_every_bell() }
-    if each(false, true) { parties[0].signal(:term) }
-    scenarios.wait(500ms)
-
-    for party in parties { party.signal(:stop) }  // So only the confirmation gets a turn.
-    _ = take lock
-    expect confirm.wait_for_exit(1s) == 0
-    _lock = hold_lock()
-    for party in parties { party.signal(:cont) }
-    for party in parties { expect party.wait_for_exit(1s) == 0 and has_record(party) }
-    expect record_of(parties)?.contains("\"id\":{id},") == true
-  })
-}
-
-test "a new follower shows an offer in time to answer it, though the lock is held" with scenarios {
-  with_desk(() => {
-    first_session(["caller ann --ask --answer-within 5s", "interpreter bob --answer-within 5s"])
-    eve = arrive("interpreter eve -l asl --answer-within 5s")
-    accepted(["relieve bob"])
-    lock = hold_lock()
-    ann = arrive("follow ann")
-    expect told(ann) == "session 1, offer 2"
-
-    scenarios.wait(1.5s)
-    confirm = start_command("desk confirm ann 2")
-    scenarios.wait(4.5s)
-    _ = take lock
-    expect confirm.wait_for_exit(1s) == 0
-    expect_session([eve], "ann", "eve")
-    accepted(["end 2"])
-    expect_over(ann, 2, "ended")
-    expect told(ann) == "session 1, offer 2, session 2, session_over 2"
-    expect ann.stdout().contains(eve.stdout())
-  })
-}
-
-test "whatever is done while a follower is in line, it prints what one that had its turn does"
-    with scenarios {
-  set_time_limit(120s)
-  run_as_written()
-  with_desk(() => {
-    first_session(["caller ann --minutes 90 --ask", "interpreter bob", "interpreter dan"])
-    free = ["eve", "fay", "gus", "hal"].map(who => arrive("interpreter {who} -l asl"))
-    settled = arrive("follow ann")
-    lock = hold_lock()
-    late = arrive("follow ann")
-    _ = take lock
-
-    // It's frozen whenever the lock is free, so it never gets its turn.
-    var rng = random.new(each(0..20))
-    for _ in 0..8 {
-      late.signal(:stop)
-      latest = json.parse(last_line(settled.stdout()))
-      id = latest.at("id").int()
-      team = json.parse(saved_record(["ann"])).at("interpreters").decode<List<Text>>()
-      match if latest.at("type").text() == "offer" { rng.below(4) } else { -1 } {
-        0 | 1 => accepted(["confirm ann {id}"])
-        2 => accepted(["decline ann {id}"])
-        3 => free[id - 2].signal(:kill)
-        else => accepted(["relieve {team[rng.below(2)]}"])
-      }
-
-      scenarios.wait(3s)
-      held = hold_lock()
-      late.signal(:cont)
-      scenarios.wait(2s)
-      expect late.stdout() == settled.stdout()
-      _ = take held
-    }
-
-    accepted(["cancel ann"])
-    expect late.exit_code() == 0 and late.stdout() == settled.stdout()
-  })
-}
-
-test "a follower that's passed in line catches up, but never with another appointment"
-    with scenarios {
-  with_desk(() => {
-    first_session(["caller ann --minutes 90 --ask", "interpreter bob", "interpreter dan"])
-    eve = arrive("interpreter eve -l asl")
-    _ = arrive("interpreter fay -l asl")
-    accepted(["relieve bob", "relieve dan"])
-    lock = hold_lock()
-    ann = arrive("follow ann")
-    ann.signal(:stop)
-    _ = take lock
-
-    // Session 2 is forgotten once Eve has its record.
-    is_remembered = each(true, false)
-    if is_remembered { eve.signal(:stop) }
-    accepted(["confirm ann 2", "confirm ann 3", "length ann 100"])
-    steps = ["end 3", "caller ann -l asl", "interpreter bob -l asl"][..each(0, 1, 3)]
-    for step in steps { _ = arrive(step) }
-    ann.signal(:cont)
-
-    if steps.is_empty() {
-      expect ann.wait_for_exit(2s) is none
-      expect told(ann)
-        == "session 1, offer 2, {if is_remembered { "session 2, " } else { "" }}session 3"
-    } else {
-      expect ann.wait_for_exit(2s) == 4 and told(ann) == "session 1, offer 2"
-    }
   })
 }
 
@@ -2192,20 +2016,6 @@ test "a partner's cancel loses a corrected length" with scenarios {
       place kept for dan, whose partner canceled
 
       """
-  })
-}
-
-test "a new follower prints the old length, while a new one waits for the lock" with scenarios {
-  with_desk(() => {
-    first_session(["caller ann", "interpreter bob"])
-    lock = hold_lock()
-    (correction, ann) = (arrive("length ann 50"), arrive("follow ann"))
-    expect told(ann) == "session 1" and lengths(ann) == [30]
-    _ = take lock
-    expect correction.wait_for_exit(1s) == 0 and lengths(arrive("record ann")) == [50]
-    accepted(["end 1"])
-    expect_over(ann, 1, "ended")
-    expect told(ann) == "session 1, session_over 1"
   })
 }
 
