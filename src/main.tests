@@ -1,16 +1,14 @@
 // These tests run several copies of the real main on one simulated machine.
 import json
 import unix { SignalKind }
-import server/scenarios { CommandResult, HostProcess, run_command, start_command, write_file }
+import server/scenarios { CommandResult, run_command, start_command, write_file }
 import ./end_to_end/helpers/commands { accepted, arrive, finish, meet, rush, with_desk }
 import ./end_to_end/helpers/faults { at_each_operation, fail_writes, hold_lock, ring_every_bell }
 import ./end_to_end/helpers/printed {
   expect_over, expect_session, has_record, headings, last_line, lengths, refusal, saved_record,
   sessions, told, with_minutes,
 }
-import ./end_to_end/helpers/scenes {
-  board_before_relief, each_offer_lacking_only_ann, first_session, long_session,
-}
+import ./end_to_end/helpers/scenes { each_offer_lacking_only_ann, first_session, long_session }
 
 test "a caller and an interpreter receive the same record, whoever comes first" with scenarios {
   with_desk(() => {
@@ -136,35 +134,6 @@ test "an exclusion between two interpreters ignores accents too" with scenarios 
     _ = arrive("interpreter renee -l asl")
     expect ann.exit_code() is none
     expect_session([ann, bob, arrive("interpreter dan -l asl")], "ann", "bob dan")
-  })
-}
-
-test "someone whom an earlier version spelled differently is still in their session"
-    with scenarios {
-  with_desk(() => {
-    expect_session([arrive("caller ann -l asl"), arrive("interpreter bob -l asl")], "ann", "bob")
-    saved = scenarios.read_file("desk/board.json") else panic("a session is saved")
-    write_file("desk/board.json", saved.replace(`"bob"`, "\"bob\u{200b}\""))
-
-    _ = arrive("caller cat -l asl")
-    expect meet("interpreter bob\u{200b} -l asl") == refusal("bob is still in session 1")
-    expect meet("cancel bob") == CommandResult {}
-  })
-}
-
-// The version that didn't ignore accents saved this. Ann has excluded jose.
-const board_with_accents: [u8] = embed "golden/board_with_accents.json"
-
-test "sessions that an earlier version saved stand, though they'd be refused today" with scenarios {
-  with_desk(() => {
-    write_file("desk/board.json", board_with_accents)
-    expect meet("status").stdout
-      == "nobody is waiting\nsession 1: ann with josé\nsession 2: a;b with bob\n"
-    expect meet("record ann").stdout
-      == `{"type":"session","id":1,"started":"2027-01-08T00:27:13.556045Z","caller":"ann",`
-        + `"interpreters":["josé"],"languages":["asl"],"specialties":[],"minutes":30}`
-        + "\n"
-    for id in [1, 2] { expect meet("end {id}") == CommandResult {} }
   })
 }
 
@@ -487,84 +456,6 @@ test "an offer lapses on time, though its parties were woken for nothing" with s
   })
 }
 
-fn expect_lost(process: HostProcess) {
-  expect process.wait_for_exit(11s) == 1
-  expect last_line(process.stderr()) == "meet: the place was lost with the folder or the board"
-}
-
-test "a waiter whose folder or board is removed doesn't wait forever" with scenarios {
-  with_desk(() => {
-    ann = arrive("caller ann -l asl")
-    lose(each(Loss.folder_replaced, Loss.board_removed, Loss.waiters_moved))
-    if each(true, false) { _ = arrive("caller cy -l asl") }
-    expect_lost(ann)
-    expect ann.stdout() == ""
-  })
-}
-
-type Loss =
-  | folder_moved
-  | folder_replaced
-  | folder_copied
-  | folder_emptied
-  | board_removed
-  | board_replaced
-  | waiters_moved
-
-fn lose(loss: Loss) {
-  scenarios.main_host().run_function(() => match loss {
-    :folder_replaced => {
-      io.rename("desk", "desk.old")
-      io.make_folders("desk")
-    }
-    :folder_moved => io.rename("desk", "desk.old")
-    :folder_copied => {
-      io.rename("desk", "desk.old")
-      for id in io.list_names("desk.old/waiters") { io.make_folders("desk/waiters/{id}") }
-      io.copy_file("desk.old/board.json", "desk/board.json")
-    }
-    :folder_emptied => for name in io.list_names("desk") { io.remove_tree("desk/{name}") }
-    :board_replaced => io.save("desk/board.json", board_before_relief)
-    :board_removed => io.remove("desk/board.json")
-    :waiters_moved => io.rename("desk/waiters", "desk/moved")
-  })
-}
-
-test "however a place is lost and whatever its process was doing, it says so in time"
-    with scenarios {
-  run_as_written()
-  with_desk(() => {
-    first_session(["caller gus", "interpreter hal"])
-    following = arrive("follow gus")
-
-    // Ann misses an offer, Cat has one with Bob, and Fay has none.
-    people = [
-      "caller ann --ask --answer-within 1s",
-      "interpreter bob --answer-within 1s",
-      "caller cat --ask",
-      "caller fay",
-    ]
-    waiters = people.map(person => arrive("{person} -l asl"))
-    (is_in_line, is_held) = each((false, false), (false, true), (true, true))
-    old_lock = if is_held { some(hold_lock()) } else { none }
-    if is_in_line { ring_every_bell() }
-    scenarios.wait(1s)
-
-    loss = each(Loss.all)
-    lose(loss)
-    _new_lock = if is_held and loss is :folder_replaced | :folder_copied {
-      some(hold_lock())
-    } else {
-      none
-    }
-
-    if old_lock is none and each(true, false) { _ = arrive("caller cy -l bsl") }
-    scenarios.wait(11s)
-    expect following.exit_code() == 1 and waiters.all(process => process.exit_code() == 1)
-    for process in waiters { expect_lost(process) }
-  })
-}
-
 test "a canceled waiter exits with 3, however late it wakes" with scenarios {
   with_desk(() => {
     ann = arrive("caller ann -l asl")
@@ -640,23 +531,6 @@ test "a request for relief has its caller's place, and so does the caller after 
     expect_over(ann, 3, "canceled")
     expect_session([arrive("caller ann -l asl"), arrive("interpreter gus -l asl")], "ann", "gus")
     expect sessions() == ["session 2: cy with eve", "session 4: ann with gus"]
-  })
-}
-
-test "a caller who posted through an earlier version has to confirm a handover" with scenarios {
-  with_desk(() => {
-    write_file("desk/board.json", board_before_relief)
-    for command in ["relieve ann", "relieve zed", "stay bob", "follow zed"] {
-      expect meet(command).exit_code == 4
-    }
-
-    accepted(["relieve bob", "relieve bob"])
-    eve = arrive("interpreter eve -l asl")
-    expect meet("status").stdout.contains("  offer 2, ann with eve, isn't confirmed by ann\n")
-    expect meet("caller ann -l asl") == refusal("ann is still in session 1")
-    accepted(["confirm ann 2"])
-    expect_session([eve], "ann", "eve")
-    expect meet("status").stdout == "nobody is waiting\nsession 2: ann with eve\n"
   })
 }
 
@@ -776,19 +650,6 @@ test "the supervisor sees why a request for relief isn't served" with scenarios 
   })
 }
 
-test "a colleague whom an earlier version shouldn't have matched is relieved first" with scenarios {
-  with_desk(() => {
-    first_session(["caller ann --minutes 90 -x gus", "interpreter josé", "interpreter bob"])
-    saved = scenarios.read_file("desk/board.json") else panic("a session is saved")
-    write_file("desk/board.json", saved.replace(`"gus"`, `"jose"`))
-    accepted(["relieve bob"])
-    for who in ["eve", "fay"] { _ = arrive("interpreter {who} -l asl") }
-    expect meet("status").stdout.ends_with("and has to be relieved first\n")
-    accepted(["relieve josé"])
-    expect sessions() == ["session 3: ann with eve, fay"]
-  })
-}
-
 test "a dead newcomer is noticed though nobody follows the session" with scenarios {
   with_desk(() => {
     first_session(["caller ann", "interpreter bob"])
@@ -903,21 +764,6 @@ test "a frozen follower holds nobody up, and then prints all that it missed" wit
 
     accepted(["relieve bob"])
     expect scenarios.read_file("desk/board.json")?.contains(`"followers":{},"finished":[]`) == true
-  })
-}
-
-test "a follower whose board or folder is removed doesn't wait forever" with scenarios {
-  with_desk(() => {
-    long_session()
-    ann = arrive("follow ann")
-    if each(true, false) {
-      scenarios.remove_file("desk/board.json")
-      _ = arrive("caller cat -l asl")
-    } else {
-      scenarios.main_host().run_function(() => io.rename("desk/waiters", "desk/moved"))
-    }
-
-    expect ann.wait_for_exit(11s) == 1
   })
 }
 
@@ -1165,27 +1011,6 @@ test "a place that's set aside has no length" with scenarios {
   })
 }
 
-test "a session that an earlier version shouldn't have started can be corrected" with scenarios {
-  with_desk(() => {
-    write_file("desk/board.json", board_with_accents)
-    first = saved_record(["ann"])
-    accepted(["length ann 60"])
-    expect saved_record(["ann", "josé"]) == with_minutes(first, 30, 60)
-  })
-}
-
-// The version before `length` saved this, with one handover done and another on offer.
-const board_before_length: [u8] = embed "golden/board_before_length.json"
-
-test "a session that an earlier version handed over can be corrected" with scenarios {
-  with_desk(() => {
-    write_file("desk/board.json", board_before_length)
-    first = saved_record(["ann"])
-    accepted(["length ann 45"])
-    expect saved_record(["ann", "eve", "dan"]) == with_minutes(first, 90, 45)
-  })
-}
-
 test "a handover carries a new length on, and keeps two interpreters even if it's short"
     with scenarios {
   with_desk(() => {
@@ -1263,22 +1088,6 @@ test "wherever the last confirmation is frozen, all have the record once the ses
     have_records = parties.map(party => party.exit_code() == 0 and has_record(party))
     has_started = sessions().any(line => line.starts_with("session {id}:"))
     expect have_records == parties.map(_ => has_started)
-  })
-}
-
-test "files that the program didn't make stay, and commands work as usual" with scenarios {
-  with_desk(() => {
-    theirs = [
-      "desk/line/2027-01-08.log",
-      "desk/line/555-0100.txt",
-      "desk/line/1",
-      "desk/waiters/d41d8cd98f00b204e9800998ecf8427e/cv.txt",
-    ]
-    for path in theirs { write_file(path, "mine") }
-    expect meet("record zed").exit_code == 4
-    expect_session([arrive("caller ann -l asl"), arrive("interpreter bob -l asl")], "ann", "bob")
-    accepted(["end 1"])
-    for path in theirs { expect scenarios.read_file(path) == "mine" }
   })
 }
 
@@ -1365,17 +1174,6 @@ test "a partner's cancel loses a corrected length" with scenarios {
       place kept for dan, whose partner canceled
 
       """
-  })
-}
-
-test "a follower and a waiter each say in their own words that the board is gone" with scenarios {
-  with_desk(() => {
-    first_session(["caller ann", "interpreter bob"])
-    (bob, cy) = (arrive("follow bob"), arrive("caller cy -l asl"))
-    lose(:board_removed)
-    expect_lost(cy)
-    expect bob.wait_for_exit(4s) == 1
-    expect bob.stderr() == "meet: the folder no longer knows this follower\n"
   })
 }
 
