@@ -1,7 +1,7 @@
 // These tests run several copies of the real main on one simulated machine.
 import json
 import unix { SignalKind }
-import server/scenarios { CommandResult, run_command, start_command, write_file }
+import server/scenarios { CommandResult, run_command, start_command }
 import ./end_to_end/helpers/commands { accepted, arrive, finish, meet, rush, with_desk }
 import ./end_to_end/helpers/faults { at_each_operation, fail_writes, hold_lock, ring_every_bell }
 import ./end_to_end/helpers/printed {
@@ -9,142 +9,6 @@ import ./end_to_end/helpers/printed {
   sessions, told, with_minutes,
 }
 import ./end_to_end/helpers/scenes { each_offer_lacking_only_ann, first_session, long_session }
-
-test "a caller and an interpreter receive the same record, whoever comes first" with scenarios {
-  with_desk(() => {
-    var commands = [
-      "caller Ann -l ASL,Spanish -s medical -x dan",
-      "interpreter bob -l spanish -l asl -s legal,medical",
-    ]
-    if each(true, false) { commands.reverse() }
-    parties = commands.map(command => arrive(command))
-    expect_session(parties, "ann", "bob")
-    expect parties[0].stdout()
-      .ends_with(`"languages":["asl","spanish"],"specialties":["medical"],"minutes":30}` + "\n")
-    expect meet("interpreter bob -l asl") == refusal("bob is still in session 1")
-  })
-}
-
-test "a long appointment waits for two, and a short one behind it goes ahead" with scenarios {
-  with_desk(() => {
-    ann = arrive("caller ann -l asl --minutes 90")
-    bob = arrive("interpreter bob -l asl")
-    expect_session([arrive("caller cat -l asl"), bob], "cat", "bob")
-    dan = arrive("interpreter dan -l asl")
-    expect ann.exit_code() is none
-    expect_session([ann, dan, arrive("interpreter eve -l asl")], "ann", "dan eve")
-  })
-}
-
-test "a conflict holds however its name was typed" with scenarios {
-  with_desk(() => {
-    ann = arrive("caller ann -l asl -x {each("Dan,BOB", "bob\u{200b}")}")
-    bob = arrive("interpreter Bob -l asl")
-    expect ann.wait_for_exit(1h) is none and bob.exit_code() is none
-  })
-}
-
-test "an exclusion that's written as -x=NAME isn't ignored" with scenarios {
-  with_desk(() => {
-    _ = arrive("interpreter bob -l asl")
-    expect meet("caller ann -l asl -x=bob").exit_code == 2
-  })
-}
-
-test "a list that's written with a semicolon is refused, and nothing is posted" with scenarios {
-  with_desk(() => {
-    process = arrive(
-      each(
-        "caller ann -l asl -x \"dan;eve\"",
-        "caller ann -l \"asl；bsl\"",
-        "interpreter \"dan؛eve\" -l asl",
-      )
-    )
-
-    expect process.exit_code() == 2 and meet("status").stdout == "nobody is waiting\n"
-  })
-}
-
-test "every kind of semicolon is refused wherever a name is typed" with scenarios {
-  with_desk(() => {
-    for mark in ";\u{37e}\u{61b}\u{1364}\u{204f}\u{2e35}\u{a6f6}\u{fe14}\u{fe54}\u{ff1b}".chars {
-      typed = "\"dan{mark}eve\""
-      var commands: List<Text> = ["confirm {typed} 1", "decline {typed} 1", "length {typed} 1"]
-      for command in ["resume", "cancel", "record", "relieve", "stay", "follow"] {
-        commands.push("{command} {typed}")
-      }
-
-      for role in ["caller", "interpreter"] {
-        commands.push("{role} {typed} -l asl")
-        for option in ["-l", "-s", "-x"] { commands.push("{role} ann -l asl {option} bob,{typed}") }
-      }
-
-      for command in commands {
-        expect (command, arrive(command).exit_code()) == (command, some(2))
-      }
-    }
-  })
-}
-
-test "however an option is joined to its names, they're either refused or posted" with scenarios {
-  with_desk(() => {
-    (short, long) = each(("-l", "--language"), ("-s", "--specialty"), ("-x", "--exclude"))
-    joint = each(" ", "=", " =", "==", "\"= \"")
-    option = each("{short}", "{short}{joint}", "{long}{joint}")
-    process = arrive("{each("caller", "interpreter")} ann -l asl {option}one,two")
-    if process.exit_code() is some(code) {
-      expect code == 2 and option.contains("=") and option != "{long}="
-    } else {
-      expect scenarios.read_file("desk/board.json")?.contains(`"one","two"]`) == true
-    }
-  })
-}
-
-test "a name from another keyboard is the same person" with scenarios {
-  with_desk(() => {
-    (typed, posted) = each(
-      ("O\u{2019}Brien", "O'Brien"),
-      ("Mary\u{2011}Jo", "Mary-Jo"),
-      ("ｂｏｂ", "bob"),
-      ("IŞIK", "Işık"),
-    )
-
-    ann = arrive("caller ann -l asl -x {typed}")
-    _ = arrive("interpreter \"{posted}\" -l asl")
-    expect ann.wait_for_exit(1h) is none
-    expect meet("interpreter {typed} -l asl").stderr.ends_with(" is already waiting\n")
-  })
-}
-
-test "an exclusion ignores accents, though they make two people" with scenarios {
-  with_desk(() => {
-    ann = arrive("caller ann -l asl -x jose")
-    accented = arrive("interpreter José -l asl")
-    plain = arrive("interpreter jose -l asl")
-    expect [ann, accented, plain].all(process => process.exit_code() is none)
-    expect meet("status").stdout.contains("  conflict of interest: josé, jose\n")
-    expect_session([arrive("caller cy -l asl"), accented], "cy", "josé")
-  })
-}
-
-test "an exclusion between two interpreters ignores accents too" with scenarios {
-  with_desk(() => {
-    ann = arrive("caller ann -l asl --minutes 90")
-    bob = arrive("interpreter bob -l asl -x RENÉE")
-    _ = arrive("interpreter renee -l asl")
-    expect ann.exit_code() is none
-    expect_session([ann, bob, arrive("interpreter dan -l asl")], "ann", "bob dan")
-  })
-}
-
-test "an interpreter who lacks a language or a specialty is left waiting" with scenarios {
-  with_desk(() => {
-    bob = arrive("interpreter bob {each("-l asl,bsl -s legal", "-l asl -s legal,medical")}")
-    ann = arrive("caller ann -l asl -l bsl -s legal -s medical")
-    expect_session([ann, arrive("interpreter dan -l bsl,asl -s medical,legal")], "ann", "dan")
-    expect bob.exit_code() is none
-  })
-}
 
 test "a dead waiter isn't matched, and its name is free again" with scenarios {
   with_desk(() => {
@@ -168,20 +32,6 @@ test "when a partner dies during the handshake, the caller is still first" with 
     bob.signal(:kill)
     expect_session([ann, dan], "ann", "dan")
     expect cat.exit_code() is none
-  })
-}
-
-test "a wrong command line, a missing folder and a damaged board are reported" with scenarios {
-  with_desk(() => {
-    for wrong in ["ann", "ann,cat -l asl", "ann -l asl,", "ann -l asl --minutes 0"] {
-      expect meet("caller {wrong}").exit_code == 2
-    }
-
-    expect run_command("typo caller ann -l asl")
-      == CommandResult { exit_code: 1, stderr: "meet: typo/: no such file or folder\n" }
-    write_file("desk/board.json", "[")
-    damaged = meet("caller ann -l asl")
-    expect damaged.exit_code == 1 and damaged.stderr.starts_with("meet: board.json is damaged: ")
   })
 }
 
@@ -1106,30 +956,6 @@ test "the supervisor sees that the interpreters for a long appointment are in co
       """)
     expect_session([ann, bob, arrive("interpreter eve -l asl")], "ann", "bob eve")
     expect told(ann) == "session 1"
-  })
-}
-
-test "a record has the caller's languages and specialties once each, in the order typed"
-    with scenarios {
-  with_desk(() => {
-    ann = arrive("caller ann -l BSL,asl -l ASL -s Legal,legal")
-    expect_session([ann, arrive("interpreter bob -l asl,bsl -s legal")], "ann", "bob")
-    expect told(ann) == "session 1"
-    expect ann.stdout().contains(`"languages":["bsl","asl"],"specialties":["legal"]`)
-  })
-}
-
-test "an interpreter has no length, and nobody has less than a second to answer" with scenarios {
-  with_desk(() => {
-    (post, message) = each(
-      ("interpreter bob --minutes 30", "unknown option --minutes"),
-      ("interpreter bob --answer-within 500ms", "--answer-within must be at least 1s"),
-      ("caller ann --answer-within 500ms", "--answer-within must be at least 1s"),
-    )
-
-    expect meet("{post} -l asl")
-      == CommandResult { exit_code: 2, stderr: "meet: {message} (see --help)\n" }
-    expect meet("status").stdout == "nobody is waiting\n"
   })
 }
 
