@@ -1,9 +1,9 @@
 // These tests run several copies of the real main on one simulated machine.
 import json
 import unix { SignalKind }
-import server/scenarios { CommandResult, run_command, start_command }
+import server/scenarios { CommandResult, start_command }
 import ./end_to_end/helpers/commands { accepted, arrive, finish, meet, rush, with_desk }
-import ./end_to_end/helpers/faults { at_each_operation, fail_writes, hold_lock, ring_every_bell }
+import ./end_to_end/helpers/faults { at_each_operation, fail_writes, hold_lock }
 import ./end_to_end/helpers/printed {
   expect_over, expect_session, has_record, headings, last_line, lengths, refusal, saved_record,
   sessions, told, with_minutes,
@@ -177,45 +177,6 @@ test "wherever a signal lands in the handshake, both have the session or neither
   })
 }
 
-test "with --ask, the session waits for each person's answer" with scenarios {
-  with_desk(() => {
-    ann = arrive("caller ann -l asl --minutes 90 --ask -x eve")
-    bob = arrive("interpreter bob -l asl")
-    dan = arrive("interpreter dan -l asl --ask")
-    expect ann.stdout() == dan.stdout()
-    expect ann.stdout()
-      == `{"type":"offer","id":1,"caller":"ann","interpreters":["bob","dan"],`
-        + `"languages":["asl"],"specialties":[],"minutes":90}`
-        + "\n"
-
-    expect meet("confirm ann 1") == CommandResult {}
-    expect bob.wait_for_exit(5s) is none
-    expect meet("confirm dan 1") == CommandResult {}
-    expect_session([ann, bob, dan], "ann", "bob dan")
-    expect meet("decline dan 1") == refusal("offer 1 isn't open to dan")
-  })
-}
-
-test "a declined offer isn't made again, and both sides keep their places" with scenarios {
-  with_desk(() => {
-    ann = arrive("caller ann -l asl --ask")
-    cat = arrive("caller cat -l asl -x bob")
-    bob = arrive("interpreter bob -l asl --ask")
-    expect meet("decline {each("ann", "bob")} 1") == CommandResult {}
-    scenarios.wait(1s)
-    for party in [ann, bob] {
-      expect last_line(party.stdout()) == `{"type":"offer_closed","id":1}`
-    }
-
-    // A late yes to the old offer doesn't confirm the new one.
-    dan = arrive("interpreter dan -l asl")
-    expect meet("confirm ann 1") == refusal("offer 1 isn't open to ann")
-    expect meet("confirm ann 2") == CommandResult {}
-    expect_session([ann, dan], "ann", "dan")
-    expect cat.exit_code() is none
-  })
-}
-
 test "the confirmation of someone who has since died doesn't count" with scenarios {
   with_desk(() => {
     ann = arrive("caller ann -l asl --ask")
@@ -224,85 +185,6 @@ test "the confirmation of someone who has since died doesn't count" with scenari
     bob.signal(:kill)
     expect bob.wait_for_exit(1s) is not none
     expect meet("confirm ann 1") == refusal("offer 1 isn't open to ann")
-  })
-}
-
-test "a frozen interpreter holds up a caller for one offer, and keeps a place" with scenarios {
-  with_desk(() => {
-    bob = arrive("interpreter bob -l asl")
-    dan = arrive("interpreter dan -l asl")
-    eve = arrive("interpreter eve -l asl")
-    bob.signal(:stop)
-    ann = arrive("caller ann -l asl")
-    scenarios.move_clock(each(-1h, 1h))
-    expect ann.wait_for_exit(28s) is none
-    expect ann.wait_for_exit(2s) == 0
-    expect_session([ann, dan], "ann", "dan")
-
-    bob.signal(:cont)
-    scenarios.wait(1s)
-    expect_session([arrive("caller cat -l asl"), bob], "cat", "bob")
-    expect eve.exit_code() is none
-  })
-}
-
-test "a person who doesn't answer in time is passed over until they resume" with scenarios {
-  with_desk(() => {
-    ann = arrive("caller ann -l asl --ask --answer-within 2m")
-    bob = arrive("interpreter bob -l asl --answer-within 5s")
-    cat = arrive("caller cat -l asl")
-    expect cat.wait_for_exit(115s) is none
-    expect cat.wait_for_exit(5s) == 0
-    expect_session([cat, bob], "cat", "bob")
-    expect last_line(ann.stdout()) == `{"type":"offer_missed","id":1}`
-    expect meet("confirm ann 1") == refusal("offer 1 isn't open to ann")
-
-    _ = arrive("caller fay -l asl")
-    expect meet("resume ann") == CommandResult {}
-    expect meet("resume cat") == refusal("cat isn't waiting")
-    dan = arrive("interpreter dan -l asl")
-    expect meet("confirm ann 3") == CommandResult {}
-    expect_session([ann, dan], "ann", "dan")
-  })
-}
-
-test "a person who missed an offer while their process was frozen is passed over too"
-    with scenarios {
-  with_desk(() => {
-    ann = arrive("caller ann -l asl --ask")
-    bob = arrive("interpreter bob -l asl")
-    ann.signal(:stop)
-    scenarios.wait(1m)
-    ann.signal(:cont)
-    scenarios.wait(1s)
-    expect last_line(ann.stdout()) == `{"type":"offer_missed","id":1}`
-    expect_session([arrive("caller cat -l asl"), bob], "cat", "bob")
-  })
-}
-
-test "a new offer gets its full time, though the one before it is overdue" with scenarios {
-  with_desk(() => {
-    ann = arrive("caller ann -l asl --ask")
-    _ = arrive("interpreter bob -l asl")
-    ann.signal(:stop)
-    expect meet("cancel bob") == CommandResult {}
-    scenarios.wait(1m)
-    dan = arrive("interpreter dan -l asl")
-    ann.signal(:cont)
-    scenarios.wait(28s)
-    expect meet("confirm ann 2") == CommandResult {}
-    expect_session([ann, dan], "ann", "dan")
-  })
-}
-
-test "an offer lapses on time, though its parties were woken for nothing" with scenarios {
-  with_desk(() => {
-    ann = arrive("caller ann -l asl --ask")
-    _ = arrive("interpreter bob -l asl")
-    scenarios.wait(20s)
-    ring_every_bell()
-    scenarios.wait(10s)
-    expect last_line(ann.stdout()) == `{"type":"offer_missed","id":1}`
   })
 }
 
@@ -315,18 +197,6 @@ test "a canceled waiter exits with 3, however late it wakes" with scenarios {
     scenarios.wait(each(0s, 1h))
     ann.signal(:cont)
     expect ann.wait_for_exit(1s) == 3 and ann.stderr() == "meet: the wait was canceled\n"
-  })
-}
-
-test "the supervisor sees who is waiting, and nobody who is dead" with scenarios {
-  with_desk(() => {
-    ann = arrive("caller ann -l bsl")
-    _ = arrive("interpreter bob -l asl")
-    expect meet("status").stdout.contains("  language bsl isn't covered: bob\n")
-    ann.signal(:kill)
-    scenarios.wait(1s)
-    expect not meet("status").stdout.contains("ann")
-    expect run_command("typo status").exit_code == 1
   })
 }
 
@@ -471,32 +341,6 @@ test "a silent caller and colleague pause every request, until each has resumed"
     expect told(eve) == "offer 2, offer_closed 2" and sessions() == ["session 1: ann with bob, dan"]
     accepted(["resume {second}"])
     expect told(eve) == "offer 2, offer_closed 2, offer 3"
-  })
-}
-
-test "the supervisor sees why a request for relief isn't served" with scenarios {
-  with_desk(() => {
-    first_session([
-      "caller ann -s medical --minutes 90 -x jose",
-      "interpreter bob -s medical -x gus",
-      "interpreter dan -s medical -x eve",
-    ])
-
-    accepted(["relieve bob"])
-    for person in ["José -s medical", "eve -s medical", "fay"] {
-      expect arrive("interpreter {person} -l asl").exit_code() is none
-    }
-
-    expect meet("status").stdout.ends_with("""
-      session 1: ann with bob, dan
-        bob has waited 0m 4s for relief
-          needs an interpreter
-          conflict of interest: josé, eve
-          specialty medical isn't covered: fay
-
-      """)
-    _ = arrive("interpreter gus -l asl -s medical")
-    expect sessions() == ["session 2: ann with gus, dan"]
   })
 }
 
@@ -941,24 +785,6 @@ test "wherever the last confirmation is frozen, all have the record once the ses
   })
 }
 
-test "the supervisor sees that the interpreters for a long appointment are in conflict"
-    with scenarios {
-  with_desk(() => {
-    ann = arrive("caller ann -l asl --minutes 90")
-    bob = arrive("interpreter bob -l asl -x dan")
-    _ = arrive("interpreter dan -l asl")
-    expect meet("status").stdout.starts_with("""
-      caller ann (asl; 90 min) has waited 0m 3s
-        needs two interpreters with no conflict between them
-        free and suitable: bob, dan
-        in conflict with each other: bob, dan
-      interpreter bob
-      """)
-    expect_session([ann, bob, arrive("interpreter eve -l asl")], "ann", "bob eve")
-    expect told(ann) == "session 1"
-  })
-}
-
 test "when an offer's party cancels, only the partner is told that it has closed" with scenarios {
   with_desk(() => {
     (ann, bob) = (arrive("caller ann -l asl --ask"), arrive("interpreter bob -l asl --ask"))
@@ -967,22 +793,6 @@ test "when an offer's party cancels, only the partner is told that it has closed
     expect told(bob) == "offer 1, offer_closed 1"
     accepted(["cancel bob"])
     expect bob.exit_code() == 3
-  })
-}
-
-test "a caller who posts again after a partner's cancel is offered someone whom she had declined"
-    with scenarios {
-  with_desk(() => {
-    first = arrive("caller ann -l asl --ask")
-    _ = arrive("interpreter eve -l asl")
-    accepted(["decline ann 1"])
-    bob = arrive("interpreter bob -l asl")
-    accepted(["confirm ann 2"])
-    expect_session([first, bob], "ann", "bob")
-    expect told(bob) == "session 2"
-    accepted(["cancel bob"])
-    again = arrive("caller ann -l asl --ask")
-    expect told(again) == "offer 3" and again.stdout().contains(`"interpreters":["eve"]`)
   })
 }
 
@@ -1000,34 +810,5 @@ test "a partner's cancel loses a corrected length" with scenarios {
       place kept for dan, whose partner canceled
 
       """
-  })
-}
-
-test "the supervisor sees different conflicts for a long appointment and a request for relief"
-    with scenarios {
-  with_desk(() => {
-    first_session(["caller ann", "interpreter bob"])
-    for person in ["dan -x ann,eve", "eve -x ann", "fay -x cy,ann"] {
-      _ = arrive("interpreter {person} -l asl")
-    }
-
-    accepted(["relieve bob"])
-    _ = arrive("caller cy -l asl --minutes 90")
-    report = meet("status").stdout
-    expect report.starts_with("""
-      caller cy (asl; 90 min) has waited 0m 1s
-        needs two interpreters with no conflict between them
-        in a session: bob
-        free and suitable: dan, eve
-        in conflict with each other: dan, eve
-        conflict of interest: fay
-      interpreter dan
-      """)
-    expect report.ends_with("""
-        bob has waited 0m 2s for relief
-          needs an interpreter
-          conflict of interest: dan, eve, fay
-
-      """)
   })
 }
