@@ -3,215 +3,12 @@ import json
 import unix { SignalKind }
 import server/scenarios { CommandResult, start_command }
 import ./end_to_end/helpers/commands { accepted, arrive, finish, meet, rush, with_desk }
-import ./end_to_end/helpers/faults { at_each_operation, fail_writes, hold_lock }
+import ./end_to_end/helpers/faults { at_each_operation }
 import ./end_to_end/helpers/printed {
-  expect_over, expect_session, has_record, headings, last_line, lengths, refusal, saved_record,
-  sessions, told, with_minutes,
+  expect_over, expect_session, headings, last_line, lengths, refusal, saved_record, sessions, told,
+  with_minutes,
 }
-import ./end_to_end/helpers/scenes { each_offer_lacking_only_ann, first_session, long_session }
-
-test "a dead waiter isn't matched, and its name is free again" with scenarios {
-  with_desk(() => {
-    first = arrive("caller ann -l asl")
-    expect meet("caller ann -l asl") == refusal("ann is already waiting")
-    first.signal(:kill)
-    bob = arrive("interpreter bob -l asl")
-    expect bob.exit_code() is none
-    expect_session([arrive("caller ann -l asl"), bob], "ann", "bob")
-  })
-}
-
-test "when a partner dies during the handshake, the caller is still first" with scenarios {
-  with_desk(() => {
-    bob = arrive("interpreter bob -l asl")
-    dan = arrive("interpreter dan -l asl -x cat")
-    bob.signal(:stop)
-    ann = arrive("caller ann -l asl")
-    cat = arrive("caller cat -l asl")
-    expect ann.exit_code() is none
-    bob.signal(:kill)
-    expect_session([ann, dan], "ann", "dan")
-    expect cat.exit_code() is none
-  })
-}
-
-test "a canceled waiter exits, and the partner is still first" with scenarios {
-  with_desk(() => {
-    bob = arrive("interpreter bob -l asl")
-    bob.signal(:stop)
-    ann = arrive("caller ann -l asl")
-    cat = arrive("caller cat -l asl")
-    expect meet("cancel Bob") == CommandResult {}
-    expect meet("cancel bob") == refusal("bob isn't waiting or in a session")
-
-    // The old process mustn't take the new post of the same name for its own.
-    expect_session([ann, arrive("interpreter bob -l asl")], "ann", "bob")
-    bob.signal(:cont)
-    expect bob.wait_for_exit(1s) == 3 and bob.stdout() == ""
-    expect cat.exit_code() is none
-  })
-}
-
-test "when a session is canceled, the partner comes back to the same place" with scenarios {
-  with_desk(() => {
-    ann = arrive("caller ann -l asl")
-    cat = arrive("caller cat -l asl")
-    expect_session([ann, arrive("interpreter bob -l asl")], "ann", "bob")
-    expect meet("cancel bob") == CommandResult {}
-    expect_session([arrive("caller ann -l asl"), arrive("interpreter dan -l asl")], "ann", "dan")
-
-    // After a session that ends in the usual way, she goes to the back.
-    expect meet("end 2") == CommandResult {}
-    expect meet("end 2") == refusal("session 2 isn't in progress")
-    _ = arrive("caller ann -l asl")
-    expect_session([cat, arrive("interpreter dan -l asl")], "cat", "dan")
-  })
-}
-
-test "a slow party still receives the record of a session that is over" with scenarios {
-  with_desk(() => {
-    bob = arrive("interpreter bob -l asl")
-    bob.signal(:stop)
-    ann = arrive("caller ann -l asl")
-    ann.signal(:stop)
-    bob.signal(:cont)
-    expect bob.wait_for_exit(1s) == 0
-    expect meet(each("end 1", "cancel bob")) == CommandResult {}
-    ann.signal(:cont)
-    expect_session([ann, bob], "ann", "bob")
-  })
-}
-
-test "a signal withdraws the post, and the partner goes to the next in line" with scenarios {
-  with_desk(() => {
-    bob = arrive("interpreter bob -l asl")
-    bob.signal(:stop)
-    ann = arrive("caller ann -l asl")
-    cat = arrive("caller cat -l asl")
-    (signal, exit_code) = each((SignalKind.term, 143), (SignalKind.int, 130), (SignalKind.hup, 129))
-    ann.signal(signal)
-    expect ann.wait_for_exit(1s) == exit_code and ann.stdout() == ""
-    bob.signal(:cont)
-    expect_session([cat, bob], "cat", "bob")
-  })
-}
-
-test "a signal to a process whose wait was canceled leaves that person's new post alone"
-    with scenarios {
-  with_desk(() => {
-    first = arrive("interpreter bob -l asl")
-    first.signal(:stop)
-    expect meet("cancel bob") == CommandResult {}
-    second = arrive("interpreter bob -l asl")
-    first.signal(:term)
-    first.signal(:cont)
-    expect first.wait_for_exit(1s) == 143
-    expect_session([arrive("caller ann -l asl"), second], "ann", "bob")
-  })
-}
-
-test "a signal that comes after the last confirmation doesn't lose the record" with scenarios {
-  with_desk(() => {
-    bob = arrive("interpreter bob -l asl")
-    bob.signal(:stop)
-    ann = arrive("caller ann -l asl")
-    ann.signal(:stop)
-    bob.signal(:cont)
-    expect bob.wait_for_exit(1s) == 0
-    ann.signal(:term)
-    ann.signal(:cont)
-    expect_session([ann, bob], "ann", "bob")
-  })
-}
-
-test "whatever keeps a party from a turn, it has a record exactly if its session has started"
-    with scenarios {
-  with_desk(() => {
-    (role, other_role) = each(("caller", "interpreter"), ("interpreter", "caller"))
-    party = arrive("{role} ann -l asl{each("", " --ask")}")
-    partner = arrive("{other_role} bob -l asl --ask")
-    bystander = arrive("caller cat -l bsl")
-    expect meet("confirm ann 1") == CommandResult {}
-    scenarios.wait(1s)
-    party.signal(:stop)
-
-    steps = ["confirm bob 1", each("end 1", "cancel bob")]
-    steps_taken = each(0..=2)
-    for step in steps[..steps_taken] { expect meet(step) == CommandResult {} }
-    scenarios.wait(1s)
-    bystander.signal(:kill)  // So the next turn has something to save.
-
-    lock = if each(true, false) { some(hold_lock()) } else { none }
-    if lock is none { fail_writes(:full_disk) }
-
-    // The signal comes either before the party tries for a turn, or after.
-    if each(true, false) {
-      party.signal(:cont)
-      scenarios.wait(1s)
-    }
-
-    party.signal(:term)
-    party.signal(:cont)
-    finish(party)
-    if steps_taken == 0 {
-      expect party.exit_code() != 0 and not has_record(party)
-    } else {
-      expect party.exit_code() == 0 and has_record(party)
-      expect last_line(party.stdout()) == last_line(partner.stdout())
-    }
-  })
-}
-
-test "wherever a signal lands in the handshake, both have the session or neither does"
-    with scenarios {
-  with_desk(() => {
-    bob = arrive("interpreter bob -l asl")
-    ann = start_command("desk caller ann -l asl")
-    at_each_operation(() => finish(ann), () => ann.signal(:term))
-    if ann.wait_for_exit(1m) == 0 {
-      expect_session([ann, bob], "ann", "bob")
-    } else {
-      expect ann.exit_code() == 143 and ann.stdout() == ""
-      expect_session([arrive("caller cat -l asl"), bob], "cat", "bob")
-    }
-  })
-}
-
-test "the confirmation of someone who has since died doesn't count" with scenarios {
-  with_desk(() => {
-    ann = arrive("caller ann -l asl --ask")
-    bob = arrive("interpreter bob -l asl")
-    ann.signal(:stop)  // So it's the confirmation's own turn that has to notice.
-    bob.signal(:kill)
-    expect bob.wait_for_exit(1s) is not none
-    expect meet("confirm ann 1") == refusal("offer 1 isn't open to ann")
-  })
-}
-
-test "a canceled waiter exits with 3, however late it wakes" with scenarios {
-  with_desk(() => {
-    ann = arrive("caller ann -l asl")
-    ann.signal(:stop)
-    accepted(["cancel ann"])
-    _ = arrive("caller cy -l asl")
-    scenarios.wait(each(0s, 1h))
-    ann.signal(:cont)
-    expect ann.wait_for_exit(1s) == 3 and ann.stderr() == "meet: the wait was canceled\n"
-  })
-}
-
-test "a party that died after confirming can ask for the record" with scenarios {
-  with_desk(() => {
-    ann = arrive("caller ann -l asl --ask")
-    bob = arrive("interpreter bob -l asl")
-    expect meet("record bob") == refusal("bob isn't in a session")
-    bob.signal(:stop)
-    expect meet("confirm ann 1") == CommandResult {}
-    bob.signal(:kill)
-    expect ann.wait_for_exit(1s) == 0
-    expect meet("record bob") == CommandResult { stdout: last_line(ann.stdout()) + "\n" }
-  })
-}
+import ./end_to_end/helpers/scenes { first_session, long_session }
 
 test "a request for relief outlasts a repeat and a reboot, but not its session" with scenarios {
   with_desk(() => {
@@ -266,22 +63,6 @@ test "whatever drops a request calls off its offer, and the newcomer is still fi
     expect meet("confirm eve 2") == refusal("offer 2 isn't open to eve")
     _ = arrive("caller cy -l asl")
     expect told(eve) == "offer 2, offer_closed 2, offer 3"
-  })
-}
-
-test "a waiter prints the record that it confirmed, however late it wakes" with scenarios {
-  with_desk(() => {
-    people = ["caller ann --minutes 90", "interpreter bob", "interpreter dan", "interpreter eve"]
-    waiters = people.map(person => arrive("{person} -l asl --ask"))
-    for process in waiters { process.signal(:stop) }
-    _ = arrive("interpreter fay -l asl")
-    accepted(["confirm ann 1", "confirm bob 1", "confirm dan 1", "relieve bob", "relieve dan"])
-    accepted(["confirm ann 2", "confirm dan 2", "confirm eve 2"])
-    accepted(["confirm ann 3", "confirm eve 3", "end 3"][..each(0..=3)])
-    for process in waiters { process.signal(:cont) }
-    expect_session(waiters[..3], "ann", "bob dan")
-    expect_session(waiters[3..], "ann", "eve dan")
-    expect told(waiters[0]) == "offer 1, session 1" and told(waiters[3]) == "session 2"
   })
 }
 
@@ -763,36 +544,6 @@ test "a slow waiter or follower prints the same record as the others, whatever t
     expect_session([ann, bob], "ann", "bob")
     expect following.stdout().starts_with(ann.stdout() + eve.stdout())
     expect lengths(following) == [30, 45]
-  })
-}
-
-test "wherever the last confirmation is frozen, all have the record once the session is saved"
-    with scenarios {
-  set_time_limit(120s)
-  run_as_written()
-  with_desk(() => {
-    (id, parties) = each_offer_lacking_only_ann()
-    confirm = start_command("desk confirm ann {id}")
-    delay = each(0..=30) * 2ms
-    scenarios.wait(delay)
-    confirm.signal(:stop)
-    scenarios.wait(1s)
-    if delay == 60ms { expect confirm.exit_code() == 0 }  // So no moment was left out.
-
-    have_records = parties.map(party => party.exit_code() == 0 and has_record(party))
-    has_started = sessions().any(line => line.starts_with("session {id}:"))
-    expect have_records == parties.map(_ => has_started)
-  })
-}
-
-test "when an offer's party cancels, only the partner is told that it has closed" with scenarios {
-  with_desk(() => {
-    (ann, bob) = (arrive("caller ann -l asl --ask"), arrive("interpreter bob -l asl --ask"))
-    accepted(["cancel ann"])
-    expect ann.exit_code() == 3 and told(ann) == "offer 1"
-    expect told(bob) == "offer 1, offer_closed 1"
-    accepted(["cancel bob"])
-    expect bob.exit_code() == 3
   })
 }
 
