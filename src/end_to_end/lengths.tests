@@ -1,11 +1,11 @@
-// These tests run several copies of the real main on one simulated machine.
+// Correcting the length of an appointment.
 import server/scenarios
-import ./end_to_end/helpers/commands { accepted, arrive, meet, with_desk }
-import ./end_to_end/helpers/printed {
+import ./helpers/commands { accepted, arrive, meet, with_desk }
+import ./helpers/printed {
   expect_over, expect_session, headings, last_line, lengths, refusal, saved_record, sessions, told,
   with_minutes,
 }
-import ./end_to_end/helpers/scenes { first_session, long_session }
+import ./helpers/scenes { first_session, long_session }
 
 test "a waiting caller with a new length keeps her place and her wait" with scenarios {
   with_desk(() => {
@@ -128,6 +128,23 @@ test "a place that's set aside has no length" with scenarios {
   })
 }
 
+test "a partner's cancel loses a corrected length" with scenarios {
+  with_desk(() => {
+    first_session(["caller ann --minutes 70", "interpreter bob", "interpreter dan"])
+    dan = arrive("follow dan")
+    accepted(["length ann 480", "cancel bob"])
+    expect_over(dan, 1, "canceled")
+    expect told(dan) == "session 1, session_over 1" and lengths(dan) == [70]
+    expect meet("record ann").exit_code == 4
+    expect meet("status").stdout == """
+      nobody is waiting
+      place kept for ann, whose partner canceled
+      place kept for dan, whose partner canceled
+
+      """
+  })
+}
+
 test "a handover carries a new length on, and keeps two interpreters even if it's short"
     with scenarios {
   with_desk(() => {
@@ -186,22 +203,5 @@ test "a slow waiter or follower prints the same record as the others, whatever t
     expect_session([ann, bob], "ann", "bob")
     expect following.stdout().starts_with(ann.stdout() + eve.stdout())
     expect lengths(following) == [30, 45]
-  })
-}
-
-test "a partner's cancel loses a corrected length" with scenarios {
-  with_desk(() => {
-    first_session(["caller ann --minutes 70", "interpreter bob", "interpreter dan"])
-    dan = arrive("follow dan")
-    accepted(["length ann 480", "cancel bob"])
-    expect_over(dan, 1, "canceled")
-    expect told(dan) == "session 1, session_over 1" and lengths(dan) == [70]
-    expect meet("record ann").exit_code == 4
-    expect meet("status").stdout == """
-      nobody is waiting
-      place kept for ann, whose partner canceled
-      place kept for dan, whose partner canceled
-
-      """
   })
 }
