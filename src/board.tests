@@ -1,18 +1,6 @@
 import unicode
 import ./names
-import ./samples { caller, interpreter, name, noon, waiter }
-
-// Offers are made after each arrival, as they are in a turn.
-fn Board.arrive(edit self, profile: Profile) {
-  @join(profile, waiter("{profile.name}"), noon)
-  @make_offers()
-}
-
-fn board_with(people: [Profile]) -> Board {
-  var board = Board.new()
-  for profile in people { board.arrive(profile) }
-  board
-}
+import ./samples { arrive, board_with, caller, interpreter, name, noon, waiter }
 
 fn Board.summary(self) -> Text {
   @matches
@@ -43,9 +31,9 @@ test "someone who has an offer isn't given another, and can't confirm anyone els
 test "a name can't be posted twice, in either role" {
   var board = board_with([caller("ann"), interpreter("bob")])
   again = each(caller("Bob"), interpreter("bob"))
-  expect board.arrive(again) fails :already_waiting(_)
+  expect arrive(edit board, [again]) fails :already_waiting(_)
   for who in ["ann", "bob"] { board.confirm(name(who), 1, noon) }
-  expect board.arrive(again) fails :in_session(_, 1)
+  expect arrive(edit board, [again]) fails :in_session(_, 1)
 }
 
 test "a caller whose interpreter cancels or dies is still ahead of later callers" {
@@ -58,7 +46,7 @@ test "a caller whose interpreter cancels or dies is still ahead of later callers
   }
 
   expect board.confirm(name("ann"), 1, noon) fails :no_offer(_, 1)
-  board.arrive(interpreter("dan"))
+  arrive(edit board, [interpreter("dan")])
   expect board.summary() == "offer 2: ann, dan"
 }
 
@@ -90,9 +78,9 @@ test "a kept place is lost by canceling it, or by posting in the other role" {
   expect board.kept_places.keys() == [name("ann")]
   if each(true, false) {
     board.cancel(name("ann"))
-    board.arrive(caller("ann"))
+    arrive(edit board, [caller("ann")])
   } else {
-    board.arrive(interpreter("ann"))
+    arrive(edit board, [interpreter("ann")])
   }
 
   expect board.waiting[name("ann")].place == 3 and board.kept_places.is_empty()

@@ -1,12 +1,9 @@
 import ./names
 import ./posts { Profile }
-import ./samples { caller, interpreter, post_of }
+import ./samples { caller, interpreter, posts_of }
 
-// The people arrived in this order. They're passed in reverse, so that only their places count.
 fn chosen(people: [Profile]) -> Text {
-  var free = List<Post>()
-  for place, profile in reverse people { free.push(post_of(profile, place)) }
-  parties = next_parties(free) else return "nobody"
+  parties = next_parties(posts_of(people)) else return "nobody"
   "{parties.caller.name()}: {names.join(parties.interpreters.map(post => post.name()))}"
 }
 

@@ -1,5 +1,5 @@
 import ./posts { Profile }
-import ./samples { caller, interpreter, name, names_in, noon, post_of }
+import ./samples { caller, interpreter, name, names_in, noon, post_of, posts_of }
 
 fn session_of(people: [Profile]) -> Parties {
   Parties { caller: post_of(people[0]), interpreters: people[1..].map(member => post_of(member)) }
@@ -17,11 +17,8 @@ fn asked_by(leavers: Str) -> Relief {
   Relief { requests: names_in(leavers).map(leaver => Request { leaver, since: noon }) }
 }
 
-// The people arrived in this order. They're passed in reverse, so that only their places count.
 fn next_team(parties: Parties, asked: Relief, people: [Profile]) -> Text {
-  var free = List<Post>()
-  for place, profile in reverse people { free.push(post_of(profile, place)) }
-  handover = asked.next_handover(1, parties, free) else return "nobody"
+  handover = asked.next_handover(1, parties, posts_of(people)) else return "nobody"
   names.join(handover.applied_to(parties).interpreters.map(post => post.name()))
 }
 

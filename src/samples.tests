@@ -1,4 +1,5 @@
-// Short ways for tests to write people.
+// Short ways for tests to write people, and boards with them.
+import ./board { Board }
 import ./names { Name }
 import ./posts { Minutes, Post, Profile, WaiterId }
 
@@ -39,4 +40,25 @@ pub fn waiter(who: Str) -> WaiterId { WaiterId(copy who) }
 
 pub fn post_of(profile: Profile, place: Int = 0) -> Post {
   Post { profile, waiter: waiter("{profile.name}"), place, since: noon }
+}
+
+// The people arrived in this order. They're listed in reverse, so that only their places count.
+pub fn posts_of(people: [Profile]) -> List<Post> {
+  var posts = List<Post>()
+  for place, profile in reverse people { posts.push(post_of(profile, place)) }
+  posts
+}
+
+// Offers are made after each arrival, as they are in a turn.
+pub fn arrive(edit current: Board, people: [Profile]) {
+  for profile in people {
+    current.join(profile, waiter("{profile.name}"), noon)
+    current.make_offers()
+  }
+}
+
+pub fn board_with(people: [Profile]) -> Board {
+  var current = Board.new()
+  arrive(edit current, people)
+  current
 }

@@ -1,17 +1,8 @@
-import ./posts { Profile }
-import ./samples { caller, interpreter, name, noon, waiter }
-
-fn arrive(edit current: Board, people: [Profile]) {
-  for profile in people {
-    current.join(profile, waiter("{profile.name}"), noon)
-    current.make_offers()
-  }
-}
+import ./samples { arrive, board_with, caller, interpreter, name, noon, waiter }
 
 test "a caller's report accounts for every interpreter" {
-  var current = Board.new()
   skilled = ["busy", "away", "asked"].map(who => interpreter(who, "asl", "legal"))
-  arrive(edit current, skilled + [caller("cat"), caller("fay")])
+  var current = board_with(skilled + [caller("cat"), caller("fay")])
   for who in ["cat", "busy"] { current.confirm(name(who), 1, noon) }
   current.confirm(name("fay"), 2, noon)
   current.lapse(2)
@@ -84,8 +75,7 @@ test "a conflict is named exactly when enough are free and suitable, and still n
 }
 
 test "a kept place is shown, and brings its waiting time back with it" {
-  var current = Board.new()
-  arrive(edit current, [caller("ann"), interpreter("bob")])
+  var current = board_with([caller("ann"), interpreter("bob")])
   for who in ["ann", "bob"] { current.confirm(name(who), 1, noon) }
   current.cancel(name("bob"))
   expect describe(current, noon)
@@ -101,8 +91,8 @@ test "a kept place is shown, and brings its waiting time back with it" {
 }
 
 test "a decline is shown, and so is a caller whom a death has freed since the last turn" {
-  var current = Board.new()
-  arrive(edit current, [caller("ann"), interpreter("bob"), interpreter("dan"), interpreter("eve")])
+  var current =
+    board_with([caller("ann"), interpreter("bob"), interpreter("dan"), interpreter("eve")])
   current.decline(name("bob"), 1)
   current.make_offers()
   current.drop_dead(Set.of(["ann", "bob", "eve"].map(who => waiter(who))))
@@ -128,8 +118,7 @@ fn about_sessions(current: Board) -> Text {
 }
 
 fn long_session_with_two_requests() -> Board {
-  var current = Board.new()
-  arrive(edit current, [
+  var current = board_with([
     caller("ann", minutes: 90),
     interpreter("bob"),
     interpreter("dan", exclusions: "eve"),

@@ -1,4 +1,4 @@
-// Reads what those copies have printed.
+// Reads and checks what commands have printed.
 import json
 import server/scenarios { CommandResult, HostProcess }
 import ./commands { meet }
