@@ -1,17 +1,13 @@
 #!/usr/bin/env python3
 # Runs a crowd of real waiters at once, while some are killed or canceled, and checks every record.
 # Usage: crowd.py [NUMBER OF CALLERS]. There are as many interpreters.
-import json, os, random, signal, subprocess, sys, time
+import json, random, signal, sys, time
+from harness import Desk, wait_until
 
 size = int(sys.argv[1]) if len(sys.argv) > 1 else 100
-command = [os.environ["PROGRAM"], "desk"]
+desk = Desk("desk")
 rng = random.Random(1)
 people, processes = {}, {}
-os.mkdir("desk")
-
-
-def meet(*words):
-    return subprocess.check_output([*command, *words], text=True)
 
 
 def arrive(name):
@@ -20,27 +16,21 @@ def arrive(name):
     words += ["-l", ",".join(person["languages"]), "-x", ",".join(person["excludes"])]
     if person["role"] == "caller":
         words += ["--minutes", str(person["minutes"])]
-    with open(name, "w") as out:
-        processes[name] = subprocess.Popen([*command, *words], stdout=out)
-
-
-def waiting():
-    return [line.split()[1] for line in meet("status").splitlines() if " has waited " in line]
+    processes[name] = desk.start_to_file(" ".join(words), name)
 
 
 def running():
     return [name for name, process in processes.items() if process.poll() is None]
 
 
+def is_settled():
+    status = desk.status()
+    busy = "isn't confirmed" in status or "next turn" in status
+    return not busy and status.count(" has waited ") == len(running())
+
+
 def settle():
-    deadline = time.monotonic() + 240
-    while True:
-        status = meet("status")
-        busy = "isn't confirmed" in status or "next turn" in status
-        if not busy and status.count(" has waited ") == len(running()):
-            return
-        assert time.monotonic() < deadline, status
-        time.sleep(0.2)
+    wait_until(is_settled, desk.status, interval=0.2)
 
 
 def clash(one, other):
@@ -63,48 +53,43 @@ for name in callers + interpreters:
         "minutes": rng.choice([30, 30, 90]),
     }
 
-try:
-    began = time.monotonic()
-    for name in callers:
-        arrive(name)
-    settle()
-    print(f"{size} callers queued in {time.monotonic() - began:.1f} s")
+began = time.monotonic()
+for name in callers:
+    arrive(name)
+settle()
+print(f"{size} callers queued in {time.monotonic() - began:.1f} s")
 
-    stopped = set()
-    for at, name in enumerate(interpreters):
-        arrive(name)
-        if at % 5 == 4:
-            victim = rng.choice(rng.choice([callers, interpreters[at - 4 : at + 1]]))
-            processes[victim].send_signal(rng.choice([signal.SIGKILL, signal.SIGTERM]))
-            stopped.add(victim)
-    settle()
-    print(f"all settled in {time.monotonic() - began:.1f} s")
+stopped = set()
+for at, name in enumerate(interpreters):
+    arrive(name)
+    if at % 5 == 4:
+        victim = rng.choice(rng.choice([callers, interpreters[at - 4 : at + 1]]))
+        processes[victim].send_signal(rng.choice([signal.SIGKILL, signal.SIGTERM]))
+        stopped.add(victim)
+settle()
+print(f"all settled in {time.monotonic() - began:.1f} s")
 
-    left = running()
-    assert sorted(left) == sorted(waiting())
-    finished = [name for name in people if name not in left]
-    assert all(processes[name].returncode == 0 for name in finished if name not in stopped)
-    printed = {name: open(name).read() for name in finished}
-    assert all(printed[name] for name in finished if processes[name].returncode == 0)
+left = running()
+assert sorted(left) == sorted(words[1] for words in desk.waiting())
+finished = [name for name in people if name not in left]
+assert all(processes[name].returncode == 0 for name in finished if name not in stopped)
+printed = {name: open(name).read() for name in finished}
+assert all(printed[name] for name in finished if processes[name].returncode == 0)
 
-    seen = set()
-    for text in set(printed.values()) - {""}:
-        record = json.loads(text)
-        caller, team = record["caller"], record["interpreters"]
-        assert len(team) == (2 if people[caller]["minutes"] > 60 else 1), text
-        assert all(suits(caller, member) for member in team), text
-        assert len(team) == 1 or not clash(*team), text
-        for party in [caller, *team]:
-            assert party not in seen, f"{party} is in two sessions"
-            seen.add(party)
-            assert printed[party] == text or party in stopped and meet("record", party) == text
-    assert len(seen) > size, "most of the crowd should have been matched"
+seen = set()
+for text in set(printed.values()) - {""}:
+    record = json.loads(text)
+    caller, team = record["caller"], record["interpreters"]
+    assert len(team) == (2 if people[caller]["minutes"] > 60 else 1), text
+    assert all(suits(caller, member) for member in team), text
+    assert len(team) == 1 or not clash(*team), text
+    for party in [caller, *team]:
+        assert party not in seen, f"{party} is in two sessions"
+        seen.add(party)
+        assert printed[party] == text or party in stopped and desk.meet(f"record {party}") == text
+assert len(seen) > size, "most of the crowd should have been matched"
 
-    for caller in set(left) & set(callers):
-        able = [name for name in left if suits(caller, name)]
-        pairs = [(one, other) for one in able for other in able if one < other and not clash(one, other)]
-        assert not (pairs if people[caller]["minutes"] > 60 else able), f"{caller} could be served"
-finally:
-    for process in processes.values():
-        process.kill()
-        process.wait()
+for caller in set(left) & set(callers):
+    able = [name for name in left if suits(caller, name)]
+    pairs = [(one, other) for one in able for other in able if one < other and not clash(one, other)]
+    assert not (pairs if people[caller]["minutes"] > 60 else able), f"{caller} could be served"

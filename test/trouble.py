@@ -2,29 +2,15 @@
 # Tries a held lock, failing writes and slow syncs with real processes, which have to share a clock.
 import fcntl, json, os, resource, shutil, signal, subprocess, time
 from concurrent.futures import ThreadPoolExecutor
+from harness import Desk, wait_until
 
-processes = []
 
-
-class Desk:
-    def __init__(self, path):
-        os.mkdir(path)
-        self.path = path
-
-    def start(self, words, under=(), **options):
-        options = {"stdout": subprocess.PIPE, "stderr": subprocess.PIPE, "text": True, **options}
-        process = subprocess.Popen([*under, os.environ["PROGRAM"], self.path, *words.split()], **options)
-        processes.append(process)
-        return process
-
-    def status(self):
-        return self.start("status").communicate()[0]
+class TroubledDesk(Desk):
+    def start(self, words, **options):
+        return super().start(words, **{"stdout": subprocess.PIPE, "stderr": subprocess.PIPE, **options})
 
     def wait_for(self, text):
-        deadline = time.monotonic() + 30
-        while text not in (status := self.status()):
-            assert time.monotonic() < deadline, status
-            time.sleep(0.05)
+        wait_until(lambda: text in self.status(), self.status, seconds=30)
 
     def post(self, words, until=None, **options):
         process = self.start(words + " -l asl", **options)
@@ -62,7 +48,7 @@ def posts_keep_their_order(desk):
     c3.kill()
     desk.release()
     assert printed(c1) == printed(bob) != []
-    waiting = [line.split() for line in desk.status().splitlines() if " has waited " in line]
+    waiting = desk.waiting()
     assert [words[1] for words in waiting] == ["c4", "c5", "c6"], waiting
     assert int(waiting[0][-1].rstrip("s")) >= 3, waiting
 
@@ -183,13 +169,8 @@ if not shutil.which("strace") or subprocess.call("strace -o /dev/null true".spli
     print("strace can't run here, so slow syncs aren't tried")
     slow_runs = []
 
-try:
-    with ThreadPoolExecutor(len(tests) + len(slow_runs)) as pool:
-        runs = [pool.submit(test, Desk(test.__name__)) for test in tests]
-        runs += [pool.submit(test, Desk(f"{test.__name__}{n}"), slow_sync(n)) for test, n in slow_runs]
-    for run in runs:
-        run.result()
-finally:
-    for process in processes:
-        process.kill()
-        process.wait()
+with ThreadPoolExecutor(len(tests) + len(slow_runs)) as pool:
+    runs = [pool.submit(test, TroubledDesk(test.__name__)) for test in tests]
+    runs += [pool.submit(test, TroubledDesk(f"{test.__name__}{n}"), slow_sync(n)) for test, n in slow_runs]
+for run in runs:
+    run.result()
