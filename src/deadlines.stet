@@ -13,15 +13,15 @@ import io
 import tasks
 import ./board { Board, Match }
 import ./folder { Folder }
-import ./line { Uptime }
 import ./names { Name }
 import ./posts { WaiterId }
 import ./presence
+import ./uptime
 
 const slow_save = 500ms
 
 // The offers that one process or one turn is timing.
-pub type Deadlines { desk: Folder, earliest: Map<Int, Uptime> = Map() }
+pub type Deadlines { desk: Folder, earliest: Map<Int, uptime.Uptime> = Map() }
 
 pub fn Deadlines.new(desk: Folder) -> Deadlines { Deadlines { desk } }
 
@@ -33,7 +33,7 @@ pub fn Deadlines.saved_on(seen: Board, desk: Folder) -> Deadlines {
 
 // Times just these offers. One that was being timed already keeps its earliest deadline.
 pub fn Deadlines.track(edit self, offers: [Match], seen: Board) {
-  now = line.now()
+  now = uptime.now()
   @earliest = Map.of(
     offers,
     offer => (
@@ -44,14 +44,14 @@ pub fn Deadlines.track(edit self, offers: [Match], seen: Board) {
 }
 
 // The clock can only put a deadline off, so it isn't read until the earliest one has come.
-pub fn Deadlines.of(self, offer: Match) -> Uptime {
+pub fn Deadlines.of(self, offer: Match) -> uptime.Uptime {
   earliest = @earliest[offer.id]
-  if line.now() < earliest { return earliest }
+  if uptime.now() < earliest { return earliest }
   started = presence.clock_started(@desk.top, timekeeper(offer)) else return earliest
   max(earliest, started + offer.time_to_answer())
 }
 
-pub fn Deadlines.lapse_overdue(self, edit seen: Board, now: Uptime) {
+pub fn Deadlines.lapse_overdue(self, edit seen: Board, now: uptime.Uptime) {
   for id, _ in @earliest {
     offer = seen.matches.get(id) else continue
     if not offer.is_session() and now >= @of(offer) { seen.lapse(id) }

@@ -5,7 +5,6 @@ import tasks
 import ./board { Board, Match, Standing }
 import ./deadlines
 import ./folder { Folder }
-import ./line { Uptime }
 import ./lookout { Lookout }
 import ./messages
 import ./names { Name }
@@ -14,6 +13,7 @@ import ./presence { Forgotten, Presence }
 import ./trails { Trail }
 import ./trouble { Trouble }
 import ./turns
+import ./uptime
 
 // How long the waiters are given to close an offer whose newcomer is dead, or whose time is up.
 const head_start = 300ms
@@ -38,12 +38,12 @@ type Follower {
 }
 
 // The version of the board that was last read from the line, and when to read another.
-data Glance { version: io.Stat? = none, next: Uptime = 0s }
+data Glance { version: io.Stat? = none, next: uptime.Uptime = 0s }
 
 // Returns when the person's part is over.
 pub fn follow(desk: Folder, name: Name) {
   var follower = Follower { desk, name, lookout: Lookout.new(desk) }, glance = Glance {}
-  turn = turns.wait_for_turn(desk, line.now(), () => {
+  turn = turns.wait_for_turn(desk, uptime.now(), () => {
     follower.keep_up(edit glance) catch io.Error(error) { follower.trouble.sit_out(error) }
   })
 
@@ -53,12 +53,12 @@ pub fn follow(desk: Folder, name: Name) {
 
 // Reports during the wait for the first turn, which may outlast an offer.
 fn Follower.keep_up(edit self, edit glance: Glance) {
-  began = line.now()
+  began = uptime.now()
   if began < glance.next { return }
   version = @desk.version()
   if version == glance.version and not @lookout.has_lost_newcomer() { return }
   seen = @desk.load()
-  glance = Glance { next: began + min((line.now() - began) * rest_per_read, longest_rest) }
+  glance = Glance { next: began + min((uptime.now() - began) * rest_per_read, longest_rest) }
 
   // A command that's ahead in line may yet start the session.
   if @printed is not none or seen.session_of(@name) is not none {
@@ -146,7 +146,7 @@ fn Follower.move_to(edit self, standing: Standing, trail: Trail, seen: Board) {
 // Returns when the board should be read again.
 fn Follower.wait(edit self, edit own: Presence, trail: Trail, seen: Board) {
   offer = @watch_offer(trail, seen)
-  if @lookout.deadline() is some(end) and line.now() >= end + head_start {
+  if @lookout.deadline() is some(end) and uptime.now() >= end + head_start {
     @lapse(own, end)
     return
   }
@@ -164,7 +164,7 @@ fn Follower.wait(edit self, edit own: Presence, trail: Trail, seen: Board) {
 }
 
 // Lapses the offer, unless there's news of it before this process has its turn.
-fn Follower.lapse(edit self, own: Presence, deadline: Uptime) {
+fn Follower.lapse(edit self, own: Presence, deadline: uptime.Uptime) {
   turn = turns.wait_unless(@desk, deadline, @trouble.is_ongoing, () => @lookout.has_news(own))
     else return
   _ = turn.make((edit board) => @lookout.deadlines.lapse_overdue(edit board, deadline))

@@ -6,9 +6,9 @@
 // Only the lock keeps turns apart, so trouble with a ticket can't do more than change their order.
 import file_details
 import io
-import system { FileTime }
 import tasks
 import ./marks
+import ./uptime { Uptime }
 
 const time_digits = 16
 const tag_bytes = 8
@@ -20,20 +20,6 @@ const time_to_rejoin = 50ms
 
 // Each turn takes at least this long, so those who are far back needn't look often.
 const shortest_turn = 2ms
-
-// The time since the machine started. All processes agree on it, whatever is done to the date.
-pub type Uptime = Duration
-
-pub fn now() -> Uptime { Clock.monotonic_micros() * 1us }
-
-// Keeps the present Uptime as a file's modification time, which needs neither room nor a sync.
-pub fn stamp(file: Path) {
-  time = FileTime.from_nanos(now().micros() * 1000)
-  file_details.set_times(file, time, time)
-}
-
-// A file that hasn't been stamped yet has the date, which reads as far in the future.
-pub fn stamp_in(modified: FileTime) -> Uptime { modified.moment() - Moment.from_seconds(0) }
 
 // An empty file, which needs no room on a full disk.
 pub unique type Ticket { top: Path, name: Text, pub readonly sent: Uptime }
@@ -65,7 +51,7 @@ fn Ticket.write(self) {
     _ = io.open_to_write(file, durable: false)
   }
 
-  stamp(file)
+  uptime.stamp(file)
 }
 
 // Unlike io.make_folders, this can't bring back a shared folder that has been removed.
@@ -94,7 +80,7 @@ pub fn wait_for_lock<E>(top: Path, sent: Uptime, meanwhile: fn() fails E) -> io.
   if ahead.is_empty() and try_lock(top, 0s) is some(lock) { return lock }
 
   ticket = Ticket.new(top, sent)
-  began = now()
+  began = uptime.now()
   var renewed = began
   loop {
     if not ahead.is_empty() {
@@ -104,7 +90,7 @@ pub fn wait_for_lock<E>(top: Path, sent: Uptime, meanwhile: fn() fails E) -> io.
     }
 
     if tasks.is_canceled() { fail io.error(top, :canceled) }
-    woke = now()
+    woke = uptime.now()
     if woke - renewed >= renewal_interval {
       ticket.renew()
       if renewed < began + long_wait <= woke { report_long_wait(top) }
@@ -140,7 +126,7 @@ fn entry_named(name: Str) -> Entry? {
 // included so that they're cleared away.
 fn earlier_tickets(top: Path, sent: Uptime) -> List<Entry> {
   names = io.list_names("{top}/line") catch io.Error { reason: :missing | :not_folder, .. } { [] }
-  listed = now()
+  listed = uptime.now()
   names
     .filter_map(name => entry_named(name))
     .filter(entry => entry.sent < sent or entry.sent > listed)
@@ -151,7 +137,7 @@ fn earlier_tickets(top: Path, sent: Uptime) -> List<Entry> {
 fn still_waiting(top: Path, take line: List<Entry>) -> List<Entry> {
   while line.last() is some(first) {
     if marks.empty_file(file_of(top, first.name)) is some(file) {
-      if is_recent(first.sent) or is_recent(stamp_in(file.modified)) { break }
+      if is_recent(first.sent) or is_recent(uptime.stamp_in(file.modified)) { break }
       discard(top, first.name)
     }
 
@@ -161,4 +147,4 @@ fn still_waiting(top: Path, take line: List<Entry>) -> List<Entry> {
   line
 }
 
-fn is_recent(time: Uptime) -> Bool { 0s <= now() - time < ticket_life }
+fn is_recent(time: Uptime) -> Bool { 0s <= uptime.now() - time < ticket_life }

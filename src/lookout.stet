@@ -7,10 +7,10 @@ import tasks
 import ./board { Board, Match }
 import ./deadlines { Deadlines }
 import ./folder { Folder }
-import ./line { Uptime }
 import ./next_save { NextSave }
 import ./posts { WaiterId }
 import ./presence { Forgotten, Presence }
+import ./uptime
 
 const usual_time_to_save = 50ms
 
@@ -23,7 +23,7 @@ pub type Lookout {
   pub readonly deadlines: Deadlines,
   newcomers: List<WaiterId> = [],
   save_after_nudge: NextSave,
-  next_check: Uptime,
+  next_check: uptime.Uptime,
 }
 
 // `called` means that the bell rang or the task was canceled.
@@ -34,7 +34,7 @@ pub fn Lookout.new(desk: Folder) -> Lookout {
     desk,
     deadlines: Deadlines.new(desk),
     save_after_nudge: NextSave.new(desk),
-    next_check: line.now() + check_interval,
+    next_check: uptime.now() + check_interval,
   }
 }
 
@@ -45,7 +45,7 @@ pub fn Lookout.watch(edit self, offers: [Match], seen: Board) {
   @newcomers = offers.flat_map(offer => offer.newcomers()).map(post => post.waiter)
 }
 
-pub fn Lookout.deadline(self) -> Uptime? { @offers.map(offer => @deadlines.of(offer)).min() }
+pub fn Lookout.deadline(self) -> uptime.Uptime? { @offers.map(offer => @deadlines.of(offer)).min() }
 
 pub fn Lookout.has_lost_newcomer(self) -> Bool {
   @newcomers.any(id => not presence.is_alive(@desk.top, id))
@@ -53,14 +53,14 @@ pub fn Lookout.has_lost_newcomer(self) -> Bool {
 
 // Returns true if a turn would close one of the offers.
 pub fn Lookout.is_due(self) -> Bool {
-  (@deadline() is some(end) and line.now() >= end) or @has_lost_newcomer()
+  (@deadline() is some(end) and uptime.now() >= end) or @has_lost_newcomer()
 }
 
 // Leaves a nudge unanswered for `delay`.
 pub fn Lookout.wait(edit self, edit own: Presence, delay: Duration = 0s) -> Wake {
   loop {
     until = if @save_after_nudge.is_awaited() {
-      line.now() + presence.poll_interval
+      uptime.now() + presence.poll_interval
     } else {
       @deadline()
     }
@@ -72,9 +72,9 @@ pub fn Lookout.wait(edit self, edit own: Presence, delay: Duration = 0s) -> Wake
 }
 
 fn Lookout.check_place(edit self, own: Presence) {
-  if line.now() < @next_check { return }
+  if uptime.now() < @next_check { return }
   if not presence.is_alive(@desk.top, own.id) or not @desk.mentions(own.id) { fail Forgotten {} }
-  @next_check = line.now() + check_interval
+  @next_check = uptime.now() + check_interval
 }
 
 // Returns true if a nudge calls for the board to be read again.

@@ -7,9 +7,9 @@ import file_details
 import file_watch
 import io
 import tasks
-import ./line { Uptime }
 import ./marks
 import ./posts { WaiterId }
+import ./uptime
 
 const id_bytes = 16
 
@@ -50,23 +50,23 @@ fn try_watch(own: Path) -> file_watch.TreeWatch? {
 pub fn Presence.wait(
   edit self,
   partners: [WaiterId],
-  deadline: Uptime,
+  deadline: uptime.Uptime,
   delay: Duration = 0s,
 ) -> Bool {
-  var nudged: Uptime? = none
+  var nudged: uptime.Uptime? = none
   while not tasks.is_canceled() {
     if @was_rung() { return true }
     if not io.exists(folder_of(@top, @id)) { fail Forgotten {} }
-    if line.now() >= deadline { return false }
-    if nudged is none and @was_nudged() { nudged = line.now() }
+    if uptime.now() >= deadline { return false }
+    if nudged is none and @was_nudged() { nudged = uptime.now() }
     if nudged is some(time) {
-      if line.now() >= time + delay { return false }
+      if uptime.now() >= time + delay { return false }
     } else if partners.any(partner => not is_alive(@top, partner)) {
       return false
     }
 
     is_idle = partners.is_empty() and nudged is none
-    @pause(if is_idle { deadline - line.now() } else { poll_interval })
+    @pause(if is_idle { deadline - uptime.now() } else { poll_interval })
   }
 
   true
@@ -92,13 +92,13 @@ pub fn nudge(top: Path, id: WaiterId) { _ = io.open_to_write(nudge_of(top, id), 
 
 pub fn start_clock(top: Path, id: WaiterId) {
   _ = io.open_to_write(clock_of(top, id), durable: false)
-  line.stamp(clock_of(top, id))
+  uptime.stamp(clock_of(top, id))
 }
 
-pub fn clock_started(top: Path, id: WaiterId) -> Uptime? {
+pub fn clock_started(top: Path, id: WaiterId) -> uptime.Uptime? {
   file = try io.stat(clock_of(top, id))
-  started = line.stamp_in(file.modified)
-  if started <= line.now() { started } else { none }
+  started = uptime.stamp_in(file.modified)
+  if started <= uptime.now() { started } else { none }
 }
 
 // The probe is a shared lock, so that two probes can't take each other for the owner.

@@ -1,7 +1,7 @@
 // Sitting out a failure to write, as on a full disk, which may well pass.
 import io
 import tasks
-import ./line
+import ./uptime
 
 const retry_interval = 1s
 
@@ -23,7 +23,7 @@ pub fn Trouble.sit_out(edit self, error: io.Error) {
   @is_ongoing = true
 
   // Everyone tries again at the same moment, so that the line can put them in order.
-  now = line.now()
+  now = uptime.now()
   _ = tasks.sleep(now.round_down(retry_interval) + retry_interval - now)
   if tasks.is_canceled() { fail error }
 }

@@ -6,18 +6,19 @@ import json
 import ./board { Board, Match }
 import ./deadlines { Deadlines }
 import ./folder { Folder }
-import ./line { Ticket, Uptime }
+import ./line { Ticket }
 import ./names { Name }
 import ./posts { Profile }
 import ./presence { Presence }
 import ./waking
+import ./uptime
 
 // Posts a profile, which stands for as long as the Presence is kept. Returns the board too.
 pub fn enter(desk: Folder, profile: Profile) -> (Presence, Board) {
-  sent = line.now()
+  sent = uptime.now()
   _lock = line.wait_for_lock(desk.top, sent, () => {})
   own = Presence.open(desk.top)
-  since = Clock.now() - (line.now() - sent)
+  since = Clock.now() - (uptime.now() - sent)
   seen = change_locked(desk, sent, (edit board) => board.join(profile, own.id, since))
 
   // The post has rung its own bell, which only calls for another turn if there's an offer to
@@ -31,14 +32,14 @@ pub fn enter(desk: Folder, profile: Profile) -> (Presence, Board) {
 
 // Makes one change, and the offers that it allows. Returns the board as it then stands.
 pub fn take_turn<E>(desk: Folder, change: fn(edit Board) fails E) -> Board {
-  wait_for_turn(desk, line.now(), () => {}).make(change)
+  wait_for_turn(desk, uptime.now(), () => {}).make(change)
 }
 
 // The lock is let go first, and then any ticket that was put back for a retry.
-pub type Turn { desk: Folder, sent: Uptime, lock: io.Lock, ticket: Ticket? = none }
+pub type Turn { desk: Folder, sent: uptime.Uptime, lock: io.Lock, ticket: Ticket? = none }
 
 // Returns the turn that's due to a change that was sent then. Calls `meanwhile` as it waits.
-pub fn wait_for_turn<E>(desk: Folder, sent: Uptime, meanwhile: fn() fails E) -> Turn {
+pub fn wait_for_turn<E>(desk: Folder, sent: uptime.Uptime, meanwhile: fn() fails E) -> Turn {
   Turn { desk, sent, lock: line.wait_for_lock(desk.top, sent, meanwhile) }
 }
 
@@ -49,7 +50,7 @@ data Forestalled {}
 // retry of a turn that failed takes up its old place first.
 pub fn wait_unless<E>(
   take desk: Folder,
-  sent: Uptime,
+  sent: uptime.Uptime,
   is_retry: Bool,
   is_needless: fn() -> Bool fails E,
 ) -> Turn? {
@@ -77,7 +78,7 @@ pub fn Turn.follow(take self, name: Name, printed: Match?) -> (Presence, Board) 
   (own, seen)
 }
 
-fn change_locked<E>(desk: Folder, sent: Uptime, change: fn(edit Board) fails E) -> Board {
+fn change_locked<E>(desk: Folder, sent: uptime.Uptime, change: fn(edit Board) fails E) -> Board {
   // Whatever the change was, no turn ends with a caller whom the free interpreters could serve.
   claim if succeeds { board.nobody_can_be_served(result.free()) }
   claim if succeeds { board.nobody_can_be_relieved(result, result.free()) }
@@ -98,7 +99,7 @@ fn change_locked<E>(desk: Folder, sent: Uptime, change: fn(edit Board) fails E) 
   if after != before { io.save(desk.board_file(), json.encode(after)) }
 
   // The change stands even if this save fails, and then the next turn sets the deadline.
-  if after.set_deadlines(line.now()) {
+  if after.set_deadlines(uptime.now()) {
     io.save(desk.board_file(), json.encode(after)) catch io.Error(_) {}
   }
 
@@ -116,6 +117,6 @@ pub fn preview(desk: Folder) -> Board {
   var seen = desk.load()
   seen.drop_dead(presence.all_alive(desk.top))
   seen.drop_conflicts()
-  Deadlines.saved_on(seen, desk).lapse_overdue(edit seen, line.now())
+  Deadlines.saved_on(seen, desk).lapse_overdue(edit seen, uptime.now())
   seen
 }

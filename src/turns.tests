@@ -4,6 +4,7 @@ import tasks
 import unix { FakeWatch }
 import ./folder { enter_as, new_folder }
 import ./samples { caller, interpreter, name }
+import ./uptime
 
 with Fs, Disk, Disks, FileInfo, FileControl = FakeDisk.new(), Watch = FakeWatch.new()
 
@@ -114,7 +115,7 @@ test "the folder is held only if it can't be had, and no turn changes the board 
     () => desk.is_held_for(2s),
     () => {
       _ = tasks.sleep(turn_after)
-      change_locked(desk, line.now(), (edit board) => if is_change { board.cancel(name("ann")) })
+      change_locked(desk, uptime.now(), (edit board) => if is_change { board.cancel(name("ann")) })
     },
   )
 
@@ -127,7 +128,7 @@ test "a waiter that can't get a watch still hears its bell" {
   var ann = enter_as(desk, caller("ann"))
   began = Clock.monotonic()
   _ = tasks.all(
-    () => ann.wait([], line.now() + 1h),
+    () => ann.wait([], uptime.now() + 1h),
     () => {
       _ = tasks.sleep(1s)
       enter_as(desk, interpreter("bob"))

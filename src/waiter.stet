@@ -3,7 +3,7 @@ import io
 import tasks
 import ./board { Board, Match, Standing, has_waiter, is_real }
 import ./folder { Folder }
-import ./line { Ticket, Uptime }
+import ./line { Ticket }
 import ./lookout { Lookout, Wake }
 import ./messages
 import ./next_save { NextSave }
@@ -11,6 +11,7 @@ import ./posts { Profile }
 import ./presence { Forgotten, Presence }
 import ./trouble { Trouble }
 import ./turns
+import ./uptime
 
 // How long a waiter may take to exit after a signal, and how much of that it may wait for a turn.
 // The rest is for printing a record.
@@ -36,7 +37,7 @@ type Waiter {
   standing: Standing = :queued,
   lookout: Lookout,
   // When this process last woke, or began to wait.
-  woke: Uptime,
+  woke: uptime.Uptime,
   // Holds the lapse's place in line, if the deadline passes while an earlier turn is waiting.
   lapse_ticket: Ticket? = none,
   save_after_bell: NextSave,
@@ -57,7 +58,7 @@ pub fn wait_for_session(desk: Folder, profile: Profile) -> Match? {
     profile,
     own,
     lookout: Lookout.new(desk),
-    woke: line.now(),
+    woke: uptime.now(),
     save_after_bell: NextSave.new(desk),
   }
 
@@ -123,7 +124,7 @@ fn Waiter.wait(edit self, take seen: Board) -> Match? {
 
 fn Waiter.sleep(edit self, seen: Board) -> Wake {
   wake = @lookout.wait(edit @own, @delay_for_news(seen))
-  @woke = line.now()
+  @woke = uptime.now()
   wake
 }
 
@@ -171,7 +172,7 @@ fn Waiter.keep_up(edit self) {
   @drop_stale_ticket()
   if @lapse_ticket is some(ticket) {
     ticket.renew()
-  } else if @lookout.deadline() is some(end) and line.now() >= end {
+  } else if @lookout.deadline() is some(end) and uptime.now() >= end {
     @lapse_ticket = Ticket.new(@desk.top, end)
   }
 }
@@ -221,7 +222,7 @@ fn Waiter.leave(edit self) -> Match? {
 }
 
 fn Waiter.withdraw(edit self) -> Board {
-  turn = turns.wait_unless(@desk, line.now(), false, () => {
+  turn = turns.wait_unless(@desk, uptime.now(), false, () => {
     @has_news() and @session_on(@desk.load()) is not none
   }) else return @desk.load()
 
@@ -238,7 +239,7 @@ fn Waiter.session_on(self, seen: Board) -> Match? {
   if seen.standings().get(@own.id) is some(:matched(id)) { seen.find(id) } else { none }
 }
 
-fn Waiter.respond(self, edit board: Board, sent: Uptime) {
+fn Waiter.respond(self, edit board: Board, sent: uptime.Uptime) {
   // A process answers only for its own person, and never for one who asked to answer in person.
   claim before Board.confirm(_, name, _, _) { name == @profile.name and not @profile.asks }
 
