@@ -29,7 +29,7 @@ pub fn Match.would_replace(self, id: Int) -> Bool { @started is none and @handov
 
 // Returns the posts that this match takes from the queue. It's only their processes that it
 // concerns, since any other party's is still owed the record of an earlier session.
-pub fn Match.newcomers(self) -> List<Post> {
+pub fn Match.posts_from_queue(self) -> List<Post> {
   if @handover is some(handover) { [handover.newcomer] } else { @parties.posts() }
 }
 
@@ -111,7 +111,8 @@ pub type Board {
   }
   // Every party to a session has confirmed it.
   claim every _, found in @matches { found.started is none or all_confirmed(found) }
-  // An offer's newcomers are still in the queue, and the parties to a session have left it.
+  // Those whom an offer would take from the queue are still in it, and the parties to a session
+  // have left it.
   claim every _, found in @matches {
     if found.started is none {
       all_queued(found, @waiting)
@@ -231,7 +232,9 @@ pub type Board {
 
 pub Board is Json { is_saved = true }
 
-pub type Standing = queued | away(missed_id: Int) | offered(id: Int) | matched(id: Int)
+// Where a waiter stands, or a followed person with offers of relief. Whoever is away has missed an
+// offer, and gets no other until they resume.
+pub type Standing = without_offer | away(missed_id: Int) | offered(id: Int) | matched(id: Int)
 
 pub type Refusal =
   | already_waiting(Name)
@@ -318,7 +321,7 @@ pub fn Board.free(self) -> List<Post> {
 pub fn Board.standings(self) -> Map<WaiterId, Standing> {
   claim every waiter, standing in result { stands(self, waiter, standing) }
 
-  // Nobody is left out, and no newcomer to a match is told that they're only in the queue.
+  // Nobody is left out, and nobody whom a match takes from the queue is told that they have none.
   claim every _, post in @waiting { result.has(post.waiter) }
   claim every _, found in @matches { all_told(found, result) }
   claim every _, found in @finished { all_told(found, result) }
@@ -328,7 +331,7 @@ pub fn Board.standings(self) -> Map<WaiterId, Standing> {
     invariant every waiter, standing in standings { stands(self, waiter, standing) }
     invariant every name, done in @waiting { _rest.has(name) or standings.has(done.waiter) }
 
-    standings[post.waiter] = if post.missed_offer is some(id) { :away(id) } else { :queued }
+    standings[post.waiter] = if post.missed_offer is some(id) { :away(id) } else { :without_offer }
   }
 
   all = @matches.values() + @finished.values()
@@ -848,7 +851,7 @@ pub fn Board.drop_dead(edit self, alive: Set<WaiterId>) {
 
   @waiting.retain((_, post) => alive.has(post.waiter))
   @matches.retain((_, found) => {
-    found.is_session() or found.newcomers().all(post => alive.has(post.waiter))
+    found.is_session() or found.posts_from_queue().all(post => alive.has(post.waiter))
   })
 
   prove every _, found in @matches { found.started is not none or all_alive(found, alive) }
@@ -865,7 +868,7 @@ pub fn Board.drop_dead(edit self, alive: Set<WaiterId>) {
   prove every _, trail in @followers { is_on_record(trail, old @matches, old @finished) }
   followed = sessions_on(@followers)
   @finished.retain((id, found) => {
-    found.newcomers().any(post => alive.has(post.waiter)) or followed.has(id)
+    found.posts_from_queue().any(post => alive.has(post.waiter)) or followed.has(id)
   })
 
   prove every id, _ in old @finished { not followed.has(id) or @finished.has(id) }
@@ -920,7 +923,9 @@ pub spec fn has_waiter(found: Match, waiter: WaiterId) -> Bool {
 
 spec fn stands(board: Board, waiter: WaiterId, standing: Standing) -> Bool {
   match standing {
-    :queued => any _, post in board.waiting { post.waiter == waiter and post.missed_offer is none }
+    :without_offer => any _, post in board.waiting {
+      post.waiter == waiter and post.missed_offer is none
+    }
     :away(id) => any _, post in board.waiting { post.waiter == waiter and post.missed_offer == id }
     :offered(id) =>
       board.matches.get(id) is some(found) and found.started is none and has_waiter(found, waiter)

@@ -63,7 +63,7 @@ pub fn start_clock(desk: Folder, offer: Match) {
   presence.start_clock(desk.top, timekeeper(offer)) catch io.Error(_) {}
 }
 
-fn timekeeper(offer: Match) -> WaiterId { offer.newcomers()[0].waiter }
+fn timekeeper(offer: Match) -> WaiterId { offer.posts_from_queue()[0].waiter }
 
 // A follower can't show an offer while it waits for the disk. So while that's slow, this keeps
 // restarting any offer that its person has to answer. One that's frozen stops doing so.

@@ -30,7 +30,7 @@ type Follower {
   lookout: Lookout,
   // The last record that it has printed.
   printed: Match? = none,
-  standing: Standing = :queued,
+  standing: Standing = :without_offer,
   // An offer whose newcomer has died. It's on the board until the next turn, but it's as good as
   // closed.
   dead_offer: Int? = none,
@@ -56,7 +56,7 @@ fn Follower.keep_up(edit self, edit glance: Glance) {
   began = uptime.now()
   if began < glance.next { return }
   version = @desk.version()
-  if version == glance.version and not @lookout.has_lost_newcomer() { return }
+  if version == glance.version and not @lookout.has_dead_waiter() { return }
   seen = @desk.load()
   glance = Glance { next: began + min((uptime.now() - began) * rest_per_read, longest_rest) }
 
@@ -66,7 +66,7 @@ fn Follower.keep_up(edit self, edit glance: Glance) {
     offer = @watch_offer(trail, seen)
 
     // If the board has changed, the newcomer may have left with the record.
-    if @lookout.has_lost_newcomer() and @desk.version() == version { @dead_offer = offer }
+    if @lookout.has_dead_waiter() and @desk.version() == version { @dead_offer = offer }
     @report(trail, seen)
   }
 
@@ -102,14 +102,14 @@ fn Follower.watch_offer(edit self, trail: Trail, seen: Board) -> Int? {
 // Prints what's new. If a line fails, the next call goes on from that line.
 fn Follower.report(edit self, trail: Trail, seen: Board) {
   var standing = seen.standing_on(trail)
-  if standing is :offered(id) and id == @dead_offer { standing = :queued }
+  if standing is :offered(id) and id == @dead_offer { standing = :without_offer }
 
   // An offer that fell through did so before any record that's still to be printed.
   if @standing is :offered(id) and standing != @standing {
     // Its own record may have been forgotten while this process was in line.
     was_taken =
       trail.sessions().any(later => later == id or seen.record(later).handover?.replaces == id)
-    @move_to(if was_taken { :matched(id) } else { :queued }, trail, seen)
+    @move_to(if was_taken { :matched(id) } else { :without_offer }, trail, seen)
   }
 
   for id in trail.sessions() {
@@ -156,7 +156,7 @@ fn Follower.wait(edit self, edit own: Presence, trail: Trail, seen: Board) {
     :called => own.clear_bell()
     :due => {
       _ = tasks.sleep(head_start)
-      if @lookout.has_lost_newcomer() { @dead_offer = offer }
+      if @lookout.has_dead_waiter() { @dead_offer = offer }
     }
   }
 

@@ -38,7 +38,7 @@ pub fn Board.standing_on(self, trail: Trail) -> Standing {
   if @relief_of(trail.latest).missed_offers.get(trail.name) is some(id) {
     :away(id)
   } else {
-    :queued
+    :without_offer
   }
 }
 

@@ -1,4 +1,4 @@
-// Watches offers on behalf of one process, for a newcomer's death and for the end of their time.
+// Watches offers on behalf of one process, for a waiter's death and for the end of their time.
 // It also notices when the process's own place is lost.
 //
 // An offer of relief has no process but its newcomer's, so others have to watch it. They learn of
@@ -21,7 +21,8 @@ pub type Lookout {
   desk: Folder,
   offers: List<Match> = [],
   pub readonly deadlines: Deadlines,
-  newcomers: List<WaiterId> = [],
+  // The processes of those whom the offers would take from the queue.
+  waiters: List<WaiterId> = [],
   save_after_nudge: NextSave,
   next_check: uptime.Uptime,
 }
@@ -42,18 +43,18 @@ pub fn Lookout.new(desk: Folder) -> Lookout {
 pub fn Lookout.watch(edit self, offers: [Match], seen: Board) {
   @offers = offers
   @deadlines.track(offers, seen)
-  @newcomers = offers.flat_map(offer => offer.newcomers()).map(post => post.waiter)
+  @waiters = offers.flat_map(offer => offer.posts_from_queue()).map(post => post.waiter)
 }
 
 pub fn Lookout.deadline(self) -> uptime.Uptime? { @offers.map(offer => @deadlines.of(offer)).min() }
 
-pub fn Lookout.has_lost_newcomer(self) -> Bool {
-  @newcomers.any(id => not presence.is_alive(@desk.top, id))
+pub fn Lookout.has_dead_waiter(self) -> Bool {
+  @waiters.any(id => not presence.is_alive(@desk.top, id))
 }
 
 // Returns true if a turn would close one of the offers.
 pub fn Lookout.is_due(self) -> Bool {
-  (@deadline() is some(end) and uptime.now() >= end) or @has_lost_newcomer()
+  (@deadline() is some(end) and uptime.now() >= end) or @has_dead_waiter()
 }
 
 // Leaves a nudge unanswered for `delay`.
@@ -65,7 +66,7 @@ pub fn Lookout.wait(edit self, edit own: Presence, delay: Duration = 0s) -> Wake
       @deadline()
     }
 
-    if own.wait(@newcomers, min(until else @next_check, @next_check), delay) { return :called }
+    if own.wait(@waiters, min(until else @next_check, @next_check), delay) { return :called }
     if @has_news(own) { return :news }
     if @is_due() { return :due }
   }

@@ -62,6 +62,6 @@ pub fn offer_news(was: Standing, now: Standing, seen: Board) -> Text {
   match now {
     :offered(id) => closed + line(:offer(terms_of(seen.find(id))))
     :away(id) => closed + line(:offer_missed(OfferId { id }))
-    :queued | :matched(_) => closed
+    :without_offer | :matched(_) => closed
   }
 }

@@ -74,7 +74,7 @@ fn Report.reasons(self, post: Post) -> List<Text> {
   match @standings[post.waiter] {
     :offered(id) => [open_offer(@board.find(id))]
     :away(id) => [missed_offer(id)]
-    :queued => [@summary(post)] + @other_side(post)
+    :without_offer => [@summary(post)] + @other_side(post)
     :matched(_) => panic("a session's parties have left the queue")
   }
 }
@@ -180,7 +180,7 @@ fn Report.reason(self, found: Obstacle?, other: Post) -> Text {
     :matched(_) => "in a session"
     :offered(_) => "has another offer"
     :away(_) => "didn't answer an offer"
-    :queued => if other.team_size() == 2 { "needs a second interpreter" } else { available }
+    :without_offer => if other.team_size() == 2 { "needs a second interpreter" } else { available }
   }
 }
 

@@ -102,7 +102,7 @@ test "a disk error in someone else's turn doesn't cost a live waiter their place
     _ = take_turn(desk, _ => {}) catch io.Error(_) { return }
   })
 
-  expect take_turn(desk, _ => {}).standings().get(ann.id) == :queued
+  expect take_turn(desk, _ => {}).standings().get(ann.id) == :without_offer
 }
 
 test "the folder is held only if it can't be had, and no turn changes the board meanwhile" {

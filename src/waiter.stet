@@ -34,7 +34,7 @@ type Waiter {
   desk: Folder,
   profile: Profile,
   own: Presence,
-  standing: Standing = :queued,
+  standing: Standing = :without_offer,
   lookout: Lookout,
   // When this process last woke, or began to wait.
   woke: uptime.Uptime,
@@ -129,7 +129,7 @@ fn Waiter.sleep(edit self, seen: Board) -> Wake {
 }
 
 fn Waiter.delay_for_news(self, seen: Board) -> Duration {
-  if @standing is not :queued { return 0s }
+  if @standing is not :without_offer { return 0s }
   own = seen.waiting[@profile.name]
   ahead = seen.waiting.count((_, post) => not post.is_caller() and post.place < own.place)
   if ahead < prompt_watchers { 0s } else { delay_for_the_rest }
@@ -140,7 +140,7 @@ fn Waiter.delay_for_news(self, seen: Board) -> Duration {
 // Returns none if the turn proved needless, or was given up.
 fn Waiter.take_turn(edit self) -> Board? {
   sent = min(@woke, @lookout.deadline() else @woke)
-  is_for_others = @standing is :queued and @lookout.is_due()
+  is_for_others = @standing is :without_offer and @lookout.is_due()
   turn = turns.wait_unless(@desk, sent, @trouble.is_ongoing, () => {
     @keep_up()
     @standing is :matched(_) or (is_for_others and @has_nothing_to_do())
@@ -159,7 +159,7 @@ fn Waiter.take_turn(edit self) -> Board? {
 }
 
 fn Waiter.has_nothing_to_do(self) -> Bool {
-  @standing is :queued and not @save_after_bell.is_awaited() and not @lookout.is_due()
+  @standing is :without_offer and not @save_after_bell.is_awaited() and not @lookout.is_due()
 }
 
 // Shows and times offers during a wait for a turn, which may outlast them.
@@ -199,7 +199,7 @@ fn Waiter.move_to(edit self, standing: Standing, seen: Board) {
   @standing = standing
   offers: List<Match> = match standing {
     :offered(id) => [seen.find(id)]
-    :queued => seen.offers_ahead_of(@profile.name)
+    :without_offer => seen.offers_ahead_of(@profile.name)
     :away(_) | :matched(_) => []
   }
 
@@ -252,7 +252,7 @@ fn Waiter.respond(self, edit board: Board, sent: uptime.Uptime) {
     :offered(id) => if not @profile.asks { board.confirm(@profile.name, id, Clock.now()) }
     // A process that answers for itself was only frozen, and evidently isn't any more.
     :away(_) => if not @profile.asks { board.resume(@profile.name) }
-    :queued | :matched(_) => {}
+    :without_offer | :matched(_) => {}
   }
 
   @lookout.deadlines.lapse_overdue(edit board, sent)
