@@ -24,8 +24,10 @@ import ./waiter { PlaceLost }
 data Meet { folder: cli.File, command: Command }
 
 type Command =
-  | caller(name: TypedName, Request)  // wait for interpreters, and print the session record
-  | interpreter(name: TypedName, Posting)  // wait for a caller, and print the session record
+  // wait for interpreters, and print the session record
+  | caller(name: TypedName, CallerNeeds, Answering)
+  // wait for a caller, and print the session record
+  | interpreter(name: TypedName, InterpreterSkills, Answering)
   | confirm(name: TypedName, offer: Int)  // say yes to an offer
   | decline(name: TypedName, offer: Int)  // say no to an offer, and go on waiting
   | resume(name: TypedName)  // take offers again, after leaving one unanswered
@@ -38,38 +40,40 @@ type Command =
   | record(name: TypedName)  // print the record of the session that someone is in
   | status  // show who is waiting and why, and the sessions in progress
 
-data Request {
-  language: Languages,              // a language that each interpreter must have
-  specialty: List<TypedNames>,      // a specialty that each interpreter must have
-  exclude: List<TypedNames>,        // an interpreter with a conflict of interest
-  minutes: Minutes = 30,            // the appointment's length. Over 60 needs two interpreters
-  ask: Bool,                        // print each offer, and wait for `confirm` or `decline`
-  answer_within: AnswerTime = 30s,  // how long you may need to answer an offer
+// The next two can't be one, since --help words their options differently.
+data CallerNeeds {
+  language: Languages,          // a language that each interpreter must have
+  specialty: List<TypedNames>,  // a specialty that each interpreter must have
+  exclude: List<TypedNames>,    // an interpreter with a conflict of interest
+  minutes: Minutes = 30,        // the appointment's length. Over 60 needs two interpreters
 }
 
-data Posting {
-  language: Languages,              // a language that you work in
-  specialty: List<TypedNames>,      // a specialty that you have
-  exclude: List<TypedNames>,        // a caller or a colleague with a conflict of interest
+data InterpreterSkills {
+  language: Languages,          // a language that you work in
+  specialty: List<TypedNames>,  // a specialty that you have
+  exclude: List<TypedNames>,    // a caller or a colleague with a conflict of interest
+}
+
+data Answering {
   ask: Bool,                        // print each offer, and wait for `confirm` or `decline`
   answer_within: AnswerTime = 30s,  // how long you may need to answer an offer
 }
 
 Meet is cli.Cli { folder as "FOLDER", command as "COMMAND" }
 
-Request is cli.Cli {
+CallerNeeds is cli.Cli {
   language as "-l --language NAMES"
   specialty as "-s --specialty NAMES"
   exclude as "-x --exclude NAMES"
-  answer_within as "--answer-within DURATION"
 }
 
-Posting is cli.Cli {
+InterpreterSkills is cli.Cli {
   language as "-l --language NAMES"
   specialty as "-s --specialty NAMES"
   exclude as "-x --exclude NAMES"
-  answer_within as "--answer-within DURATION"
 }
+
+Answering is cli.Cli { answer_within as "--answer-within DURATION" }
 
 type TypedName = Text
   where Name.read(it) is not none, "must be one printable name, with no comma or semicolon"
@@ -94,25 +98,22 @@ fn names_in(lists: [TypedNames]) -> List<Name> {
     .keys()
 }
 
-fn Request.posting(self) -> Posting {
-  Posting {
-    language: @language,
-    specialty: @specialty,
-    exclude: @exclude,
-    ask: @ask,
-    answer_within: @answer_within,
-  }
-}
-
-fn profile_of(name: TypedName, role: Role, posting: Posting) -> Profile {
+fn profile_of(
+  name: TypedName,
+  role: Role,
+  languages: [TypedNames],
+  specialties: [TypedNames],
+  exclusions: [TypedNames],
+  answering: Answering,
+) -> Profile {
   Profile {
     name: name_of(name),
     role,
-    languages: names_in(posting.language),
-    specialties: names_in(posting.specialty),
-    exclusions: names_in(posting.exclude),
-    answer_within: posting.answer_within,
-    asks: posting.ask,
+    languages: names_in(languages),
+    specialties: names_in(specialties),
+    exclusions: names_in(exclusions),
+    answer_within: answering.answer_within,
+    asks: answering.ask,
   }
 }
 
@@ -164,8 +165,7 @@ fn deliver_record(desk: Folder, session: Match) {
   }
 }
 
-fn wait(desk: Folder, name: TypedName, role: Role, posting: Posting) -> u8 {
-  profile = profile_of(name, role, posting)
+fn wait(desk: Folder, profile: Profile) -> u8 {
   (is_matched, received) = sockets.until_signal([:int, :term, :hup], waiter.grace, () => {
     found = waiter.wait_for_session(desk, profile) catch Refusal(refusal) {
       if refusal is :in_session(_, _) { desk.make_durable() }
@@ -212,8 +212,10 @@ fn show_status(desk: Folder) -> u8 {
 
 fn run(desk: Folder, command: Command) -> u8 {
   match command {
-    :caller(name, request) => wait(desk, name, :caller(request.minutes), request.posting())
-    :interpreter(name, posting) => wait(desk, name, :interpreter, posting)
+    :caller(name, CallerNeeds { language, specialty, exclude, minutes }, answering) =>
+      wait(desk, profile_of(name, :caller(minutes), language, specialty, exclude, answering))
+    :interpreter(name, InterpreterSkills { language, specialty, exclude }, answering) =>
+      wait(desk, profile_of(name, :interpreter, language, specialty, exclude, answering))
     :confirm(name, id) =>
       change(desk, (edit board) => board.confirm(name_of(name), id, Clock.now()))
     :decline(name, id) => change(desk, (edit board) => board.decline(name_of(name), id))
