@@ -16,12 +16,12 @@ import ./folder { Folder }
 import ./names { Name }
 import ./posts { WaiterId }
 import ./presence
-import ./uptime
+import ./uptime { Uptime }
 
 const slow_save = 500ms
 
 // The offers that one process or one turn is timing.
-pub type Deadlines { desk: Folder, earliest: Map<Int, uptime.Uptime> = Map() }
+pub type Deadlines { desk: Folder, earliest: Map<Int, Uptime> = Map() }
 
 pub fn Deadlines.new(desk: Folder) -> Deadlines { Deadlines { desk } }
 
@@ -44,14 +44,14 @@ pub fn Deadlines.track(edit self, offers: [Match], seen: Board) {
 }
 
 // The clock can only put a deadline off, so it isn't read until the earliest one has come.
-pub fn Deadlines.of(self, offer: Match) -> uptime.Uptime {
+pub fn Deadlines.of(self, offer: Match) -> Uptime {
   earliest = @earliest[offer.id]
   if uptime.now() < earliest { return earliest }
   started = presence.clock_started(@desk.top, timekeeper(offer)) else return earliest
   max(earliest, started + offer.time_to_answer())
 }
 
-pub fn Deadlines.lapse_overdue(self, edit seen: Board, now: uptime.Uptime) {
+pub fn Deadlines.lapse_overdue(self, edit seen: Board, now: Uptime) {
   for id, _ in @earliest {
     offer = seen.matches.get(id) else continue
     if not offer.is_session() and now >= @of(offer) { seen.lapse(id) }

@@ -13,7 +13,7 @@ import ./presence { Forgotten, Presence }
 import ./trails { Trail }
 import ./trouble { Trouble }
 import ./turns
-import ./uptime
+import ./uptime { Uptime }
 
 // How long the waiters are given to close an offer whose newcomer is dead, or whose time is up.
 const head_start = 300ms
@@ -38,7 +38,7 @@ type Follower {
 }
 
 // The version of the board that was last read from the line, and when to read another.
-data Glance { version: io.Stat? = none, next: uptime.Uptime = 0s }
+data Glance { version: io.Stat? = none, next: Uptime = 0s }
 
 // Returns when the person's part is over.
 pub fn follow(desk: Folder, name: Name) {
@@ -164,7 +164,7 @@ fn Follower.wait(edit self, edit own: Presence, trail: Trail, seen: Board) {
 }
 
 // Lapses the offer, unless there's news of it before this process has its turn.
-fn Follower.lapse(edit self, own: Presence, deadline: uptime.Uptime) {
+fn Follower.lapse(edit self, own: Presence, deadline: Uptime) {
   turn = turns.wait_unless(@desk, deadline, @trouble.is_ongoing, () => @lookout.has_news(own))
     else return
   _ = turn.make((edit board) => @lookout.deadlines.lapse_overdue(edit board, deadline))

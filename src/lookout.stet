@@ -10,7 +10,7 @@ import ./folder { Folder }
 import ./next_save { NextSave }
 import ./posts { WaiterId }
 import ./presence { Forgotten, Presence }
-import ./uptime
+import ./uptime { Uptime }
 
 const usual_time_to_save = 50ms
 
@@ -24,7 +24,7 @@ pub type Lookout {
   // The processes of those whom the offers would take from the queue.
   waiters: List<WaiterId> = [],
   save_after_nudge: NextSave,
-  next_check: uptime.Uptime,
+  next_check: Uptime,
 }
 
 // `called` means that the bell rang or the task was canceled.
@@ -46,7 +46,7 @@ pub fn Lookout.watch(edit self, offers: [Match], seen: Board) {
   @waiters = offers.flat_map(offer => offer.posts_from_queue()).map(post => post.waiter)
 }
 
-pub fn Lookout.deadline(self) -> uptime.Uptime? { @offers.map(offer => @deadlines.of(offer)).min() }
+pub fn Lookout.deadline(self) -> Uptime? { @offers.map(offer => @deadlines.of(offer)).min() }
 
 pub fn Lookout.has_dead_waiter(self) -> Bool {
   @waiters.any(id => not presence.is_alive(@desk.top, id))

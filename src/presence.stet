@@ -9,7 +9,7 @@ import io
 import tasks
 import ./marks
 import ./posts { WaiterId }
-import ./uptime
+import ./uptime { Uptime }
 
 const id_bytes = 16
 
@@ -50,10 +50,10 @@ fn try_watch(own: Path) -> file_watch.TreeWatch? {
 pub fn Presence.wait(
   edit self,
   partners: [WaiterId],
-  deadline: uptime.Uptime,
+  deadline: Uptime,
   delay: Duration = 0s,
 ) -> Bool {
-  var nudged: uptime.Uptime? = none
+  var nudged: Uptime? = none
   while not tasks.is_canceled() {
     if @was_rung() { return true }
     if not io.exists(folder_of(@top, @id)) { fail Forgotten {} }
@@ -95,7 +95,7 @@ pub fn start_clock(top: Path, id: WaiterId) {
   uptime.stamp(clock_of(top, id))
 }
 
-pub fn clock_started(top: Path, id: WaiterId) -> uptime.Uptime? {
+pub fn clock_started(top: Path, id: WaiterId) -> Uptime? {
   file = try io.stat(clock_of(top, id))
   started = uptime.stamp_in(file.modified)
   if started <= uptime.now() { started } else { none }

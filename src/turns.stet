@@ -11,7 +11,7 @@ import ./names { Name }
 import ./posts { Profile }
 import ./presence { Presence }
 import ./waking
-import ./uptime
+import ./uptime { Uptime }
 
 // Posts a profile, which stands for as long as the Presence is kept. Returns the board too.
 pub fn enter(desk: Folder, profile: Profile) -> (Presence, Board) {
@@ -36,10 +36,10 @@ pub fn take_turn<E>(desk: Folder, change: fn(edit Board) fails E) -> Board {
 }
 
 // The lock is let go first, and then any ticket that was put back for a retry.
-pub type Turn { desk: Folder, sent: uptime.Uptime, lock: io.Lock, ticket: Ticket? = none }
+pub type Turn { desk: Folder, sent: Uptime, lock: io.Lock, ticket: Ticket? = none }
 
 // Returns the turn that's due to a change that was sent then. Calls `meanwhile` as it waits.
-pub fn wait_for_turn<E>(desk: Folder, sent: uptime.Uptime, meanwhile: fn() fails E) -> Turn {
+pub fn wait_for_turn<E>(desk: Folder, sent: Uptime, meanwhile: fn() fails E) -> Turn {
   Turn { desk, sent, lock: line.wait_for_lock(desk.top, sent, meanwhile) }
 }
 
@@ -50,7 +50,7 @@ data Forestalled {}
 // retry of a turn that failed takes up its old place first.
 pub fn wait_unless<E>(
   take desk: Folder,
-  sent: uptime.Uptime,
+  sent: Uptime,
   is_retry: Bool,
   is_needless: fn() -> Bool fails E,
 ) -> Turn? {
@@ -78,7 +78,7 @@ pub fn Turn.follow(take self, name: Name, printed: Match?) -> (Presence, Board) 
   (own, seen)
 }
 
-fn change_locked<E>(desk: Folder, sent: uptime.Uptime, change: fn(edit Board) fails E) -> Board {
+fn change_locked<E>(desk: Folder, sent: Uptime, change: fn(edit Board) fails E) -> Board {
   // Whatever the change was, no turn ends with a caller whom the free interpreters could serve.
   claim if succeeds { board.nobody_can_be_served(result.free()) }
   claim if succeeds { board.nobody_can_be_relieved(result, result.free()) }

@@ -11,7 +11,7 @@ import ./posts { Profile }
 import ./presence { Forgotten, Presence }
 import ./trouble { Trouble }
 import ./turns
-import ./uptime
+import ./uptime { Uptime }
 
 // How long a waiter may take to exit after a signal, and how much of that it may wait for a turn.
 // The rest is for printing a record.
@@ -37,7 +37,7 @@ type Waiter {
   standing: Standing = :without_offer,
   lookout: Lookout,
   // When this process last woke, or began to wait.
-  woke: uptime.Uptime,
+  woke: Uptime,
   // Holds the lapse's place in line, if the deadline passes while an earlier turn is waiting.
   lapse_ticket: Ticket? = none,
   save_after_bell: NextSave,
@@ -239,7 +239,7 @@ fn Waiter.session_on(self, seen: Board) -> Match? {
   if seen.standings().get(@own.id) is some(:matched(id)) { seen.find(id) } else { none }
 }
 
-fn Waiter.respond(self, edit board: Board, sent: uptime.Uptime) {
+fn Waiter.respond(self, edit board: Board, sent: Uptime) {
   // A process answers only for its own person, and never for one who asked to answer in person.
   claim before Board.confirm(_, name, _, _) { name == @profile.name and not @profile.asks }
 
