@@ -1,13 +1,13 @@
 // Everything that the processes share: who is waiting, and the offers and sessions among them. It
 // knows nothing about files or processes, so its rules can be proved.
-part fairness, following, handover, length
+part board/fairness, board/follower_trails, board/length, board/relief
 
 import json { Json }
 import time
 import ./matching { Parties, can_be_served, has_waited_longest, heeds_exclusions, is_sound }
 import ./names { Name }
 import ./posts { Minutes, Post, Profile, Role, WaiterId }
-import ./relief { Handover, Relief, Request, can_be_relieved, is_requested }
+import ./relief_matching { Handover, Relief, Request, can_be_relieved, is_requested }
 import ./trails { Ending, Trail, has_moved_on }
 
 // An offer, until the last party confirms it. From then on it's a session, with the same id.
@@ -168,7 +168,8 @@ pub type Board {
   // Whoever has been ruled out of a session stays ruled out.
   claim every method {
     every id, was in old @reliefs {
-      not @matches.has(id) or (@reliefs.get(id) is some(now) and relief.rules_out_as_many(was, now))
+      not @matches.has(id)
+        or (@reliefs.get(id) is some(now) and relief_matching.rules_out_as_many(was, now))
     }
   }
   // Nobody loses their place but by starting a session, leaving or dying. Those methods say who.
@@ -542,7 +543,11 @@ pub fn Board.confirm(edit self, name: Name, id: Int, now: Moment) {
       and was.started is none
       and was.handover is some(handover)
       and @matches.get(id)?.started is not none {
-    relief.carries_over((old self).relief_of(handover.replaces), handover.leaver, @relief_of(id))
+    relief_matching.carries_over(
+      (old self).relief_of(handover.replaces),
+      handover.leaver,
+      @relief_of(id),
+    )
   }
 
   // Nobody leaves the queue but the parties to this session.

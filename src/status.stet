@@ -3,7 +3,7 @@ import ./board { Board, Match, Standing }
 import ./matching
 import ./names { Name }
 import ./posts { Obstacle, Post, WaiterId }
-import ./relief
+import ./relief_matching
 
 pub const lock_warning =
   "warning: another process is holding the folder's lock, and no match is made until it lets go\n"
@@ -97,7 +97,7 @@ fn Report.reasons_for_relief(self, session: Match, leaver: Name) -> List<Text> {
   }
 
   parties = session.parties
-  if relief.would_keep_conflict(parties, leaver) {
+  if relief_matching.would_keep_conflict(parties, leaver) {
     return [
       "the colleague has a conflict of interest with the caller, and has to be relieved first",
     ]

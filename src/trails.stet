@@ -1,6 +1,6 @@
 // What each follower is owed. Turns keep it up to date, so a follower can be as slow as it likes.
 import ./names { Name }
-import ./relief { Handover }
+import ./relief_matching { Handover }
 
 pub type Ending = ended | canceled | relieved
 

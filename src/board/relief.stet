@@ -134,7 +134,7 @@ fn Board.relief_for(self, id: Int, free: [Post]) -> Match? {
   handover = try @reliefs[id].next_handover(id, session.parties, free)
   if @offer_for(id) is not none { return none }
   parties = handover.applied_to(session.parties)
-  proof relief.handover_keeps_rules(handover, @reliefs[id], session.parties, parties)
+  proof relief_matching.handover_keeps_rules(handover, @reliefs[id], session.parties, parties)
   Match {
     id: @last_id + 1,
     parties,
@@ -189,7 +189,7 @@ spec fn answers_request(offer: Match, matches: Map<Int, Match>, reliefs: Map<Int
   handover = offer.handover else return true
   matches.get(handover.replaces) is some(session)
     and session.started is not none
-    and relief.is_handed_over(handover, session.parties, offer.parties)
+    and relief_matching.is_handed_over(handover, session.parties, offer.parties)
     and offer.parties.interpreters.has(handover.newcomer)
     and reliefs.get(handover.replaces) is some(asked)
     and is_requested(asked, handover.leaver)
@@ -232,7 +232,7 @@ spec fn serves_next_request(offer: Match, free: [Post], board: Board) -> Bool {
   board.reliefs.get(handover.replaces) is some(asked)
     and board.matches.get(handover.replaces) is some(session)
     and asked.missed_offers.is_empty()
-    and relief.is_next(handover, asked, session.parties, free)
+    and relief_matching.is_next(handover, asked, session.parties, free)
 }
 
 // The offer passes over no earlier caller's request that could be served.
