@@ -1,6 +1,7 @@
 // Everything that the processes share: who is waiting, and the offers and sessions among them. It
 // knows nothing about files or processes, so its rules can be proved.
-part board/fairness, board/follower_trails, board/length, board/relief
+part board/fairness, board/follower_trails, board/length, board/offers
+part board/relief
 
 import json { Json }
 import time
@@ -425,91 +426,6 @@ pub fn Board.join(edit self, profile: Profile, waiter: WaiterId, now: Moment) {
   @waiting[name] = post
 }
 
-// Makes offers until nobody who is free can be served.
-pub fn Board.make_offers(edit self) {
-  claim nobody_can_be_served(@free()) and nobody_can_be_relieved(self, @free())
-  claim identical(@waiting, old @waiting)
-
-  // No new offer ignores an exclusion, with or without its accents.
-  claim every id, offer in @matches { id <= old @last_id or heeds_exclusions(offer.parties) }
-
-  // Each new offer is fair among those whom the offers before it left free.
-  claim are_fair_since(old @last_id, self)
-  claim heed_requests_since(old @last_id, self)
-
-  // No confirmation is skipped.
-  claim every id, offer in @matches { id <= old @last_id or presumes_rightly(offer) }
-
-  // So nobody is left waiting whom a later caller's interpreters could have served.
-  claim every id, offer in @matches { id <= old @last_id or skips_nobody(offer, @free()) }
-
-  loop {
-    // The offers so far are fair, and one more can't change that.
-    invariant are_fair_since(old @last_id, self)
-    invariant heed_requests_since(old @last_id, self)
-    invariant every id, offer in @matches { id <= old @last_id or presumes_rightly(offer) }
-    invariant every id, offer in @matches { id <= old @last_id or heeds_exclusions(offer.parties) }
-    invariant @last_id >= old @last_id
-    invariant every id, found in old @matches { identical(@matches.get(id), found) }
-    invariant every id, _ in @matches { (old @matches).has(id) or id > old @last_id }
-
-    spec before = self
-    if not @make_offer() { break }
-    prove every _, post in before.waiting {
-      was_free(post, @last_id, before)
-        == (post.missed_offer is none and is_unmatched(before.matches, post.profile.name))
-    }
-
-    proof fair_among_same(@matches[@last_id], before.free(), free_before(@last_id, before))
-    proof stay_fair(old @last_id, before, self)
-    proof heeds_among_same(@matches[@last_id], before.free(), free_before(@last_id, before), before)
-    proof stay_heedful(old @last_id, before, self)
-  }
-
-  proof fair_offers_skip_nobody(old @last_id, self, @free())
-}
-
-fn Board.make_offer(edit self) -> Bool {
-  claim identical(@waiting, old @waiting)
-  claim every id, _ in @matches { id == @last_id or (old @matches).has(id) }
-  claim if result { @last_id > old @last_id }
-  claim if not result {
-    identical(self, old self)
-      and nobody_can_be_served(@free())
-      and nobody_can_be_relieved(self, @free())
-  }
-
-  claim if result {
-    @matches.get(@last_id) is some(offer)
-      and is_fair(offer, (old self).free())
-      and heeds_requests(offer, (old self).free(), old self)
-      and presumes_rightly(offer)
-      and heeds_exclusions(offer.parties)
-  }
-
-  offer = @next_offer(@free()) else return false
-  @last_id = offer.id
-  @matches[@last_id] = offer
-  true
-}
-
-// A request for relief competes with the waiting callers from its caller's original place.
-fn Board.next_offer(self, free: [Post]) -> Match? {
-  proved require are_free(free, self)
-  claim (result is none) == (nobody_can_be_served(free) and nobody_can_be_relieved(self, free))
-  claim if result is some(offer) {
-    can_be_added(offer, self) and is_fair(offer, free) and heeds_requests(offer, free, self)
-  }
-
-  for_session = @next_relief(free)
-  parties = matching.next_parties(free) else return for_session
-  if for_session is some(offer) and offer.parties.caller.place < parties.caller.place {
-    return offer
-  }
-
-  Match { id: @last_id + 1, parties }
-}
-
 // The last confirmation starts the session, and ends any that it replaces. Repeating one changes
 // nothing.
 pub fn Board.confirm(edit self, name: Name, id: Int, now: Moment) {
@@ -886,15 +802,6 @@ pub fn Board.drop_dead(edit self, alive: Set<WaiterId>) {
   }
 }
 
-// Calls off any offer that an earlier version made because it took an accent to make another name.
-pub fn Board.drop_conflicts(edit self) {
-  claim every id, found in old @matches {
-    @matches.has(id) == (found.started is not none or heeds_exclusions(found.parties))
-  }
-
-  @matches.retain((_, found) => found.is_session() or not found.parties.have_conflict())
-}
-
 // The rules are stated again below for the claims, and call none of the code above.
 
 spec fn includes(parties: Parties, name: Name) -> Bool {
@@ -1015,94 +922,6 @@ spec fn keeps_places(before: Map<Name, Post>, after: Map<Name, Post>) -> Bool {
 
 spec fn is_unmatched(matches: Map<Int, Match>, name: Name) -> Bool {
   every _, found in matches { not includes(found.parties, name) }
-}
-
-pub spec fn nobody_can_be_served(free: [Post]) -> Bool {
-  every post in free { not can_be_served(post, free) }
-}
-
-spec fn are_free(people: [Post], board: Board) -> Bool {
-  every post in people {
-    board.waiting.get(post.profile.name) == post
-      and post.missed_offer is none
-      and is_unmatched(board.matches, post.profile.name)
-  }
-}
-
-// All that the board's claims ask of one more offer.
-spec fn can_be_added(offer: Match, board: Board) -> Bool {
-  parties = offer.parties
-  offer.id == board.last_id + 1
-    and offer.started is none
-    and is_sound(parties)
-    and suits_first_length(offer)
-    and heeds_exclusions(parties)
-    and presumes_rightly(offer)
-    and all_queued(offer, board.waiting)
-    and none_kept(parties, board.kept_places)
-    and answers_request(offer, board.matches, board.reliefs)
-    and parties.caller.place <= board.last_place
-    and (every member in parties.interpreters {
-      member.place <= board.last_place and member.profile.name != parties.caller.profile.name
-    })
-    and every id, other in board.matches {
-      relieves(offer, id)
-        or (are_apart(parties, other.parties) and are_apart(other.parties, parties))
-    }
-}
-
-// Offers are numbered in the order in which they're made.
-spec fn was_free(post: Post, id: Int, board: Board) -> Bool {
-  post.missed_offer is none and every earlier, found in board.matches {
-    earlier >= id or not includes(found.parties, post.profile.name)
-  }
-}
-
-spec fn free_before(id: Int, board: Board) -> [Post] {
-  claim every post in result {
-    board.waiting.get(post.profile.name) == post and was_free(post, id, board)
-  }
-
-  claim every _, post in board.waiting { not was_free(post, id, board) or result.has(post) }
-
-  board.waiting.values().filter(post => was_free(post, id, board))
-}
-
-spec fn are_fair_since(last_id: Int, board: Board) -> Bool {
-  every id, offer in board.matches { id <= last_id or is_fair(offer, free_before(id, board)) }
-}
-
-spec fn heed_requests_since(last_id: Int, board: Board) -> Bool {
-  every id, offer in board.matches {
-    id <= last_id or heeds_requests(offer, free_before(id, board), board)
-  }
-}
-
-spec fn skips_nobody(offer: Match, left: [Post]) -> Bool {
-  taken: [Post] = if offer.handover is some(handover) {
-    [handover.newcomer]
-  } else {
-    offer.parties.interpreters
-  }
-
-  every post in left {
-    post.place >= offer.parties.caller.place or not can_be_served(post, left + taken)
-  }
-}
-
-// The offer takes people who were free, and passes over no caller who could be served.
-spec fn is_fair(offer: Match, free: [Post]) -> Bool {
-  is_chosen_from(offer, free) and every post in free {
-    if can_be_served(post, free) { offer.parties.caller.place <= post.place }
-  }
-}
-
-spec fn is_chosen_from(offer: Match, free: [Post]) -> Bool {
-  if offer.handover is some(handover) { return free.has(handover.newcomer) }
-  offer.confirmed.is_empty()
-    and free.has(offer.parties.caller)
-    and (every member in offer.parties.interpreters { free.has(member) })
-    and has_waited_longest(offer.parties.caller, offer.parties.interpreters, free)
 }
 
 // That includes those who may come back to an earlier place.

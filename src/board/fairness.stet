@@ -1,5 +1,69 @@
-// Lemmas that take the fairness of one offer to that of all the offers that a turn makes.
+// What makes an offer fair, for the claims alone. None of this calls the code that makes offers.
 part of board
+
+// The offer takes people who were free, and passes over no caller who could be served.
+spec fn is_fair(offer: Match, free: [Post]) -> Bool {
+  is_chosen_from(offer, free) and every post in free {
+    if can_be_served(post, free) { offer.parties.caller.place <= post.place }
+  }
+}
+
+spec fn is_chosen_from(offer: Match, free: [Post]) -> Bool {
+  if offer.handover is some(handover) { return free.has(handover.newcomer) }
+  offer.confirmed.is_empty()
+    and free.has(offer.parties.caller)
+    and (every member in offer.parties.interpreters { free.has(member) })
+    and has_waited_longest(offer.parties.caller, offer.parties.interpreters, free)
+}
+
+spec fn skips_nobody(offer: Match, left: [Post]) -> Bool {
+  taken: [Post] = if offer.handover is some(handover) {
+    [handover.newcomer]
+  } else {
+    offer.parties.interpreters
+  }
+
+  every post in left {
+    post.place >= offer.parties.caller.place or not can_be_served(post, left + taken)
+  }
+}
+
+// The offer passes over no earlier caller's request that could be served.
+spec fn heeds_requests(offer: Match, free: [Post], board: Board) -> Bool {
+  serves_next_request(offer, free, board) and every id, session in board.matches {
+    not awaits_relief(id, offer.id, board, free)
+      or offer.parties.caller.place <= session.parties.caller.place
+  }
+}
+
+// Offers are numbered in the order in which they're made.
+spec fn was_free(post: Post, id: Int, board: Board) -> Bool {
+  post.missed_offer is none and every earlier, found in board.matches {
+    earlier >= id or not includes(found.parties, post.profile.name)
+  }
+}
+
+spec fn free_before(id: Int, board: Board) -> [Post] {
+  claim every post in result {
+    board.waiting.get(post.profile.name) == post and was_free(post, id, board)
+  }
+
+  claim every _, post in board.waiting { not was_free(post, id, board) or result.has(post) }
+
+  board.waiting.values().filter(post => was_free(post, id, board))
+}
+
+spec fn are_fair_since(last_id: Int, board: Board) -> Bool {
+  every id, offer in board.matches { id <= last_id or is_fair(offer, free_before(id, board)) }
+}
+
+spec fn heed_requests_since(last_id: Int, board: Board) -> Bool {
+  every id, offer in board.matches {
+    id <= last_id or heeds_requests(offer, free_before(id, board), board)
+  }
+}
+
+// These lemmas take the fairness of one offer to that of all the offers that a turn makes.
 
 // One more fair offer leaves those before it fair, since it changes nobody's freedom at their time.
 proof fn stay_fair(since: Int, before: Board, after: Board) {

@@ -234,11 +234,3 @@ spec fn serves_next_request(offer: Match, free: [Post], board: Board) -> Bool {
     and asked.missed_offers.is_empty()
     and relief_matching.is_next(handover, asked, session.parties, free)
 }
-
-// The offer passes over no earlier caller's request that could be served.
-spec fn heeds_requests(offer: Match, free: [Post], board: Board) -> Bool {
-  serves_next_request(offer, free, board) and every id, session in board.matches {
-    not awaits_relief(id, offer.id, board, free)
-      or offer.parties.caller.place <= session.parties.caller.place
-  }
-}
