@@ -58,6 +58,8 @@ pub fn Match.time_to_answer(self) -> Duration {
 // The place of someone whose partner canceled their session. It's theirs when they post again.
 pub data KeptPlace { place: Int, since: Moment, is_caller: Bool }
 
+// The claims below are grouped by rule. A saved board is tested against those that aren't about
+// methods, and the message for a damaged one comes from the first that it breaks.
 pub type Board {
   // A post stays here during an offer, so an offer that falls through can't cost anyone a place.
   pub readonly waiting: Map<Name, Post> = Map(),
@@ -76,6 +78,7 @@ pub type Board {
   last_place: Int = 0,
   last_id: Int = 0,
 }
+  // --- Places and ids are given out in order ---
   claim every name, post in @waiting { post.profile.name == name and post.place <= @last_place }
   claim every _, kept in @kept_places { kept.place <= @last_place }
   claim every id, found in @matches {
@@ -84,7 +87,14 @@ pub type Board {
       and found.parties.caller.place <= @last_place
       and every member in found.parties.interpreters { member.place <= @last_place }
   }
-  // Nobody is in two matches, but for a session and the offer that would replace it.
+  // An id is never used again, so a late answer can't count for a newer offer.
+  claim every method {
+    @last_id >= old @last_id
+      and every id, _ in @matches { (old @matches).has(id) or id > old @last_id }
+  }
+
+  // --- Nobody is in two sessions, or has two offers ---
+  // Two matches share a party only if one is a session and the other would replace it.
   // allow(slow-guard): there's at most one match for each interpreter who is at work.
   claim every id, one in @matches {
     every other_id, other in @matches {
@@ -94,53 +104,12 @@ pub type Board {
         or relieves(other, id)
     }
   }
+
+  // --- No caller is left short of an interpreter ---
   // While relief is on offer, the session goes on. The offer replaces one interpreter, who asked.
   claim every _, found in @matches {
     found.started is not none or answers_request(found, @matches, @reliefs)
   }
-  // Every match has a full team, with the right languages and specialties, and no party has
-  // excluded another's exact name. Accents are left to make_offers and drop_conflicts.
-  claim every _, found in @matches { is_sound(found.parties) }
-  // A team suits the length that it started with too, and had no spare unless it took over.
-  claim every _, found in @matches { suits_first_length(found) }
-  claim every _, found in @finished { suits_first_length(found) }
-  // Nobody interprets for themselves.
-  claim every _, found in @matches {
-    every member in found.parties.interpreters {
-      member.profile.name != found.parties.caller.profile.name
-    }
-  }
-  // Every party to a session has confirmed it.
-  claim every _, found in @matches { found.started is none or all_confirmed(found) }
-  // Those whom an offer would take from the queue are still in it, and the parties to a session
-  // have left it.
-  claim every _, found in @matches {
-    if found.started is none {
-      all_queued(found, @waiting)
-    } else {
-      none_queued(found.parties, @waiting)
-    }
-  }
-  // Nobody has two places, so using or giving up one of them can't leave another behind.
-  claim every name, _ in @waiting { not @kept_places.has(name) }
-  claim every _, found in @matches { none_kept(found.parties, @kept_places) }
-  // A record that's collected late is that of a real session, and its id is no other match's.
-  claim every id, found in @finished {
-    found.id == id
-      and id <= @last_id
-      and not @matches.has(id)
-      and found.started is not none
-      and all_confirmed(found)
-      and is_sound(found.parties)
-  }
-  // Each request is from an interpreter who is still in the session.
-  claim every id, asked in @reliefs {
-    @matches.get(id) is some(session)
-      and session.started is not none
-      and every request in asked.requests { interprets(session.parties, request.leaver) }
-  }
-  // Every record that a follower is owed can be had.
-  claim every _, trail in @followers { is_on_record(trail, @matches, @finished) }
   // A session stays exactly as it is until it's ended, canceled, handed over or given a new length.
   claim every method except [end_session, cancel, confirm, set_length] {
     every id, found in old @matches { found.started is none or identical(@matches.get(id), found) }
@@ -154,55 +123,27 @@ pub type Board {
       }
     }
   }
-  // Nothing else touches a request or a pause, so a death or a reboot doesn't.
-  claim every method except [relieve, stay, decline, lapse, resume, confirm, end_session, cancel] {
-    identical(@reliefs, old @reliefs)
-  }
-  // A request stands for as long as its session does, unless it's withdrawn.
-  claim every method except [stay] {
-    every id, was in old @reliefs {
-      not @matches.has(id)
-        or (@reliefs.get(id) is some(now)
-          and every request in was.requests { now.requests.has(request) })
+
+  // --- No match ignores a requirement or a conflict ---
+  // Every match has a full team, with the right languages and specialties, and no party has
+  // excluded another's exact name. Accents are left to make_offers and drop_conflicts.
+  claim every _, found in @matches { is_sound(found.parties) }
+  // A team suits the length that it started with too, and had no spare unless it took over.
+  claim every _, found in @matches { suits_first_length(found) }
+  claim every _, found in @finished { suits_first_length(found) }
+  // Nobody interprets for themselves.
+  claim every _, found in @matches {
+    every member in found.parties.interpreters {
+      member.profile.name != found.parties.caller.profile.name
     }
   }
-  // Whoever has been ruled out of a session stays ruled out.
-  claim every method {
-    every id, was in old @reliefs {
-      not @matches.has(id)
-        or (@reliefs.get(id) is some(now) and relief_matching.rules_out_as_many(was, now))
-    }
-  }
-  // Nobody loses their place but by starting a session, leaving or dying. Those methods say who.
-  // set_length changes a profile, so it claims this in its own words.
-  claim every method except [confirm, withdraw, cancel, drop_dead, set_length] {
-    keeps_places(old @waiting, @waiting)
-  }
-  // Nobody gets a place but by joining.
-  claim every method except [join] {
-    every name, _ in @waiting { (old @waiting).has(name) }
-  }
-  // Nobody is passed over, or freed from that, but by the first three. They say who.
-  claim every method except [decline, lapse, resume, set_length] {
-    every name, post in old @waiting { not @waiting.has(name) or @waiting.get(name) == post }
-  }
-  // A kept place stays until its owner posts or cancels.
-  claim every method except [join, cancel] { identical(@kept_places, old @kept_places) }
-  // A record that hasn't been collected stays until drop_dead finds all of its parties dead.
-  claim every method except [drop_dead] {
-    every id, found in old @finished { identical(@finished.get(id), found) }
-  }
-  // A session that's over goes there, so that a slow party gets the same record as the others.
-  claim every method {
-    every id, found in old @matches {
-      found.started is none or @matches.has(id) or identical(@finished.get(id), found)
-    }
-  }
-  // Only a cancel marks a wait as canceled, and only its process's end clears that. They say whose.
-  claim every method except [cancel, drop_dead] { identical(@canceled, old @canceled) }
-  // A refusal changes nothing.
-  claim every method {
-    if fails { identical(self, old self) }
+
+  // --- An offer is fair, and needs every confirmation ---
+  // Every party to a session has confirmed it.
+  claim every _, found in @matches { found.started is none or all_confirmed(found) }
+  // There's no way to make an offer but by these two, which claim that theirs are fair.
+  claim every method except [make_offer, make_offers] {
+    every id, _ in @matches { (old @matches).has(id) }
   }
   // An offer stays open until one of these calls it off. They say when they do.
   claim every method except [
@@ -222,14 +163,101 @@ pub type Board {
   claim every method except [confirm, set_length] {
     every id, found in old @matches { not @matches.has(id) or identical(@matches.get(id), found) }
   }
-  // An id is never used again, so a late answer can't count for a newer offer.
-  claim every method {
-    @last_id >= old @last_id
-      and every id, _ in @matches { (old @matches).has(id) or id > old @last_id }
+
+  // --- Nobody loses their place ---
+  // Those whom an offer would take from the queue are still in it, and the parties to a session
+  // have left it.
+  claim every _, found in @matches {
+    if found.started is none {
+      all_queued(found, @waiting)
+    } else {
+      none_queued(found.parties, @waiting)
+    }
   }
-  // There's no way to make an offer but by these two, which claim that theirs are fair.
-  claim every method except [make_offer, make_offers] {
-    every id, _ in @matches { (old @matches).has(id) }
+  // Nobody has two places, so using or giving up one of them can't leave another behind.
+  claim every name, _ in @waiting { not @kept_places.has(name) }
+  claim every _, found in @matches { none_kept(found.parties, @kept_places) }
+  // Nobody loses their place but by starting a session, leaving or dying. Those methods say who.
+  // set_length changes a profile, so it claims this in its own words.
+  claim every method except [confirm, withdraw, cancel, drop_dead, set_length] {
+    every name, post in old @waiting {
+      @waiting.get(name) is some(now)
+        and now.place == post.place
+        and now.since == post.since
+        and now.profile == post.profile
+        and now.waiter == post.waiter
+    }
+  }
+  // Nobody gets a place but by joining.
+  claim every method except [join] {
+    every name, _ in @waiting { (old @waiting).has(name) }
+  }
+  // Nobody is passed over, or freed from that, but by the first three. They say who.
+  claim every method except [decline, lapse, resume, set_length] {
+    every name, post in old @waiting { not @waiting.has(name) or @waiting.get(name) == post }
+  }
+  // A kept place stays until its owner posts or cancels.
+  claim every method except [join, cancel] { identical(@kept_places, old @kept_places) }
+
+  // --- Every party gets the same record ---
+  // A record that's collected late is that of a real session, and its id is no other match's.
+  claim every id, found in @finished {
+    found.id == id
+      and id <= @last_id
+      and not @matches.has(id)
+      and found.started is not none
+      and all_confirmed(found)
+      and is_sound(found.parties)
+  }
+  // A record that hasn't been collected stays until drop_dead finds all of its parties dead.
+  claim every method except [drop_dead] {
+    every id, found in old @finished { identical(@finished.get(id), found) }
+  }
+  // A session that's over is kept as finished, so that a slow party gets the same record as the
+  // others.
+  claim every method {
+    every id, found in old @matches {
+      found.started is none or @matches.has(id) or identical(@finished.get(id), found)
+    }
+  }
+
+  // --- Requests for relief, and who is ruled out of them, aren't forgotten ---
+  // Each request is from an interpreter who is still in the session.
+  claim every id, asked in @reliefs {
+    @matches.get(id) is some(session)
+      and session.started is not none
+      and every request in asked.requests { interprets(session.parties, request.leaver) }
+  }
+  // Only these touch a request or a pause, so a death or a reboot doesn't.
+  claim every method except [relieve, stay, decline, lapse, resume, confirm, end_session, cancel] {
+    identical(@reliefs, old @reliefs)
+  }
+  // A request stands for as long as its session does, unless it's withdrawn.
+  claim every method except [stay] {
+    every id, was in old @reliefs {
+      not @matches.has(id)
+        or (@reliefs.get(id) is some(now)
+          and every request in was.requests { now.requests.has(request) })
+    }
+  }
+  // Whoever has been ruled out of a session stays ruled out.
+  claim every method {
+    every id, was in old @reliefs {
+      not @matches.has(id)
+        or (@reliefs.get(id) is some(now) and relief_matching.rules_out_as_many(was, now))
+    }
+  }
+
+  // --- A follower misses no record ---
+  // Every record that a follower is owed can be had.
+  claim every _, trail in @followers { is_on_record(trail, @matches, @finished) }
+
+  // --- Nothing is canceled or changed by mistake ---
+  // Only a cancel marks a wait as canceled, and only its process's end clears that. They say whose.
+  claim every method except [cancel, drop_dead] { identical(@canceled, old @canceled) }
+  // A refusal changes nothing.
+  claim every method {
+    if fails { identical(self, old self) }
   }
 
 pub Board is Json { is_saved = true }
@@ -362,16 +390,6 @@ spec fn none_queued(parties: Parties, waiting: Map<Name, Post>) -> Bool {
 spec fn none_kept(parties: Parties, kept_places: Map<Name, KeptPlace>) -> Bool {
   not kept_places.has(parties.caller.profile.name)
     and every member in parties.interpreters { not kept_places.has(member.profile.name) }
-}
-
-spec fn keeps_places(before: Map<Name, Post>, after: Map<Name, Post>) -> Bool {
-  every name, post in before {
-    after.get(name) is some(now)
-      and now.place == post.place
-      and now.since == post.since
-      and now.profile == post.profile
-      and now.waiter == post.waiter
-  }
 }
 
 spec fn is_unmatched(matches: Map<Int, Match>, name: Name) -> Bool {
