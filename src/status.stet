@@ -8,7 +8,17 @@ import ./relief_matching
 pub const lock_warning =
   "warning: another process is holding the folder's lock, and no match is made until it lets go\n"
 
-const available = "free and suitable"
+// What stands between someone who is waiting and one person on the other side.
+type Reason =
+  | unsuitable(Obstacle)
+  | in_session
+  | other_offer
+  | missed_offer
+  | needs_second
+  | available
+
+// The people to whom each reason applies, in order of their places.
+type Groups = Map<Reason, List<read Post>>
 
 type Report {
   board: Board,
@@ -74,7 +84,8 @@ fn Report.reasons(self, post: Post) -> List<Text> {
   match @standings[post.waiter] {
     :offered(id) => [open_offer(@board.find(id))]
     :away(id) => [missed_offer(id)]
-    :without_offer => [@summary(post)] + @other_side(post)
+    :without_offer if post.is_caller() => @reasons_for_caller(post)
+    :without_offer => @reasons_for_interpreter(post)
     :matched(_) => panic("a session's parties have left the queue")
   }
 }
@@ -103,93 +114,101 @@ fn Report.reasons_for_relief(self, session: Match, leaver: Name) -> List<Text> {
     ]
   }
 
-  is_servable = asked.find_newcomer(parties, leaver, @free) is not none
-  summary: Text = if is_servable {
-    "can be served at the next turn"
-  } else {
-    "needs an interpreter"
-  }
-
-  lines = @by_reason(other => {
+  groups = @by_reason(other => {
     if other.is_caller() or parties.has(other.name()) { return none }
     @reason(asked.obstacle(parties, leaver, other), other)
   })
 
-  if lines.is_empty() { [summary, "no interpreter has posted"] } else { [summary] + lines }
+  about_interpreters(1, asked.find_newcomer(parties, leaver, @free) is not none, groups)
 }
 
-fn Report.summary(self, post: Post) -> Text {
-  if not post.is_caller() { return "needs a caller who can be fully served" }
-
-  // Offers are made in every turn, so this is seen only between a death and the next one.
-  if matching.find_team(post, @free) is not none { return "can be served at the next turn" }
-  if post.team_size() == 1 {
-    "needs an interpreter"
-  } else {
-    "needs two interpreters with no conflict between them"
-  }
-}
-
-fn Report.other_side(self, post: Post) -> List<Text> {
-  var lines = @by_reason(other => {
-    if other.is_caller() == post.is_caller() { return none }
-    if post.is_caller() { return @reason(posts.obstacle(post, other), other) }
-
-    // An interpreter in a session will be back, but a caller in one is no longer anyone's concern.
-    if not @board.waiting.has(other.name()) { return none }
-    @reason(posts.obstacle(other, post), other)
+fn Report.reasons_for_caller(self, caller: Post) -> List<Text> {
+  groups = @by_reason(other => {
+    if other.is_caller() { return none }
+    @reason(posts.obstacle(caller, other), other)
   })
 
-  if lines.is_empty() {
-    return [if post.is_caller() { "no interpreter has posted" } else { "no caller is waiting" }]
-  }
+  about_interpreters(caller.team_size(), matching.find_team(caller, @free) is not none, groups)
+}
 
-  if @rivals_for(post) is some(rivals) {
-    at = lines.find("{available}: {names_of(rivals)}") else panic("they're free and suitable")
-    lines.insert(at + 1, "in conflict with each other: {names_of(rivals)}")
+fn Report.reasons_for_interpreter(self, interpreter: Post) -> List<Text> {
+  groups = @by_reason(other => {
+    // An interpreter in a session will be back, but a caller in one is no longer anyone's concern.
+    if not other.is_caller() or not @board.waiting.has(other.name()) { return none }
+    @reason(posts.obstacle(other, interpreter), other)
+  })
+
+  var lines: List<Text> = ["needs a caller who can be fully served"]
+  if groups.is_empty() { lines.push("no caller is waiting") }
+  for reason, callers in groups { lines.push(group_line(in_words(reason), callers)) }
+  lines
+}
+
+// Explains the wait of a caller, or of a request for relief, that needs this many interpreters.
+fn about_interpreters(needed: Int, is_servable: Bool, groups: Groups) -> List<Text> {
+  var lines: List<Text> = [summary(needed, is_servable)]
+  if groups.is_empty() { lines.push("no interpreter has posted") }
+  for reason, interpreters in groups {
+    lines.push(group_line(in_words(reason), interpreters))
+    if reason is :available and needed == 2 and are_all_in_conflict(interpreters) {
+      lines.push(group_line("in conflict with each other", interpreters))
+    }
   }
 
   lines
 }
 
-// Returns those who are free and suit a long appointment, if only their conflicts stand in its way.
-fn Report.rivals_for(self, caller: Post) -> List<Post>? {
-  if caller.team_size() != 2 { return none }
-  suitable = @free.filter(post => not post.is_caller() and posts.obstacle(caller, post) is none)
-  has_pair = suitable.any(one => suitable.any(other => matching.can_pair(one, other)))
-  if suitable.size < 2 or has_pair { none } else { suitable.sorted_by(post => post.place) }
+fn summary(needed: Int, is_servable: Bool) -> Text {
+  // Offers are made in every turn, so this is seen only between a death and the next one.
+  if is_servable { return "can be served at the next turn" }
+  if needed == 1 { return "needs an interpreter" }
+  "needs two interpreters with no conflict between them"
 }
 
-// Returns a line for each reason, with the people to whom it applies.
-fn Report.by_reason(self, reason_for: fn(Post) -> Text?) -> List<Text> {
-  var groups = Map<Text, List<Name>>()
+fn are_all_in_conflict(interpreters: [read Post]) -> Bool {
+  has_pair = interpreters.any(one => interpreters.any(other => matching.can_pair(one, other)))
+  interpreters.size >= 2 and not has_pair
+}
+
+// Leaves out those for whom there's no reason.
+fn Report.by_reason(self, reason_for: fn(Post) -> Reason?) -> Groups {
+  var groups = Map<Reason, List<read Post>>()
   for other in @everyone {
     reason = reason_for(other) else continue
-    groups.get_or_insert(reason, []).push(other.name())
+    groups.get_or_insert(reason, []).push(other)
   }
 
-  groups.map((reason, people) => "{reason}: {names.join(people)}")
+  groups
 }
 
-fn Report.reason(self, found: Obstacle?, other: Post) -> Text {
-  if found is some(obstacle) { return in_words(obstacle) }
+fn Report.reason(self, found: Obstacle?, other: Post) -> Reason {
+  if found is some(obstacle) { return :unsuitable(obstacle) }
 
   // Whoever stayed at a handover has no standing once their first session has been forgotten.
-  standing = @standings.get(other.waiter) else return "in a session"
+  standing = @standings.get(other.waiter) else return :in_session
   match standing {
-    :matched(_) => "in a session"
-    :offered(_) => "has another offer"
-    :away(_) => "didn't answer an offer"
-    :without_offer => if other.team_size() == 2 { "needs a second interpreter" } else { available }
+    :matched(_) => :in_session
+    :offered(_) => :other_offer
+    :away(_) => :missed_offer
+    :without_offer => if other.team_size() == 2 { :needs_second } else { :available }
   }
 }
 
-fn in_words(obstacle: Obstacle) -> Text {
-  match obstacle {
-    :language(name) => "language {name} isn't covered"
-    :specialty(name) => "specialty {name} isn't covered"
-    :conflict => "conflict of interest"
-    :declined => "declined"
-    :relieved => "was relieved from this appointment"
+fn group_line(words: Str, people: [read Post]) -> Text {
+  "{words}: {names.join(people.map(post => post.name()))}"
+}
+
+fn in_words(reason: Reason) -> Text {
+  match reason {
+    :in_session => "in a session"
+    :other_offer => "has another offer"
+    :missed_offer => "didn't answer an offer"
+    :needs_second => "needs a second interpreter"
+    :available => "free and suitable"
+    :unsuitable(:language(name)) => "language {name} isn't covered"
+    :unsuitable(:specialty(name)) => "specialty {name} isn't covered"
+    :unsuitable(:conflict) => "conflict of interest"
+    :unsuitable(:declined) => "declined"
+    :unsuitable(:relieved) => "was relieved from this appointment"
   }
 }
