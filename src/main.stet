@@ -165,13 +165,17 @@ fn deliver_record(desk: Folder, session: Match) {
   }
 }
 
+// A refusal that says that a session is in progress waits until that's sure to outlast a power cut.
+fn with_durable_refusal<T, E>(desk: Folder, attempt: fn() -> T fails Refusal | E) -> T {
+  attempt() catch Refusal(refusal) {
+    if refusal is :in_session(_, _) | :too_long(_) { desk.make_durable() }
+    fail refusal
+  }
+}
+
 fn wait(desk: Folder, profile: Profile) -> u8 {
   (is_matched, received) = sockets.until_signal([:int, :term, :hup], waiter.grace, () => {
-    found = waiter.wait_for_session(desk, profile) catch Refusal(refusal) {
-      if refusal is :in_session(_, _) { desk.make_durable() }
-      fail refusal
-    }
-
+    found = with_durable_refusal(desk, () => waiter.wait_for_session(desk, profile))
     session = found else return false
     deliver_record(desk, session.as_started())
     true
@@ -183,16 +187,9 @@ fn wait(desk: Folder, profile: Profile) -> u8 {
 }
 
 fn change<E>(desk: Folder, step: fn(edit Board) fails E) -> u8 {
-  _ = turns.take_turn(desk, step)
+  _ = with_durable_refusal(desk, () => turns.take_turn(desk, step))
   desk.make_durable()  // A repeated command saves nothing, and the first may have been cut short.
   0
-}
-
-fn correct_length(desk: Folder, name: Name, minutes: Minutes) -> u8 {
-  change(desk, (edit board) => board.set_length(name, minutes)) catch Refusal(refusal) {
-    if refusal is :too_long(_) { desk.make_durable() }  // It reports a session.
-    fail refusal
-  }
 }
 
 // For a party whose process died after it had confirmed.
@@ -221,7 +218,7 @@ fn run(desk: Folder, command: Command) -> u8 {
     :decline(name, id) => change(desk, (edit board) => board.decline(name_of(name), id))
     :resume(name) => change(desk, (edit board) => board.resume(name_of(name)))
     :cancel(name) => change(desk, (edit board) => board.cancel(name_of(name)))
-    :length(name, minutes) => correct_length(desk, name_of(name), minutes)
+    :length(name, minutes) => change(desk, (edit board) => board.set_length(name_of(name), minutes))
     :relieve(name) => {
       sent = Clock.now()
       change(desk, (edit board) => board.relieve(name_of(name), sent))
