@@ -9,7 +9,7 @@ pub type Standing = without_offer | away(missed_id: Int) | offered(id: Int) | ma
 pub fn Board.standings(self) -> Map<WaiterId, Standing> {
   claim every waiter, standing in result { stands(self, waiter, standing) }
 
-  // Nobody is left out, and nobody whom a match takes from the queue is told that they have none.
+  // Nobody is left out, and nobody whom a match takes from the queue stands as without an offer.
   claim every _, post in @waiting { result.has(post.waiter) }
   claim every _, found in @matches { all_told(found, result) }
   claim every _, found in @finished { all_told(found, result) }
